@@ -1,0 +1,51 @@
+# Notes
+
+## Open questions
+- **Does a full rest that came before a callout count?** The brief can be read either way, so the agreement chooses. It starts with the safer answer, which is that every callout starts the rest again.
+- **Is "the supervisor" one person, or anyone with the role?** Each person has one named supervisor, and other supervisors see nothing. An admin chooses who that is, and could choose themselves. The person's own screen always names who can see their claims.
+- **Is there one rate?** There's one hourly rate for the whole team at any date, with nothing extra for grades, weekends or standing by.
+- **Is it acceptable that a due-back time hints at the night?** A colleague who knows the agreed rest can work out when the last job ended. They learn nothing else.
+
+## Rules that always hold
+**Pay**
+- A callout earns a minimum block of paid time, from the minute that it begins.
+- A call that begins within a block extends it only if it runs past its end, and then only to its own end.
+- No minute is paid twice, within a night or between two nights.
+- Every minute that was worked is paid.
+- What payroll is told about a night adds up to what's now accepted for it.
+
+**Rest**
+- Rest is measured from actual work, and never from the padded end of a paid block.
+- Nobody is due back before they've had an unbroken rest of the agreed length.
+
+**Who may see and do what**
+
+| Who | Sees | Does |
+|-|-|-|
+| A visitor | Nothing | Signs in, once they've been invited |
+| Someone on call | Their own claims, the agreement, and when each colleague is due back | Enters their callouts, sends a night, and takes it back until it's decided |
+| A supervisor | The same, and the claims of the people whom they supervise | Accepts, returns and reopens those people's nights. Invites and disables people on call |
+| An admin | The same as a supervisor, and no other claims | Also sets the agreement, gives roles and chooses each person's supervisor |
+
+- Only I can change my callouts, and not while my night is waiting or accepted.
+- Only my supervisor can accept, return or reopen my night, and nobody is their own supervisor.
+- An accepted night's pay doesn't change unless it's reopened.
+- A night's history is only ever added to.
+
+## Other rules
+- A night runs from noon to noon in the team's time zone, and has the date of its evening. A callout belongs to the night in which it begins.
+- A call that begins in the very minute that a block ends earns a new block.
+- Callouts may overlap, but two can't have the same start and end. One lasts from a minute to 16 hours, and is entered once it's over. A night has at most 50.
+- Time is paid as it really passed when the clocks change. A time that they skipped is refused, and for one that they repeated the form asks which was meant.
+- A night's pay is rounded once, to the nearest hundredth, with a half going up.
+- A block that runs past noon covers the next night's calls that begin within it. The earlier night then has to be accepted first, and reopened last.
+- If the next night was accepted first, a block stops where that night's pay begins, and a callout that runs past there is refused.
+- A person may say when their day's work ended, which counts as work for rest but earns nothing. A rest before a callout can only count if they've said so.
+- Work on a later night breaks a rest too.
+- A person is due back when their rest is complete, or at the usual start of work if that's later. The app doesn't know about days off.
+- Colleagues see a due-back time as soon as a callout is entered, but only if it's later than the usual start, and only until it has passed.
+- A night uses the terms for its date, and keeps them once it's accepted. Nothing can be entered for a night before the first terms, and those can't be removed.
+- The time zone and the currency can't change while any night is saved.
+- A supervisor sees a night before it's sent, and has to give a reason to return or reopen one.
+- Whoever invites a person supervises them, until an admin changes that. A new supervisor takes over all their nights, and the old one sees none.
+- Payroll lists a night in the month in which it was accepted. Reopening it adds a line that takes the amount back.
