@@ -1,0 +1,54 @@
+// The admin's forms for the agreement's terms.
+import editing { Draft }
+import widgets/dialog
+import ../../share/terms { Terms }
+import ../../src/agreement { Period }
+import ./layout { Field }
+
+pub view NewTermsDialog(on.close) {
+  var draft = Draft<Period>.blank()
+
+  <dialog.Dialog aria-label="New terms" on.close={on.close()}>
+    <form
+      edits={edit @draft}
+      key={1}
+      on.submit={
+        await Server.agreement.add_period(form)
+        on.close()
+      }
+    >
+      <h2>"New terms"</h2>
+      <Field label="First night" type="date" value={edit @draft.first_night} required/>
+      <TermsFields agreed={edit @draft.terms}/>
+      <footer>
+        <button type="button" on.click={on.close()}>"Cancel"</button>
+        <button class="primary">"Save"</button>
+      </footer>
+    </form>
+  </dialog.Dialog>
+}
+
+view TermsFields(edit agreed: Draft<Terms>) {
+  <div class="field-pair">
+    <Field
+      label="Minimum block, in minutes"
+      inputmode="numeric"
+      value={edit @agreed.minimum_minutes}
+      required
+    />
+    <Field label="Hourly rate" inputmode="decimal" value={edit @agreed.hourly_rate} required/>
+  </div>
+  <div class="field-pair">
+    <Field
+      label="Unbroken rest, in hours"
+      inputmode="decimal"
+      value={edit @agreed.rest_hours}
+      required
+    />
+    <Field label="Usual start of work" type="time" value={edit @agreed.usual_start} required/>
+  </div>
+  <label>
+    <input type="checkbox" checked={edit @agreed.earlier_rest_counts}/>
+    "A full rest still counts if a callout comes after it"
+  </label>
+}
