@@ -2,7 +2,7 @@ import server/access_test { Customer }
 import server/scenarios { anonymous }
 import server/two_worlds
 import ./account { joined, signed_in }
-import ./agreement { usual_period }
+import ./agreement { agree }
 import ./main { play }
 import ./people { invited }
 
@@ -13,7 +13,8 @@ test "each route keeps users apart" with scenarios {
   access_test.run(play_with_agreement, set_up_users, [
     :shared("/_calls/account/join"),
     :shared("/_calls/reset/*"),
-    :shared("/_calls/agreement/periods"),
+    :shared("/_calls/agreement/current"),
+    :shared("/_calls/agreement/time_zones"),
   ])
 }
 
@@ -41,7 +42,7 @@ const only_for_admins = """
 
 fn play_with_agreement(scene: fn()) {
   play(() => {
-    signed_in("admin").send(Server.agreement.add_period(usual_period))
+    agree(signed_in("admin"))
     scene()
   })
 }
@@ -56,7 +57,10 @@ fn set_up_users(name: Str) -> Customer {
   Customer {
     people: [user],
     staff: [copy admin, copy clerk],  // They may see every user's data.
-    staff_only: ["/_calls/people/*", "/_calls/agreement/add_period"],
+    staff_only: [
+      "/_calls/people/*", "/_calls/agreement/set_workplace", "/_calls/agreement/add_period",
+      "/_calls/agreement/change_terms", "/_calls/agreement/remove_period",
+    ],
     refused: [(signed_out, "/_calls/account/me"), (clerk, only_for_admins)],
     leavers: [(leaver, admin.new_call(Server.people.set_disabled(leaver_id, true)))],
   }

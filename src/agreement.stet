@@ -1,17 +1,39 @@
 // The team's agreement, which everyone may read and an admin may change.
-import calls
+import calls { Edit, Seen }
 import time
+import tzdata
 import server/backend { User }
 import ../share/terms { Terms }
+import ../share/workplace { Workplace }
 import ./access
 import ./state { State }
 
 // These terms apply until the next period's first night.
 pub data Period { key first_night: time.Date, terms: Terms }
 
-// The latest comes first.
-export query periods(_user: User, db: State) -> List<Period> {
-  db.agreed_terms.all().reversed().map(row => Period { first_night: row.key(), terms: row.value() })
+// The latest period comes first.
+pub data Agreement { workplace: Workplace?, periods: List<Period> }
+
+export query current(_user: User, db: State) -> Agreement {
+  latest_first = db.agreed_terms.all().reversed()
+  periods = latest_first.map(row => Period { first_night: row.key(), terms: row.value() })
+  Agreement { workplace: db.workplace, periods }
+}
+
+export query time_zones(_user: User) -> List<Text> { tzdata.names() }
+
+// allow(mass-assignment): an admin sets both fields.
+export mutation set_workplace(
+  user: User,
+  edit db: State,
+  seen: Seen<Workplace?>,
+  chosen: Workplace,
+) {
+  access.check_may_change_agreement(user)
+  seen.check_unchanged(db.workplace)
+  if tzdata.load(chosen.zone) is none { fail calls.invalid("Choose a time zone from the list.") }
+
+  db.workplace = chosen
 }
 
 // allow(mass-assignment): an admin sets all of the terms.
@@ -22,4 +44,33 @@ export mutation add_period(user: User, edit db: State, period: Period) {
   }
 
   db.agreed_terms.insert(period.first_night, period.terms)
+}
+
+// allow(mass-assignment): an admin sets all of the terms.
+export mutation change_terms(
+  user: User,
+  edit db: State,
+  first_night: time.Date,
+  change: Edit<Terms>,
+) -> Terms {
+  access.check_may_change_agreement(user)
+  changed = change.over(saved_terms(db, first_night))
+  db.agreed_terms.put(first_night, changed)
+  changed
+}
+
+// allow(mass-assignment): what's sent is only compared.
+export mutation remove_period(user: User, edit db: State, seen: Seen<Period>) {
+  access.check_may_change_agreement(user)
+  first_night = seen.value.first_night
+  seen.check_unchanged(Period { first_night, terms: saved_terms(db, first_night) })
+  if db.agreed_terms.all().before(first_night).count() == 0 {
+    fail calls.invalid("The earliest terms can't be removed, since nights may depend on them.")
+  }
+
+  db.agreed_terms.remove(first_night)
+}
+
+fn saved_terms(db: State, first_night: time.Date) -> Terms {
+  db.agreed_terms.get(first_night) else fail calls.not_found("Those terms have been removed.")
 }

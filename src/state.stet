@@ -4,6 +4,7 @@ import server/members
 import server/saved_state
 import server/store
 import ../share/terms { Terms }
+import ../share/workplace { Workplace }
 import ./roles { Role }
 
 // A form shows the message that follows each `where`.
@@ -13,6 +14,7 @@ pub type UserName = Text
 pub type State {
   // By user id. Show these to others, and not email addresses.
   pub names: store.Table<Text, UserName> = store.Table(),
+  pub workplace: Workplace? = none,
   // By the first night that they apply to.
   pub agreed_terms: store.Table<time.Date, Terms> = store.Table(),
 }
@@ -38,14 +40,15 @@ pub State is saved_state.Stored {
   // This runs after every change, and if a rule is broken, nothing is saved. Each `proved require`
   // has the prover show that no mutation can break that rule.
   fn rules(before: State, after: State, edit tx: saved_state.Tx) {
-    State { names, agreed_terms } = after
+    State { names, workplace: _, agreed_terms } = after
     is_admin = tx.role >= Role.admin.rank()
     is_supervisor = tx.role >= Role.supervisor.rank()
 
     only_own_name = names.all_changes(before.names, (id, _, _) => id == tx.user_id)
     tx.guard_rule("only a supervisor sets someone else's name", only_own_name or is_supervisor)
 
-    is_as_agreed = agreed_terms.all_changes(before.agreed_terms, (_, _, _) => false)
+    is_as_agreed = after.workplace == before.workplace
+      and agreed_terms.all_changes(before.agreed_terms, (_, _, _) => false)
     kept_agreement = tx.keeps_rule("only an admin changes the agreement", is_admin or is_as_agreed)
     proved require kept_agreement
   }

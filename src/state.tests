@@ -20,4 +20,7 @@ test "only a supervisor sets someone else's name" {
 test "only an admin changes the agreement" (role: Role) {
   expect allows(State {}, "ann", role, db => db.agreed_terms.put(sunday, Terms { hourly_rate: 99 }))
     == (role is :admin)
+
+  tokyo = Workplace { zone: "Asia/Tokyo", currency: "JPY" }
+  expect allows(State {}, "ann", role, db => { db.workplace = tokyo }) == (role is :admin)
 }

@@ -1,16 +1,22 @@
 // The terms that nights are worked out by.
+import calls
+import widgets/dialog
+import ../../share/terms { Terms }
 import ../../share/words
+import ../../share/workplace { Workplace }
 import ../../src/account
 import ../../src/agreement { Period }
 import ./layout { Stat }
+import ./money
 import ./shell { Shell }
-import ./terms_forms { NewTermsDialog }
+import ./terms_forms { EditTermsDialog, NewTermsDialog }
+import ./workplace_form { WorkplaceForm }
 
 view Home() at "/" in Shell { <a href="/agreement">"Read the agreement"</a> }
 
 view AgreementScreen() at "/agreement" in Shell {
   live me = await Server.account.me()
-  live periods = await Server.agreement.periods()
+  live current = await Server.agreement.current()
   var is_adding = false
 
   <title>"The agreement"</title>
@@ -19,43 +25,109 @@ view AgreementScreen() at "/agreement" in Shell {
       <h1>"The agreement"</h1>
       <p>"Each night uses the terms for its date, and keeps them once it's accepted."</p>
     </hgroup>
-    if @me.is_admin {
+    if @me.is_admin and @current.workplace is not none {
       <button class="primary" on.click={@is_adding = true}>"Add terms"</button>
     }
   </header>
-  if @periods.is_empty() { <p class="empty">"No terms have been set yet."</p> }
-  for period in @periods { <PeriodCard period={period}/> }
-  if @is_adding { <NewTermsDialog on.close={@is_adding = false}/> }
+  if @current.workplace is some(place) {
+    if @current.periods.is_empty() {
+      <p class="empty">"No terms have been set yet, so nobody can enter a night."</p>
+    }
+    for i, period in @current.periods {
+      <PeriodCard period={period} currency={place.currency}>
+        if @me.is_admin {
+          <PeriodButtons period={period} is_earliest={i == @current.periods.size - 1}/>
+        }
+      </PeriodCard>
+    }
+    <WorkplaceLine place={place} may_change={@me.is_admin}/>
+  } else if @me.is_admin {
+    <div class="card short-form"><WorkplaceForm saved={none} on.save={}/></div>
+  } else {
+    <p class="empty">"An admin hasn't set up the agreement yet."</p>
+  }
+  if @is_adding {
+    <NewTermsDialog latest={@current.periods.first()?.terms} on.close={@is_adding = false}/>
+  }
 }
 
-view PeriodCard(period: Period) {
-  live terms = period.terms
-
+view PeriodCard(period: Period, currency: Str, children: view()) {
   <article class="card stack period">
-    <h2>"From {words.day_and_year(period.first_night)}"</h2>
-    <dl class="stats">
-      <Stat
-        label="Minimum block"
-        figure={words.length(@terms.minimum_minutes)}
-        detail="However short the call"
-      />
-      <Stat label="Hourly rate" figure="{@terms.hourly_rate}" detail="For all paid time"/>
-      <Stat
-        label="Unbroken rest"
-        figure={words.length(@terms.rest_minutes())}
-        detail={
-          if @terms.earlier_rest_counts {
-            "A full rest before a call counts"
-          } else {
-            "Starts again after every call"
-          }
-        }
-      />
-      <Stat
-        label="Usual start"
-        figure={words.clock_time(@terms.usual_start)}
-        detail="Nobody is due back earlier"
-      />
-    </dl>
+    <div class="row">
+      <h2>"From {words.day_and_year(period.first_night)}"</h2>
+      <div class="row end">children()</div>
+    </div>
+    <TermsFigures agreed={period.terms} currency={currency}/>
   </article>
+}
+
+view TermsFigures(agreed: Terms, currency: Str) {
+  <dl class="stats">
+    <Stat
+      label="Minimum block"
+      figure={words.length(agreed.minimum_minutes)}
+      detail="However short the call"
+    />
+    <Stat
+      label="Hourly rate"
+      figure={money.text(agreed.hourly_rate, currency)}
+      detail="For all paid time"
+    />
+    <Stat
+      label="Unbroken rest"
+      figure={words.length(agreed.rest_minutes())}
+      detail={
+        if agreed.earlier_rest_counts {
+          "A full rest before a call counts"
+        } else {
+          "Starts again after every call"
+        }
+      }
+    />
+    <Stat
+      label="Usual start"
+      figure={words.clock_time(agreed.usual_start)}
+      detail="Nobody is due back earlier"
+    />
+  </dl>
+}
+
+view PeriodButtons(period: Period, is_earliest: Bool) {
+  live decision = calls.deciding_on(period)
+  live name = "the terms from {words.day_and_year(period.first_night)}"
+  var is_editing = false
+
+  <button class="small" aria-label="Edit {@name}" on.click={@is_editing = true}>"Edit"</button>
+  if not is_earliest {
+    <button
+      class="small ghost"
+      aria-label="Remove {@name}"
+      on.click={
+        if await dialog.confirm("Remove {@name}?", accept: "Remove them", is_destructive: true) {
+          await Server.agreement.remove_period(@decision.seen)
+        }
+      }
+    >
+      "Remove"
+    </button>
+  }
+  if @is_editing {
+    <EditTermsDialog period={period} on.close={@is_editing = false}/>
+  }
+}
+
+view WorkplaceLine(place: Workplace, may_change: Bool) {
+  var is_editing = false
+
+  <div class="row">
+    <p class="muted">"Times are in {place.zone}, and pay is in {place.currency}."</p>
+    if may_change {
+      <button class="link" on.click={@is_editing = true}>"Change"</button>
+    }
+  </div>
+  if @is_editing {
+    <dialog.Dialog aria-label="Time zone and currency" on.close={@is_editing = false}>
+      <WorkplaceForm saved={place} on.save={@is_editing = false}/>
+    </dialog.Dialog>
+  }
 }

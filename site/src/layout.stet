@@ -34,3 +34,10 @@ pub view Field(label: Str, ...input) {<div><label>{label} <input .../></label></
 pub view Stat(label: Str, figure: Str, detail: Str) {
   <div><dt>{label}</dt><dd class="figure">{figure}</dd><dd class="detail">{detail}</dd></div>
 }
+
+pub view SaveOrCancel(on.cancel) {
+  <footer>
+    <button type="button" on.click={on.cancel()}>"Cancel"</button>
+    <button class="primary">"Save"</button>
+  </footer>
+}

@@ -3,10 +3,12 @@ import editing { Draft }
 import widgets/dialog
 import ../../share/terms { Terms }
 import ../../src/agreement { Period }
-import ./layout { Field }
+import ./layout { Field, SaveOrCancel }
 
-pub view NewTermsDialog(on.close) {
-  var draft = Draft<Period>.blank()
+// The form starts from the latest terms, since usually only one of them changes.
+pub view NewTermsDialog(latest: Terms?, on.close) {
+  var draft =
+    Draft<Period>.blank().preset((edit new) => if latest is some(agreed) { new.terms.set(agreed) })
 
   <dialog.Dialog aria-label="New terms" on.close={on.close()}>
     <form
@@ -20,10 +22,27 @@ pub view NewTermsDialog(on.close) {
       <h2>"New terms"</h2>
       <Field label="First night" type="date" value={edit @draft.first_night} required/>
       <TermsFields agreed={edit @draft.terms}/>
-      <footer>
-        <button type="button" on.click={on.close()}>"Cancel"</button>
-        <button class="primary">"Save"</button>
-      </footer>
+      <SaveOrCancel on.cancel={on.close()}/>
+    </form>
+  </dialog.Dialog>
+}
+
+pub view EditTermsDialog(period: Period, on.close) {
+  var draft = Draft.of(period.terms)
+
+  <dialog.Dialog aria-label="Correct these terms" on.close={on.close()}>
+    <form
+      edits={edit @draft}
+      key={period.first_night}
+      on.submit={
+        await Server.agreement.change_terms(period.first_night, form)
+        on.close()
+      }
+    >
+      <h2>"Correct these terms"</h2>
+      <p class="muted">"This changes each of their nights that hasn't been accepted."</p>
+      <TermsFields agreed={edit @draft}/>
+      <SaveOrCancel on.cancel={on.close()}/>
     </form>
   </dialog.Dialog>
 }
