@@ -16,3 +16,4 @@ fieldset[name=code] { display: contents }
 .doorway-brand strong { font-size: 1.5rem }
 .short-form { max-width: 28rem }
 .field-pair { display: grid; grid-template-columns: repeat(auto-fit, minmax(9rem, 1fr)); gap: 1rem; align-items: start }
+.person { display: inline-flex; align-items: center; gap: .6rem; font-weight: 500 }

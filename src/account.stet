@@ -10,6 +10,10 @@ pub type UserName = state.UserName
 
 pub fn name_of(db: State, user_id: Str) -> Text { db.names.get(user_id) else "" }
 
+pub fn supervisor_name(db: State, user_id: Str) -> Text? {
+  db.names.get(try db.supervisors.get(user_id))
+}
+
 pub data Me { id: Text, name: Text, is_supervisor: Bool, is_admin: Bool }
 
 export query me(user: User, db: State) -> Me {

@@ -4,6 +4,8 @@
 //
 // Nothing here sets a password or an address, since whoever can do that can sign in as anyone, and
 // read what's private to them. People choose their own passwords, by a link that's mailed to them.
+import calls { Seen }
+import fields
 import server/backend { After, Staff, Tx }
 import server/members
 import server/password_reset
@@ -31,19 +33,32 @@ pub data Person {
   name: Text,
   email: Text,
   role: Role,
+  supervisor_id: Text?,
+  supervisor: Text,
   is_invited: Bool,
   is_disabled: Bool,
+  may_supervise: Bool,
   may_change: Bool,
 }
 
+pub Person is fields.Fields
+
+fn may_supervise(member: members.Member) -> Bool {
+  member.role >= Role.supervisor.rank() and not member.disabled
+}
+
 export query list(staff: Staff) -> List<Person> {
+  db = database.state()
   database.members().list().items.map(member => Person {
     id: member.id,
-    name: account.name_of(database.state(), member.id),
+    name: account.name_of(db, member.id),
     email: member.name,
     role: roles.with_rank(member.role),
+    supervisor_id: db.supervisors.get(member.id),
+    supervisor: account.supervisor_name(db, member.id) else "",
     is_invited: member.invited,
     is_disabled: member.disabled,
+    may_supervise: may_supervise(member),
     may_change: member.role < staff.role
       or (member.role == staff.role and staff.role >= Role.admin.rank() and member.id != staff.id),
   })
@@ -64,6 +79,8 @@ Invitation is backend.Change {
     if @role is not :member { roles.check_at_least(staff.role, :admin) }
     member = password_reset.invite(edit tx, @email, members.as_staff(staff), database)
     members.set_role(edit tx, member.id, @role.rank(), members.as_staff(staff), database)
+    is_newcomer = not db.names.has(member.id) and member.id != staff.id
+    if is_newcomer { db.supervisors.put(member.id, staff.id) }
     db.names.put(member.id, @name)
   }
 }
@@ -72,24 +89,60 @@ Invitation is backend.Change {
 export mutation withdraw(staff: Staff, edit db: State, edit tx: Tx, id: Text) {
   members.withdraw_invitation(edit tx, id, members.as_staff(staff), database)
   db.names.remove(id)
+  db.supervisors.remove(id)
+  stop_supervising(edit db, tx, id)
 }
 
-export mutation set_role(staff: Staff, edit _db: State, edit tx: Tx, id: Text, role: Role) {
+export mutation set_role(staff: Staff, edit db: State, edit tx: Tx, id: Text, role: Role) {
   roles.check_at_least(staff.role, :admin)
   members.set_role(edit tx, id, role.rank(), members.as_staff(staff), database)
+  if role is :member { stop_supervising(edit db, tx, id) }
 }
 
 // For someone who has left. They're signed out and can't sign in, and their rows stay.
 export mutation set_disabled(
   staff: Staff,
-  edit _db: State,
+  edit db: State,
   edit tx: Tx,
   id: Text,
   is_disabled: Bool,
 ) {
   if is_disabled {
     members.disable(edit tx, id, members.as_staff(staff), database)
+    stop_supervising(edit db, tx, id)
   } else {
     members.enable(edit tx, id, members.as_staff(staff), database)
+  }
+}
+
+export mutation set_supervisor(
+  _: Staff,
+  edit db: State,
+  edit tx: Tx,
+  id: Text,
+  seen: Seen<Text?>,
+  supervisor_id: Text?,
+) {
+  roles.check_at_least(tx.role, :admin)
+  if not db.names.has(id) {
+    fail calls.not_found("That person's invitation has been withdrawn.")
+  }
+
+  seen.check_unchanged(db.supervisors.get(id))
+  chosen = supervisor_id else return db.supervisors.remove(id)
+  if chosen == id { fail calls.invalid("Nobody can be their own supervisor.") }
+  if tx.members.get(chosen).map(may_supervise) != true {
+    fail calls.invalid("That person isn't a supervisor.")
+  }
+
+  db.supervisors.put(id, chosen)
+}
+
+// Leaves their people with no supervisor, so that the People screen shows who needs a new one. Only
+// an admin can demote, disable or withdraw someone who has any.
+fn stop_supervising(edit db: State, tx: Tx, supervisor_id: Str) {
+  if tx.role < Role.admin.rank() { return }
+  for id in db.supervisors.all().keys() {
+    if db.supervisors.get(id) == supervisor_id { db.supervisors.remove(id) }
   }
 }

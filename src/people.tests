@@ -23,6 +23,7 @@ test "an admin invites a supervisor, demotes them, and disables them" with scena
   play(() => {
     (office, since) = (signed_in("admin").open_tab("/account"), checkpoint())
     office.click("People")
+    office.click("Invite someone")
     office.type("Their name", "ann")
     office.type("Their email", "ann@example.com")
     office.type("Their role", "supervisor")
@@ -31,9 +32,11 @@ test "an admin invites a supervisor, demotes them, and disables them" with scena
 
     ann = signed_in("ann")
     expect ann.send(Server.people.list()).size == 2
-    office.click("Make ann@example.com member")
+    office.click("Change ann@example.com")
+    office.click("Make member")
     expect ann.send(Server.people.list()) fails e and e.kind is :forbidden
-    office.click("Disable ann@example.com")
+    office.click("Change ann@example.com")
+    office.click("Disable")
     expect ann.send(Server.people.list()) fails e and e.kind is :signed_out
   })
 }
@@ -55,5 +58,42 @@ test "an admin can disable another, even the first, but not themselves" with sce
     ann.send(Server.people.set_disabled(id_of(ann, "admin"), true))
     expect first.send(Server.people.list()) fails e and e.kind is :signed_out
     expect ann.send(Server.people.set_disabled(ann_id, true)) fails e and e.kind is :forbidden
+  })
+}
+
+fn supervisors_listed(admin: TestClient) -> List<Text> {
+  admin.send(Server.people.list()).map(person => "{person.name}: {person.supervisor}").sorted()
+}
+
+test "a person is supervised by their inviter, and then by whoever an admin chooses"
+    with scenarios, test_tabs {
+  play(() => {
+    (admin, _, (_, sue_id)) = (signed_in("admin"), invited("ann"), invited("sue", :supervisor))
+    expect supervisors_listed(admin) == ["Admin: ", "ann: Admin", "sue: Admin"]
+    tab = admin.open_tab("/people")
+    tab.click("Change ann@example.com")
+    tab.click("Choose their supervisor")
+    tab.type("Their supervisor", "sue (sue@example.com)")
+    tab.click("Save")
+    expect supervisors_listed(admin) == ["Admin: ", "ann: sue", "sue: Admin"]
+
+    admin.send(
+      each(Server.people.set_role(sue_id, :member), Server.people.set_disabled(sue_id, true))
+    )
+    expect supervisors_listed(admin) == ["Admin: ", "ann: ", "sue: Admin"]
+  })
+}
+
+test "only an admin chooses a supervisor, who has to be one, and someone else" with scenarios {
+  play(() => {
+    (admin, (_, ann_id), (sue, sue_id)) =
+      (signed_in("admin"), invited("ann"), invited("sue", :supervisor))
+    seen = Seen.of(some(id_of(admin, "admin")))
+    expect sue.send(Server.people.set_supervisor(ann_id, seen, sue_id)) fails e
+      and e.kind is :forbidden
+    expect admin.send(Server.people.set_supervisor(sue_id, seen, sue_id)) fails e
+      and e.message == "Nobody can be their own supervisor."
+    expect admin.send(Server.people.set_supervisor(sue_id, seen, ann_id)) fails e
+      and e.message == "That person isn't a supervisor."
   })
 }

@@ -14,6 +14,8 @@ pub type UserName = Text
 pub type State {
   // By user id. Show these to others, and not email addresses.
   pub names: store.Table<Text, UserName> = store.Table(),
+  // Each person's supervisor, by their ids.
+  pub supervisors: store.Table<Text, Text> = store.Table(),
   pub workplace: Workplace? = none,
   // By the first night that they apply to.
   pub agreed_terms: store.Table<time.Date, Terms> = store.Table(),
@@ -40,12 +42,25 @@ pub State is saved_state.Stored {
   // This runs after every change, and if a rule is broken, nothing is saved. Each `proved require`
   // has the prover show that no mutation can break that rule.
   fn rules(before: State, after: State, edit tx: saved_state.Tx) {
-    State { names, workplace: _, agreed_terms } = after
+    State { names, supervisors, workplace: _, agreed_terms } = after
     is_admin = tx.role >= Role.admin.rank()
     is_supervisor = tx.role >= Role.supervisor.rank()
 
     only_own_name = names.all_changes(before.names, (id, _, _) => id == tx.user_id)
     tx.guard_rule("only a supervisor sets someone else's name", only_own_name or is_supervisor)
+
+    // Someone has no name before they're invited, or after that's withdrawn.
+    only_invitees = supervisors.all_changes(before.supervisors, (id, _, _) => {
+      not before.names.has(id) or not names.has(id)
+    })
+
+    kept_supervisors =
+      tx.keeps_rule("only an admin changes someone's supervisor", is_admin or only_invitees)
+    proved require kept_supervisors
+
+    not_their_own = supervisors.all_changes(before.supervisors, (id, _, chosen) => chosen != id)
+    kept_not_their_own = tx.keeps_rule("nobody is their own supervisor", not_their_own)
+    proved require kept_not_their_own
 
     is_as_agreed = after.workplace == before.workplace
       and agreed_terms.all_changes(before.agreed_terms, (_, _, _) => false)

@@ -24,3 +24,13 @@ test "only an admin changes the agreement" (role: Role) {
   tokyo = Workplace { zone: "Asia/Tokyo", currency: "JPY" }
   expect allows(State {}, "ann", role, db => { db.workplace = tokyo }) == (role is :admin)
 }
+
+test "only an admin changes someone's supervisor, and never to that person" {
+  var before = State {}
+  before.names.put("ann", "Ann")
+  before.supervisors.put("ann", "sue")
+  expect allows(before, "al", :admin, db => db.supervisors.put("ann", "sam"))
+  expect not allows(before, "al", :admin, db => db.supervisors.put("ann", "ann"))
+  expect not allows(before, "sam", :supervisor, db => db.supervisors.put("ann", "sam"))
+  expect not allows(before, "ann", :member, db => db.supervisors.remove("ann"))
+}

@@ -35,9 +35,9 @@ pub view Stat(label: Str, figure: Str, detail: Str) {
   <div><dt>{label}</dt><dd class="figure">{figure}</dd><dd class="detail">{detail}</dd></div>
 }
 
-pub view SaveOrCancel(on.cancel) {
+pub view SaveOrCancel(label: Str = "Save", on.cancel) {
   <footer>
     <button type="button" on.click={on.cancel()}>"Cancel"</button>
-    <button class="primary">"Save"</button>
+    <button class="primary">{label}</button>
   </footer>
 }
