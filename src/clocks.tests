@@ -1,0 +1,70 @@
+import tzdata
+import ../share/entries { Entry, Note }
+
+pub fn day(text: Str) -> time.Date { time.Date.parse(text) else panic("that isn't a date") }
+
+pub fn at(text: Str) -> time.TimeOfDay {
+  time.TimeOfDay.parse(text) else panic("that isn't a time")
+}
+
+pub fn entry(start: Str, end: Str, note: Note = "") -> Entry {
+  Entry { start: at(start), end: at(end), note }
+}
+
+pub fn zone_named(name: Str) -> Zone { tzdata.load(name) else panic("that isn't a zone") }
+
+fn london(date: Str) -> NightClock { for_night(zone_named("Europe/London"), day(date)) }
+
+fn described(start: Str, end: Str) -> Text {
+  clock = london("2027-02-28")
+  work = entry(start, end).work(clock)
+  "{clock.label_with_day(work.from)} to {clock.label_with_day(work.to)}"
+}
+
+test "a night runs from noon to noon, and a callout may cross midnight or its end" {
+  expect described("12:00", "12:01") == "Sun 12:00 to Sun 12:01"
+  expect described("23:40", "00:20") == "Sun 23:40 to Mon 00:20"
+  expect described("02:00", "02:30") == "Mon 02:00 to Mon 02:30"
+  expect described("11:59", "13:00") == "Mon 11:59 to Mon 13:00"
+}
+
+test "times that are equal or swapped are refused" {
+  expect described("02:10", "02:10") fails e and e.message.contains("at least a minute")
+  expect described("02:30", "02:10") fails e and e.message.contains("over 16 hours")
+  expect described("18:00", "10:00") == "Sun 18:00 to Mon 10:00"
+  expect described("18:00", "10:01") fails _
+}
+
+test "the hour that the clocks skip isn't worked" {
+  spring = london("2027-03-27")
+  expect entry("00:30", "02:30").work(spring).minutes() == 60
+  expect each(entry("01:30", "02:30"), entry("00:30", "01:30")).work(spring) fails e
+    and e.message.contains("skipped that time")
+}
+
+test "the hour that the clocks repeat can be worked twice" {
+  autumn = london("2026-10-24")
+  expect entry("00:30", "02:30").work(autumn).minutes() == 180
+  expect entry("01:50", "01:10").work(autumn).minutes() == 20
+  expect entry("01:10", "01:20").work(autumn).minutes() == 10
+  expect Entry { ..entry("01:10", "01:20"), ends_second_time: true }.work(autumn).minutes() == 70
+  expect Entry { ..entry("01:10", "01:20"), starts_second_time: true }.work(autumn).minutes() == 10
+  expect Entry { ..entry("01:10", "02:00"), starts_second_time: true }.work(autumn).minutes() == 50
+}
+
+test "a callout that's opened in the form and saved again is unchanged" {
+  clock = london(each("2027-02-28", "2027-03-27", "2026-10-23", "2026-10-24"))
+  opens = entry("12:00", "12:01").work(clock).from
+  for from in opens..clock.next_day_at(at("12:00")) by 20 {
+    for minutes in 20..=960 by 20 {
+      work = spans.Span { from, to: from + minutes }
+      expect Entry.of(work, "", clock).work(clock) == work
+    }
+  }
+}
+
+test "the night that's under way changes at noon where the team is" {
+  noon_in_auckland = day("2027-02-28").start_of_day() + 23h
+  expect current(zone_named("Pacific/Auckland"), noon_in_auckland - 1s).date == day("2027-02-28")
+  expect current(zone_named("Pacific/Auckland"), noon_in_auckland).date == day("2027-03-01")
+}
