@@ -1,0 +1,121 @@
+// Works out pay and rest across one person's nights, since a block or a rest can run on into the
+// next one. These functions take the nights in order of date.
+import ../share/night_clock { NightClock }
+import ../share/spans { Minute, Span }
+import ../share/terms { Money, Terms }
+import ./night { Night }
+import ./pay { Unpaid }
+import ./rest
+
+// `terms` are the award's if it has one, and otherwise the agreement's for its date.
+pub data DatedNight { clock: NightClock, terms: Terms, saved: Night }
+
+// Returns each night's paid blocks.
+pub fn blocks_by_night(nights: [DatedNight]) -> List<List<Span>> {
+  claim result.size == nights.size
+
+  // An accepted night keeps its blocks, and any other shares no minute with any of the rest.
+  claim every i in 0..nights.size {
+    if nights[i].saved.award is some(award) { result[i] == award.blocks }
+  }
+
+  claim are_in_order(result, nights)
+
+  var paid = List<List<Span>>(), paid_until = Int.min_value()
+  for at, dated in nights {
+    invariant paid.size == at and are_in_order(paid, nights)
+    invariant every i in 0..at {
+      every block in paid[i] { block.to <= paid_until }
+    }
+
+    invariant every i in 0..at {
+      if nights[i].saved.award is some(award) {
+        paid[i] == award.blocks
+      } else {
+        every later in i + 1..nights.size {
+          come_before(paid[i], nights[later].saved.awarded_blocks())
+        }
+      }
+    }
+
+    blocks = dated.saved.award?.blocks else {
+      unpaid = Unpaid { from: paid_until, to: next_awarded_minute(nights, at) }
+      pay.blocks(dated.saved.callout_work(), dated.terms.minimum_minutes, unpaid)
+    }
+
+    paid_until = max(paid_until, blocks.map(block => block.to).max() else paid_until)
+    paid.push(blocks)
+  }
+
+  paid
+}
+
+spec fn come_before(blocks: [Span], others: [Span]) -> Bool {
+  every block in blocks {
+    every other in others { block.to <= other.from }
+  }
+}
+
+// `State.invariants` covers two nights that are both accepted.
+spec fn are_in_order(paid: [List<Span>], nights: [DatedNight]) -> Bool {
+  every later in 0..min(paid.size, nights.size) {
+    every i in 0..later {
+      if nights[i].saved.award is none or nights[later].saved.award is none {
+        come_before(paid[i], paid[later])
+      }
+    }
+  }
+}
+
+// Returns the first minute that's paid by an accepted night after the one at `position`.
+pub fn next_awarded_minute(nights: [DatedNight], position: Size) -> Minute {
+  claim every later in position + 1..nights.size {
+    every block in nights[later].saved.awarded_blocks() { result <= block.from }
+  }
+
+  var first = Int.max_value()
+  for later in position + 1..nights.size {
+    first =
+      min(first, nights[later].saved.awarded_blocks().map(block => block.from).min() else first)
+  }
+
+  first
+}
+
+pub fn DatedNight.pay_for(self, blocks: [Span]) -> Money {
+  pay.amount(spans.total_minutes(blocks), @terms.hourly_rate)
+}
+
+pub data Recovery { rest: Span, usual_start: Minute, due_back: Minute }
+
+// Returns the rest that follows this night, or none if it had no work.
+pub fn DatedNight.recovery(self, nights: [DatedNight]) -> Recovery? {
+  claim (result is none) == (@saved.callouts.is_empty() and @saved.day_ended is none)
+
+  // Nobody is due back until they've had the agreed rest, unbroken by a callout on any night.
+  claim if result is some(found) {
+    found.rest.to - found.rest.from == @terms.rest_minutes()
+      and found.due_back == max(found.rest.to, found.usual_start)
+      and every dated in nights {
+        every callout in dated.saved.callouts {
+          callout.work.to <= found.rest.from or found.rest.to <= callout.work.from
+        }
+      }
+  }
+
+  // Unless the terms say otherwise, that rest comes after all of this night's callouts.
+  claim if result is some(found) and not @terms.earlier_rest_counts {
+    every callout in @saved.callouts { callout.work.to <= found.rest.from }
+  }
+
+  work = nights.flat_map(dated => dated.saved.all_work())
+  unbroken = rest.first_unbroken(work, try @earliest_rest(), @terms.rest_minutes())
+  usual_start = @clock.next_day_at(@terms.usual_start)
+  Recovery { rest: unbroken, usual_start, due_back: max(unbroken.to, usual_start) }
+}
+
+// If they haven't said when their day ended, the time before a callout isn't known to be rest.
+fn DatedNight.earliest_rest(self) -> Minute? {
+  if @terms.earlier_rest_counts and @saved.day_ended is some(end) { return end }
+  @saved.all_work().map(job => job.to).max()
+}

@@ -1,0 +1,67 @@
+import ./clocks { at, day, entry, zone_named }
+import ./night { Award, Callout }
+
+// Makes a night in London from callouts such as "23:40-00:20".
+fn night_of(date: Str, calls: [Text]) -> DatedNight {
+  clock = clocks.for_night(zone_named("Europe/London"), day(date))
+  callouts = calls.map(call => Callout { id: 0, work: entry(call[..5], call[6..]).work(clock) })
+  DatedNight { clock, terms: Terms { hourly_rate: 30 }, saved: Night { callouts } }
+}
+
+fn accepted(take dated: DatedNight) -> DatedNight {
+  dated.saved.award = Award { terms: dated.terms, blocks: blocks_by_night([copy dated])[0] }
+  dated
+}
+
+fn paid_minutes(nights: [DatedNight]) -> List<Int> {
+  blocks_by_night(nights).map(blocks => spans.total_minutes(blocks))
+}
+
+// Describes the first night's rest.
+fn rest_of(nights: [DatedNight]) -> Text {
+  (clock, found) = (nights[0].clock, nights[0].recovery(nights) else return "none")
+  "rested {clock.label_with_day(found.rest.to)}, due {clock.label_with_day(found.due_back)}"
+}
+
+test "a block that runs past noon covers the next night's first calls" {
+  saturday = night_of("2027-02-27", ["11:30-11:40"])
+  expect paid_minutes([copy saturday, night_of("2027-02-28", ["12:30-12:40"])]) == [120, 0]
+  expect paid_minutes([copy saturday, night_of("2027-02-28", ["13:00-13:45"])]) == [120, 15]
+  expect paid_minutes([saturday, night_of("2027-02-28", ["13:30-13:45"])]) == [120, 120]
+}
+
+test "a block stops where the pay of an accepted night begins" {
+  sunday = accepted(night_of("2027-02-28", ["12:30-12:40"]))
+  expect paid_minutes([night_of("2027-02-27", ["11:30-11:40"]), sunday]) == [60, 120]
+}
+
+test "rest runs from the end of the work, however long its paid block is" {
+  var sunday = night_of("2027-02-28", ["02:00-02:10"])
+  sunday.terms.minimum_minutes = each(1, 120, 720)
+  expect rest_of([sunday]) == "rested Mon 13:10, due Mon 13:10"
+}
+
+test "someone who is rested early is due at the usual time" {
+  expect rest_of([night_of("2027-02-28", ["19:00-19:30"])]) == "rested Mon 06:30, due Mon 08:00"
+  expect rest_of([night_of("2027-02-28", [])]) == "none"
+}
+
+test "a rest before a callout counts only if that's agreed, and the day's end is known" {
+  var sunday = night_of("2027-02-28", ["05:00-05:30"])
+  sunday.terms.earlier_rest_counts = true
+  expect rest_of([copy sunday]) == "rested Mon 16:30, due Mon 16:30"
+  sunday.saved.day_ended = sunday.clock.reading_of(at("17:00"))
+  expect rest_of([copy sunday]) == "rested Mon 04:00, due Mon 08:00"
+  sunday.terms.earlier_rest_counts = false
+  expect rest_of([sunday]) == "rested Mon 16:30, due Mon 16:30"
+}
+
+test "a callout after noon breaks the rest from the night before" {
+  nights = [night_of("2027-02-27", ["03:00-03:30"]), night_of("2027-02-28", ["13:00-13:10"])]
+  expect rest_of(nights) == "rested Mon 00:10, due Mon 00:10"
+}
+
+test "a rest has its full length when the clocks change" {
+  expect rest_of([night_of("2027-03-27", ["23:00-23:30"])]) == "rested Sun 11:30, due Sun 11:30"
+  expect rest_of([night_of("2026-10-24", ["23:00-23:30"])]) == "rested Sun 09:30, due Sun 09:30"
+}
