@@ -2,7 +2,12 @@
 // themselves.
 import calls
 import server/backend { User }
+import server/private_rows { Private }
+import ./agreement
+import ./night { Night, Party }
+import ./reckoning { DatedNight }
 import ./roles { Role }
+import ./state { State }
 
 pub fn is_admin(user: User) -> Bool { user.role >= Role.admin.rank() }
 pub fn is_supervisor(user: User) -> Bool { user.role >= Role.supervisor.rank() }
@@ -11,4 +16,31 @@ pub fn check_may_change_agreement(user: User) {
   if not is_admin(user) {
     fail calls.forbidden("Only an admin can change the agreement.")
   }
+}
+
+// This refuses in the same way whether or not there's anything to see.
+pub fn party(db: State, user: User, person_id: Str) -> Party {
+  db.party(user.id, user.role, person_id) else fail calls.not_found(
+    "A claim is seen only by the person who made it and their supervisor."
+  )
+}
+
+// This is the only way for a query or a mutation to look inside a saved night.
+pub fn read_night(db: State, user: User, stored: Private<Night>) -> Night? {
+  claim (result is not none)
+    == (stored.owner == user.id
+      or (db.supervisors.get(stored.owner) == user.id and is_supervisor(user)))
+
+  _ = try db.party(user.id, user.role, stored.owner)
+  stored.read(private_rows.read_as(stored.owner))
+}
+
+// Returns a person's nights in order of date.
+pub fn nights_of(db: State, user: User, person_id: Str) -> List<DatedNight> {
+  _ = party(db, user, person_id)
+  team_zone = agreement.team_zone(db) else return []
+  db.nights.all().under(person_id).map(row => {
+    saved = read_night(db, user, row.value()) else panic("a night is saved under its owner")
+    agreement.apply_to(db, team_zone, row.key().1, saved) else panic("a saved night has terms")
+  })
 }

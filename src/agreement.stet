@@ -2,10 +2,14 @@
 import calls { Edit, Seen }
 import time
 import tzdata
+import zone { Zone }
 import server/backend { User }
 import ../share/terms { Terms }
 import ../share/workplace { Workplace }
 import ./access
+import ./clocks
+import ./night { Night }
+import ./reckoning { DatedNight }
 import ./state { State }
 
 // These terms apply until the next period's first night.
@@ -32,6 +36,10 @@ export mutation set_workplace(
   access.check_may_change_agreement(user)
   seen.check_unchanged(db.workplace)
   if tzdata.load(chosen.zone) is none { fail calls.invalid("Choose a time zone from the list.") }
+
+  if chosen != db.workplace and db.nights.size() > 0 {
+    fail calls.invalid("These can't be changed now, since nights have been entered with them.")
+  }
 
   db.workplace = chosen
 }
@@ -73,4 +81,15 @@ export mutation remove_period(user: User, edit db: State, seen: Seen<Period>) {
 
 fn saved_terms(db: State, first_night: time.Date) -> Terms {
   db.agreed_terms.get(first_night) else fail calls.not_found("Those terms have been removed.")
+}
+
+pub fn team_zone(db: State) -> Zone? { tzdata.load((try db.workplace).zone) }
+
+pub fn currency(db: State) -> Text { db.workplace?.currency else "" }
+
+// Gives a night its clock and its terms, or returns none if it's from before the first terms.
+pub fn apply_to(db: State, clocks_zone: Zone, date: time.Date, take saved: Night) -> DatedNight? {
+  in_force = db.agreed_terms.all().through(date).reversed().limit(1).values()
+  agreed = saved.award?.terms else try in_force.first()
+  DatedNight { clock: clocks.for_night(clocks_zone, date), terms: agreed, saved }
 }

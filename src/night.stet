@@ -1,10 +1,16 @@
 // One person's night, as it's saved.
-import ../share/entries { Note }
+import ../share/entries { Entry, Note }
+import ../share/night_clock { NightClock }
 import ../share/spans { Minute, Span }
 import ../share/terms { Terms }
 
+// The two people who have anything to do with a night.
+pub type Party = claimant | supervisor
+
 // An id is unique within its night.
 pub data Callout { id: Int, work: Span, note: Note = "" }
+
+pub fn Callout.entry(self, clock: NightClock) -> Entry { Entry.of(@work, @note, clock) }
 
 // What a supervisor accepted. It's saved, so that later terms or callouts can't change it.
 pub data Award { terms: Terms, blocks: List<Span> }

@@ -1,10 +1,12 @@
 // What the server saves, and the rules that every change has to follow.
 import time
 import server/members
+import server/private_rows { Private }
 import server/saved_state
 import server/store
 import ../share/terms { Terms }
 import ../share/workplace { Workplace }
+import ./night { Night, Party }
 import ./roles { Role }
 
 // A form shows the message that follows each `where`.
@@ -19,6 +21,8 @@ pub type State {
   pub workplace: Workplace? = none,
   // By the first night that they apply to.
   pub agreed_terms: store.Table<time.Date, Terms> = store.Table(),
+  // By person and date.
+  pub nights: store.Table<(Text, time.Date), Private<Night>> = store.Table(),
 }
 
 pub State is store.Tables
@@ -42,7 +46,7 @@ pub State is saved_state.Stored {
   // This runs after every change, and if a rule is broken, nothing is saved. Each `proved require`
   // has the prover show that no mutation can break that rule.
   fn rules(before: State, after: State, edit tx: saved_state.Tx) {
-    State { names, supervisors, workplace: _, agreed_terms } = after
+    State { names, supervisors, workplace: _, agreed_terms, nights } = after
     is_admin = tx.role >= Role.admin.rank()
     is_supervisor = tx.role >= Role.supervisor.rank()
 
@@ -66,5 +70,34 @@ pub State is saved_state.Stored {
       and agreed_terms.all_changes(before.agreed_terms, (_, _, _) => false)
     kept_agreement = tx.keeps_rule("only an admin changes the agreement", is_admin or is_as_agreed)
     proved require kept_agreement
+
+    only_own_nights = nights.all_changes(before.nights, (key, _, _) => key.0 == tx.user_id)
+    tx.guard_rule("a person changes only their own nights", only_own_nights)
+  }
+}
+
+// Returns what a user is to this person's nights, if anything.
+pub fn State.party(self, user_id: Str, rank: Int, person_id: Str) -> Party? {
+  // The rules and the mutations both call this, so only these claims would notice a mistake in it.
+  claim (result == :claimant) == (user_id == person_id)
+  claim (result == :supervisor)
+    == (user_id != person_id
+      and rank > Role.member.rank()
+      and @supervisors.get(person_id) == user_id)
+
+  if user_id == person_id { return :claimant }
+  if rank >= Role.supervisor.rank() and @supervisors.get(person_id) == user_id {
+    return :supervisor
+  }
+
+  none
+}
+
+// A night with nothing in it isn't kept.
+pub fn State.save_night(edit self, person_id: Str, date: time.Date, take saved: Night) {
+  if saved == Night {} {
+    @nights.remove((person_id, date))
+  } else {
+    @nights.put((person_id, date), Private(person_id, saved))
   }
 }

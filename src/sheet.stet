@@ -1,0 +1,76 @@
+// One night's claim, as its claimant and their supervisor see it.
+import time
+import server/backend { Now, User }
+import ../share/entries { Entry }
+import ../share/night_clock { NightClock }
+import ../share/spans { Minute, Span }
+import ../share/terms { Money, Terms }
+import ./access
+import ./account
+import ./agreement
+import ./diary
+import ./reckoning { DatedNight, Recovery }
+import ./state { State }
+
+// `paid_minutes` is what this callout adds to those that began before it.
+pub data Line { key id: Int, entry: Entry, work: Span, opens_block: Bool, paid_minutes: Int }
+
+pub data Sheet {
+  person: Text,
+  supervisor: Text?,
+  is_own: Bool,
+  clock: NightClock,
+  terms: Terms,
+  currency: Text,
+  lines: List<Line>,
+  day_ended: Minute?,
+  blocks: List<Span>,
+  amount: Money,
+  recovery: Recovery?,
+}
+
+export query of_night(user: User, db: State, now: Now, person_id: Text, date: time.Date) -> Sheet {
+  party = access.party(db, user, person_id)
+  opened = diary.open(db, user, person_id, date, now)
+  (dated, blocks) = (opened.night(), opened.blocks())
+  Sheet {
+    person: account.name_of(db, person_id),
+    supervisor: account.supervisor_name(db, person_id),
+    is_own: party is :claimant,
+    clock: dated.clock,
+    terms: dated.terms,
+    currency: agreement.currency(db),
+    lines: lines_of(dated, blocks),
+    day_ended: dated.saved.day_ended,
+    blocks,
+    amount: dated.pay_for(blocks),
+    recovery: dated.recovery(opened.nights),
+  }
+}
+
+// Shares out the blocks among the callouts that earned them.
+fn lines_of(dated: DatedNight, blocks: [Span]) -> List<Line> {
+  var lines = List<Line>(), shared_until = Int.min_value()
+  for callout in dated.saved.callouts.sorted_by(it => (it.work.from, it.work.to)) {
+    work = callout.work
+    opens_block = work.from >= shared_until and blocks.any(block => block.from == work.from)
+    reach = if opens_block {
+      max(work.to, work.from + dated.terms.minimum_minutes)
+    } else {
+      work.to
+    }
+
+    paid_minutes = blocks.sum(block => max(0, min(block.to, reach) - max(block.from, shared_until)))
+    lines.push(Line {
+      id: callout.id,
+      entry: callout.entry(dated.clock),
+      work,
+      opens_block,
+      paid_minutes,
+    })
+
+    shared_until = max(shared_until, reach)
+  }
+
+  lines
+}

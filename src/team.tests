@@ -1,0 +1,42 @@
+// The team that most scenes start with. A scene begins on Monday 2027-03-01, just after 09:00.
+import calls { Seen }
+import time
+import server/scenarios { TestClient }
+import ./account { signed_in }
+import ./agreement { agree }
+import ./callouts
+import ./clocks { entry }
+import ./main { play }
+import ./people { invited }
+import ./sheet { Sheet }
+
+pub const saturday = time.Date { year: 2027, month: 2, day: 27 }
+pub const last_night = time.Date { year: 2027, month: 2, day: 28 }
+
+// Sue supervises Ann, and the admin supervises Sue.
+pub data Team { admin: TestClient, ann: TestClient, ann_id: Text, sue: TestClient, sue_id: Text }
+
+pub fn with_team(scene: fn(Team)) { play(() => scene(new_team())) }
+
+pub fn new_team() -> Team {
+  (admin, (ann, ann_id), (sue, sue_id)) =
+    (signed_in("admin"), invited("ann"), invited("sue", :supervisor))
+  agree(admin)
+  assign(admin, ann_id, sue_id)
+  Team { admin, ann, ann_id, sue, sue_id }
+}
+
+pub fn assign(admin: TestClient, person_id: Str, supervisor_id: Text?) {
+  before = admin.send(Server.people.list()).first_where(it => it.id == person_id)?.supervisor_id
+  admin.send(Server.people.set_supervisor(person_id, Seen.of(before), supervisor_id))
+}
+
+// Ann enters a callout.
+pub fn Team.call_out(self, start: Str, end: Str, date: time.Date = last_night) {
+  @ann.send(Server.callouts.add(date, entry(start, end)))
+}
+
+// Ann's sheet, as she sees it.
+pub fn Team.sheet(self, date: time.Date = last_night) -> Sheet {
+  @ann.send(Server.sheet.of_night(@ann_id, date))
+}
