@@ -1,7 +1,7 @@
 // What the team's clocks show around one night. The server makes this from the time zone and sends
 // it to the page, so that they agree wherever the reader is.
 import time
-import ./spans { Minute }
+import ./spans { Minute, Span }
 import ./words
 
 pub const minutes_a_day = 24 * 60
@@ -68,3 +68,5 @@ pub fn NightClock.label(self, minute: Minute) -> Text { words.clock_time(@time_a
 pub fn NightClock.label_with_day(self, minute: Minute) -> Text {
   "{words.weekday(@date_at(minute))} {@label(minute)}"
 }
+
+pub fn NightClock.span_label(self, span: Span) -> Text { "{@label(span.from)}–{@label(span.to)}" }

@@ -17,3 +17,28 @@ fieldset[name=code] { display: contents }
 .short-form { max-width: 28rem }
 .field-pair { display: grid; grid-template-columns: repeat(auto-fit, minmax(9rem, 1fr)); gap: 1rem; align-items: start }
 .person { display: inline-flex; align-items: center; gap: .6rem; font-weight: 500 }
+.card h2 { font-size: 1.05rem }
+
+/* A night's sheet. */
+.audience { display: flex; align-items: center; gap: .4rem }
+.sheet-columns { display: grid; grid-template-columns: minmax(0, 3fr) minmax(0, 2fr); gap: 1rem; align-items: start }
+.sums, .callouts { list-style: none; padding: 0; margin: 0 }
+.sums li { display: flex; justify-content: space-between; padding-block: .45rem; border-top: 1px solid var(--border); font-variant-numeric: tabular-nums }
+.callouts > li { display: grid; grid-template-columns: auto minmax(0, 1fr) auto auto; gap: .1rem .75rem; align-items: center; padding-block: .65rem; border-top: 1px solid var(--border) }
+.callouts .note { grid-column: 2 / 4; overflow-wrap: anywhere }
+.callout-buttons { grid-area: 1 / 4; display: flex }
+.callout-number { display: grid; place-items: center; width: 1.5rem; height: 1.5rem; border-radius: 50%; background: #fbbf4d; color: #2b1c00; font-size: .8rem; font-weight: 700 }
+.new-callout { padding: 1rem; border-radius: var(--radius); background: var(--muted) }
+.time-field { position: relative; display: grid; gap: .4rem }
+.time-field > .link { position: absolute; top: 0; inset-inline-end: 0; font-size: .85rem }
+.day-end { display: grid; grid-template-columns: 1fr auto; gap: .5rem; align-items: end }
+.day-end .form-error { grid-column: 1 / -1 }
+
+@media (max-width: 52rem) {
+  .sheet-columns { grid-template-columns: minmax(0, 1fr) }
+  .callouts .effect { grid-column: 2 / 4; justify-self: start }
+}
+
+@media print {
+  .new-callout, .callout-buttons { display: none }
+}

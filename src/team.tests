@@ -40,3 +40,5 @@ pub fn Team.call_out(self, start: Str, end: Str, date: time.Date = last_night) {
 pub fn Team.sheet(self, date: time.Date = last_night) -> Sheet {
   @ann.send(Server.sheet.of_night(@ann_id, date))
 }
+
+pub fn Team.address(self, date: time.Date = last_night) -> Text { "/nights/{@ann_id}/{date}" }

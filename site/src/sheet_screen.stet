@@ -1,0 +1,41 @@
+// One night's claim.
+import icons { Icon }
+import time
+import ../../share/words
+import ../../src/sheet { Sheet }
+import ./callout_list { Callouts }
+import ./shell { Shell }
+import ./workings { Figures, PayWorkings, RestWorkings }
+
+view SheetScreen(person_id: Text, date: time.Date) at "/nights/{person_id}/{date}" in Shell {
+  live night = await Server.sheet.of_night(person_id, date)
+
+  <title>"Night of {words.day(date)}"</title>
+  <header>
+    <hgroup>
+      <h1>"Night of {words.day_and_year(date)}"</h1>
+      <Audience night={@night}/>
+    </hgroup>
+  </header>
+  if not @night.lines.is_empty() { <Figures night={@night}/> }
+  <div class="sheet-columns">
+    <Callouts night={@night}/>
+    <div class="stack">
+      <PayWorkings night={@night}/>
+      <RestWorkings night={@night}/>
+    </div>
+  </div>
+}
+
+view Audience(night: Sheet) {
+  <p class="audience">
+    <Icon name={icons.lock}/>
+    if not night.is_own {
+      <span><strong>{night.person}</strong>"'s claim, which only the two of you see"</span>
+    } else if night.supervisor is some(name) {
+      "Only you and {name} see this claim"
+    } else {
+      "Only you see this claim, until an admin gives you a supervisor"
+    }
+  </p>
+}

@@ -1,0 +1,93 @@
+// A night's totals, and how they were worked out.
+import editing { Draft }
+import widgets/toasts
+import ../../share/spans
+import ../../share/words
+import ../../src/callouts
+import ../../src/sheet { Sheet }
+import ./layout { Field, Stat }
+import ./money
+
+pub view Figures(night: Sheet) {
+  <dl class="stats">
+    <Stat
+      label="Pay"
+      figure={money.text(night.amount, night.currency)}
+      detail="At {money.text(night.terms.hourly_rate, night.currency)} an hour"
+    />
+    <Stat
+      label="Paid time"
+      figure={words.length(spans.total_minutes(night.blocks))}
+      detail="{night.lines.size.with_noun("callout", "callouts")} in {night.blocks.size.with_noun("block", "blocks")}"
+    />
+    if night.recovery is some(recovery) {
+      delay = recovery.due_back - recovery.usual_start
+      <Stat
+        label="Rest complete"
+        figure={night.clock.label_with_day(recovery.rest.to)}
+        detail="{words.length(recovery.rest.minutes())} from {night.clock.label_with_day(recovery.rest.from)}"
+      />
+      <Stat
+        label="Due back"
+        figure={night.clock.label_with_day(recovery.due_back)}
+        detail={
+          if delay > 0 { "{words.length(delay)} later than usual" } else { "At the usual time" }
+        }
+      />
+    }
+  </dl>
+}
+
+pub view PayWorkings(night: Sheet) {
+  <article class="card stack">
+    <h2>"Paid blocks"</h2>
+    <p class="muted">
+      "A callout earns at least {words.length(night.terms.minimum_minutes)}. A call that begins in that time adds only what runs past its end."
+    </p>
+    if not night.blocks.is_empty() {
+      <ul class="sums">
+        for block in night.blocks key block.from {
+          <li>
+            <span>{night.clock.span_label(block)}</span><span>{words.length(block.minutes())}</span>
+          </li>
+        }
+      </ul>
+    }
+  </article>
+}
+
+pub view RestWorkings(night: Sheet) {
+  <article class="card stack">
+    <h2>"Rest"</h2>
+    <p class="muted">
+      "It takes {words.length(night.terms.rest_minutes())} unbroken, counted from the end of the work and not of the paid block. "
+      if night.terms.earlier_rest_counts {
+        "A full rest between the day's work and a callout counts, if the day's end is given."
+      } else {
+        "Every callout starts it again."
+      }
+    </p>
+    if night.is_own {
+      <DayEndForm night={night}/>
+    } else if night.day_ended is some(end) {
+      <p>"The day's work ended at {night.clock.label(end)}."</p>
+    }
+  </article>
+}
+
+view DayEndForm(night: Sheet) {
+  var draft = Draft.of(night.day_ended.map(end => night.clock.time_at(end)))
+
+  <form
+    class="day-end"
+    edits={edit @draft}
+    key={night.clock.date}
+    on.submit={
+      await Server.callouts.set_day_end(night.clock.date, form)
+      toasts.show("Saved", kind: :success)
+    }
+  >
+    <Field label="My day's work ended at (optional)" type="time" value={edit @draft}/>
+    <button>"Set"</button>
+  </form>
+}

@@ -1,0 +1,91 @@
+// A night's sheet, through the page.
+import test_tabs { BrowserTab, css }
+import server/scenarios { wait }
+import ./team { with_team }
+
+fn type_callout(tab: BrowserTab, start: Str, end: Str) {
+  tab.type("Started", start)
+  tab.type("Ended", end)
+  tab.click("Add callout")
+}
+
+test "the sheet totals the pay, and finds the rest, wherever the reader is"
+    with scenarios, test_tabs {
+  with_team(it => {
+    tab = test_tabs.open_blank_tab()
+    tab.set_time_zone(each("Europe/London", "Asia/Tokyo"))
+    tab.visit(it.address())
+    account.sign_in_by_form(tab, "ann", "a-password")
+    expect tab.is_visible("Only you and sue see this claim") and tab.count(css(".figure")) == 0
+    type_callout(tab, "04:00", "04:10")
+    type_callout(tab, "23:40", "00:10")
+    type_callout(tab, "00:30", "00:45")
+    type_callout(tab, "01:30", "02:05")
+    expect tab.texts(css(".times")) == ["23:40–00:10", "00:30–00:45", "01:30–02:05", "04:00–04:10"]
+    expect tab.texts(css(".effect"))
+      == ["New block, 2 h", "Already covered", "Extends by 25 min", "New block, 2 h"]
+    expect tab.texts(css(".sums span")) == ["23:40–02:05", "2 h 25 min", "04:00–06:00", "2 h"]
+    expect tab.texts(css(".figure")) == ["£132.50", "4 h 25 min", "Mon 15:10", "Mon 15:10"]
+    expect tab.texts(css(".detail")) == [
+      "At £30.00 an hour",
+      "4 callouts in 2 blocks",
+      "11 h from Mon 04:10",
+      "7 h 10 min later than usual",
+    ]
+  })
+}
+
+test "a callout is corrected, and then removed" with scenarios, test_tabs {
+  with_team(it => {
+    it.call_out("18:00", "18:30")
+    tab = it.ann.open_tab(it.address())
+    tab.click("Edit 18:00–18:30")
+    tab.type(css("dialog .time-field:last-child input"), "20:30")
+    tab.click("Save")
+    expect tab.texts(css(".figure")) == ["£75.00", "2 h 30 min", "Mon 07:30", "Mon 08:00"]
+    tab.click("Remove 18:00–20:30")
+    tab.click("Remove it")
+    expect tab.count(css(".times")) == 0
+  })
+}
+
+test "swapped times are explained, and what was typed stays" with scenarios, test_tabs {
+  with_team(it => {
+    tab = it.ann.open_tab(it.address())
+    type_callout(tab, "08:30", "08:10")
+    expect tab.is_visible("That would be over 16 hours. Check that it starts before it ends.")
+    tab.click("Ended just now")
+    expect tab.is_visible("Mon 08:30 to Mon 09:00, which is 30 min")
+  })
+}
+
+test "a late finish delays the rest, and earns nothing" with scenarios, test_tabs {
+  with_team(it => {
+    it.call_out("18:00", "18:30")
+    tab = it.ann.open_tab(it.address())
+    tab.type("My day's work ended at (optional)", "22:00")
+    tab.click("Set")
+    expect tab.texts(css(".figure")) == ["£60.00", "2 h", "Mon 09:00", "Mon 09:00"]
+  })
+}
+
+test "the form asks which 01:10 is meant when the clocks go back" with scenarios, test_tabs {
+  with_team(it => {
+    tab = it.ann.open_tab("/nights/{it.ann_id}/2026-10-24")
+    tab.type("Started", "01:10")
+    tab.type("Ended", "02:00")
+    expect tab.is_visible("Sun 01:10 to Sun 02:00, which is 1 h 50 min")
+    tab.click("Started after the clocks went back")
+    expect tab.is_visible("Sun 01:10 to Sun 02:00, which is 50 min")
+  })
+}
+
+test "a callout is added once, whatever the network does" with scenarios, test_tabs {
+  with_team(it => {
+    tab = it.ann.open_tab(it.address())
+    tab.set_network(each(:lost_request(1), :lost_reply(1), :repeat(5s)))
+    type_callout(tab, "02:00", "02:30")
+    wait(45s)
+    expect tab.texts(css(".times")) == ["02:00–02:30"] and tab.value("Started") == ""
+  })
+}
