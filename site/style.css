@@ -3,6 +3,8 @@
 /* The build works out the page's colors from this one. `stet doc PAGE-PARTS.look` has the other settings, and the classes. */
 @palette { color: #4f46b8 }
 
+:root { --work: #fbbf4d }
+
 .sign-in { width: 100%; max-width: 24rem; margin-inline: auto }
 .signed-out { visibility: hidden }
 .sign-in-again { width: 26rem; border: 0; background: none; box-shadow: none }
@@ -27,7 +29,7 @@ fieldset[name=code] { display: contents }
 .callouts > li { display: grid; grid-template-columns: auto minmax(0, 1fr) auto auto; gap: .1rem .75rem; align-items: center; padding-block: .65rem; border-top: 1px solid var(--border) }
 .callouts .note { grid-column: 2 / 4; overflow-wrap: anywhere }
 .callout-buttons { grid-area: 1 / 4; display: flex }
-.callout-number { display: grid; place-items: center; width: 1.5rem; height: 1.5rem; border-radius: 50%; background: #fbbf4d; color: #2b1c00; font-size: .8rem; font-weight: 700 }
+.callout-number { display: grid; place-items: center; width: 1.5rem; height: 1.5rem; border-radius: 50%; background: var(--work); color: #2b1c00; font-size: .8rem; font-weight: 700 }
 .new-callout { padding: 1rem; border-radius: var(--radius); background: var(--muted) }
 .time-field { position: relative; display: grid; gap: .4rem }
 .time-field > .link { position: absolute; top: 0; inset-inline-end: 0; font-size: .85rem }

@@ -89,3 +89,25 @@ test "a callout is added once, whatever the network does" with scenarios, test_t
     expect tab.texts(css(".times")) == ["02:00–02:30"] and tab.value("Started") == ""
   })
 }
+
+// The axis runs for the 20 hours from 20:00 to 16:00, so an hour is 5% of it.
+test "the drawing puts the work, the blocks and the rest at their times" with scenarios, test_tabs {
+  with_team(it => {
+    it.call_out("21:00", "21:30")
+    it.call_out("03:00", "04:00")
+    tab = it.ann.open_tab(it.address())
+    hours = tab.texts(css(".hour"))
+    expect hours.size == 11 and hours[0] == "20:00" and hours[10] == "16:00"
+    expect place_of(tab, ".work:first-child") == "left:5%;width:2.5%;"
+    expect place_of(tab, ".work:last-child") == "left:35%;width:5%;"
+    expect place_of(tab, ".paid:first-child") == "left:5%;width:10%;"
+    expect place_of(tab, ".paid:last-child") == "left:35%;width:10%;"
+    expect place_of(tab, ".rest") == "left:40%;width:55%;"
+    expect place_of(tab, ".usual") == "left:60%;" and place_of(tab, ".now") == "left:65%;"
+    expect place_of(tab, ".due") == "left:95%;" and tab.is_visible("Due back 15:00")
+  })
+}
+
+fn place_of(tab: BrowserTab, selector: Str) -> Text? {
+  tab.attribute(css(selector), "style")?.replace(" ", "")
+}

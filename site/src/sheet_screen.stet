@@ -4,6 +4,7 @@ import time
 import ../../share/words
 import ../../src/sheet { Sheet }
 import ./callout_list { Callouts }
+import ./night_drawing { NightDrawing }
 import ./shell { Shell }
 import ./workings { Figures, PayWorkings, RestWorkings }
 
@@ -17,6 +18,7 @@ view SheetScreen(person_id: Text, date: time.Date) at "/nights/{person_id}/{date
       <Audience night={@night}/>
     </hgroup>
   </header>
+  if @night.recovery is some(recovery) { <NightDrawing night={@night} recovery={recovery}/> }
   if not @night.lines.is_empty() { <Figures night={@night}/> }
   <div class="sheet-columns">
     <Callouts night={@night}/>

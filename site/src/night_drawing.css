@@ -1,0 +1,48 @@
+/* The drawing is a night sky in both the light and the dark look. */
+.sky {
+  --lane: 3rem;
+  --rest: #6ee0c2;
+  display: grid;
+  grid-template-columns: auto minmax(0, 1fr);
+  gap: 1.25rem;
+  margin-inline: 0;
+  padding: 4rem 2.25rem 3.5rem 1.25rem;
+  border-radius: calc(var(--radius) * 1.75);
+  background: linear-gradient(100deg, #11122e, #1d1b4d 55%, #2a3566);
+  color: #c8c9ea;
+  font-size: .8rem;
+  font-variant-numeric: tabular-nums;
+  direction: ltr;
+  print-color-adjust: exact;
+}
+
+.lane-names { display: grid; grid-auto-rows: var(--lane); align-items: center; font-weight: 600 }
+.plot, .lane { position: relative }
+.lane { height: var(--lane); z-index: 1 }
+
+.bar { position: absolute; inset-block: .5rem; min-width: 3px; display: flex; align-items: center; justify-content: center; border-radius: 5px; color: #14132b; font-weight: 600; white-space: nowrap }
+.day { background: linear-gradient(to right, #8b8fb800, #8b8fb8); color: white }
+.paid { background: #aaa4ff; box-shadow: 0 0 0 1px #191842 }
+.rest { background: var(--rest); overflow: hidden }
+.work { background: var(--work); border-radius: 3px }
+
+/* A callout's number is above it, since the bar is often too thin to hold one. */
+.work > span { position: absolute; bottom: 100%; color: var(--work) }
+.paid { container-type: inline-size }
+@container (width < 4.5rem) { .paid > span { display: none } }
+
+.mark { position: absolute; inset-block: -.75rem 0; border-left: 1px solid #ffffff1c }
+.mark > span { position: absolute; white-space: nowrap }
+.hour > span { top: calc(100% + .3rem); translate: -50% }
+.rest-begins { inset-block: 1.5rem; border-left: 1px dotted var(--rest) }
+.usual { top: -1.75rem; border-left: 1px dashed #c8c9ea }
+.usual > span { right: .4rem }
+.due { top: -3.1rem; border-left: 2px solid var(--rest); translate: -2px }
+.due > span { right: .5rem; color: var(--rest); font-size: .9rem; font-weight: 700 }
+.now { border-left-color: #ff9db1 }
+.now > span { top: calc(100% + 1.5rem); translate: -50%; color: #ff9db1; font-weight: 600 }
+
+@media (max-width: 40rem) {
+  .sky { --lane: 2.5rem; gap: .6rem; padding-inline: .75rem 1.25rem; font-size: .7rem }
+  .hour:nth-child(even) > span { display: none }
+}

@@ -1,0 +1,99 @@
+// Draws a night's work, pay and rest, one above the other along the same hours.
+import ../../share/night_clock { NightClock }
+import ../../share/spans { Minute, Span }
+import ../../share/words
+import ../../src/reckoning { Recovery }
+import ../../src/sheet { Sheet }
+import ./ticker
+
+pub view NightDrawing(night: Sheet, recovery: Recovery) {
+  live axis = axis_for(night, recovery)
+  live clock = night.clock
+
+  <figure class="sky" aria-label="The night's work, pay and rest">
+    <div class="lane-names"><span>"Work"</span><span>"Paid"</span><span>"Rest"</span></div>
+    <div class="plot">
+      <Hours axis={@axis} clock={@clock}/>
+      <div class="lane">
+        if night.day_ended is some(end) {
+          <Bar
+            class="day"
+            span={Span { from: @axis.from, to: end }}
+            axis={@axis}
+            title="The day's work"
+          >
+            "Day"
+          </Bar>
+        }
+        for i, line in night.lines {
+          <Bar class="work" span={line.work} axis={@axis} title={@clock.span_label(line.work)}>
+            "{i + 1}"
+          </Bar>
+        }
+      </div>
+      <div class="lane">
+        for block in night.blocks key block.from {
+          <Bar class="paid" span={block} axis={@axis} title={@clock.span_label(block)}>
+            {words.length(block.minutes())}
+          </Bar>
+        }
+      </div>
+      <div class="lane">
+        <Bar class="rest" span={recovery.rest} axis={@axis}>
+          "{words.length(recovery.rest.minutes())} unbroken, {@clock.span_label(recovery.rest)}"
+        </Bar>
+      </div>
+      <Mark class="rest-begins" minute={recovery.rest.from} axis={@axis}/>
+      if recovery.usual_start < recovery.due_back {
+        <Mark class="usual" minute={recovery.usual_start} axis={@axis} label="Usual start"/>
+      }
+      <Mark
+        class="due"
+        minute={recovery.due_back}
+        axis={@axis}
+        label="Due back {@clock.label(recovery.due_back)}"
+      />
+      if @axis.has(ticker.minute) {
+        <Mark class="now" minute={ticker.minute} axis={@axis} label="Now"/>
+      }
+    </div>
+  </figure>
+}
+
+// The axis runs from one whole hour to another, with some room around all that's drawn.
+fn axis_for(night: Sheet, recovery: Recovery) -> Span {
+  var drawn = night.blocks + night.lines.map(line => line.work)
+  drawn.push(recovery.rest)
+  var minutes = drawn.flat_map(span => [span.from, span.to])
+  minutes.extend([recovery.usual_start, night.day_ended else recovery.rest.from])
+
+  from = (minutes.min() else recovery.rest.from) - 30
+  to = (minutes.max() else recovery.rest.to) + 75
+  Span { from: from - night.clock.time_at(from).minute, to: to - night.clock.time_at(to).minute }
+}
+
+fn percent(minutes: Int, axis: Span) -> F64 { F64(minutes * 10_000 / axis.minutes()) / 100.0 }
+
+view Hours(axis: Span, clock: NightClock) {
+  live step = axis.minutes().ceil_div(12 * 60) * 60
+
+  for i in 0..=axis.minutes() / @step {
+    minute = axis.from + i * @step
+    <Mark class="hour" minute={minute} axis={axis} label={clock.label(minute)}/>
+  }
+}
+
+view Bar(span: Span, axis: Span, children: view(), ...div) {
+  <div
+    class="bar"
+    style.left="{percent(span.from - axis.from, axis)}%"
+    style.width="{percent(span.minutes(), axis)}%"
+    ...
+  >
+    <span>children()</span>
+  </div>
+}
+
+view Mark(minute: Minute, axis: Span, label: Str = "", ...div) {
+  <div class="mark" style.left="{percent(minute - axis.from, axis)}%" ...><span>{label}</span></div>
+}
