@@ -17,9 +17,12 @@ fieldset[name=code] { display: contents }
 .doorway-brand svg { width: 3rem; height: 3rem; color: var(--primary-text) }
 .doorway-brand strong { font-size: 1.5rem }
 .short-form { max-width: 28rem }
-.field-pair { display: grid; grid-template-columns: repeat(auto-fit, minmax(9rem, 1fr)); gap: 1rem; align-items: start }
+.field-pair { display: grid; grid-template-columns: repeat(auto-fit, minmax(8rem, 1fr)); gap: 1rem; align-items: start }
 .person { display: inline-flex; align-items: center; gap: .6rem; font-weight: 500 }
 .card h2 { font-size: 1.05rem }
+article.card { gap: .75rem }
+article.card :is(h2, p) { margin: 0 }
+.flow > .stats { margin-block: 1.75rem }
 
 /* A night's sheet. */
 .audience { display: flex; align-items: center; gap: .4rem }
@@ -30,10 +33,11 @@ fieldset[name=code] { display: contents }
 .callouts .note { grid-column: 2 / 4; overflow-wrap: anywhere }
 .callout-buttons { grid-area: 1 / 4; display: flex }
 .callout-number { display: grid; place-items: center; width: 1.5rem; height: 1.5rem; border-radius: 50%; background: var(--work); color: #2b1c00; font-size: .8rem; font-weight: 700 }
-.new-callout { padding: 1rem; border-radius: var(--radius); background: var(--muted) }
+.new-callout { max-width: none; padding: 1rem; border-radius: var(--radius); background: var(--muted) }
 .time-field { position: relative; display: grid; gap: .4rem }
 .time-field > .link { position: absolute; top: 0; inset-inline-end: 0; font-size: .85rem }
 .day-end { display: grid; grid-template-columns: 1fr auto; gap: .5rem; align-items: end }
+.day-end button { align-self: end }
 .day-end .form-error { grid-column: 1 / -1 }
 
 @media (max-width: 52rem) {
