@@ -1,10 +1,12 @@
 // Who may see and do what. Queries and mutations ask these functions, and don't test the user
 // themselves.
 import calls
+import time
 import server/backend { User }
 import server/private_rows { Private }
+import ../share/steps { Party, Step }
 import ./agreement
-import ./night { Night, Party }
+import ./night { Night }
 import ./reckoning { DatedNight }
 import ./roles { Role }
 import ./state { State }
@@ -25,6 +27,14 @@ pub fn party(db: State, user: User, person_id: Str) -> Party {
   )
 }
 
+pub fn check_may_take(db: State, user: User, person_id: Str, step: Step) {
+  if party(db, user, person_id) == step.party() { return }
+  fail calls.forbidden(match step.party() {
+    :claimant => "Only the person who was on call can do that."
+    :supervisor => "Only your supervisor can do that."
+  })
+}
+
 // This is the only way for a query or a mutation to look inside a saved night.
 pub fn read_night(db: State, user: User, stored: Private<Night>) -> Night? {
   claim (result is not none)
@@ -33,6 +43,13 @@ pub fn read_night(db: State, user: User, stored: Private<Night>) -> Night? {
 
   _ = try db.party(user.id, user.role, stored.owner)
   stored.read(private_rows.read_as(stored.owner))
+}
+
+// Returns a blank night if none is saved.
+pub fn saved_night(db: State, user: User, person_id: Str, date: time.Date) -> Night {
+  _ = party(db, user, person_id)
+  stored = db.nights.get((person_id, date)) else return Night()
+  read_night(db, user, stored) else panic("a night is saved under its owner")
 }
 
 // Returns a person's nights in order of date.

@@ -4,6 +4,8 @@ import time
 import server/backend { Now, User }
 import ../share/entries { Entry }
 import ../share/spans { Minute }
+import ./access
+import ./claims
 import ./diary { Diary }
 import ./night { Callout, Night }
 import ./reckoning
@@ -13,7 +15,7 @@ const max_callouts = 50
 
 export mutation add(user: User, edit db: State, now: Now, date: time.Date, entry: Entry) {
   opened = diary.open(db, user, user.id, date, now)
-  var saved = opened.night().saved
+  var saved = night_to_edit(db, user, date)
   if saved.callouts.size >= max_callouts {
     fail calls.invalid("A night can have at most {max_callouts} callouts.")
   }
@@ -32,7 +34,7 @@ export mutation change(
   entry: Edit<Entry>,
 ) -> Entry {
   opened = diary.open(db, user, user.id, date, now)
-  var saved = opened.night().saved
+  var saved = night_to_edit(db, user, date)
   position = position_of(saved, id)
   typed = entry.over(saved.callouts[position].entry(opened.night().clock))
   changed = checked_callout(opened, id, typed, now)
@@ -50,7 +52,7 @@ export mutation remove(
   seen: Seen<Entry>,
 ) {
   opened = diary.open(db, user, user.id, date, now)
-  var saved = opened.night().saved
+  var saved = night_to_edit(db, user, date)
   removed = saved.callouts.remove(position_of(saved, id))
   seen.check_unchanged(removed.entry(opened.night().clock))
   db.save_night(user.id, date, saved)
@@ -64,7 +66,7 @@ export mutation set_day_end(
   end: Edit<time.TimeOfDay?>,
 ) -> time.TimeOfDay? {
   opened = diary.open(db, user, user.id, date, now)
-  var saved = opened.night().saved
+  var saved = night_to_edit(db, user, date)
   clock = opened.night().clock
   typed = end.over(saved.day_ended.map(minute => clock.time_at(minute)))
 
@@ -74,6 +76,12 @@ export mutation set_day_end(
   if saved.day_ended is some(ended) { check_has_passed(opened, ended, now) }
   db.save_night(user.id, date, saved)
   saved.day_ended.map(minute => clock.time_at(minute))
+}
+
+fn night_to_edit(db: State, user: User, date: time.Date) -> Night {
+  saved = access.saved_night(db, user, user.id, date)
+  if not saved.status.is_open() { fail calls.invalid(claims.too_late(saved.status)) }
+  saved
 }
 
 fn position_of(saved: Night, id: Int) -> Size {

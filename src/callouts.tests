@@ -11,7 +11,7 @@ test "clustered callouts are merged, and each line has its share of the pay" wit
     it.call_out("04:00", "04:10")
     expect it.sheet().lines.map(line => (line.opens_block, line.paid_minutes))
       == [(true, 120), (false, 0), (false, 25), (true, 120)]
-    expect it.sheet().amount == 132.50
+    expect it.sheet().standing.amount == 132.50
   })
 }
 
@@ -40,7 +40,7 @@ test "a screen that's behind can't overwrite or remove a corrected callout" with
     expect it.ann.send(stale_edit) fails _
     expect it.ann.send(Server.callouts.remove(last_night, 1, Seen.of(first))) fails e
       and e.code == "changed_elsewhere"
-    expect it.sheet().amount == 90
+    expect it.sheet().standing.amount == 90
   })
 }
 
@@ -51,7 +51,7 @@ test "callouts that are sent all at once are all kept, up to the limit" with sce
     })
 
     expect replies.count(reply => reply.contains("at most 50 callouts")) == 2
-    expect it.sheet().lines.size == 50 and it.sheet().amount == 60
+    expect it.sheet().lines.size == 50 and it.sheet().standing.amount == 60
   })
 }
 

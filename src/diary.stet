@@ -30,7 +30,7 @@ fn blank_night(db: State, date: time.Date, now: Moment) -> DatedNight {
     fail calls.not_found("That night hasn't begun yet. A night runs from noon to noon.")
   }
 
-  agreement.apply_to(db, team_zone, date, Night {})
+  agreement.apply_to(db, team_zone, date, Night())
     else fail calls.not_found("The agreement has no terms for that night.")
 }
 

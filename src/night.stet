@@ -1,11 +1,10 @@
 // One person's night, as it's saved.
+import server/store
 import ../share/entries { Entry, Note }
 import ../share/night_clock { NightClock }
 import ../share/spans { Minute, Span }
-import ../share/terms { Terms }
-
-// The two people who have anything to do with a night.
-pub type Party = claimant | supervisor
+import ../share/steps { Status, Step }
+import ../share/terms { Money, Terms }
 
 // An id is unique within its night.
 pub data Callout { id: Int, work: Span, note: Note = "" }
@@ -13,12 +12,43 @@ pub data Callout { id: Int, work: Span, note: Note = "" }
 pub fn Callout.entry(self, clock: NightClock) -> Entry { Entry.of(@work, @note, clock) }
 
 // What a supervisor accepted. It's saved, so that later terms or callouts can't change it.
-pub data Award { terms: Terms, blocks: List<Span> }
+pub data Award { terms: Terms, blocks: List<Span>, amount: Money }
 
-pub data Night {
-  callouts: List<Callout> = [],
-  day_ended: Minute? = none,  // when their ordinary work ended, if they've said
-  award: Award? = none,
+// `minutes` and `amount` are what this step adds to the person's pay, or takes back.
+pub data Event {
+  step: Step,
+  at: Moment,
+  by_id: Text,
+  note: Note = "",
+  minutes: Int = 0,
+  amount: Money = 0,
+}
+
+pub type Night {
+  pub callouts: List<Callout> = [],
+  pub day_ended: Minute? = none,  // when their ordinary work ended, if they've said
+  pub readonly status: Status = :draft,
+  pub readonly award: Award? = none,
+  pub readonly history: List<Event> = [],
+}
+  claim (@status is :accepted) == (@award is not none)
+  // However often it's reopened and accepted again, a night is paid once.
+  claim @history.sum(event => event.amount.units) == (@award?.amount.units else 0)
+
+pub Night is store.Row
+
+pub fn Night.new(take callouts: List<Callout> = []) -> Night { Night { callouts } }
+
+// `offer` is what the night comes to now. It's only kept if the step accepts it.
+pub fn Night.take_step(edit self, take event: Event, offer: Award) {
+  status = steps.status_after(@status, event.step) else panic("the step has been checked")
+  award: Award? = if status is :accepted { offer } else { none }
+  event.minutes =
+    spans.total_minutes(award?.blocks else []) - spans.total_minutes(@awarded_blocks())
+  event.amount = (award?.amount else 0) - (@award?.amount else 0)
+  @status = status
+  @award = award
+  @history.push(event)
 }
 
 pub fn Night.awarded_blocks(self) -> List<Span> { @award?.blocks else [] }

@@ -5,6 +5,7 @@ import ./account
 import ./account_mail
 import ./agreement
 import ./callouts
+import ./claims
 import ./people
 import ./reset
 import ./sheet
@@ -22,6 +23,7 @@ pub fn add(edit router: backend.Router) {
   account.add_routes(edit router)
   agreement.add_routes(edit router)
   callouts.add_routes(edit router)
+  claims.add_routes(edit router)
   people.add_routes(edit router)
   reset.add_routes(edit router)
   sheet.add_routes(edit router)

@@ -4,10 +4,11 @@ import server/backend { Now, User }
 import ../share/entries { Entry }
 import ../share/night_clock { NightClock }
 import ../share/spans { Minute, Span }
-import ../share/terms { Money, Terms }
+import ../share/terms { Terms }
 import ./access
 import ./account
 import ./agreement
+import ./claims { Standing }
 import ./diary
 import ./reckoning { DatedNight, Recovery }
 import ./state { State }
@@ -19,31 +20,31 @@ pub data Sheet {
   person: Text,
   supervisor: Text?,
   is_own: Bool,
+  may_edit: Bool,
   clock: NightClock,
   terms: Terms,
   currency: Text,
   lines: List<Line>,
   day_ended: Minute?,
-  blocks: List<Span>,
-  amount: Money,
+  standing: Standing,
   recovery: Recovery?,
 }
 
 export query of_night(user: User, db: State, now: Now, person_id: Text, date: time.Date) -> Sheet {
   party = access.party(db, user, person_id)
   opened = diary.open(db, user, person_id, date, now)
-  (dated, blocks) = (opened.night(), opened.blocks())
+  (dated, standing) = (opened.night(), claims.standing_of(opened))
   Sheet {
     person: account.name_of(db, person_id),
     supervisor: account.supervisor_name(db, person_id),
     is_own: party is :claimant,
+    may_edit: party is :claimant and standing.status.is_open(),
     clock: dated.clock,
     terms: dated.terms,
     currency: agreement.currency(db),
-    lines: lines_of(dated, blocks),
+    lines: lines_of(dated, standing.blocks),
     day_ended: dated.saved.day_ended,
-    blocks,
-    amount: dated.pay_for(blocks),
+    standing,
     recovery: dated.recovery(opened.nights),
   }
 }

@@ -4,9 +4,10 @@ import server/members
 import server/private_rows { Private }
 import server/saved_state
 import server/store
+import ../share/steps { Party }
 import ../share/terms { Terms }
 import ../share/workplace { Workplace }
-import ./night { Night, Party }
+import ./night { Night }
 import ./roles { Role }
 
 // A form shows the message that follows each `where`.
@@ -71,8 +72,13 @@ pub State is saved_state.Stored {
     kept_agreement = tx.keeps_rule("only an admin changes the agreement", is_admin or is_as_agreed)
     proved require kept_agreement
 
-    only_own_nights = nights.all_changes(before.nights, (key, _, _) => key.0 == tx.user_id)
-    tx.guard_rule("a person changes only their own nights", only_own_nights)
+    only_parties = nights.all_changes(before.nights, (key, _, _) => {
+      before.party(tx.user_id, tx.role, key.0) is not none
+    })
+
+    kept_parties =
+      tx.keeps_rule("only its claimant and their supervisor change a night", only_parties)
+    proved require kept_parties
   }
 }
 
@@ -95,7 +101,7 @@ pub fn State.party(self, user_id: Str, rank: Int, person_id: Str) -> Party? {
 
 // A night with nothing in it isn't kept.
 pub fn State.save_night(edit self, person_id: Str, date: time.Date, take saved: Night) {
-  if saved == Night {} {
+  if saved == Night() {
     @nights.remove((person_id, date))
   } else {
     @nights.put((person_id, date), Private(person_id, saved))

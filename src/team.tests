@@ -1,10 +1,13 @@
 // The team that most scenes start with. A scene begins on Monday 2027-03-01, just after 09:00.
-import calls { Seen }
+import calls { ExportCall, Seen }
 import time
 import server/scenarios { TestClient }
+import ../share/entries { Note }
+import ../share/steps { Step }
 import ./account { signed_in }
 import ./agreement { agree }
 import ./callouts
+import ./claims
 import ./clocks { entry }
 import ./main { play }
 import ./people { invited }
@@ -42,3 +45,26 @@ pub fn Team.sheet(self, date: time.Date = last_night) -> Sheet {
 }
 
 pub fn Team.address(self, date: time.Date = last_night) -> Text { "/nights/{@ann_id}/{date}" }
+
+// The call for a step on Ann's night, as that stands now.
+pub fn Team.step_call(
+  self,
+  step: Step,
+  date: time.Date = last_night,
+  note: Note = "A reason",
+) -> ExportCall<()> {
+  Server.claims.take_step(@ann_id, date, step, Seen.of(@sheet(date).standing), note)
+}
+
+pub fn Team.taker_of(self, step: Step) -> TestClient {
+  if step is :send | :take_back { @ann } else { @sue }
+}
+
+pub fn Team.step(self, step: Step, date: time.Date = last_night) {
+  @taker_of(step).send(@step_call(step, date))
+}
+
+pub fn Team.send_and_accept(self, date: time.Date) {
+  @step(:send, date)
+  @step(:accept, date)
+}

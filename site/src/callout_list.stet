@@ -20,7 +20,7 @@ pub view Callouts(night: Sheet) {
         for i, line in night.lines { <CalloutRow line={line} number={i + 1} night={night}/> }
       </ol>
     }
-    if night.is_own { <NewCalloutForm clock={night.clock}/> }
+    if night.may_edit { <NewCalloutForm clock={night.clock}/> }
   </article>
 }
 
@@ -33,7 +33,7 @@ view CalloutRow(line: Line, number: Int, night: Sheet) {
     </p>
     <span class="badge effect" class.primary={line.paid_minutes > 0}>{effect_of(line)}</span>
     if not line.entry.note.is_blank() { <small class="note muted">{line.entry.note}</small> }
-    if night.is_own { <CalloutButtons line={line} clock={night.clock}/> }
+    if night.may_edit { <CalloutButtons line={line} clock={night.clock}/> }
   </li>
 }
 

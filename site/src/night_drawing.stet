@@ -32,7 +32,7 @@ pub view NightDrawing(night: Sheet, recovery: Recovery) {
         }
       </div>
       <div class="lane">
-        for block in night.blocks key block.from {
+        for block in night.standing.blocks key block.from {
           <Bar class="paid" span={block} axis={@axis} title={@clock.span_label(block)}>
             {words.length(block.minutes())}
           </Bar>
@@ -62,7 +62,7 @@ pub view NightDrawing(night: Sheet, recovery: Recovery) {
 
 // The axis runs from one whole hour to another, with some room around all that's drawn.
 fn axis_for(night: Sheet, recovery: Recovery) -> Span {
-  var drawn = night.blocks + night.lines.map(line => line.work)
+  var drawn = night.standing.blocks + night.lines.map(line => line.work)
   drawn.push(recovery.rest)
   var minutes = drawn.flat_map(span => [span.from, span.to])
   minutes.extend([recovery.usual_start, night.day_ended else recovery.rest.from])

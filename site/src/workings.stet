@@ -12,13 +12,13 @@ pub view Figures(night: Sheet) {
   <dl class="stats">
     <Stat
       label="Pay"
-      figure={money.text(night.amount, night.currency)}
+      figure={money.text(night.standing.amount, night.currency)}
       detail="At {money.text(night.terms.hourly_rate, night.currency)} an hour"
     />
     <Stat
       label="Paid time"
-      figure={words.length(spans.total_minutes(night.blocks))}
-      detail="{night.lines.size.with_noun("callout", "callouts")} in {night.blocks.size.with_noun("block", "blocks")}"
+      figure={words.length(spans.total_minutes(night.standing.blocks))}
+      detail="{night.lines.size.with_noun("callout", "callouts")} in {night.standing.blocks.size.with_noun("block", "blocks")}"
     />
     if night.recovery is some(recovery) {
       delay = recovery.due_back - recovery.usual_start
@@ -44,9 +44,9 @@ pub view PayWorkings(night: Sheet) {
     <p class="muted">
       "A callout earns at least {words.length(night.terms.minimum_minutes)}. A call that begins in that time adds only what runs past its end."
     </p>
-    if not night.blocks.is_empty() {
+    if not night.standing.blocks.is_empty() {
       <ul class="sums">
-        for block in night.blocks key block.from {
+        for block in night.standing.blocks key block.from {
           <li>
             <span>{night.clock.span_label(block)}</span><span>{words.length(block.minutes())}</span>
           </li>
@@ -67,7 +67,7 @@ pub view RestWorkings(night: Sheet) {
         "Every callout starts it again."
       }
     </p>
-    if night.is_own {
+    if night.may_edit {
       <DayEndForm night={night}/>
     } else if night.day_ended is some(end) {
       <p>"The day's work ended at {night.clock.label(end)}."</p>

@@ -1,0 +1,136 @@
+import calls { Edit }
+import tasks
+import server/scenarios { anonymous }
+import ../share/terms { Terms }
+import ../share/workplace { Workplace }
+import ./agreement { Period, london }
+import ./callouts
+import ./clocks { at, entry }
+import ./people { invited }
+import ./team { Team, last_night, saturday, with_team }
+
+test "a night is returned, corrected, sent again and accepted" with scenarios {
+  with_team(it => {
+    expect it.step(:send) fails e and e.message.contains("Add a callout before")
+    it.call_out("02:00", "02:30")
+    it.step(:send)
+    expect it.sue.send(it.step_call(:send_back, note: " ")) fails e
+      and e.message == "Say what needs to change."
+    it.step(:send_back)
+    it.call_out("05:00", "05:10")
+    it.step(:send)
+    it.step(:accept)
+    expect it.sheet().standing is Standing { status: :accepted, steps_taken: 4, .. }
+    expect it.sheet().standing.amount == 120
+  })
+}
+
+test "nobody else can take a step for Ann or for her supervisor" with scenarios {
+  with_team(it => {
+    outsiders = [copy it.admin, invited("sam", :supervisor).0, invited("bo").0]
+    it.call_out("02:00", "02:30")
+    for step in [Step.send, :take_back, :send, :send_back, :send, :accept, :reopen] {
+      other_party = if step is :send | :take_back { it.sue } else { it.ann }
+      expect other_party.send(it.step_call(step)) fails e and e.kind is :forbidden
+      for outsider in outsiders {
+        expect outsider.send(it.step_call(step)) fails e and e.kind is :not_found
+      }
+
+      expect anonymous().send(it.step_call(step)) fails e and e.kind is :signed_out
+      it.step(step)
+    }
+  })
+}
+
+fn expect_locked(it: Team, message: Str) {
+  first = entry("02:00", "02:30")
+  replies = [
+    it.ann.post_call(Server.callouts.add(last_night, entry("05:00", "05:10"))),
+    it.ann.post_call(
+      Server.callouts.change(last_night, 1, Edit.of(first, entry("02:00", "06:00")))
+    ),
+    it.ann.post_call(Server.callouts.remove(last_night, 1, Seen.of(first))),
+    it.ann.post_call(Server.callouts.set_day_end(last_night, Edit.of(none, at("17:00")))),
+  ]
+  expect replies.all(reply => reply.contains(message))
+}
+
+test "callouts can't change while a night is waiting or accepted" with scenarios {
+  with_team(it => {
+    it.call_out("02:00", "02:30")
+    it.step(:send)
+    expect_locked(it, "is waiting for a decision")
+    it.step(:accept)
+    expect_locked(it, "has already been accepted")
+  })
+}
+
+test "a supervisor can't accept a claim that has grown since they saw it" with scenarios {
+  with_team(it => {
+    it.call_out("02:00", "02:30")
+    it.step(:send)
+    stale = it.step_call(:accept)
+    it.step(:take_back)
+    expect it.sue.send(stale) fails e and e.message.contains("has been taken back")
+    it.call_out("05:00", "08:00")
+    it.step(:send)
+    expect it.sue.send(stale) fails e and e.message.contains("has changed since you saw it")
+  })
+}
+
+test "of several steps that are taken at once, exactly one counts" with scenarios {
+  with_team(it => {
+    it.call_out("02:00", "02:30")
+    it.step(:send)
+    racers = [Step.accept, :accept, :send_back, :take_back].map(
+      step => it.taker_of(step).new_call(it.step_call(step))
+    )
+    simulate(only: [], () => {
+      replies = tasks.map_index(racers.size, i => racers[i].send())
+      expect replies.count(reply => reply.status() == 200) == 1
+      expect it.sheet().standing.steps_taken == 2
+    })
+  })
+}
+
+test "new terms apply from their date, but not to a night that's accepted" with scenarios {
+  with_team(it => {
+    friday = clocks.day("2027-02-26")
+    for date in [friday, saturday, last_night] { it.call_out("02:00", "02:30", date) }
+    it.send_and_accept(last_night)
+    raise = Terms { hourly_rate: 40, minimum_minutes: 180 }
+    it.admin.send(Server.agreement.add_period(Period { first_night: saturday, terms: raise }))
+    expect [friday, saturday, last_night].map(date => it.sheet(date).standing.amount)
+      == [60, 120, 60]
+
+    in_euros =
+      Server.agreement.set_workplace(Seen.of(london), Workplace { ..london, currency: "EUR" })
+    expect it.admin.send(in_euros) fails e and e.message.contains("can't be changed now")
+  })
+}
+
+test "a night that runs into the next is accepted first, and reopened last" with scenarios {
+  with_team(it => {
+    it.call_out("11:30", "11:40", saturday)
+    it.call_out("13:00", "14:00")
+    expect it.send_and_accept(last_night) fails e
+      and e.message.contains("Sat 27 Feb runs into this one")
+    it.send_and_accept(saturday)
+    it.step(:accept)
+    expect it.sheet(saturday).standing.amount == 60 and it.sheet().standing.amount == 15
+    expect it.sheet().lines.map(line => (line.opens_block, line.paid_minutes)) == [(false, 30)]
+    expect it.step(:reopen, saturday) fails e and e.message.contains("reopen that one first")
+  })
+}
+
+test "a late claim isn't paid for minutes that the next night was" with scenarios {
+  with_team(it => {
+    it.call_out("12:30", "12:40")
+    it.send_and_accept(last_night)
+    expect it.call_out("11:30", "12:31", saturday) fails e
+      and e.message.contains("already pays you from 12:30")
+    it.call_out("11:30", "12:30", saturday)
+    it.send_and_accept(saturday)
+    expect it.sheet(saturday).standing.amount == 30 and it.sheet().standing.amount == 60
+  })
+}
