@@ -3,10 +3,10 @@
 import calls
 import time
 import server/backend { User }
-import server/private_rows { Private }
+import server/private_rows { Reader }
 import ../share/steps { Party, Step }
 import ./agreement
-import ./night { Night }
+import ./night { Night, inside }
 import ./reckoning { DatedNight }
 import ./roles { Role }
 import ./state { State }
@@ -35,29 +35,27 @@ pub fn check_may_take(db: State, user: User, person_id: Str, step: Step) {
   })
 }
 
-// This is the only way for a query or a mutation to look inside a saved night.
-pub fn read_night(db: State, user: User, stored: Private<Night>) -> Night? {
-  claim (result is not none)
-    == (stored.owner == user.id
-      or (db.supervisors.get(stored.owner) == user.id and is_supervisor(user)))
+// This is the only way for a query or a mutation to look inside a person's nights.
+pub fn reader_for(db: State, user: User, person_id: Str) -> Reader {
+  claim succeeds
+    == (person_id == user.id
+      or (db.supervisors.get(person_id) == user.id and user.role > Role.member.rank()))
+  claim if succeeds { result.owner == person_id }
 
-  _ = try db.party(user.id, user.role, stored.owner)
-  stored.read(private_rows.read_as(stored.owner))
+  _ = party(db, user, person_id)
+  private_rows.read_as(person_id)
 }
 
-// Returns a blank night if none is saved.
 pub fn saved_night(db: State, user: User, person_id: Str, date: time.Date) -> Night {
-  _ = party(db, user, person_id)
-  stored = db.nights.get((person_id, date)) else return Night()
-  read_night(db, user, stored) else panic("a night is saved under its owner")
+  inside(db.nights.get((person_id, date)), reader_for(db, user, person_id))
 }
 
 // Returns a person's nights in order of date.
 pub fn nights_of(db: State, user: User, person_id: Str) -> List<DatedNight> {
-  _ = party(db, user, person_id)
+  reader = reader_for(db, user, person_id)
   team_zone = agreement.team_zone(db) else return []
   db.nights.all().under(person_id).map(row => {
-    saved = read_night(db, user, row.value()) else panic("a night is saved under its owner")
-    agreement.apply_to(db, team_zone, row.key().1, saved) else panic("a saved night has terms")
+    agreement.apply_to(db, team_zone, row.key().1, inside(row.value(), reader))
+      else panic("a saved night has terms")
   })
 }

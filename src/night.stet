@@ -1,4 +1,5 @@
 // One person's night, as it's saved.
+import server/private_rows { Private, Reader }
 import server/store
 import ../share/entries { Entry, Note }
 import ../share/night_clock { NightClock }
@@ -38,6 +39,12 @@ pub type Night {
 pub Night is store.Row
 
 pub fn Night.new(take callouts: List<Callout> = []) -> Night { Night { callouts } }
+
+// A night that isn't saved counts as a blank one.
+pub fn inside(row: Private<Night>?, reader: Reader) -> Night {
+  stored = row else return Night()
+  stored.read(reader) else panic("a night is saved under its owner")
+}
 
 // `offer` is what the night comes to now. It's only kept if the step accepts it.
 pub fn Night.take_step(edit self, take event: Event, offer: Award) {

@@ -7,7 +7,8 @@ import server/store
 import ../share/steps { Party }
 import ../share/terms { Terms }
 import ../share/workplace { Workplace }
-import ./night { Night }
+import ./night { Night, inside }
+import ./night_rules
 import ./roles { Role }
 
 // A form shows the message that follows each `where`.
@@ -79,6 +80,59 @@ pub State is saved_state.Stored {
     kept_parties =
       tx.keeps_rule("only its claimant and their supervisor change a night", only_parties)
     proved require kept_parties
+
+    only_own_edits = nights.all_changes(before.nights, (key, old_row, new_row) => {
+      reader = private_rows.read_as(key.0)
+      party = before.party(tx.user_id, tx.role, key.0)
+      night_rules.may_edit(party, inside(old_row, reader), inside(new_row, reader))
+    })
+
+    kept_edits = tx.keeps_rule("only its claimant edits a night, while it's open", only_own_edits)
+    proved require kept_edits
+
+    only_own_steps = nights.all_changes(before.nights, (key, old_row, new_row) => {
+      reader = private_rows.read_as(key.0)
+      party = before.party(tx.user_id, tx.role, key.0)
+      night_rules.may_move(party, inside(old_row, reader).status, inside(new_row, reader).status)
+    })
+
+    kept_steps = tx.keeps_rule("the claimant sends, and the supervisor decides", only_own_steps)
+    proved require kept_steps
+
+    awards_are_fixed = nights.all_changes(before.nights, (key, old_row, new_row) => {
+      reader = private_rows.read_as(key.0)
+      night_rules.keeps_award(inside(old_row, reader), inside(new_row, reader))
+    })
+
+    kept_awards = tx.keeps_rule("accepted pay is fixed until it's reopened", awards_are_fixed)
+    proved require kept_awards
+
+    history_only_grows = nights.all_changes(before.nights, (key, old_row, new_row) => {
+      reader = private_rows.read_as(key.0)
+      night_rules.keeps_history(inside(old_row, reader), inside(new_row, reader))
+    })
+
+    kept_history = tx.keeps_rule("a night's history is only added to", history_only_grows)
+    proved require kept_history
+  }
+
+  // These are tested after every change too, and on the rows that a new release starts with.
+  fn invariants(before: State, after: State, edit checks: saved_state.Checks) {
+    nights = after.nights
+    is_under_owner =
+      nights.all_changes(before.nights, (key, _, row) => row is none or row?.owner == key.0)
+    kept_owners = checks.keeps_rule("a night is saved under its owner", is_under_owner)
+    proved require kept_owners
+
+    is_paid_once = nights.all_changes(before.nights, (key, _, row) => {
+      reader = private_rows.read_as(key.0)
+      changed = inside(row, reader)
+      changed.award is none or nights.all().under(key.0).keys().all(other => {
+        other == key or night_rules.share_no_minute(changed, inside(nights.get(other), reader))
+      })
+    })
+
+    checks.guard_rule("no two accepted nights pay for the same minute", is_paid_once)
   }
 }
 

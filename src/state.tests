@@ -1,5 +1,8 @@
 // These tests break each rule in `State.rules` on purpose. The mutations never do, so nothing else
 // would notice if a rule were weakened or removed.
+import ../share/spans { Span }
+import ../share/steps { Step }
+import ./night { Award, Callout, Event }
 
 const sunday = time.Date { year: 2027, month: 2, day: 28 }
 
@@ -33,4 +36,75 @@ test "only an admin changes someone's supervisor, and never to that person" {
   expect not allows(before, "al", :admin, db => db.supervisors.put("ann", "ann"))
   expect not allows(before, "sam", :supervisor, db => db.supervisors.put("ann", "sam"))
   expect not allows(before, "ann", :member, db => db.supervisors.remove("ann"))
+}
+
+// ## Nights
+
+// Returns a night with one callout, which earns the two hours from `from`, after these steps.
+fn night_after(taken: [Step], from: Int = 0) -> Night {
+  var saved = Night([Callout { id: 1, work: Span { from: 0, to: 10 } }])
+  offer = Award {
+    terms: Terms { hourly_rate: 30 },
+    blocks: [Span { from, to: from + 120 }],
+    amount: 60,
+  }
+
+  for step in taken {
+    saved.take_step(Event { step, at: Moment.epoch(), by_id: "" }, offer)
+  }
+
+  saved
+}
+
+// Sue supervises Ann, whose night this is.
+fn state_with(saved: Night) -> State {
+  var db = State {}
+  db.supervisors.put("ann", "sue")
+  db.save_night("ann", sunday, saved)
+  db
+}
+
+// Returns who may replace one night with the other, even if they're all admins.
+fn who_may(before: Night, after: Night) -> List<Text> {
+  people: List<Text> = ["ann", "sue", "bo", ""]
+  people.filter(
+    id => allows(state_with(before), id, :admin, db => db.save_night("ann", sunday, after))
+  )
+}
+
+test "only its claimant edits a night, while it's open" {
+  for taken in [List<Step>(), [:send], [:send, :send_back], [:send, :accept]] {
+    var edited = night_after(taken)
+    if each(true, false) { edited.day_ended = 5 } else { edited.callouts.clear() }
+    expected: List<Text> = if taken.last() is none | some(:send_back) { ["ann"] } else { [] }
+    expect who_may(night_after(taken), edited) == expected
+  }
+}
+
+test "the claimant sends, and the supervisor decides" {
+  expect who_may(night_after([]), night_after([:send])) == ["ann"]
+  expect who_may(night_after([:send]), night_after([:send, :take_back])) == ["ann"]
+  expect who_may(night_after([:send]), night_after([:send, each(:accept, :send_back)])) == ["sue"]
+  expect who_may(night_after([]), night_after([:send, :accept])).is_empty()
+}
+
+test "accepted pay is fixed until it's reopened" {
+  accepted = night_after([:send, :accept])
+  expect who_may(accepted, night_after([:send, :accept], from: 5)).is_empty()
+  expect who_may(accepted, Night()).is_empty()
+  expect who_may(accepted, night_after([:send, :accept, :reopen])) == ["sue"]
+}
+
+test "a night's history is only added to" {
+  expect who_may(night_after([:send, :take_back]), night_after([])).is_empty()
+}
+
+test "no two accepted nights pay for the same minute" {
+  from = each(-120, -119, 0, 119, 120)
+  saturday = time.Date { ..sunday, day: 27 }
+  var before = state_with(night_after([:send, :accept]))
+  before.save_night("ann", saturday, night_after([:send]))
+  accepted = night_after([:send, :accept], from)
+  expect allows(before, "sue", :supervisor, db => db.save_night("ann", saturday, accepted))
+    == (from.abs() == 120)
 }
