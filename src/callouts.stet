@@ -2,12 +2,13 @@
 import calls { Edit, Seen }
 import time
 import server/backend { Now, User }
+import server/private_rows
 import ../share/entries { Entry }
 import ../share/spans { Minute }
 import ./access
-import ./claims
 import ./diary { Diary }
-import ./night { Callout, Night }
+import ./night { Callout, inside }
+import ./night_rules
 import ./reckoning
 import ./state { State }
 
@@ -15,14 +16,14 @@ const max_callouts = 50
 
 export mutation add(user: User, edit db: State, now: Now, date: time.Date, entry: Entry) {
   opened = diary.open(db, user, user.id, date, now)
-  var saved = night_to_edit(db, user, date)
-  if saved.callouts.size >= max_callouts {
+  var callouts = opened.night().saved.callouts
+  if callouts.size >= max_callouts {
     fail calls.invalid("A night can have at most {max_callouts} callouts.")
   }
 
-  id = (saved.callouts.map(callout => callout.id).max() else 0) + 1
-  saved.callouts.push(checked_callout(opened, id, entry, now))
-  db.save_night(user.id, date, saved)
+  id = (callouts.map(callout => callout.id).max() else 0) + 1
+  callouts.push(checked_callout(opened, id, entry, now))
+  save(edit db, user, date, callouts, opened.night().saved.day_ended)
 }
 
 export mutation change(
@@ -34,12 +35,12 @@ export mutation change(
   entry: Edit<Entry>,
 ) -> Entry {
   opened = diary.open(db, user, user.id, date, now)
-  var saved = night_to_edit(db, user, date)
-  position = position_of(saved, id)
-  typed = entry.over(saved.callouts[position].entry(opened.night().clock))
+  var callouts = opened.night().saved.callouts
+  position = position_of(callouts, id)
+  typed = entry.over(callouts[position].entry(opened.night().clock))
   changed = checked_callout(opened, id, typed, now)
-  saved.callouts[position] = changed
-  db.save_night(user.id, date, saved)
+  callouts[position] = changed
+  save(edit db, user, date, callouts, opened.night().saved.day_ended)
   changed.entry(opened.night().clock)
 }
 
@@ -52,10 +53,10 @@ export mutation remove(
   seen: Seen<Entry>,
 ) {
   opened = diary.open(db, user, user.id, date, now)
-  var saved = night_to_edit(db, user, date)
-  removed = saved.callouts.remove(position_of(saved, id))
+  var callouts = opened.night().saved.callouts
+  removed = callouts.remove(position_of(callouts, id))
   seen.check_unchanged(removed.entry(opened.night().clock))
-  db.save_night(user.id, date, saved)
+  save(edit db, user, date, callouts, opened.night().saved.day_ended)
 }
 
 export mutation set_day_end(
@@ -66,26 +67,39 @@ export mutation set_day_end(
   end: Edit<time.TimeOfDay?>,
 ) -> time.TimeOfDay? {
   opened = diary.open(db, user, user.id, date, now)
-  var saved = night_to_edit(db, user, date)
-  clock = opened.night().clock
+  (clock, saved) = (opened.night().clock, opened.night().saved)
   typed = end.over(saved.day_ended.map(minute => clock.time_at(minute)))
 
   // If the clocks showed that time twice, the later one is safer for rest.
-  saved.day_ended =
-    typed.map(it => entries.minute_showing(clock, clock.reading_of(it), is_second_time: true))
-  if saved.day_ended is some(ended) { check_has_passed(opened, ended, now) }
-  db.save_night(user.id, date, saved)
-  saved.day_ended.map(minute => clock.time_at(minute))
+  ended = typed.map(it => entries.minute_showing(clock, clock.reading_of(it), is_second_time: true))
+  if ended is some(minute) { check_has_passed(opened, minute, now) }
+  save(edit db, user, date, saved.callouts, ended)
+  ended.map(minute => clock.time_at(minute))
 }
 
-fn night_to_edit(db: State, user: User, date: time.Date) -> Night {
+fn save(
+  edit db: State,
+  user: User,
+  date: time.Date,
+  take callouts: List<Callout>,
+  day_ended: Minute?,
+) {
+  spec key = (user.id, date)
+  spec reader = private_rows.read_as(user.id)
+  claim if succeeds {
+    night_rules.allows(
+      :claimant,
+      inside((old db).nights.row(key), reader),
+      inside(db.nights.row(key), reader),
+    )
+  }
+
   saved = access.saved_night(db, user, user.id, date)
-  if not saved.status.is_open() { fail calls.invalid(claims.too_late(saved.status)) }
-  saved
+  db.save_night(user.id, date, saved.with_work(callouts, day_ended))
 }
 
-fn position_of(saved: Night, id: Int) -> Size {
-  saved.callouts.find_where(callout => callout.id == id)
+fn position_of(callouts: [Callout], id: Int) -> Size {
+  callouts.find_where(callout => callout.id == id)
     else fail calls.not_found("That callout has been removed.")
 }
 

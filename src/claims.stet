@@ -34,7 +34,10 @@ export mutation take_step(
 ) {
   access.check_may_take(db, user, person_id, step)
   var saved = access.saved_night(db, user, person_id, date)
-  if steps.status_after(saved.status, step) is none { fail calls.invalid(too_late(saved.status)) }
+  if steps.status_after(saved.status, step) is none {
+    fail calls.invalid(night.too_late(saved.status))
+  }
+
   opened = diary.open(db, user, person_id, date, tx.now)
   standing = standing_of(opened)
   seen.check_unchanged(standing, "This claim has changed since you saw it. Please check it again.")
@@ -43,13 +46,6 @@ export mutation take_step(
   offer = Award { terms: opened.night().terms, blocks: standing.blocks, amount: standing.amount }
   saved.take_step(Event { step, at: tx.now, by_id: user.id, note }, offer)
   db.save_night(person_id, date, saved)
-}
-
-pub table too_late(status: Status) -> Str {
-  :draft    => "This night hasn't been sent, or has been taken back."
-  :waiting  => "This night has been sent, and is waiting for a decision."
-  :returned => "This night has already been returned."
-  :accepted => "This night has already been accepted."
 }
 
 fn check_step(opened: Diary, step: Step, note: Str) {

@@ -1,4 +1,5 @@
 // One person's night, as it's saved.
+import calls
 import server/private_rows { Private, Reader }
 import server/store
 import ../share/entries { Entry, Note }
@@ -6,6 +7,7 @@ import ../share/night_clock { NightClock }
 import ../share/spans { Minute, Span }
 import ../share/steps { Status, Step }
 import ../share/terms { Money, Terms }
+import ./night_rules
 
 // An id is unique within its night.
 pub data Callout { id: Int, work: Span, note: Note = "" }
@@ -40,14 +42,37 @@ pub Night is store.Row
 
 pub fn Night.new(take callouts: List<Callout> = []) -> Night { Night { callouts } }
 
+pub fn Night.is_blank(self) -> Bool {
+  @callouts.is_empty() and @day_ended is none and @status is :draft and @history.is_empty()
+}
+
 // A night that isn't saved counts as a blank one.
 pub fn inside(row: Private<Night>?, reader: Reader) -> Night {
   stored = row else return Night()
   stored.read(reader) else panic("a night is saved under its owner")
 }
 
+pub table too_late(status: Status) -> Str {
+  :draft    => "This night hasn't been sent, or has been taken back."
+  :waiting  => "This night has been sent, and is waiting for a decision."
+  :returned => "This night has already been returned."
+  :accepted => "This night has already been accepted."
+}
+
+pub fn Night.with_work(self, take callouts: List<Callout>, day_ended: Minute?) -> Night {
+  claim succeeds == (@status is :draft | :returned)
+  claim if succeeds { night_rules.allows(:claimant, self, result) }
+
+  if not @status.is_open() { fail calls.invalid(too_late(@status)) }
+  Night { ..self, callouts, day_ended }
+}
+
 // `offer` is what the night comes to now. It's only kept if the step accepts it.
 pub fn Night.take_step(edit self, take event: Event, offer: Award) {
+  claim steps.status_after(old @status, (old event).step) == @status
+  claim if @status is :accepted { identical(@award, some(offer)) }
+  claim not @history.is_empty() and night_rules.allows((old event).step.party(), old self, self)
+
   status = steps.status_after(@status, event.step) else panic("the step has been checked")
   award: Award? = if status is :accepted { offer } else { none }
   event.minutes =

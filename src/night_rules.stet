@@ -3,26 +3,37 @@
 import ../share/steps { Party, Status }
 import ./night { Night }
 
-pub fn may_edit(party: Party?, before: Night, after: Night) -> Bool {
+pub fn allows(party: Party, before: Night, after: Night) -> Bool {
+  may_edit(party, before, after)
+    and may_move(party, before.status, after.status)
+    and keeps_award(before, after)
+    and keeps_history(before, after)
+}
+
+// Only its claimant edits a night, and not while it's waiting or accepted.
+fn may_edit(party: Party, before: Night, after: Night) -> Bool {
   is_unedited = after.callouts == before.callouts and after.day_ended == before.day_ended
-  is_unedited or (party == :claimant and before.status is :draft | :returned)
+  is_unedited or (party is :claimant and before.status is :draft | :returned)
 }
 
-pub table may_move(party: Party?, before: Status, after: Status) -> Bool {
-  some(:claimant)   | :draft or :returned   | :waiting  => true
-  some(:claimant)   | :waiting              | :draft    => true
-  some(:supervisor) | :waiting              | :accepted => true
-  some(:supervisor) | :waiting or :accepted | :returned => true
-  _                 | _                     | _         => before == after
+// The claimant sends, and the supervisor decides.
+table may_move(party: Party, before: Status, after: Status) -> Bool {
+  :claimant   | :draft or :returned   | :waiting  => true
+  :claimant   | :waiting              | :draft    => true
+  :supervisor | :waiting              | :accepted => true
+  :supervisor | :waiting or :accepted | :returned => true
+  _           | _                     | _         => before == after
 }
 
-pub fn keeps_award(before: Night, after: Night) -> Bool {
-  before.award is none or after.award == before.award or after.status is :returned
+// Accepted pay is fixed until the night is reopened.
+fn keeps_award(before: Night, after: Night) -> Bool {
+  before.status is not :accepted or after.status is :returned or after.award == before.award
 }
 
-pub fn keeps_history(before: Night, after: Night) -> Bool {
+// A night's history is only added to.
+fn keeps_history(before: Night, after: Night) -> Bool {
   before.history.size <= after.history.size
-    and after.history[..before.history.size] == before.history
+    and every i in 0..before.history.size { after.history[i] == before.history[i] }
 }
 
 pub fn share_no_minute(one: Night, other: Night) -> Bool {

@@ -73,47 +73,14 @@ pub State is saved_state.Stored {
     kept_agreement = tx.keeps_rule("only an admin changes the agreement", is_admin or is_as_agreed)
     proved require kept_agreement
 
-    only_parties = nights.all_changes(before.nights, (key, _, _) => {
-      before.party(tx.user_id, tx.role, key.0) is not none
-    })
-
-    kept_parties =
-      tx.keeps_rule("only its claimant and their supervisor change a night", only_parties)
-    proved require kept_parties
-
-    only_own_edits = nights.all_changes(before.nights, (key, old_row, new_row) => {
+    follows_rules = nights.all_changes(before.nights, (key, old_row, new_row) => {
       reader = private_rows.read_as(key.0)
-      party = before.party(tx.user_id, tx.role, key.0)
-      night_rules.may_edit(party, inside(old_row, reader), inside(new_row, reader))
+      party = before.party(tx.user_id, tx.role, key.0) else return false
+      night_rules.allows(party, inside(old_row, reader), inside(new_row, reader))
     })
 
-    kept_edits = tx.keeps_rule("only its claimant edits a night, while it's open", only_own_edits)
-    proved require kept_edits
-
-    only_own_steps = nights.all_changes(before.nights, (key, old_row, new_row) => {
-      reader = private_rows.read_as(key.0)
-      party = before.party(tx.user_id, tx.role, key.0)
-      night_rules.may_move(party, inside(old_row, reader).status, inside(new_row, reader).status)
-    })
-
-    kept_steps = tx.keeps_rule("the claimant sends, and the supervisor decides", only_own_steps)
-    proved require kept_steps
-
-    awards_are_fixed = nights.all_changes(before.nights, (key, old_row, new_row) => {
-      reader = private_rows.read_as(key.0)
-      night_rules.keeps_award(inside(old_row, reader), inside(new_row, reader))
-    })
-
-    kept_awards = tx.keeps_rule("accepted pay is fixed until it's reopened", awards_are_fixed)
-    proved require kept_awards
-
-    history_only_grows = nights.all_changes(before.nights, (key, old_row, new_row) => {
-      reader = private_rows.read_as(key.0)
-      night_rules.keeps_history(inside(old_row, reader), inside(new_row, reader))
-    })
-
-    kept_history = tx.keeps_rule("a night's history is only added to", history_only_grows)
-    proved require kept_history
+    kept_nights = tx.keeps_rule("a night changes only as night_rules.stet allows", follows_rules)
+    proved require kept_nights
   }
 
   // These are tested after every change too, and on the rows that a new release starts with.
@@ -155,7 +122,7 @@ pub fn State.party(self, user_id: Str, rank: Int, person_id: Str) -> Party? {
 
 // A night with nothing in it isn't kept.
 pub fn State.save_night(edit self, person_id: Str, date: time.Date, take saved: Night) {
-  if saved == Night() {
+  if saved.is_blank() {
     @nights.remove((person_id, date))
   } else {
     @nights.put((person_id, date), Private(person_id, saved))

@@ -17,16 +17,15 @@ pub view Callouts(night: Sheet) {
       </p>
     } else {
       <ol class="callouts">
-        for i, line in night.lines { <CalloutRow line={line} number={i + 1} night={night}/> }
+        for line in night.lines { <CalloutRow line={line} night={night}/> }
       </ol>
     }
     if night.may_edit { <NewCalloutForm clock={night.clock}/> }
   </article>
 }
 
-view CalloutRow(line: Line, number: Int, night: Sheet) {
+view CalloutRow(line: Line, night: Sheet) {
   <li>
-    <span class="callout-number">"{number}"</span>
     <p>
       <strong class="times">{night.clock.span_label(line.work)}</strong>
       <span class="muted">" · {words.length(line.work.minutes())}"</span>
