@@ -27,13 +27,17 @@ article.card :is(h2, p) { margin: 0 }
 /* A night's sheet. */
 .audience { display: flex; align-items: center; gap: .4rem }
 .sheet-columns { display: grid; grid-template-columns: minmax(0, 3fr) minmax(0, 2fr); gap: 1rem; align-items: start }
-.sums, .callouts { list-style: none; padding: 0; margin: 0 }
+.sums, .callouts, .history { list-style: none; padding: 0; margin: 0 }
 .sums li { display: flex; justify-content: space-between; padding-block: .45rem; border-top: 1px solid var(--border); font-variant-numeric: tabular-nums }
 .callouts { counter-reset: callout }
 .callouts > li { display: grid; grid-template-columns: auto minmax(0, 1fr) auto auto; gap: .1rem .75rem; align-items: center; padding-block: .65rem; border-top: 1px solid var(--border) }
 .callouts .note { grid-column: 2 / 4; overflow-wrap: anywhere }
 .callout-buttons { grid-area: 1 / 4; display: flex }
 .callouts > li::before { content: counter(callout); counter-increment: callout; display: grid; place-items: center; width: 1.5rem; height: 1.5rem; border-radius: 50%; background: var(--work); color: #2b1c00; font-size: .8rem; font-weight: 700 }
+.history li { display: flex; flex-wrap: wrap; justify-content: space-between; gap: .15rem 1rem; padding-block: .45rem; border-top: 1px solid var(--border) }
+.history q { flex-basis: 100% }
+.reason { overflow-wrap: anywhere; white-space: pre-line }
+h1 .claim-status { margin-inline-start: .5rem; vertical-align: middle; letter-spacing: normal }
 .new-callout { max-width: none; padding: 1rem; border-radius: var(--radius); background: var(--muted) }
 .time-field { position: relative; display: grid; gap: .4rem }
 .time-field > .link { position: absolute; top: 0; inset-inline-end: 0; font-size: .85rem }
@@ -47,5 +51,5 @@ article.card :is(h2, p) { margin: 0 }
 }
 
 @media print {
-  .new-callout, .callout-buttons { display: none }
+  .new-callout, .callout-buttons, .step-buttons { display: none }
 }

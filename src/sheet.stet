@@ -4,17 +4,22 @@ import server/backend { Now, User }
 import ../share/entries { Entry }
 import ../share/night_clock { NightClock }
 import ../share/spans { Minute, Span }
+import ../share/steps { Party, Step }
 import ../share/terms { Terms }
 import ./access
 import ./account
 import ./agreement
 import ./claims { Standing }
 import ./diary
+import ./night { Night }
 import ./reckoning { DatedNight, Recovery }
 import ./state { State }
 
 // `paid_minutes` is what this callout adds to those that began before it.
 pub data Line { key id: Int, entry: Entry, work: Span, opens_block: Bool, paid_minutes: Int }
+
+// `when` is in the team's time zone.
+pub data PastStep { step: Step, by: Text, when: Text, note: Text }
 
 pub data Sheet {
   person: Text,
@@ -28,6 +33,8 @@ pub data Sheet {
   day_ended: Minute?,
   standing: Standing,
   recovery: Recovery?,
+  history: List<PastStep>,
+  next_steps: List<Step>,
 }
 
 export query of_night(user: User, db: State, now: Now, person_id: Text, date: time.Date) -> Sheet {
@@ -46,7 +53,26 @@ export query of_night(user: User, db: State, now: Now, person_id: Text, date: ti
     day_ended: dated.saved.day_ended,
     standing,
     recovery: dated.recovery(opened.nights),
+    history: history_of(db, dated.saved),
+    next_steps: next_steps(party, dated.saved),
   }
+}
+
+fn next_steps(party: Party, saved: Night) -> List<Step> {
+  if saved.callouts.is_empty() { return [] }
+  Step.all.filter(
+    step => step.party() == party and steps.status_after(saved.status, step) is not none
+  )
+}
+
+fn history_of(db: State, saved: Night) -> List<PastStep> {
+  team_zone = agreement.team_zone(db) else return []
+  saved.history.map(event => PastStep {
+    step: event.step,
+    by: account.name_of(db, event.by_id),
+    when: team_zone.format("%-d %b %Y, %H:%M", event.at),
+    note: event.note,
+  })
 }
 
 // Shares out the blocks among the callouts that earned them.

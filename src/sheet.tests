@@ -1,6 +1,6 @@
 // A night's sheet, through the page.
 import test_tabs { BrowserTab, css }
-import server/scenarios { wait }
+import server/scenarios { becomes_true, wait }
 import ./team { with_team }
 
 fn type_callout(tab: BrowserTab, start: Str, end: Str) {
@@ -110,4 +110,56 @@ test "the drawing puts the work, the blocks and the rest at their times" with sc
 
 fn place_of(tab: BrowserTab, selector: Str) -> Text? {
   tab.attribute(css(selector), "style")?.replace(" ", "")
+}
+
+fn shows_status(tab: BrowserTab, status: Str) -> Bool {
+  becomes_true(15s, () => tab.texts(css("h1 .claim-status")) == [status])
+}
+
+test "a claim goes back and forth, and each person is offered only their own steps"
+    with scenarios, test_tabs {
+  with_team(it => {
+    it.call_out("02:00", "02:30")
+    (ann, buttons) = (it.ann.open_tab(it.address()), css(".step-buttons button"))
+    ann.click("Send the claim")
+    expect ann.texts(buttons) == ["Take it back"] and not ann.is_visible("Add callout")
+
+    sue = it.sue.open_tab(it.address())
+    expect sue.texts(buttons) == ["Accept £60.00", "Return it"]
+    sue.click("Return it")
+    sue.type("What needs to change?", "You left out the lift.")
+    sue.click("Return")
+    expect sue.count(buttons) == 0 and not sue.is_visible("Add callout")
+
+    expect shows_status(ann, "Returned")
+    expect ann.is_visible("sue returned this night: You left out the lift.")
+    type_callout(ann, "03:50", "04:30")
+    ann.click("Send the claim")
+    expect shows_status(sue, "Waiting")
+    sue.reload()
+    sue.click("Accept £75.00")
+    expect shows_status(ann, "Accepted") and ann.count(buttons) == 0
+    expect sue.texts(buttons) == ["Reopen it"]
+    expect ann.texts(css(".deed"))
+      == ["ann sent it", "sue returned it", "ann sent it", "sue accepted it"]
+    expect ann.texts(css(".history small"))[0] == "1 Mar 2027, 09:00"
+  })
+}
+
+test "Accept is stopped once if the claim changed while it was on the screen"
+    with scenarios, test_tabs {
+  with_team(it => {
+    it.call_out("02:00", "02:30")
+    it.step(:send)
+    sue = it.sue.open_tab(it.address())
+    sue.hide()
+    it.step(:take_back)
+    it.call_out("05:00", "08:00")
+    it.step(:send)
+    sue.show()
+    sue.click("Accept £150.00")
+    expect sue.has_text(css("body"), "has changed since") and it.sheet().standing.status is :waiting
+    sue.click("Accept £150.00")
+    expect it.sheet().standing.status is :accepted
+  })
 }

@@ -4,6 +4,7 @@ import time
 import ../../share/words
 import ../../src/sheet { Sheet }
 import ./callout_list { Callouts }
+import ./claim_steps { History, ReturnNotice, StatusBadge, StepButtons }
 import ./night_drawing { NightDrawing }
 import ./shell { Shell }
 import ./workings { Figures, PayWorkings, RestWorkings }
@@ -14,10 +15,12 @@ view SheetScreen(person_id: Text, date: time.Date) at "/nights/{person_id}/{date
   <title>"Night of {words.day(date)}"</title>
   <header>
     <hgroup>
-      <h1>"Night of {words.day_and_year(date)}"</h1>
+      <h1>"Night of {words.day_and_year(date)} " <StatusBadge status={@night.standing.status}/></h1>
       <Audience night={@night}/>
     </hgroup>
+    <StepButtons person_id={person_id} night={@night}/>
   </header>
+  <ReturnNotice night={@night}/>
   if @night.recovery is some(recovery) { <NightDrawing night={@night} recovery={recovery}/> }
   if not @night.lines.is_empty() { <Figures night={@night}/> }
   <div class="sheet-columns">
@@ -25,6 +28,7 @@ view SheetScreen(person_id: Text, date: time.Date) at "/nights/{person_id}/{date
     <div class="stack">
       <PayWorkings night={@night}/>
       <RestWorkings night={@night}/>
+      if not @night.history.is_empty() { <History night={@night}/> }
     </div>
   </div>
 }
