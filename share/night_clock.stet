@@ -42,6 +42,10 @@ pub fn NightClock.next_day_at(self, of_day: time.TimeOfDay) -> Minute {
   @minutes_showing(reading).first() else (reading - @offset)
 }
 
+pub fn NightClock.closes(self) -> Minute {
+  @next_day_at(time.TimeOfDay { hour: 12, minute: 0, second: 0, ms: 0 })
+}
+
 pub fn NightClock.repeats(self, of_day: time.TimeOfDay) -> Bool {
   @minutes_showing(@reading_of(of_day)).size > 1
 }

@@ -55,7 +55,7 @@ test "the hour that the clocks repeat can be worked twice" {
 test "a callout that's opened in the form and saved again is unchanged" {
   clock = london(each("2027-02-28", "2027-03-27", "2026-10-23", "2026-10-24"))
   opens = entry("12:00", "12:01").work(clock).from
-  for from in opens..clock.next_day_at(at("12:00")) by 20 {
+  for from in opens..clock.closes() by 20 {
     for minutes in 20..=960 by 20 {
       work = spans.Span { from, to: from + minutes }
       expect Entry.of(work, "", clock).work(clock) == work

@@ -6,6 +6,7 @@ import ./account_mail
 import ./agreement
 import ./callouts
 import ./claims
+import ./nights
 import ./people
 import ./reset
 import ./sheet
@@ -24,6 +25,7 @@ pub fn add(edit router: backend.Router) {
   agreement.add_routes(edit router)
   callouts.add_routes(edit router)
   claims.add_routes(edit router)
+  nights.add_routes(edit router)
   people.add_routes(edit router)
   reset.add_routes(edit router)
   sheet.add_routes(edit router)

@@ -12,8 +12,6 @@ import ./shell { Shell }
 import ./terms_forms { EditTermsDialog, NewTermsDialog }
 import ./workplace_form { WorkplaceForm }
 
-view Home() at "/" in Shell { <a href="/agreement">"Read the agreement"</a> }
-
 view AgreementScreen() at "/agreement" in Shell {
   live me = await Server.account.me()
   live current = await Server.agreement.current()

@@ -16,6 +16,7 @@ pub view Shell(children: view()) in Layout {
     <header>
       <a class="brand" href="/"><Icon name={icons.moon_star}/>"Night Callouts"</a>
       <nav>
+        <NavLink section=""><Icon name={icons.moon}/>"My nights"</NavLink>
         <NavLink section="agreement"><Icon name={icons.scroll_text}/>"Agreement"</NavLink>
         if @me.is_supervisor {
           <NavLink section="people"><Icon name={icons.users}/>"People"</NavLink>

@@ -1,0 +1,74 @@
+// A person's nights, as a list.
+import fields
+import time
+import server/backend { Now, User }
+import ../share/night_clock { NightClock }
+import ../share/spans { Minute, Span }
+import ../share/steps { Status }
+import ../share/terms { Money }
+import ./access
+import ./account
+import ./agreement
+import ./clocks
+import ./reckoning
+import ./state { State }
+
+// What's needed to draw a night small. It closes at noon on the day after its date.
+pub data Outline { closes: Minute, work: List<Span>, blocks: List<Span> }
+
+pub data NightRow {
+  person_id: Text,
+  person: Text,
+  date: time.Date,
+  outline: Outline,
+  callouts: Int,
+  paid_minutes: Int,
+  amount: Money,
+  status: Status,
+}
+
+pub NightRow is fields.Fields
+
+// `clock` is that of the night that's under way, or none until there's an agreement.
+pub data NightList {
+  person_id: Text,
+  person: Text,
+  supervisor: Text?,
+  currency: Text,
+  clock: NightClock?,
+  rows: List<NightRow>,
+}
+
+export query mine(user: User, db: State, now: Now) -> NightList { list_of(db, user, user.id, now) }
+
+fn list_of(db: State, user: User, person_id: Str, now: Moment) -> NightList {
+  clock = agreement.team_zone(db).map(team_zone => clocks.current(team_zone, now))
+  NightList {
+    person_id,
+    person: account.name_of(db, person_id),
+    supervisor: account.supervisor_name(db, person_id),
+    currency: agreement.currency(db),
+    clock: if db.agreed_terms.size() > 0 { clock } else { none },
+    rows: rows_of(db, user, person_id),
+  }
+}
+
+pub fn rows_of(db: State, user: User, person_id: Str) -> List<NightRow> {
+  nights = access.nights_of(db, user, person_id)
+  var rows = List<NightRow>()
+  for i, blocks in reckoning.blocks_by_night(nights) {
+    dated = nights[i]
+    rows.push(NightRow {
+      person_id,
+      person: account.name_of(db, person_id),
+      date: dated.clock.date,
+      outline: Outline { closes: dated.clock.closes(), work: dated.saved.callout_work(), blocks },
+      callouts: dated.saved.callouts.size,
+      paid_minutes: spans.total_minutes(blocks),
+      amount: dated.pay_for(blocks),
+      status: dated.saved.status,
+    })
+  }
+
+  rows
+}

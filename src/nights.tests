@@ -1,0 +1,72 @@
+import test_tabs { BrowserTab, css }
+import server/scenarios { wait }
+import ./account { signed_in }
+import ./clocks { day }
+import ./main { play }
+import ./team { last_night, saturday, with_team }
+
+// Returns each row of the page's table, without its empty cells.
+pub fn table_rows(tab: BrowserTab) -> List<Text> {
+  cells = tab.texts(css("tbody td, tbody th"))
+  var rows = List<Text>()
+  for row in cells.chunks(max(1, tab.count(css("thead th")))) {
+    rows.push(row.filter(cell => not cell.is_empty()).join(" | "))
+  }
+
+  rows
+}
+
+test "a new server leads its admin to the agreement" with scenarios, test_tabs {
+  play(() => {
+    tab = signed_in("admin").open_tab("/")
+    tab.click("Set up the agreement")
+    expect tab.is_visible("Where does the team work?")
+  })
+}
+
+test "a person's nights are listed, newest first, and totaled by where they stand"
+    with scenarios, test_tabs {
+  with_team(it => {
+    (last_year, january, friday) = (day("2026-12-31"), day("2027-01-05"), day("2027-02-26"))
+    for date in [last_year, january] {
+      it.call_out("01:00", "04:00", date)
+      it.send_and_accept(date)
+    }
+
+    it.call_out("01:00", "03:10", friday)
+    it.step(:send, friday)
+    it.step(:send_back, friday)
+    it.call_out("22:00", "22:10", saturday)
+    it.call_out("03:00", "03:10", saturday)
+    it.step(:send, saturday)
+    it.call_out("04:00", "04:36")
+
+    tab = it.ann.open_tab("/")
+    expect table_rows(tab) == [
+      "Sun 28 Feb 2027 | 1 | 2 h | £60.00 | Not sent",
+      "Sat 27 Feb 2027 | 2 | 4 h | £120.00 | Waiting",
+      "Fri 26 Feb 2027 | 1 | 2 h 10 min | £65.00 | Returned",
+      "Tue 5 Jan 2027 | 1 | 3 h | £90.00 | Accepted",
+      "Thu 31 Dec 2026 | 1 | 3 h | £90.00 | Accepted",
+    ]
+    expect tab.texts(css(".figure")) == ["£125.00", "£120.00", "£90.00"]
+    expect tab.texts(css(".detail")) == ["2 nights", "1 night", "1 night"]
+    tab.click("Sat 27 Feb 2027")
+    expect tab.address() == it.address(saturday)
+  })
+}
+
+test "the buttons lead to the right night, before noon and after it" with scenarios, test_tabs {
+  with_team(it => {
+    tab = it.ann.open_tab("/")
+    expect tab.has_text(css(".empty"), "No broken nights so far.")
+    expect tab.attribute("Last night's callouts", "href") == it.address(last_night)
+    wait(181m)
+    expect tab.attribute("Last night", "href") == it.address(last_night)
+    expect tab.attribute("Tonight's callouts", "href") == it.address(day("2027-03-01"))
+    tab.click("Another night")
+    tab.type("The date of its evening", "2027-02-27")
+    tab.click("Open")
+    expect tab.address() == it.address(saturday)
+  })
+}
