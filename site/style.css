@@ -23,6 +23,13 @@ fieldset[name=code] { display: contents }
 article.card { gap: .75rem }
 article.card :is(h2, p) { margin: 0 }
 .flow > .stats { margin-block: 1.75rem }
+.back { display: inline-flex; align-items: center; gap: .35rem; width: fit-content; color: var(--muted-foreground); text-decoration: none }
+.back + header { margin-top: .5rem }
+.count { min-width: 1.15rem; padding-inline: .3rem; border-radius: 1rem; background: var(--work); color: #2b1c00; font-size: .72rem; font-weight: 700; line-height: 1.15rem; text-align: center }
+.tiles { display: grid; grid-template-columns: repeat(auto-fill, minmax(15rem, 1fr)); gap: .75rem }
+.tile { display: flex; align-items: center; gap: .75rem; padding: .85rem 1rem; color: inherit; text-decoration: none; overflow-wrap: anywhere }
+.tile small { display: block }
+a.tile:hover { border-color: var(--ring) }
 
 /* A night's sheet. */
 .audience { display: flex; align-items: center; gap: .4rem }

@@ -27,6 +27,10 @@ pub fn party(db: State, user: User, person_id: Str) -> Party {
   )
 }
 
+pub fn supervised_by(db: State, user: User) -> List<Text> {
+  db.supervisors.all().keys().filter(id => db.party(user.id, user.role, id) == :supervisor)
+}
+
 pub fn check_may_take(db: State, user: User, person_id: Str, step: Step) {
   if party(db, user, person_id) == step.party() { return }
   fail calls.forbidden(match step.party() {

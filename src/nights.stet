@@ -41,6 +41,10 @@ pub data NightList {
 
 export query mine(user: User, db: State, now: Now) -> NightList { list_of(db, user, user.id, now) }
 
+export query of_person(user: User, db: State, now: Now, person_id: Text) -> NightList {
+  list_of(db, user, person_id, now)
+}
+
 fn list_of(db: State, user: User, person_id: Str, now: Moment) -> NightList {
   clock = agreement.team_zone(db).map(team_zone => clocks.current(team_zone, now))
   NightList {

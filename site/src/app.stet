@@ -8,6 +8,7 @@ import ./agreement_screen
 import ./nights_screen
 import ./people_screen
 import ./reset_screens
+import ./review_screens
 import ./sheet_screen
 import ./sign_in { SignInForm }
 

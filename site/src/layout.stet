@@ -41,3 +41,7 @@ pub view SaveOrCancel(label: Str = "Save", on.cancel) {
     <button class="primary">{label}</button>
   </footer>
 }
+
+pub view BackLink(children: view(), ...a) {
+  <a class="back" ...><Icon name={icons.arrow_left}/>children()</a>
+}

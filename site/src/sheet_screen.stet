@@ -5,6 +5,7 @@ import ../../share/words
 import ../../src/sheet { Sheet }
 import ./callout_list { Callouts }
 import ./claim_steps { History, ReturnNotice, StatusBadge, StepButtons }
+import ./layout { BackLink }
 import ./night_drawing { NightDrawing }
 import ./shell { Shell }
 import ./workings { Figures, PayWorkings, RestWorkings }
@@ -13,6 +14,11 @@ view SheetScreen(person_id: Text, date: time.Date) at "/nights/{person_id}/{date
   live night = await Server.sheet.of_night(person_id, date)
 
   <title>"Night of {words.day(date)}"</title>
+  if @night.is_own {
+    <BackLink href="/">"All my nights"</BackLink>
+  } else {
+    <BackLink href="/review">"All that's waiting"</BackLink>
+  }
   <header>
     <hgroup>
       <h1>"Night of {words.day_and_year(date)} " <StatusBadge status={@night.standing.status}/></h1>

@@ -5,10 +5,12 @@ import router
 import widgets/dialog
 import widgets/toasts
 import ../../src/account
+import ../../src/review
 import ./layout { Layout }
 
 pub view Shell(children: view()) in Layout {
   live me = await Server.account.me()
+  live counts = await Server.review.counts()
 
   task live { await Server.follow_changes() }
 
@@ -16,7 +18,18 @@ pub view Shell(children: view()) in Layout {
     <header>
       <a class="brand" href="/"><Icon name={icons.moon_star}/>"Night Callouts"</a>
       <nav>
-        <NavLink section=""><Icon name={icons.moon}/>"My nights"</NavLink>
+        <NavLink section="">
+          <Icon name={icons.moon}/>
+          "My nights"
+          <Count number={@counts.returned} title="Returned to you"/>
+        </NavLink>
+        if @me.is_supervisor {
+          <NavLink section="review">
+            <Icon name={icons.inbox}/>
+            "Review"
+            <Count number={@counts.waiting} title="Waiting for you"/>
+          </NavLink>
+        }
         <NavLink section="agreement"><Icon name={icons.scroll_text}/>"Agreement"</NavLink>
         if @me.is_supervisor {
           <NavLink section="people"><Icon name={icons.users}/>"People"</NavLink>
@@ -48,3 +61,5 @@ view NavLink(section: Str, children: view()) {
     children()
   </a>
 }
+
+view Count(number: Int, ...span) {if number > 0 { <span class="count" ...>"{number}"</span> }}

@@ -1,0 +1,33 @@
+// What's waiting for someone's attention.
+import server/backend { User }
+import ./access
+import ./account
+import ./agreement
+import ./nights { NightRow }
+import ./state { State }
+
+pub data Supervised { key id: Text, name: Text, nights: Int }
+pub data Queue { currency: Text, waiting: List<NightRow> = [], people: List<Supervised> = [] }
+
+export query queue(user: User, db: State) -> Queue {
+  var found = Queue { currency: agreement.currency(db) }
+  for id in access.supervised_by(db, user) {
+    rows = nights.rows_of(db, user, id)
+    found.waiting.append(rows.filter(row => row.status is :waiting))
+    found.people.push(Supervised { id, name: account.name_of(db, id), nights: rows.size })
+  }
+
+  found.people.sort_by(person => person.name)
+  found
+}
+
+// How many of the user's own nights have been returned, and how many await their decision.
+pub data Counts { returned: Int, waiting: Int }
+
+export query counts(user: User, db: State) -> Counts {
+  theirs = access.supervised_by(db, user).flat_map(id => access.nights_of(db, user, id))
+  Counts {
+    returned: access.nights_of(db, user, user.id).count(dated => dated.saved.status is :returned),
+    waiting: theirs.count(dated => dated.saved.status is :waiting),
+  }
+}
