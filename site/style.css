@@ -3,7 +3,12 @@
 /* The build works out the page's colors from this one. `stet doc PAGE-PARTS.look` has the other settings, and the classes. */
 @palette { color: #4f46b8 }
 
-:root { --work: #fbbf4d }
+:root {
+  --work: #fbbf4d;
+  --paid: #aaa4ff;
+  --rest: #6ee0c2;
+  --sky: linear-gradient(100deg, #151638, #1d1b4d 55%, #2a3566);
+}
 
 .sign-in { width: 100%; max-width: 24rem; margin-inline: auto }
 .signed-out { visibility: hidden }

@@ -4,6 +4,7 @@ import calls
 import time
 import server/backend { User }
 import server/private_rows { Reader }
+import ../share/spans { Minute }
 import ../share/steps { Party, Step }
 import ./agreement
 import ./night { Night, inside }
@@ -56,9 +57,19 @@ pub fn saved_night(db: State, user: User, person_id: Str, date: time.Date) -> Ni
 
 // Returns a person's nights in order of date.
 pub fn nights_of(db: State, user: User, person_id: Str) -> List<DatedNight> {
-  reader = reader_for(db, user, person_id)
+  nights_since(db, reader_for(db, user, person_id), time.Date { year: 0, month: 1, day: 1 })
+}
+
+// This is the one fact about a person's nights that any colleague may have. A night's work and
+// rest are over within five days of its date.
+pub fn late_start(db: State, person_id: Str, now: Moment) -> Minute? {
+  recent = nights_since(db, private_rows.read_as(person_id), time.date(now - 24h * 5))
+  reckoning.late_start(recent, spans.minute_of(now))
+}
+
+fn nights_since(db: State, reader: Reader, first: time.Date) -> List<DatedNight> {
   team_zone = agreement.team_zone(db) else return []
-  db.nights.all().under(person_id).map(row => {
+  db.nights.all().under(reader.owner).from((reader.owner, first)).map(row => {
     agreement.apply_to(db, team_zone, row.key().1, inside(row.value(), reader))
       else panic("a saved night has terms")
   })

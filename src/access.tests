@@ -13,6 +13,7 @@ test "each route keeps users apart" with scenarios {
   access_test.run(play_with_agreement, set_up_users, [
     :shared("/_calls/account/join"),
     :shared("/_calls/reset/*"),
+    :shared("/_calls/board/current"),
     :shared("/_calls/agreement/current"),
     :shared("/_calls/agreement/time_zones"),
   ])

@@ -114,6 +114,13 @@ pub fn DatedNight.recovery(self, nights: [DatedNight]) -> Recovery? {
   Recovery { rest: unbroken, usual_start, due_back: max(unbroken.to, usual_start) }
 }
 
+// Returns when the person is due back, if a rest that isn't over yet is making them start late.
+pub fn late_start(nights: [DatedNight], now: Minute) -> Minute? {
+  recoveries = nights.filter_map(dated => dated.recovery(nights))
+  if not recoveries.any(it => it.due_back > max(it.usual_start, now)) { return none }
+  recoveries.map(it => it.due_back).max()
+}
+
 // If they haven't said when their day ended, the time before a callout isn't known to be rest.
 fn DatedNight.earliest_rest(self) -> Minute? {
   if @terms.earlier_rest_counts and @saved.day_ended is some(end) { return end }

@@ -4,6 +4,7 @@ import server/http
 import ./account
 import ./account_mail
 import ./agreement
+import ./board
 import ./callouts
 import ./claims
 import ./nights
@@ -24,6 +25,7 @@ pub fn config() -> http.Config {
 pub fn add(edit router: backend.Router) {
   account.add_routes(edit router)
   agreement.add_routes(edit router)
+  board.add_routes(edit router)
   callouts.add_routes(edit router)
   claims.add_routes(edit router)
   nights.add_routes(edit router)

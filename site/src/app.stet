@@ -5,6 +5,7 @@ import site
 import ./layout { Doorway }
 import ./account_screen
 import ./agreement_screen
+import ./board_screen
 import ./nights_screen
 import ./people_screen
 import ./reset_screens

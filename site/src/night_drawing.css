@@ -1,14 +1,13 @@
 /* The drawing is a night sky in both the light and the dark look. */
 .sky {
   --lane: 3rem;
-  --rest: #6ee0c2;
   display: grid;
   grid-template-columns: auto minmax(0, 1fr);
   gap: 1.25rem;
   margin-inline: 0;
   padding: 4rem 2.25rem 3.5rem 1.25rem;
   border-radius: calc(var(--radius) * 1.75);
-  background: linear-gradient(100deg, #11122e, #1d1b4d 55%, #2a3566);
+  background: var(--sky);
   color: #c8c9ea;
   font-size: .8rem;
   font-variant-numeric: tabular-nums;
@@ -22,7 +21,7 @@
 
 .bar { position: absolute; inset-block: .5rem; min-width: 3px; display: flex; align-items: center; justify-content: center; border-radius: 5px; color: #14132b; font-weight: 600; white-space: nowrap }
 .day { background: linear-gradient(to right, #8b8fb800, #8b8fb8); color: white }
-.paid { background: #aaa4ff; box-shadow: 0 0 0 1px #191842 }
+.paid { background: var(--paid); box-shadow: 0 0 0 1px #191842 }
 .rest { background: var(--rest); overflow: hidden }
 .work { background: var(--work); border-radius: 3px }
 

@@ -7,7 +7,9 @@ import widgets/menus
 import ../../share/night_clock { NightClock, minutes_a_day }
 import ../../share/steps { Status }
 import ../../src/account
+import ../../src/board
 import ../../src/nights { NightList, NightRow }
+import ./board_screen { OwnRest }
 import ./claim_steps { status_label }
 import ./layout { Field, Stat }
 import ./money
@@ -18,6 +20,7 @@ import ./ticker
 view MyNights() at "/" in Shell {
   live me = await Server.account.me()
   live list = await Server.nights.mine()
+  live team = await Server.board.current()
 
   <title>"My nights"</title>
   <header>
@@ -33,6 +36,7 @@ view MyNights() at "/" in Shell {
     </hgroup>
     if @list.clock is some(clock) { <NightPicker person_id={@list.person_id} clock={clock}/> }
   </header>
+  if @team is some(team) { <OwnRest team={team} person_id={@me.id}/> }
   if @list.clock is none {
     <NoAgreement may_set_up={@me.is_admin}/>
   } else if @list.rows.is_empty() {

@@ -23,6 +23,7 @@ pub view Shell(children: view()) in Layout {
           "My nights"
           <Count number={@counts.returned} title="Returned to you"/>
         </NavLink>
+        <NavLink section="due-back"><Icon name={icons.sunrise}/>"Due back"</NavLink>
         if @me.is_supervisor {
           <NavLink section="review">
             <Icon name={icons.inbox}/>

@@ -1,0 +1,27 @@
+// When each person is due back, which is all that colleagues see of one another's nights.
+import server/backend { Now, User }
+import ../share/night_clock { NightClock }
+import ../share/spans { Minute }
+import ./access
+import ./account
+import ./agreement
+import ./clocks
+import ./state { database }
+
+// `due_back` is none unless they're starting late.
+pub data Colleague { key id: Text, name: Text, due_back: Minute? }
+pub data Board { clock: NightClock, colleagues: List<Colleague> }
+
+// Returns none until the team has a time zone.
+export query current(_user: User, now: Now) -> Board? {
+  db = database.state()
+  clock = clocks.current(try agreement.team_zone(db), now)
+  active = database.members().list().items.filter(member => not (member.disabled or member.invited))
+  colleagues = active.map(member => Colleague {
+    id: member.id,
+    name: account.name_of(db, member.id),
+    due_back: access.late_start(db, member.id, now),
+  })
+
+  Board { clock, colleagues: colleagues.sorted_by(colleague => colleague.name) }
+}
