@@ -1,10 +1,17 @@
+import calls { Edit, Seen }
 import server/access_test { Customer }
-import server/scenarios { anonymous }
+import server/scenarios { TestClient, anonymous }
 import server/two_worlds
+import ../share/entries
 import ./account { joined, signed_in }
-import ./agreement { agree }
+import ./agreement { agree, london, usual_period }
+import ./callouts
+import ./claims { Standing }
+import ./clocks { at, entry }
 import ./main { play }
 import ./people { invited }
+import ./sheet
+import ./team { Team, assign, last_night, new_team, saturday }
 
 // This fails if a user can see or change what's another's, or use what's only for staff. It finds
 // each export by itself. What the app is meant to share is listed here.
@@ -19,20 +26,52 @@ test "each route keeps users apart" with scenarios {
   ])
 }
 
-// The test above lets a `:shared` route send anything. This one plays a scene twice, changing only
-// a secret, and fails if any route then sends an outsider something different. Copy it for each
-// thing that your app hides, such as a private title or a bid.
+// The first test lets a `:shared` route send anything. Each of these plays a scene twice, changing
+// only a secret, and fails if any route then sends an outsider something different.
 test "only supervisors can tell what a member's email address is" with scenarios {
   set_time_limit(5m)
-  two_worlds.run(play, worlds => {
-    (admin, (bo, _)) = (signed_in("admin"), invited("bo"))
+  two_worlds.run(play_with_agreement, worlds => {
+    (admin, (bo, bo_id)) = (signed_in("admin"), invited("bo"))
     _ = worlds.secretly_either(
       owner: admin,
       outsiders: [bo, anonymous()],
       () => admin.post_call(Server.people.invite("Ann", "ann@example.com", :member)),
       () => admin.post_call(Server.people.invite("Ann", "amy@example.com", :member)),
     )
+    pry(bo, bo_id)
   })
+}
+
+test "others learn nothing of Ann's claims but when she's due back" with scenarios {
+  set_time_limit(5m)
+  two_worlds.run(play, worlds => {
+    it = new_team()
+    outsiders = [invited("bo").0, invited("sam", :supervisor).0, copy it.admin, anonymous()]
+    _ = worlds.secretly_either(
+      owner: it.ann,
+      outsiders: outsiders,
+      () => it.ann.post_call(Server.callouts.add(last_night, entry("02:50", "03:00", "Lift"))),
+      () => {
+        it.call_out("22:00", "23:00", saturday)
+        it.call_out("00:10", "03:00")
+        it.ann.post_call(it.step_call(:send))
+      },
+    )
+    for outsider in outsiders { pry(outsider, it.ann_id) }
+  })
+}
+
+// Makes the calls whose arguments two_worlds can't guess.
+fn pry(outsider: TestClient, person_id: Str) {
+  (guess, no_pay) =
+    (entry("02:50", "03:00"), Standing { status: :waiting, steps_taken: 1, blocks: [], amount: 0 })
+  _ = outsider.post_call(Server.sheet.of_night(person_id, last_night))
+  _ = outsider.post_call(Server.claims.take_step(person_id, last_night, :accept, Seen.of(no_pay)))
+  _ = outsider.post_call(Server.callouts.add(last_night, guess))
+  _ = outsider.post_call(Server.callouts.change(last_night, 1, Edit.of(guess, guess)))
+  _ = outsider.post_call(Server.callouts.set_day_end(last_night, Edit.of(none, guess.end)))
+  _ = outsider.post_call(Server.agreement.set_workplace(Seen.of(london), london))
+  _ = outsider.post_call(Server.agreement.remove_period(Seen.of(usual_period)))
 }
 
 // List what a lower role may use after `except`, so that a route that's added later is refused too.
@@ -51,13 +90,15 @@ fn play_with_agreement(scene: fn()) {
 // This is called for each of two users, on one server. If the test can't make an export work, it
 // prints a line to add here, and a release waits for that.
 fn set_up_users(name: Str) -> Customer {
-  (user, signed_out, admin) = (joined(name), joined("old-{name}"), signed_in("admin"))
+  ((user, user_id), signed_out, admin) = (invited(name), joined("old-{name}"), signed_in("admin"))
   expect signed_out.post("/_calls/sign_out", "").status() == 204
   ((clerk, _), (leaver, leaver_id)) =
     (invited("clerk-{name}", :supervisor), invited("left-{name}", :supervisor))
+  assign(admin, user_id, leaver_id)
+  use_each_export(Team { admin, ann: user, ann_id: user_id, sue: leaver, sue_id: leaver_id }, name)
   Customer {
     people: [user],
-    staff: [copy admin, copy clerk],  // They may see every user's data.
+    staff: [copy admin, copy clerk],
     staff_only: [
       "/_calls/people/*", "/_calls/agreement/set_workplace", "/_calls/agreement/add_period",
       "/_calls/agreement/change_terms", "/_calls/agreement/remove_period",
@@ -65,4 +106,19 @@ fn set_up_users(name: Str) -> Customer {
     refused: [(signed_out, "/_calls/account/me"), (clerk, only_for_admins)],
     leavers: [(leaver, admin.new_call(Server.people.set_disabled(leaver_id, true)))],
   }
+}
+
+fn use_each_export(it: Team, name: Str) {
+  same_terms = Edit.of(usual_period.terms, usual_period.terms)
+  it.admin.send(Server.agreement.set_workplace(Seen.of(london), london))
+  _ = it.admin.send(Server.agreement.change_terms(usual_period.first_night, same_terms))
+
+  noted = entry("02:00", "02:40", entries.Note.of("Called by {name}") else panic("it's short"))
+  it.call_out("02:00", "02:30")
+  _ = it.ann.send(Server.callouts.change(last_night, 1, Edit.of(entry("02:00", "02:30"), noted)))
+  _ = it.ann.send(Server.callouts.set_day_end(last_night, Edit.of(none, at("17:00"))))
+  it.call_out("04:00", "04:30")
+  it.ann.send(Server.callouts.remove(last_night, 2, Seen.of(entry("04:00", "04:30"))))
+  it.call_out("11:30", "12:30", saturday)
+  it.step(:send, saturday)
 }
