@@ -5,11 +5,11 @@ import ./clocks { day }
 import ./main { play }
 import ./team { last_night, saturday, with_team }
 
-// Returns each row of the page's table, without its empty cells.
-pub fn table_rows(tab: BrowserTab) -> List<Text> {
-  cells = tab.texts(css("tbody td, tbody th"))
+// Returns each row of a table, without its empty cells.
+pub fn table_rows(tab: BrowserTab, within: Str = "main") -> List<Text> {
+  cells = tab.texts(css("{within} tbody tr > *"))
   var rows = List<Text>()
-  for row in cells.chunks(max(1, tab.count(css("thead th")))) {
+  for row in cells.chunks(max(1, tab.count(css("{within} thead th")))) {
     rows.push(row.filter(cell => not cell.is_empty()).join(" | "))
   }
 

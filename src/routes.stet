@@ -8,6 +8,7 @@ import ./board
 import ./callouts
 import ./claims
 import ./nights
+import ./payroll
 import ./people
 import ./reset
 import ./review
@@ -29,6 +30,7 @@ pub fn add(edit router: backend.Router) {
   callouts.add_routes(edit router)
   claims.add_routes(edit router)
   nights.add_routes(edit router)
+  payroll.add_routes(edit router)
   people.add_routes(edit router)
   reset.add_routes(edit router)
   review.add_routes(edit router)

@@ -7,6 +7,7 @@ import ./account_screen
 import ./agreement_screen
 import ./board_screen
 import ./nights_screen
+import ./payroll_screen
 import ./people_screen
 import ./reset_screens
 import ./review_screens

@@ -30,6 +30,7 @@ pub view Shell(children: view()) in Layout {
             "Review"
             <Count number={@counts.waiting} title="Waiting for you"/>
           </NavLink>
+          <NavLink section="payroll"><Icon name={icons.banknote}/>"Payroll"</NavLink>
         }
         <NavLink section="agreement"><Icon name={icons.scroll_text}/>"Agreement"</NavLink>
         if @me.is_supervisor {

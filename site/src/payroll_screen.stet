@@ -1,0 +1,149 @@
+// A month's accepted pay, to hand on to whoever runs the payroll.
+import browser
+import csv
+import fields
+import icons { Icon }
+import locale
+import time
+import extra/data_table
+import ../../share/terms { Money }
+import ../../share/words
+import ../../src/payroll { PayEntry, PayMonth }
+import ./money
+import ./shell { Shell }
+
+view PayrollScreen(month: time.YearMonth? = none) at "/payroll" in Shell {
+  live found = await Server.payroll.of_month(month)
+
+  <title>"Payroll"</title>
+  if @found is some(pay) {
+    <MonthHeader pay={pay}/>
+    if pay.entries.is_empty() {
+      <div class="empty">
+        <Icon name={icons.banknote}/>
+        <p>"None of your people's nights were accepted in this month."</p>
+      </div>
+    } else {
+      <h2>"{money.text(pay.entries.sum(entry => entry.amount), pay.currency)} to pay"</h2>
+      <TotalsTable pay={pay}/>
+      <h2>"Night by night"</h2>
+      <EntriesTable pay={pay}/>
+    }
+  } else {
+    <p class="empty">"An admin hasn't set up the agreement yet."</p>
+  }
+}
+
+view MonthHeader(pay: PayMonth) {
+  <header>
+    <hgroup>
+      <h1>"Payroll for {locale.date(pay.month.first_day(), :month_and_year)}"</h1>
+      <p>"A night is paid in the month in which it's accepted."</p>
+    </hgroup>
+    <div class="row">
+      if pay.month.plus_months(-1) is some(earlier) {
+        <a class="button icon" href="/payroll?month={earlier}" aria-label="Previous month">
+          <Icon name={icons.chevron_left}/>
+        </a>
+      }
+      if pay.month.plus_months(1) is some(next) {
+        <a class="button icon" href="/payroll?month={next}" aria-label="Next month">
+          <Icon name={icons.chevron_right}/>
+        </a>
+      }
+      <button
+        class="primary"
+        disabled={pay.entries.is_empty()}
+        on.click={Files.download(File([spreadsheet(pay)], "callouts-{pay.month}.csv"))}
+      >
+        <Icon name={icons.download}/>"Download CSV"
+      </button>
+    </div>
+  </header>
+}
+
+fn spreadsheet(pay: PayMonth) -> Text {
+  var writer = csv.Writer.for_people(',', [:words])
+  writer.write_row(["Person", "Night", "Decided", "Minutes", "Amount", "Currency"])
+  for it in pay.entries {
+    writer.write_row([
+      it.person,
+      "{it.night}",
+      "{it.decided}",
+      "{it.minutes}",
+      "{it.amount}",
+      pay.currency,
+    ])
+  }
+
+  "\u{feff}{writer.take_text()}"  // Excel needs this mark to read the names as UTF-8.
+}
+
+data PersonTotal { id: Text, person: Text, minutes: Int = 0, amount: Money = 0 }
+
+PersonTotal is fields.Fields
+
+fn totals_of(entries: [PayEntry]) -> List<PersonTotal> {
+  var totals = Map<Text, PersonTotal>()
+  for entry in entries {
+    edit total = totals.get_or_insert(entry.person_id, PersonTotal {
+      id: entry.person_id,
+      person: entry.person,
+    })
+
+    total.minutes += entry.minutes
+    total.amount += entry.amount
+  }
+
+  totals.values()
+}
+
+view TotalsTable(pay: PayMonth) {
+  live columns = [
+    data_table.column("person", "Person"),
+    data_table.column("minutes", "Paid time", numeric: true),
+    data_table.column("amount", "Pay", numeric: true),
+  ]
+  live table =
+    data_table.table(totals_of(pay.entries), total => total.id, @columns, default_sort: "person")
+
+  <data_table.Table table={@table} label="Each person's total" class="totals">
+    view cell(total, field) {
+      match field {
+        "minutes" => "{words.length(total.minutes)}"
+        "amount" => <strong>{money.text(total.amount, pay.currency)}</strong>
+        else => "{total.person}"
+      }
+    }
+  </data_table.Table>
+  if @table.records.size > 10 { <data_table.Footer table={@table}/> }
+}
+
+view EntriesTable(pay: PayMonth) {
+  live columns = [
+    data_table.column("person", "Person"),
+    data_table.column("night", "Night"),
+    data_table.column("decided", "Decision"),
+    data_table.column("minutes", "Paid time", numeric: true),
+    data_table.column("amount", "Pay", numeric: true),
+  ]
+  live table = data_table.table(pay.entries, entry => entry.id, @columns, default_sort: "person")
+
+  <data_table.Table table={@table} label="Each night" class="entries">
+    view cell(entry, field) {
+      match field {
+        "night" => <a class="row-link" href="/nights/{entry.person_id}/{entry.night}">
+          {words.day_and_year(entry.night)}
+        </a>
+        "decided" if entry.is_reopening => <span class="warning">
+          "Reopened {words.day(entry.decided)}"
+        </span>
+        "decided" => "Accepted {words.day(entry.decided)}"
+        "minutes" => "{words.length(entry.minutes)}"
+        "amount" => "{money.text(entry.amount, pay.currency)}"
+        else => "{entry.person}"
+      }
+    }
+  </data_table.Table>
+  if pay.entries.size > 10 { <data_table.Footer table={@table}/> }
+}

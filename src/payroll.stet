@@ -1,0 +1,57 @@
+// What to pay in a month. Entries go by when a night was accepted or reopened, and not by its date,
+// so a month that has been paid never changes, and a late claim is never missed.
+import fields
+import time
+import zone { Zone }
+import server/backend { Now, User }
+import ../share/terms { Money }
+import ./access
+import ./account
+import ./agreement
+import ./state { State }
+
+// A night that's reopened gets an entry whose minutes and amount are negative.
+pub data PayEntry {
+  id: Text,
+  person_id: Text,
+  person: Text,
+  night: time.Date,
+  decided: time.Date,
+  is_reopening: Bool,
+  minutes: Int,
+  amount: Money,
+}
+
+pub PayEntry is fields.Fields
+
+pub data PayMonth { month: time.YearMonth, currency: Text, entries: List<PayEntry> }
+
+// This covers the people whom the user supervises. It's none until the team has a time zone.
+export query of_month(user: User, db: State, now: Now, chosen: time.YearMonth?) -> PayMonth? {
+  team_zone = try agreement.team_zone(db)
+  month = chosen else team_zone.to_local(now).date.year_month()
+  var entries = access.supervised_by(db, user).flat_map(id => entries_of(db, user, id, team_zone))
+  entries.retain(entry => entry.decided.year_month() == month)
+  PayMonth { month, currency: agreement.currency(db), entries }
+}
+
+fn entries_of(db: State, user: User, person_id: Str, team_zone: Zone) -> List<PayEntry> {
+  var entries = List<PayEntry>()
+  for dated in access.nights_of(db, user, person_id) {
+    for i, event in dated.saved.history {
+      if event.step is not :accept | :reopen { continue }
+      entries.push(PayEntry {
+        id: "{person_id} {dated.clock.date} {i}",
+        person_id,
+        person: account.name_of(db, person_id),
+        night: dated.clock.date,
+        decided: team_zone.to_local(event.at).date,
+        is_reopening: event.step is :reopen,
+        minutes: event.minutes,
+        amount: event.amount,
+      })
+    }
+  }
+
+  entries
+}
