@@ -21,16 +21,25 @@ fieldset[name=code] { display: contents }
 .doorway-brand { margin-block: 8vh 1rem; text-align: center; justify-items: center; display: grid; gap: .5rem }
 .doorway-brand svg { width: 3rem; height: 3rem; color: var(--primary-text) }
 .doorway-brand strong { font-size: 1.5rem }
+.refusal { display: grid; justify-items: center; gap: 1rem; padding: 15vh 1rem; text-align: center }
+.refusal h1 { font-size: 1.25rem }
 .short-form { max-width: 28rem }
 .field-pair { display: grid; grid-template-columns: repeat(auto-fit, minmax(8rem, 1fr)); gap: 1rem; align-items: start }
 .person { display: inline-flex; align-items: center; gap: .6rem; font-weight: 500 }
 .card h2 { font-size: 1.05rem }
 article.card { gap: .75rem }
-article.card :is(h2, p) { margin: 0 }
+article.card :is(h2, p, dl) { margin: 0 }
 .flow > .stats { margin-block: 1.75rem }
 .back { display: inline-flex; align-items: center; gap: .35rem; width: fit-content; color: var(--muted-foreground); text-decoration: none }
 .back + header { margin-top: .5rem }
 .count { min-width: 1.15rem; padding-inline: .3rem; border-radius: 1rem; background: var(--work); color: #2b1c00; font-size: .72rem; font-weight: 700; line-height: 1.15rem; text-align: center }
+
+/* On a phone, the count sits on the corner of its tab's icon. */
+@media (max-width: 48rem) {
+  nav a:has(.count) { position: relative }
+  .count { position: absolute; top: .15rem; inset-inline-start: calc(50% + .35rem) }
+}
+
 .tiles { display: grid; grid-template-columns: repeat(auto-fill, minmax(15rem, 1fr)); gap: .75rem }
 .tile { display: flex; align-items: center; gap: .75rem; padding: .85rem 1rem; color: inherit; text-decoration: none; overflow-wrap: anywhere }
 .tile small { display: block }

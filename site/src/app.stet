@@ -2,7 +2,7 @@
 // import that file here.
 import calls { CallError }
 import site
-import ./layout { Doorway }
+import ./layout { Doorway, Layout }
 import ./account_screen
 import ./agreement_screen
 import ./board_screen
@@ -19,12 +19,14 @@ const config = site.Config {}
 
 // This takes a screen's place if there's no such address, or if a query that the screen awaits is
 // refused.
-view ErrorPage(error: CallError) at else in Doorway {
+view ErrorPage(error: CallError) at else in Layout {
   // If a session has just ended, the layout is already offering a sign-in.
   if error.kind is :signed_out and not Server.session_ended {
-    <SignInForm/>
+    <Doorway><SignInForm/></Doorway>
   } else {
-    <h1>{error.message}</h1>
-    <a href="/">"Go to your nights"</a>
+    <div class="refusal">
+      <h1>{error.message}</h1>
+      <a class="button" href="/">"Go to your nights"</a>
+    </div>
   }
 }

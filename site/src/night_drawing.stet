@@ -40,7 +40,8 @@ pub view NightDrawing(night: Sheet, recovery: Recovery) {
       </div>
       <div class="lane">
         <Bar class="rest" span={recovery.rest} axis={@axis}>
-          "{words.length(recovery.rest.minutes())} unbroken, {@clock.span_label(recovery.rest)}"
+          "{words.length(recovery.rest.minutes())} unbroken"
+          <span class="wide-only">", {@clock.span_label(recovery.rest)}"</span>
         </Bar>
       </div>
       <Mark class="rest-begins" minute={recovery.rest.from} axis={@axis}/>

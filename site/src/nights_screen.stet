@@ -69,7 +69,7 @@ view NightPicker(person_id: Text, clock: NightClock) {
   fn open_night(date: time.Date) { router.push("/nights/{person_id}/{date}") }
 
   <div class="row">
-    <menus.Popover popup_label="Choose a night" class="ghost">
+    <menus.Popover popup_label="Choose a night">
       view label() { "Another night" }
       <form on.submit={open_night(form)}>
         <Field label="The date of its evening" name="date" type="date" max="{@current}" required/>
