@@ -16,11 +16,19 @@ pub fn table_rows(tab: BrowserTab, within: Str = "main") -> List<Text> {
   rows
 }
 
-test "a new server leads its admin to the agreement" with scenarios, test_tabs {
+test "a new server leads its admin to the agreement, which needs only a rate"
+    with scenarios, test_tabs {
   play(() => {
     tab = signed_in("admin").open_tab("/")
     tab.click("Set up the agreement")
     expect tab.is_visible("Where does the team work?")
+    tab.click("Save")
+    tab.click("Add terms")
+    tab.type("Hourly rate", "30")
+    tab.click("Save")
+    tab.click("My nights")
+    tab.click(css("a.primary"))
+    expect tab.is_visible("Add callout")
   })
 }
 
@@ -51,6 +59,10 @@ test "a person's nights are listed, newest first, and totaled by where they stan
     ]
     expect tab.texts(css(".figure")) == ["£125.00", "£120.00", "£90.00"]
     expect tab.texts(css(".detail")) == ["2 nights", "1 night", "1 night"]
+
+    // 04:36 is 444 of the day's 1,440 minutes before noon.
+    strip = tab.attribute(css("tbody tr:first-child .work"), "style")
+    expect strip?.replace(" ", "") == "right:30.83%;width:2.5%;"
     tab.click("Sat 27 Feb 2027")
     expect tab.address() == it.address(saturday)
   })

@@ -1,7 +1,7 @@
 // A night's sheet, through the page.
 import test_tabs { BrowserTab, css }
 import server/scenarios { becomes_true, wait }
-import ./team { with_team }
+import ./team { saturday, with_team }
 
 fn type_callout(tab: BrowserTab, start: Str, end: Str) {
   tab.type("Started", start)
@@ -161,5 +161,21 @@ test "Accept is stopped once if the claim changed while it was on the screen"
     expect sue.has_text(css("body"), "has changed since") and it.sheet().standing.status is :waiting
     sue.click("Accept £150.00")
     expect it.sheet().standing.status is :accepted
+  })
+}
+
+test "a sheet says when its pay or its rest depends on another night" with scenarios, test_tabs {
+  with_team(it => {
+    it.call_out("11:30", "11:40", saturday)
+    tab = it.ann.open_tab(it.address(saturday))
+    expect tab.count(css(".alert")) == 0
+    it.call_out("12:30", "12:40")
+    tab.reload()
+    expect tab.texts(css(".alert"))
+      == ["Work on another night's sheet broke this rest, so it began again."]
+    tab.visit(it.address())
+    expect tab.texts(css(".alert"))
+      == ["Some of this time is paid on the night before or after, so it isn't paid here."]
+    expect tab.texts(css(".figure")) == ["£0.00", "0 min", "Sun 23:40", "Mon 08:00"]
   })
 }

@@ -20,7 +20,13 @@ pub view Callouts(night: Sheet) {
         for line in night.lines { <CalloutRow line={line} night={night}/> }
       </ol>
     }
-    if night.may_edit { <NewCalloutForm clock={night.clock}/> }
+    if night.may_edit {
+      <NewCalloutForm clock={night.clock}/>
+    } else if night.is_own and night.standing.status is :waiting {
+      <p class="muted">"Called out again? Take the claim back to add to it."</p>
+    } else if night.is_own {
+      <p class="muted">"If a callout is missing, ask your supervisor to reopen this night."</p>
+    }
   </article>
 }
 

@@ -59,7 +59,10 @@ pub view Shell(children: view()) in Layout {
 }
 
 view NavLink(section: Str, children: view()) {
-  <a href="/{section}" aria-current={if (router.segments().first() else "") == section { "page" }}>
+  <a
+    href={if section.is_empty() { "/" } else { "/{section}" }}
+    aria-current={if (router.segments().first() else "") == section { "page" }}
+  >
     children()
   </a>
 }

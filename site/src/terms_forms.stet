@@ -1,14 +1,18 @@
 // The admin's forms for the agreement's terms.
 import editing { Draft }
+import time
 import widgets/dialog
 import ../../share/terms { Terms }
 import ../../src/agreement { Period }
 import ./layout { Field, SaveOrCancel }
 
-// The form starts from the latest terms, since usually only one of them changes.
+// The form starts from the latest terms, since usually only one of them changes. The first terms
+// reach back a month, so that people can enter the nights that they've just had.
 pub view NewTermsDialog(latest: Terms?, on.close) {
-  var draft =
-    Draft<Period>.blank().preset((edit new) => if latest is some(agreed) { new.terms.set(agreed) })
+  var a_month_ago = time.date(Clock.now() - 24h * 31)
+  var draft = Draft<Period>.blank().preset((edit new) => {
+    if latest is some(agreed) { new.terms.set(agreed) } else { new.first_night.set(@a_month_ago) }
+  })
 
   <dialog.Dialog aria-label="New terms" on.close={on.close()}>
     <form

@@ -53,7 +53,23 @@ pub view PayWorkings(night: Sheet) {
         }
       </ul>
     }
+    if shares_a_block(night) {
+      <p class="alert">
+        "Some of this time is paid on the night before or after, so it isn't paid here."
+      </p>
+    }
   </article>
+}
+
+fn shares_a_block(night: Sheet) -> Bool {
+  blocks = night.standing.blocks
+  blocks.any(block => block.minutes() < night.terms.minimum_minutes)
+    or night.lines.any(line => not blocks.any(block => block.has(line.work.from)))
+}
+
+fn was_rest_broken_elsewhere(night: Sheet) -> Bool {
+  begins = night.recovery?.rest.from else return false
+  night.day_ended != begins and night.lines.all(line => line.work.to != begins)
 }
 
 pub view RestWorkings(night: Sheet) {
@@ -67,6 +83,11 @@ pub view RestWorkings(night: Sheet) {
         "Every callout starts it again."
       }
     </p>
+    if was_rest_broken_elsewhere(night) {
+      <p class="alert warning">
+        "Work on another night's sheet broke this rest, so it began again."
+      </p>
+    }
     if night.may_edit {
       <DayEndForm night={night}/>
     } else if night.day_ended is some(end) {

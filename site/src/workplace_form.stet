@@ -1,5 +1,6 @@
 // The admin's form for the team's time zone and currency.
 import calls
+import locale
 import text_search
 import widgets/combobox { Option }
 import ../../share/workplace { Workplace }
@@ -27,7 +28,7 @@ pub view WorkplaceForm(saved: Workplace?, on.save) {
           <combobox.SearchableSelect
             name="zone"
             options={@matches}
-            initial={saved.map(it => zone_option(it.zone))}
+            initial={zone_option(saved?.zone else locale.zone_name() else "UTC")}
             mode={:auto_highlight}
             placeholder="Type a city"
             on.search={@search = value}
