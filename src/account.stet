@@ -1,5 +1,5 @@
 // Joining, signing in, and a user's own account.
-import calls
+import calls { Edit }
 import server/backend { Password, Session, User }
 import ../share/joining { anyone_may_join }
 import ./access
@@ -14,15 +14,25 @@ pub fn supervisor_name(db: State, user_id: Str) -> Text? {
   db.names.get(try db.supervisors.get(user_id))
 }
 
-pub data Me { id: Text, name: Text, is_supervisor: Bool, is_admin: Bool }
+fn own_name(db: State, user: User) -> UserName {
+  db.names.get(user.id) else panic("every account has a name")
+}
+
+pub data Me { id: Text, name: UserName, is_supervisor: Bool, is_admin: Bool }
 
 export query me(user: User, db: State) -> Me {
   Me {
     id: user.id,
-    name: name_of(db, user.id),
+    name: own_name(db, user),
     is_supervisor: access.is_supervisor(user),
     is_admin: access.is_admin(user),
   }
+}
+
+export mutation rename(user: User, edit db: State, name: Edit<UserName>) -> UserName {
+  chosen = name.over(own_name(db, user))
+  db.names.put(user.id, chosen)
+  chosen
 }
 
 // The page calls this twice: the first call mails a code, and the second brings it. Without that, a

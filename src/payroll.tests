@@ -29,9 +29,9 @@ test "a night that's reopened in a later month is paid only the difference"
     expect tab.downloads()[0].name == "callouts-2027-04.csv"
     expect tab.downloads()[0].body.starts_with("\u{feff}")
     expect tab.downloads()[0].text().replace(`"`, "").lines() == [
-      "Person,Night,Decided,Minutes,Amount,Currency",
-      "ann,2027-02-27,2027-04-01,-120,-60.00,GBP",
-      "ann,2027-02-27,2027-04-01,140,70.00,GBP",
+      "Person,Email,Night,Decided,Minutes,Amount,Currency",
+      "ann,ann@example.com,2027-02-27,2027-04-01,-120,-60.00,GBP",
+      "ann,ann@example.com,2027-02-27,2027-04-01,140,70.00,GBP",
     ]
 
     tab.click("Previous month")

@@ -63,11 +63,12 @@ view MonthHeader(pay: PayMonth) {
 }
 
 fn spreadsheet(pay: PayMonth) -> Text {
-  var writer = csv.Writer.for_people(',', [:words])
-  writer.write_row(["Person", "Night", "Decided", "Minutes", "Amount", "Currency"])
+  var writer = csv.Writer.for_people(',', [:words, :words])
+  writer.write_row(["Person", "Email", "Night", "Decided", "Minutes", "Amount", "Currency"])
   for it in pay.entries {
     writer.write_row([
       it.person,
+      it.email,
       "{it.night}",
       "{it.decided}",
       "{it.minutes}",
