@@ -35,7 +35,7 @@ pub view StepButtons(person_id: Text, night: Sheet) {
   action take_step(step: Step, done: Text) {
     skip if running
 
-    // A claimant who has corrected a returned night doesn't need telling that it has changed.
+    // allow(unchecked-edit): a claimant who has corrected a night knows that it has changed.
     seen = if night.is_own { calls.Seen.of(night.standing) } else { @decision.seen }
     await Server.claims.take_step(person_id, night.clock.date, step, seen)
     toasts.show(done, kind: :success)
@@ -61,7 +61,7 @@ pub view StepButtons(person_id: Text, night: Sheet) {
       <form
         on.submit={
           await Server.claims.take_step(person_id, night.clock.date, step, @decision.seen, form)
-          @explaining = none
+          if @explaining == step { @explaining = none }
         }
       >
         <h2>"Return this night to {night.person}"</h2>
