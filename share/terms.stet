@@ -21,7 +21,7 @@ pub Terms is Json  // Everyone may read all of the terms.
 
 // This rounds up, so that nobody gets less rest than was agreed.
 pub fn Terms.rest_minutes(self) -> Int {
-  claim result * 100 >= @rest_hours.units * 60 and 60 <= result <= 24 * 60
+  claim 0 <= result * 100 - @rest_hours.units * 60 < 100
 
   (@rest_hours.units * 60).ceil_div(100)
 }

@@ -103,6 +103,12 @@ pub fn DatedNight.recovery(self, nights: [DatedNight]) -> Recovery? {
       }
   }
 
+  // It begins in the minute that some actual work ends.
+  claim if result is some(found) {
+    work_ends_at(@saved, found.rest.from)
+      or any dated in nights { work_ends_at(dated.saved, found.rest.from) }
+  }
+
   // Unless the terms say otherwise, that rest comes after all of this night's callouts.
   claim if result is some(found) and not @terms.earlier_rest_counts {
     every callout in @saved.callouts { callout.work.to <= found.rest.from }
@@ -112,6 +118,10 @@ pub fn DatedNight.recovery(self, nights: [DatedNight]) -> Recovery? {
   unbroken = rest.first_unbroken(work, try @earliest_rest(), @terms.rest_minutes())
   usual_start = @clock.next_day_at(@terms.usual_start)
   Recovery { rest: unbroken, usual_start, due_back: max(unbroken.to, usual_start) }
+}
+
+spec fn work_ends_at(saved: Night, minute: Minute) -> Bool {
+  saved.day_ended == minute or any callout in saved.callouts { callout.work.to == minute }
 }
 
 // Returns when the person is due back, if a rest that isn't over yet is making them start late.

@@ -6,6 +6,7 @@ pub fn first_unbroken(work: [Span], earliest: Minute, length: Int) -> Span {
   require length > 0
   claim result.from >= earliest and result.to == result.from + length
   claim every job in work { job.to <= result.from or result.to <= job.from }
+  claim result.from == earliest or any job in work { job.to == result.from }
 
   // Nobody is kept waiting for longer than they need, since any earlier rest would be broken.
   claim every start in earliest..result.from { is_broken(start, length, work) }
