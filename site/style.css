@@ -34,6 +34,18 @@ article.card :is(h2, p, dl) { margin: 0 }
 .back + header { margin-top: .5rem }
 .count { min-width: 1.15rem; padding-inline: .3rem; border-radius: 1rem; background: var(--work); color: #2b1c00; font-size: .72rem; font-weight: 700; line-height: 1.15rem; text-align: center }
 
+.brand { white-space: nowrap }
+.my-name { max-width: 11rem; overflow: hidden; text-overflow: ellipsis }
+
+/* A supervisor's six tabs need most of a tablet's width. */
+@media (max-width: 72rem) {
+  .my-name { display: none }
+}
+
+@media (48rem < width <= 62rem) {
+  .shell nav svg { display: none }
+}
+
 /* On a phone, the count sits on the corner of its tab's icon. */
 @media (max-width: 48rem) {
   nav a:has(.count) { position: relative }

@@ -40,7 +40,7 @@ pub view Shell(children: view()) in Layout {
       <div class="row">
         <a href="/account" class="button ghost" aria-label="Your account">
           <Avatar name={@me.name}/>
-          <span class="wide-only">{@me.name}</span>
+          <span class="my-name">{@me.name}</span>
         </a>
         <button
           class="ghost icon"
