@@ -39,7 +39,7 @@
 - Time is paid as it really passed when the clocks change. A time that they skipped is refused, and for one that they repeated the form asks which was meant.
 - A night's pay is rounded once, to the nearest hundredth, with a half going up.
 - A block that runs past noon covers the next night's calls that begin within it. The earlier night then has to be accepted first, and reopened last.
-- If the next night was accepted first, a block stops where that night's pay begins, and a callout that runs past there is refused.
+- If the next night was accepted first, a block stops where that night's pay begins, and a callout that runs past there is refused. The night that was cut short then has to be reopened first.
 - A person may say when their day's work ended, which counts as work for rest but earns nothing. A rest before a callout can only count if they've said so.
 - Work on a later night breaks a rest too.
 - A person is due back when their rest is complete, or at the usual start of work if that's later. The app doesn't know about days off.

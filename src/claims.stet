@@ -58,7 +58,10 @@ fn check_step(opened: Diary, step: Step, note: Str) {
   }
 
   if step is :accept { check_night_before(opened) }
-  if step is :reopen { check_night_after(opened) }
+  if step is :reopen {
+    check_night_after(opened)
+    check_nothing_was_cut_short(opened)
+  }
 }
 
 // A night that leans on the block before it would be underpaid if that block then shrank. So the
@@ -82,6 +85,17 @@ fn check_night_after(opened: Diary) {
   if after.saved.award is not none and leans_on(after.saved, opened.blocks()) {
     fail calls.invalid(
       "This night runs into the night of {words.day(after.clock.date)}, so reopen that one first."
+    )
+  }
+}
+
+// In the same way, a block that stopped early for this night's pay would be left too short.
+fn check_nothing_was_cut_short(opened: Diary) {
+  before = opened.nights.get(opened.position - 1) else return
+  last = before.saved.awarded_blocks().last() else return
+  if last.to == opened.blocks().first()?.from and last.minutes() < before.terms.minimum_minutes {
+    fail calls.invalid(
+      "The night of {words.day(before.clock.date)} was cut short for this one, so reopen that one first."
     )
   }
 }

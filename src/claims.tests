@@ -132,5 +132,9 @@ test "a late claim isn't paid for minutes that the next night was" with scenario
     it.call_out("11:30", "12:30", saturday)
     it.send_and_accept(saturday)
     expect it.sheet(saturday).standing.amount == 30 and it.sheet().standing.amount == 60
+
+    expect it.step(:reopen) fails e and e.message.contains("Sat 27 Feb was cut short")
+    for date in [saturday, last_night] { it.step(:reopen, date) }
+    expect it.sheet(saturday).standing.amount == 60 and it.sheet().standing.amount == 0
   })
 }
