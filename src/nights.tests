@@ -82,3 +82,22 @@ test "the buttons lead to the right night, before noon and after it" with scenar
     expect tab.address() == it.address(saturday)
   })
 }
+
+test "each person's tabs lead to their screens" with scenarios, test_tabs {
+  with_team(it => {
+    expect it.ann.open_tab("/").texts(css("nav a")) == ["My nights", "Due back", "Agreement"]
+    tab = it.sue.open_tab("/account")
+    headings = [
+      "My nights",
+      "Due back",
+      "Review",
+      "Payroll for March 2027",
+      "The agreement",
+      "People",
+    ]
+    for i, heading in headings {
+      tab.click(css("header nav a:nth-child({i + 1})"))
+      expect tab.texts(css("h1"))[0] == heading
+    }
+  })
+}

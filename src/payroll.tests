@@ -1,8 +1,10 @@
+import calls
 import test_tabs { css }
 import server/scenarios { move_clock }
 import ./account { signed_in }
 import ./nights { table_rows }
-import ./team { Team, last_night, saturday, with_team }
+import ./people { invited }
+import ./team { Team, assign, last_night, saturday, with_team }
 
 test "a night that's reopened in a later month is paid only the difference"
     with scenarios, test_tabs {
@@ -49,5 +51,22 @@ test "payroll has only what's accepted, and only for one's own people" with scen
     asking = Server.payroll.of_month(none)
     expect it.sue.send(asking)?.entries.size == 1
     expect it.admin.send(asking)?.entries.size == 0
+  })
+}
+
+test "each person has their own total, even if two have the same name" with scenarios, test_tabs {
+  with_team(it => {
+    (bo, bo_id) = invited("bo")
+    assign(it.admin, bo_id, it.sue_id)
+    _ = bo.send(Server.account.rename(calls.Edit.of("bo", "ann")))
+    namesake = Team { ..it, ann: bo, ann_id: bo_id }
+    it.call_out("02:00", "02:10")
+    namesake.call_out("02:00", "05:00")
+    it.send_and_accept(last_night)
+    namesake.send_and_accept(last_night)
+
+    tab = it.sue.open_tab("/payroll")
+    expect table_rows(tab, ".totals").sorted() == ["ann | 2 h | £60.00", "ann | 3 h | £90.00"]
+    expect tab.is_visible("£150.00 to pay")
   })
 }

@@ -23,6 +23,7 @@ test "a supervisor's queue has their people's waiting nights, oldest first"
     tab.click("ann's nights")
     expect tab.texts(css(".figure")) == ["£60.00", "£150.00", "£0.00"]
 
+    expect it.ann.open_tab("/").count(css("nav .count")) == 0
     it.step(:send_back)
     expect it.ann.open_tab("/").texts(css("nav .count")) == ["1"]
     expect becomes_true(15s, () => tab.texts(css("nav .count")) == ["1"])

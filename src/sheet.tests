@@ -22,6 +22,7 @@ test "the sheet totals the pay, and finds the rest, wherever the reader is"
     type_callout(tab, "00:30", "00:45")
     type_callout(tab, "01:30", "02:05")
     expect tab.texts(css(".times")) == ["23:40–00:10", "00:30–00:45", "01:30–02:05", "04:00–04:10"]
+    expect tab.texts(css(".times + span")) == ["· 30 min", "· 15 min", "· 35 min", "· 10 min"]
     expect tab.texts(css(".effect"))
       == ["New block, 2 h", "Already covered", "Extends by 25 min", "New block, 2 h"]
     expect tab.texts(css(".sums span")) == ["23:40–02:05", "2 h 25 min", "04:00–06:00", "2 h"]
