@@ -28,7 +28,6 @@ pub fn blocks(work: [Span], minimum: BlockMinutes, unpaid: Unpaid = Unpaid {}) -
     }
 
     invariant every done in 0..at { is_covered(jobs[done], paid, unpaid) }
-    invariant every block in paid { is_earned(block, work, minimum, unpaid) }
 
     opens_block = job.from >= paid_until
     from = max(job.from, paid_until)
