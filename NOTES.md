@@ -5,6 +5,7 @@
 - **Is "the supervisor" one person, or anyone with the role?** Each person has one named supervisor, and other supervisors see nothing. An admin chooses who that is, and could choose themselves. The person's own screen always names who can see their claims.
 - **Is there one rate?** There's one hourly rate for the whole team at any date, with nothing extra for grades, weekends or standing by.
 - **Is it acceptable that a due-back time hints at the night?** A colleague who knows the agreed rest can work out when the last job ended. They learn nothing else.
+- **Should a night be accepted before it's over at noon?** It can be. Another callout that morning then needs the night reopened, and doesn't move the due-back time until it's entered.
 
 ## Rules that always hold
 **Pay**
@@ -43,9 +44,10 @@
 - A person may say when their day's work ended, which counts as work for rest but earns nothing. A rest before a callout can only count if they've said so.
 - Work on a later night breaks a rest too.
 - A person is due back when their rest is complete, or at the usual start of work if that's later. The app doesn't know about days off.
-- Colleagues see a due-back time as soon as a callout is entered, but only if it's later than the usual start, and only until it has passed.
+- Colleagues see a due-back time as soon as a callout is entered, but only while a rest is keeping that person away past their usual start. If another call after noon breaks that rest, they're shown as due the next morning at the earliest.
 - A night uses the terms for its date, and keeps them once it's accepted. Nothing can be entered for a night before the first terms, and those can't be removed.
 - The time zone and the currency can't change while any night is saved.
 - A supervisor sees a night before it's sent, and has to give a reason to return or reopen one.
-- Whoever invites a person supervises them, until an admin changes that. A new supervisor takes over all their nights, and the old one sees none.
+- Whoever invites a person supervises them, until an admin changes that. A new supervisor takes over all their nights, and the old one sees none. Demoting or disabling a supervisor leaves their people with none, and what those people send waits for a new one.
 - Payroll lists a night in the month in which it was accepted. Reopening it adds a line that takes the amount back.
+- Anyone may change their own name, so payroll's CSV has their email address too.
