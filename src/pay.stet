@@ -16,8 +16,24 @@ pub fn blocks(work: [Span], minimum: BlockMinutes, unpaid: Unpaid = Unpaid {}) -
   // Every minute of work is paid.
   claim every job in work { is_covered(job, result, unpaid) }
 
-  // Each block has the length that the agreement gives it.
-  claim every block in result { is_earned(block, work, minimum, unpaid) }
+  // Each block has the length that the agreement gives it, unless it meets another night's pay.
+  claim every block in result { is_earned(block, work, minimum) }
+  claim every block in result {
+    (if carries_on(block, work) { block.from == unpaid.from })
+      and (if is_cut_short(block, work, minimum) { block.to == unpaid.to })
+  }
+
+  // A call that begins in the very minute that a block ends earns its own minimum. That goes for
+  // the night before's block too, unless an earlier call has extended it.
+  claim every job in work {
+    follows_block = (any block in result { block.to == job.from })
+      or (job.from == unpaid.from and not is_under_way(job.from, work))
+    if follows_block and job.from < unpaid.to {
+      any block in result {
+        block.from == job.from and block.to >= min(job.from + minimum, unpaid.to)
+      }
+    }
+  }
 
   var paid = List<Span>(), paid_until = unpaid.from
   jobs = work.sorted_by(job => job.from)
@@ -51,20 +67,24 @@ spec fn is_covered(job: Span, paid: [Span], unpaid: Unpaid) -> Bool {
   to <= from or any block in paid { block.from <= from and to <= block.to }
 }
 
-// A block begins with a call and lasts for the minimum, and any more of it was worked. One that
-// carries on from the night before has had its minimum already.
-spec fn is_earned(block: Span, work: [Span], minimum: Int, unpaid: Unpaid) -> Bool {
-  minimum_end = min(block.from + minimum, unpaid.to)
-  begins_with_call = any job in work { job.from == block.from }
-  carries_on = block.from == unpaid.from and was_worked(block.from, block.to, work)
-  carries_on
-    or (begins_with_call and block.to >= minimum_end and was_worked(minimum_end, block.to, work))
+// A block begins with work. It only outlasts its minimum while a call that began within it is
+// still running, and one that carries on from the night before has had its minimum already.
+fn is_earned(block: Span, work: [Span], minimum: BlockMinutes) -> Bool {
+  padding = if carries_on(block, work) { 0 } else { minimum }
+  (work.any(job => job.from <= block.from < job.to)) and every minute in block.from..block.to {
+    i128(minute) - block.from < padding or is_under_way(minute, work)
+  }
 }
 
-spec fn was_worked(from: Int, to: Int, work: [Span]) -> Bool {
-  every minute in from..to {
-    any job in work { job.from <= minute < job.to }
-  }
+fn is_cut_short(block: Span, work: [Span], minimum: BlockMinutes) -> Bool {
+  i128(block.to) - block.from < minimum and not carries_on(block, work)
+}
+
+fn carries_on(block: Span, work: [Span]) -> Bool { is_under_way(block.from, work) }
+
+// Whether a call that began before this minute is still running.
+fn is_under_way(minute: Minute, work: [Span]) -> Bool {
+  work.any(job => job.from < minute < job.to)
 }
 
 pub fn amount(minutes: Int, rate: HourlyRate) -> Money {

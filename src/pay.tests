@@ -17,6 +17,9 @@ test "a call that begins within a block extends it only if it runs past its end"
 
 test "a call that begins as a block ends earns a new one" {
   expect paid([(0, 10), (120, 125)]) == [(0, 120), (120, 240)]
+  expect paid([(0, 150), (150, 155)]) == [(0, 150), (150, 270)]
+  expect paid([(80, 90), (90, 95)], Unpaid { from: 90 }) == [(90, 210)]
+  expect paid([(80, 100), (100, 105)], Unpaid { from: 90 }) == [(90, 100), (100, 220)]
 }
 
 test "the order in which calls were entered makes no difference" {
@@ -38,15 +41,19 @@ type ShortMinimum = Int where 1 <= it <= 60
 test "the blocks are those of a meter that's read each minute" (
   calls: List<Call>,
   minimum: ShortMinimum,
+  left_over: u8,   // of the night before's block
+  next_paid: u8?,  // when the pay of the night after begins
 ) {
   work = calls.map(call => Span { from: call.start, to: Int(call.start) + 1 + call.extra_minutes })
-  merged = blocks(work, minimum)
-  var minutes_left = 0
+  unpaid = Unpaid { from: left_over, to: next_paid.map(minute => Int(minute)) else 400 }
+  merged = blocks(work, minimum, unpaid)
+  var minutes_left = unpaid.from
   for minute in 0..400 {
     starting = work.filter(job => job.from == minute)
     if minutes_left == 0 and not starting.is_empty() { minutes_left = minimum }
     for job in starting { minutes_left = max(minutes_left, job.to - minute) }
-    expect merged.count(block => block.has(minute)) == min(minutes_left, 1)
+    is_owed = minutes_left > 0 and unpaid.from <= minute < unpaid.to
+    expect merged.count(block => block.has(minute)) == if is_owed { 1 } else { 0 }
     minutes_left = max(minutes_left - 1, 0)
   }
 }
