@@ -1,5 +1,7 @@
 import test_tabs { css }
 import server/scenarios { anonymous, becomes_true, wait }
+import ../share/terms { Terms }
+import ./agreement { Period }
 import ./callouts
 import ./clocks { day, entry }
 import ./people { invited }
@@ -53,6 +55,18 @@ test "a callout that doesn't delay anyone isn't shown" with scenarios {
     expect times_shown(it.admin).is_empty()
     it.call_out("21:00", "21:01", day("2027-03-01"))
     expect times_shown(it.admin) == ["ann Tue 08:01"]
+  })
+}
+
+test "the longest callout and the longest rest stay on the board to their end" with scenarios {
+  with_team(it => {
+    terms = Terms { hourly_rate: 30, rest_hours: 24 }
+    it.admin.send(Server.agreement.add_period(Period { first_night: saturday, terms }))
+    it.call_out("11:59", "03:59", saturday)
+    wait(18h + 55m)
+    expect times_shown(it.admin) == ["ann Tue 03:59"]
+    wait(5m)
+    expect times_shown(it.admin).is_empty()
   })
 }
 

@@ -90,17 +90,22 @@ pub data Recovery { rest: Span, usual_start: Minute, due_back: Minute }
 
 // Returns the rest that follows this night, or none if it had no work.
 pub fn DatedNight.recovery(self, nights: [DatedNight]) -> Recovery? {
+  proved require any dated in nights { identical(dated, self) }
   claim (result is none) == (@saved.callouts.is_empty() and @saved.day_ended is none)
 
-  // Nobody is due back until they've had the agreed rest, unbroken by a callout on any night.
+  // Nobody is due back until they've had the agreed rest, unbroken by the work of any night.
   claim if result is some(found) {
     found.rest.to - found.rest.from == @terms.rest_minutes()
+      and @can_rest_from(found.rest.from, nights)
+      and found.usual_start == @clock.next_day_at(@terms.usual_start)
       and found.due_back == max(found.rest.to, found.usual_start)
-      and every dated in nights {
-        every callout in dated.saved.callouts {
-          callout.work.to <= found.rest.from or found.rest.to <= callout.work.from
-        }
-      }
+  }
+
+  // It's the first such rest.
+  claim if result is some(found) {
+    every start: Minute {
+      if start < found.rest.from { not @can_rest_from(start, nights) }
+    }
   }
 
   // It begins in the minute that some actual work ends.
@@ -109,15 +114,26 @@ pub fn DatedNight.recovery(self, nights: [DatedNight]) -> Recovery? {
       or any dated in nights { work_ends_at(dated.saved, found.rest.from) }
   }
 
-  // Unless the terms say otherwise, that rest comes after all of this night's callouts.
-  claim if result is some(found) and not @terms.earlier_rest_counts {
-    every callout in @saved.callouts { callout.work.to <= found.rest.from }
-  }
-
   work = nights.flat_map(dated => dated.saved.all_work())
   unbroken = rest.first_unbroken(work, try @earliest_rest(), @terms.rest_minutes())
   usual_start = @clock.next_day_at(@terms.usual_start)
   Recovery { rest: unbroken, usual_start, due_back: max(unbroken.to, usual_start) }
+}
+
+// A night's rest comes after all of its work. It may only come before a callout if the terms say
+// so, and the end of the day's work is known.
+spec fn DatedNight.can_rest_from(self, start: Int, nights: [DatedNight]) -> Bool {
+  may_precede_callouts = @terms.earlier_rest_counts and @saved.day_ended is not none
+  (if @saved.day_ended is some(end) { end <= start })
+    and (may_precede_callouts or every callout in @saved.callouts { callout.work.to <= start })
+    and every dated in nights {
+      has_no_work(dated.saved, start, start + @terms.rest_minutes())
+    }
+}
+
+spec fn has_no_work(saved: Night, from: Int, to: Int) -> Bool {
+  (if saved.day_ended is some(end) { end <= from or to < end })
+    and every callout in saved.callouts { callout.work.to <= from or to <= callout.work.from }
 }
 
 spec fn work_ends_at(saved: Night, minute: Minute) -> Bool {
@@ -126,7 +142,39 @@ spec fn work_ends_at(saved: Night, minute: Minute) -> Bool {
 
 // Returns when the person is due back, if a rest that isn't over yet is making them start late.
 pub fn late_start(nights: [DatedNight], now: Minute) -> Minute? {
+  // Colleagues get a time only while a rest is keeping the person away past their usual start.
+  claim (result is not none) == any dated in nights {
+    dated.recovery(nights) is some(found) and found.rest.to > max(found.usual_start, now)
+  }
+
+  // It's still to come, and is the latest that any of their sheets gives.
+  claim if result is some(shown) {
+    shown > now
+      and (any dated in nights { dated.recovery(nights)?.due_back == shown })
+      and every dated in nights {
+        if dated.recovery(nights) is some(found) { found.due_back <= shown }
+      }
+  }
+
+  // Nobody is expected before they've rested from each night's work, even if no time is shown.
+  claim every dated in nights {
+    if not dated.saved.callouts.is_empty() or dated.saved.day_ended is not none {
+      expected = result else max(now, dated.clock.next_day_at(dated.terms.usual_start))
+      any start: Minute {
+        dated.can_rest_from(start, nights) and start + dated.terms.rest_minutes() <= expected
+      }
+    }
+  }
+
   recoveries = nights.filter_map(dated => dated.recovery(nights))
+  prove every found in recoveries {
+    any dated in nights { dated.recovery(nights) == found }
+  }
+
+  prove every dated in nights {
+    if dated.recovery(nights) is some(found) { recoveries.has(found) }
+  }
+
   if not recoveries.any(it => it.due_back > max(it.usual_start, now)) { return none }
   recoveries.map(it => it.due_back).max()
 }

@@ -66,6 +66,21 @@ test "a callout after noon breaks the rest from the night before" {
   expect rest_of(nights) == "rested Mon 00:10, due Mon 00:10"
 }
 
+test "so does the end of the next day's work, even in the rest's last minute" {
+  (ended, expected) = each(("14:30", "rested Mon 01:30"), ("14:31", "rested Sun 14:30"))
+  var sunday = night_of("2027-02-28", [])
+  sunday.saved.day_ended = sunday.clock.reading_of(at(ended))
+  expect rest_of([night_of("2027-02-27", ["03:00-03:30"]), sunday]).starts_with(expected)
+}
+
+test "colleagues are given a time until the very minute that the rest is over" {
+  sunday = night_of("2027-02-28", ["02:00-02:10"])
+  rested = sunday.clock.next_day_at(at("13:10"))
+  expect late_start([copy sunday], rested - 1) == rested
+  expect late_start([sunday], rested) is none
+  expect late_start([], rested) is none
+}
+
 test "a rest has its full length when the clocks change" {
   expect rest_of([night_of("2027-03-27", ["23:00-23:30"])]) == "rested Sun 11:30, due Sun 11:30"
   expect rest_of([night_of("2026-10-24", ["23:00-23:30"])]) == "rested Sun 09:30, due Sun 09:30"
