@@ -57,20 +57,61 @@ pub fn saved_night(db: State, user: User, person_id: Str, date: time.Date) -> Ni
 
 // Returns a person's nights in order of date.
 pub fn nights_of(db: State, user: User, person_id: Str) -> List<DatedNight> {
-  nights_since(db, reader_for(db, user, person_id), time.Date { year: 0, month: 1, day: 1 })
+  claim if succeeds {
+    if agreement.team_zone(db) is none {
+      result.is_empty()
+    } else {
+      are_nights_of(db, person_id, result)
+    }
+  }
+
+  reader = reader_for(db, user, person_id)
+  keys = db.nights.keys_in(:under(person_id))
+  prove every key in keys { key.0 == person_id }
+  prove every date: time.Date {
+    if db.nights.row((person_id, date)) is not none { keys.has((person_id, date)) }
+  }
+
+  prove every i in 1..keys.size { keys[i - 1].1 < keys[i].1 }
+  prove every later in 0..keys.size {
+    every i in 0..later { keys[i].1 < keys[later].1 }
+  }
+
+  nights_at(db, reader, keys)
+}
+
+pub spec fn are_nights_of(db: State, person_id: Text, nights: [DatedNight]) -> Bool {
+  are_as_saved = every dated in nights {
+    identical(dated.saved, db.night_on(person_id, dated.clock.date))
+  }
+
+  are_all = every date: time.Date {
+    db.nights.row((person_id, date)) is none or any dated in nights { dated.clock.date == date }
+  }
+
+  are_by_date = every later in 0..nights.size {
+    every i in 0..later { nights[i].clock.date < nights[later].clock.date }
+  }
+
+  are_as_saved and are_all and are_by_date
 }
 
 // This is the one fact about a person's nights that any colleague may have. A night's work and
 // rest are over within five days of its date.
 pub fn late_start(db: State, person_id: Str, now: Moment) -> Minute? {
-  recent = nights_since(db, private_rows.read_as(person_id), time.date(now - 24h * 5))
-  reckoning.late_start(recent, spans.minute_of(now))
+  recent = db.nights.all().under(person_id).from((person_id, time.date(now - 24h * 5))).keys()
+  reckoning.late_start(nights_at(db, private_rows.read_as(person_id), recent), spans.minute_of(now))
 }
 
-fn nights_since(db: State, reader: Reader, first: time.Date) -> List<DatedNight> {
+fn nights_at(db: State, reader: Reader, keys: [(Text, time.Date)]) -> List<DatedNight> {
+  claim result.size == if agreement.team_zone(db) is none { 0 } else { keys.size }
+  claim every i, dated in result {
+    dated.clock.date == keys[i].1 and identical(dated.saved, db.night_on(keys[i].0, keys[i].1))
+  }
+
   team_zone = agreement.team_zone(db) else return []
-  db.nights.all().under(reader.owner).from((reader.owner, first)).map(row => {
-    agreement.apply_to(db, team_zone, row.key().1, inside(row.value(), reader))
+  keys.map(key => {
+    agreement.apply_to(db, team_zone, key.1, inside(db.nights.get(key), reader))
       else panic("a saved night has terms")
   })
 }

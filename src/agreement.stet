@@ -89,6 +89,10 @@ pub fn currency(db: State) -> Text { db.workplace?.currency else "" }
 
 // Gives a night its clock and its terms, or returns none if it's from before the first terms.
 pub fn apply_to(db: State, clocks_zone: Zone, date: time.Date, take saved: Night) -> DatedNight? {
+  claim if result is some(dated) {
+    dated.clock.date == date and identical(dated.saved, old saved)
+  }
+
   in_force = db.agreed_terms.all().through(date).reversed().limit(1).values()
   agreed = saved.award?.terms else try in_force.first()
   DatedNight { clock: clocks.for_night(clocks_zone, date), terms: agreed, saved }

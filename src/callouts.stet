@@ -94,6 +94,8 @@ fn save(
     )
   }
 
+  claim if succeeds { db.night_on(user.id, date).award is none }
+
   saved = access.saved_night(db, user, user.id, date)
   db.save_night(user.id, date, saved.with_work(callouts, day_ended))
 }

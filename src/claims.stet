@@ -10,6 +10,7 @@ import ../share/words
 import ./access
 import ./diary { Diary }
 import ./night { Award, Event, Night }
+import ./night_rules
 import ./reckoning
 import ./state { State }
 
@@ -33,19 +34,35 @@ export mutation take_step(
   note: Note = "",
 ) {
   access.check_may_take(db, user, person_id, step)
-  var saved = access.saved_night(db, user, person_id, date)
-  if steps.status_after(saved.status, step) is none {
-    fail calls.invalid(night.too_late(saved.status))
-  }
+  status = access.saved_night(db, user, person_id, date).status
+  if steps.status_after(status, step) is none { fail calls.invalid(night.too_late(status)) }
 
   opened = diary.open(db, user, person_id, date, tx.now)
   standing = standing_of(opened)
   seen.check_unchanged(standing, "This claim has changed since you saw it. Please check it again.")
-  check_step(opened, step, note)
+  saved = after_step(opened, Event { step, at: tx.now, by_id: user.id, note })
+  prove every other: time.Date {
+    other == date or night_rules.share_no_minute(saved, db.night_on(person_id, other))
+  }
 
-  offer = Award { terms: opened.night().terms, blocks: standing.blocks, amount: standing.amount }
-  saved.take_step(Event { step, at: tx.now, by_id: user.id, note }, offer)
   db.save_night(person_id, date, saved)
+}
+
+fn after_step(opened: Diary, event: Event) -> Night {
+  claim if succeeds {
+    night_rules.allows(event.step.party(), opened.night().saved, result)
+  }
+
+  claim if succeeds {
+    every i, other in opened.nights {
+      i == opened.position or night_rules.share_no_minute(result, other.saved)
+    }
+  }
+
+  check_step(opened, event.step, event.note)
+  var saved = opened.night().saved
+  saved.take_step(event, Award(opened.night().terms, opened.blocks()))
+  saved
 }
 
 fn check_step(opened: Diary, step: Step, note: Str) {

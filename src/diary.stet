@@ -14,10 +14,17 @@ pub data Diary { nights: List<DatedNight>, position: Size } where position < nig
 
 // If nothing is saved for that date, the diary gets a blank night there.
 pub fn open(db: State, user: User, person_id: Str, date: time.Date, now: Moment) -> Diary {
+  claim if succeeds {
+    access.are_nights_of(db, person_id, result.nights) and result.night().clock.date == date
+  }
+
   var nights = access.nights_of(db, user, person_id)
   position = nights.count(dated => dated.clock.date < date)
+  prove every i, dated in nights { (dated.clock.date < date) == (i < position) }
   if nights.get(position)?.clock.date != date {
-    nights.insert(position, blank_night(db, date, now))
+    blank = blank_night(db, date, now)
+    prove db.nights.row((person_id, date)) is none
+    nights.insert(position, blank)
   }
 
   Diary { nights, position }

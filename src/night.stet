@@ -8,6 +8,7 @@ import ../share/spans { Minute, Span }
 import ../share/steps { Status, Step }
 import ../share/terms { Money, Terms }
 import ./night_rules
+import ./pay
 
 // An id is unique within its night.
 pub data Callout { id: Int, work: Span, note: Note = "" }
@@ -15,7 +16,22 @@ pub data Callout { id: Int, work: Span, note: Note = "" }
 pub fn Callout.entry(self, clock: NightClock) -> Entry { Entry.of(@work, @note, clock) }
 
 // What a supervisor accepted. It's saved, so that later terms or callouts can't change it.
-pub data Award { terms: Terms, blocks: List<Span>, amount: Money }
+pub type Award {
+  pub readonly terms: Terms,
+  pub readonly blocks: List<Span>,
+  pub readonly amount: Money,
+}
+  // Its amount is the price of its own blocks at its own terms, to the nearest hundredth.
+  claim -30 < @amount.units * 60 - length_of(@blocks) * @terms.hourly_rate.units <= 30
+
+pub Award is store.Row
+
+pub fn Award.new(terms: Terms, take blocks: List<Span>) -> Award {
+  amount = pay.amount(spans.total_minutes(blocks), terms.hourly_rate)
+  Award { terms, blocks, amount }
+}
+
+spec fn length_of(blocks: [Span]) -> Int { blocks.sum(block => block.to - block.from) }
 
 // `minutes` and `amount` are what this step adds to the person's pay, or takes back.
 pub data Event {
@@ -37,6 +53,7 @@ pub type Night {
   claim (@status is :accepted) == (@award is not none)
   // However often it's reopened and accepted again, a night is paid once.
   claim @history.sum(event => event.amount.units) == (@award?.amount.units else 0)
+  claim @history.sum(event => event.minutes) == length_of(@award?.blocks else [])
 
 pub Night is store.Row
 

@@ -9,6 +9,7 @@ import ./rest
 
 // `terms` are the award's if it has one, and otherwise the agreement's for its date.
 pub data DatedNight { clock: NightClock, terms: Terms, saved: Night }
+  where saved.award is none or saved.award?.terms == terms
 
 // Returns each night's paid blocks.
 pub fn blocks_by_night(nights: [DatedNight]) -> List<List<Span>> {
@@ -83,6 +84,9 @@ pub fn next_awarded_minute(nights: [DatedNight], position: Size) -> Minute {
 }
 
 pub fn DatedNight.pay_for(self, blocks: [Span]) -> Money {
+  // What's shown for an accepted night is what payroll was told.
+  claim if @saved.award is some(award) and blocks == award.blocks { result == award.amount }
+
   pay.amount(spans.total_minutes(blocks), @terms.hourly_rate)
 }
 

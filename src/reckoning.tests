@@ -10,7 +10,7 @@ fn night_of(date: Str, calls: [Text]) -> DatedNight {
 }
 
 fn accepted(take dated: DatedNight) -> DatedNight {
-  offer = Award { terms: dated.terms, blocks: blocks_by_night([copy dated])[0], amount: 60 }
+  offer = Award(dated.terms, blocks_by_night([copy dated])[0])
   for step in [Step.send, :accept] {
     dated.saved.take_step(Event { step, at: Moment.epoch(), by_id: "" }, offer)
   }

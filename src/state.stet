@@ -91,16 +91,30 @@ pub State is saved_state.Stored {
     kept_owners = checks.keeps_rule("a night is saved under its owner", is_under_owner)
     proved require kept_owners
 
-    is_paid_once = nights.all_changes(before.nights, (key, _, row) => {
-      reader = private_rows.read_as(key.0)
-      changed = inside(row, reader)
-      changed.award is none or nights.all().under(key.0).keys().all(other => {
-        other == key or night_rules.share_no_minute(changed, inside(nights.get(other), reader))
-      })
-    })
-
-    checks.guard_rule("no two accepted nights pay for the same minute", is_paid_once)
+    is_paid_once = nights.all_changes(before.nights, (key, _, _) => after.pays_alone(key.0, key.1))
+    kept_paid_once =
+      checks.keeps_rule("no two accepted nights pay for the same minute", is_paid_once)
+    proved require kept_paid_once
   }
+}
+
+fn State.pays_alone(self, person_id: Text, date: time.Date) -> Bool {
+  claim result == every other: time.Date {
+    other == date
+      or night_rules.share_no_minute(@night_on(person_id, date), @night_on(person_id, other))
+  }
+
+  changed = @read_night((person_id, date))
+  changed.award is none or @nights.keys_in(:under(person_id)).all(other => {
+    other.1 == date or night_rules.share_no_minute(changed, @read_night(other))
+  })
+}
+
+// This is only for `State.invariants`, as the claim in main.stet sees to.
+fn State.read_night(self, key: (Text, time.Date)) -> Night {
+  claim identical(result, @night_on(key.0, key.1))
+
+  inside(@nights.get(key), private_rows.read_as(key.0))
 }
 
 // Returns what a user is to this person's nights, if anything.
@@ -120,8 +134,22 @@ pub fn State.party(self, user_id: Str, rank: Int, person_id: Str) -> Party? {
   none
 }
 
+// How a claim reads a night. One that isn't saved is blank.
+pub spec fn State.night_on(self, person_id: Text, date: time.Date) -> Night {
+  row = @nights.row((person_id, date)) else return Night()
+  row.read(private_rows.read_as(row.owner)) else Night()
+}
+
 // A night with nothing in it isn't kept.
 pub fn State.save_night(edit self, person_id: Str, date: time.Date, take saved: Night) {
+  claim identical(@night_on(person_id, date), old saved)
+  claim every id: Text {
+    every other: time.Date {
+      (id == person_id and other == date)
+        or identical(@night_on(id, other), (old self).night_on(id, other))
+    }
+  }
+
   if saved.is_blank() {
     @nights.remove((person_id, date))
   } else {

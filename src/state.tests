@@ -43,12 +43,7 @@ test "only an admin changes someone's supervisor, and never to that person" {
 // Returns a night with one callout, which earns the two hours from `from`, after these steps.
 fn night_after(taken: [Step], from: Int = 0) -> Night {
   var saved = Night([Callout { id: 1, work: Span { from: 0, to: 10 } }])
-  offer = Award {
-    terms: Terms { hourly_rate: 30 },
-    blocks: [Span { from, to: from + 120 }],
-    amount: 60,
-  }
-
+  offer = Award(Terms { hourly_rate: 30 }, [Span { from, to: from + 120 }])
   for step in taken {
     saved.take_step(Event { step, at: Moment.epoch(), by_id: "" }, offer)
   }
