@@ -11,7 +11,7 @@ import ./access
 import ./diary { Diary }
 import ./night { Award, Event, Night }
 import ./night_rules
-import ./reckoning
+import ./reckoning { DatedNight }
 import ./state { State }
 
 // All that a step depends on. `steps_taken` shows if a night was taken back and sent again.
@@ -110,9 +110,15 @@ fn check_night_after(opened: Diary) {
 fn check_nothing_was_cut_short(opened: Diary) {
   before = opened.nights.get(opened.position - 1) else return
   last = before.saved.awarded_blocks().last() else return
-  if last.to == opened.blocks().first()?.from and last.minutes() < before.terms.minimum_minutes {
+  if last.to == opened.blocks().first()?.from and lacks_minimum(before, last) {
     fail calls.invalid(
       "The night of {words.day(before.clock.date)} was cut short for this one, so reopen that one first."
     )
   }
+}
+
+// A block that begins in the middle of a callout carries on from one that has had the minimum.
+fn lacks_minimum(dated: DatedNight, block: Span) -> Bool {
+  block.minutes() < dated.terms.minimum_minutes
+    and not dated.saved.callouts.any(callout => callout.work.from < block.from < callout.work.to)
 }

@@ -138,3 +138,20 @@ test "a late claim isn't paid for minutes that the next night was" with scenario
     expect it.sheet(saturday).standing.amount == 60 and it.sheet().standing.amount == 0
   })
 }
+
+test "a short block that only carries on isn't taken for one that was cut short" with scenarios {
+  with_team(it => {
+    (thursday, friday) = (clocks.day("2027-02-25"), clocks.day("2027-02-26"))
+    terms = Terms { hourly_rate: 30, minimum_minutes: 720 }
+    it.admin.send(Server.agreement.add_period(Period { first_night: thursday, terms }))
+    it.call_out("11:00", "02:00", thursday)
+    it.call_out("01:30", "12:30", friday)
+    it.call_out("12:15", "13:00", saturday)
+    dates = [thursday, friday, saturday]
+    for date in dates { it.send_and_accept(date) }
+    expect dates.map(date => it.sheet(date).standing.amount) == [450, 315, 15]
+
+    expect it.step(:reopen, friday) fails e and e.message.contains("reopen that one first")
+    for date in reverse dates { it.step(:reopen, date) }
+  })
+}
