@@ -100,9 +100,26 @@ pub fn Night.take_step(edit self, take event: Event, offer: Award) {
   @history.push(event)
 }
 
-pub fn Night.awarded_blocks(self) -> List<Span> { @award?.blocks else [] }
+pub fn Night.awarded_blocks(self) -> List<Span> {
+  claim if @award is some(award) { result == award.blocks } else { result.is_empty() }
 
-pub fn Night.callout_work(self) -> List<Span> { @callouts.map(callout => callout.work) }
+  @award?.blocks else []
+}
+
+pub fn Night.pays_from(self, minute: Minute) -> Bool {
+  @award is some(award) and award.blocks.any(block => block.from == minute)
+}
+
+pub spec fn Night.works_in(self, minute: Minute) -> Bool {
+  any callout in @callouts { callout.work.has(minute) }
+}
+
+// The sums and their claims both call this, so only its own claim would notice a mistake in it.
+pub fn Night.callout_work(self) -> List<Span> {
+  claim result == @callouts.map(callout => callout.work)
+
+  @callouts.map(callout => callout.work)
+}
 
 // The day's work counts as its last minute, which is all that's known of it.
 pub fn Night.all_work(self) -> List<Span> {

@@ -17,10 +17,13 @@ pub fn blocks(work: [Span], minimum: BlockMinutes, unpaid: Unpaid = Unpaid {}) -
   claim every job in work { is_covered(job, result, unpaid) }
 
   // Each block has the length that the agreement gives it, unless it meets another night's pay.
-  claim every block in result { is_earned(block, work, minimum) }
+  claim are_earned(result, work, minimum)
   claim every block in result {
-    (if carries_on(block, work) { block.from == unpaid.from })
-      and (if is_cut_short(block, work, minimum) { block.to == unpaid.to })
+    if carries_on(block, work) { block.from == unpaid.from }
+  }
+
+  claim every block in result {
+    if is_cut_short(block, work, minimum) { block.to == unpaid.to and unpaid.to < Int.max_value() }
   }
 
   // A call that begins in the very minute that a block ends earns its own minimum. That goes for
@@ -67,6 +70,15 @@ spec fn is_covered(job: Span, paid: [Span], unpaid: Unpaid) -> Bool {
   to <= from or any block in paid { block.from <= from and to <= block.to }
 }
 
+// These say what the agreement allows. They're for claims and rules, so `blocks` mustn't call them.
+pub fn are_earned(paid: [Span], work: [Span], minimum: BlockMinutes) -> Bool {
+  every at in 0..paid.size {
+    is_earned(paid[at], work, minimum)
+      and (at == 0 or not carries_on(paid[at], work))
+      and every earlier in 0..at { paid[earlier].to <= paid[at].from }
+  }
+}
+
 // A block begins with work. It only outlasts its minimum while a call that began within it is
 // still running, and one that carries on from the night before has had its minimum already.
 fn is_earned(block: Span, work: [Span], minimum: BlockMinutes) -> Bool {
@@ -76,7 +88,7 @@ fn is_earned(block: Span, work: [Span], minimum: BlockMinutes) -> Bool {
   }
 }
 
-fn is_cut_short(block: Span, work: [Span], minimum: BlockMinutes) -> Bool {
+pub fn is_cut_short(block: Span, work: [Span], minimum: BlockMinutes) -> Bool {
   i128(block.to) - block.from < minimum and not carries_on(block, work)
 }
 

@@ -22,6 +22,13 @@ pub fn blocks_by_night(nights: [DatedNight]) -> List<List<Span>> {
 
   claim are_in_order(result, nights)
 
+  // A night that isn't accepted gets all that its callouts earn, and no more.
+  claim every i in 0..nights.size {
+    if nights[i].saved.award is none {
+      has_fair_blocks(result[i], nights, i) and misses_no_work(result, nights, i)
+    }
+  }
+
   var paid = List<List<Span>>(), paid_until = Int.min_value()
   for at, dated in nights {
     invariant paid.size == at and are_in_order(paid, nights)
@@ -37,6 +44,18 @@ pub fn blocks_by_night(nights: [DatedNight]) -> List<List<Span>> {
           come_before(paid[i], nights[later].saved.awarded_blocks())
         }
       }
+    }
+
+    invariant paid_until == Int.min_value() or any i in 0..at {
+      any block in paid[i] { block.to == paid_until }
+    }
+
+    invariant every i in 0..at {
+      if nights[i].saved.award is none { has_fair_blocks(paid[i], nights, i) }
+    }
+
+    invariant every i in 0..at {
+      if nights[i].saved.award is none { misses_no_work(paid, nights, i) }
     }
 
     blocks = dated.saved.award?.blocks else {
@@ -68,11 +87,41 @@ spec fn are_in_order(paid: [List<Span>], nights: [DatedNight]) -> Bool {
   }
 }
 
+// A block only falls short of its minimum if a later night's accepted pay begins there.
+pub spec fn has_fair_blocks(blocks: [Span], nights: [DatedNight], position: Int) -> Bool {
+  dated = nights.get(position) else return false
+  (work, minimum) = (dated.saved.callout_work(), dated.terms.minimum_minutes)
+  pay.are_earned(blocks, work, minimum) and every block in blocks {
+    if pay.is_cut_short(block, work, minimum) {
+      any later in position + 1..nights.size { nights[later].saved.pays_from(block.to) }
+    }
+  }
+}
+
+// The night pays each minute of its work, between the pay of the nights before it and the accepted
+// pay of those after it.
+spec fn misses_no_work(paid: [List<Span>], nights: [DatedNight], position: Int) -> Bool {
+  0 <= position < min(paid.size, nights.size) and every minute: Minute {
+    if nights[position].saved.works_in(minute) {
+      (any block in paid[position] { block.has(minute) })
+        or (any i in 0..position {
+          any block in paid[i] { minute < block.to }
+        })
+        or any later in position + 1..nights.size {
+          any block in nights[later].saved.awarded_blocks() { block.from <= minute }
+        }
+    }
+  }
+}
+
 // Returns the first minute that's paid by an accepted night after the one at `position`.
 pub fn next_awarded_minute(nights: [DatedNight], position: Size) -> Minute {
   claim every later in position + 1..nights.size {
     every block in nights[later].saved.awarded_blocks() { result <= block.from }
   }
+
+  claim result == Int.max_value()
+    or any later in position + 1..nights.size { nights[later].saved.pays_from(result) }
 
   var first = Int.max_value()
   for later in position + 1..nights.size {
