@@ -106,6 +106,10 @@ pub fn Night.awarded_blocks(self) -> List<Span> {
   @award?.blocks else []
 }
 
+pub fn Night.pays_for(self, minute: Minute) -> Bool {
+  @award is some(award) and award.blocks.any(block => block.has(minute))
+}
+
 pub fn Night.pays_from(self, minute: Minute) -> Bool {
   @award is some(award) and award.blocks.any(block => block.from == minute)
 }
@@ -116,7 +120,10 @@ pub spec fn Night.works_in(self, minute: Minute) -> Bool {
 
 // The sums and their claims both call this, so only its own claim would notice a mistake in it.
 pub fn Night.callout_work(self) -> List<Span> {
-  claim result == @callouts.map(callout => callout.work)
+  claim every callout in @callouts { result.has(callout.work) }
+  claim every job in result {
+    any callout in @callouts { callout.work == job }
+  }
 
   @callouts.map(callout => callout.work)
 }

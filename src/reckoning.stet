@@ -1,8 +1,11 @@
 // Works out pay and rest across one person's nights, since a block or a rest can run on into the
 // next one. These functions take the nights in order of date.
+part reckoning_lemmas
+
 import ../share/night_clock { NightClock }
 import ../share/spans { Minute, Span }
 import ../share/terms { Money, Terms }
+import ./fit
 import ./night { Night }
 import ./pay { Unpaid }
 import ./rest
@@ -26,6 +29,14 @@ pub fn blocks_by_night(nights: [DatedNight]) -> List<List<Span>> {
   claim every i in 0..nights.size {
     if nights[i].saved.award is none {
       has_fair_blocks(result[i], nights, i) and misses_no_work(result, nights, i)
+    }
+  }
+
+  // So every minute that the person worked is paid, and every block has the length that it's owed,
+  // whichever of their nights are accepted.
+  claim if fit_together(nights) {
+    every i in 0..nights.size {
+      is_all_paid(result, nights, i) and has_fair_blocks(result[i], nights, i)
     }
   }
 
@@ -67,7 +78,46 @@ pub fn blocks_by_night(nights: [DatedNight]) -> List<List<Span>> {
     paid.push(blocks)
   }
 
+  prove if fit_together(nights) {
+    every i in 0..nights.size {
+      has_fair_blocks(paid[i], nights, i) and misses_no_work(paid, nights, i)
+    }
+  } by {
+    prove every i in 0..nights.size {
+      if nights[i].saved.award is not none {
+        has_fair_blocks(paid[i], nights, i) and misses_no_work(paid, nights, i)
+      }
+    } by {
+      award_is_fair(nights, paid, i)
+    }
+  }
+
+  prove every i in 0..nights.size {
+    if fit_together(nights) { is_all_paid(paid, nights, i) }
+  } by {
+    all_work_is_paid(nights, paid, i)
+  }
+
   paid
+}
+
+// Each minute of the night's work is in one of its own blocks, or in an earlier night's.
+pub spec fn is_all_paid(paid: [List<Span>], nights: [DatedNight], position: Int) -> Bool {
+  0 <= position < min(paid.size, nights.size) and every minute: Minute {
+    if nights[position].saved.works_in(minute) {
+      any i in 0..=position {
+        any block in paid[i] { block.has(minute) }
+      }
+    }
+  }
+}
+
+pub spec fn fit_together(nights: [DatedNight]) -> Bool {
+  fit.fit_together<Int>(i => saved_at(nights, i))
+}
+
+pub spec fn saved_at(nights: [DatedNight], position: Int) -> Night {
+  nights.get(position)?.saved else Night()
 }
 
 spec fn come_before(blocks: [Span], others: [Span]) -> Bool {
