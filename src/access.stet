@@ -7,6 +7,7 @@ import server/private_rows { Reader }
 import ../share/spans { Minute }
 import ../share/steps { Party, Step }
 import ./agreement
+import ./fit
 import ./night { Night, inside }
 import ./reckoning { DatedNight }
 import ./roles { Role }
@@ -65,19 +66,14 @@ pub fn nights_of(db: State, user: User, person_id: Str) -> List<DatedNight> {
     }
   }
 
-  reader = reader_for(db, user, person_id)
-  keys = db.nights.keys_in(:under(person_id))
-  prove every key in keys { key.0 == person_id }
-  prove every date: time.Date {
-    if db.nights.row((person_id, date)) is not none { keys.has((person_id, date)) }
+  claim if succeeds and db.is_valid() { reckoning.fit_together(result) }
+
+  nights = nights_at(db, reader_for(db, user, person_id), db.dates_of(person_id))
+  prove if not nights.is_empty() and db.is_valid() { reckoning.fit_together(nights) } by {
+    valid_nights_fit(db, person_id, nights)
   }
 
-  prove every i in 1..keys.size { keys[i - 1].1 < keys[i].1 }
-  prove every later in 0..keys.size {
-    every i in 0..later { keys[i].1 < keys[later].1 }
-  }
-
-  nights_at(db, reader, keys)
+  nights
 }
 
 pub spec fn are_nights_of(db: State, person_id: Text, nights: [DatedNight]) -> Bool {
@@ -96,22 +92,36 @@ pub spec fn are_nights_of(db: State, person_id: Text, nights: [DatedNight]) -> B
   are_as_saved and are_all and are_by_date
 }
 
+pub proof fn valid_nights_fit(db: State, person_id: Text, nights: [DatedNight]) {
+  require db.is_valid(), are_nights_of(db, person_id, nights)
+  claim reckoning.fit_together(nights)
+
+  prove db.calls_are_in_order(person_id) and db.pay_is_fair(person_id)
+
+  fit.same_by_date(
+    nights.map(dated => dated.clock.date),
+    i => reckoning.saved_at(nights, i),
+    date => db.night_on(person_id, date),
+  )
+}
+
 // This is the one fact about a person's nights that any colleague may have. A night's work and
 // rest are over within five days of its date.
 pub fn late_start(db: State, person_id: Str, now: Moment) -> Minute? {
-  recent = db.nights.all().under(person_id).from((person_id, time.date(now - 24h * 5))).keys()
-  reckoning.late_start(nights_at(db, private_rows.read_as(person_id), recent), spans.minute_of(now))
+  recent = db.nights.all().under(person_id).from((person_id, time.date(now - 24h * 5)))
+  nights = nights_at(db, private_rows.read_as(person_id), recent.map(row => row.key().1))
+  reckoning.late_start(nights, spans.minute_of(now))
 }
 
-fn nights_at(db: State, reader: Reader, keys: [(Text, time.Date)]) -> List<DatedNight> {
-  claim result.size == if agreement.team_zone(db) is none { 0 } else { keys.size }
+fn nights_at(db: State, reader: Reader, dates: [time.Date]) -> List<DatedNight> {
+  claim result.size == if agreement.team_zone(db) is none { 0 } else { dates.size }
   claim every i, dated in result {
-    dated.clock.date == keys[i].1 and identical(dated.saved, db.night_on(keys[i].0, keys[i].1))
+    dated.clock.date == dates[i] and identical(dated.saved, db.night_on(reader.owner, dates[i]))
   }
 
   team_zone = agreement.team_zone(db) else return []
-  keys.map(key => {
-    agreement.apply_to(db, team_zone, key.1, inside(db.nights.get(key), reader))
+  dates.map(date => {
+    agreement.apply_to(db, team_zone, date, inside(db.nights.get((reader.owner, date)), reader))
       else panic("a saved night has terms")
   })
 }

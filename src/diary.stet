@@ -19,7 +19,7 @@ pub fn open(db: State, user: User, person_id: Str, date: time.Date, now: Moment)
   }
 
   var nights = access.nights_of(db, user, person_id)
-  position = nights.count(dated => dated.clock.date < date)
+  position = nights.partition_point(dated => dated.clock.date < date)
   prove every i, dated in nights { (dated.clock.date < date) == (i < position) }
   if nights.get(position)?.clock.date != date {
     blank = blank_night(db, date, now)

@@ -2,6 +2,7 @@
 //
 // The spec functions find a night by `night_at`, so that they suit both a list, where K is a
 // position, and the store, where it's a date. Where there's no night, it gives a blank one.
+import time
 import ../share/spans { Minute }
 import ./night { Night }
 import ./pay
@@ -43,18 +44,60 @@ pub spec fn work_ends_first(earlier: Night, later: Night) -> Bool {
 // in that night's accepted pay, and so can't be edited away.
 pub spec fn has_fair_award<K: Ordered>(night_at: fn(K) -> Night, at: K) -> Bool {
   award = night_at(at).award else return true
-  (work, minimum) = (night_at(at).callout_work(), award.terms.minimum_minutes)
-  is_all_paid = every minute: Minute {
+  pay.are_earned(award.blocks, night_at(at).callout_work(), award.terms.minimum_minutes)
+    and work_is_awarded(night_at, at)
+    and minimums_are_awarded(night_at, at)
+}
+
+pub spec fn work_is_awarded<K: Ordered>(night_at: fn(K) -> Night, at: K) -> Bool {
+  every minute: Minute {
     if night_at(at).works_in(minute) {
       any other: K { other <= at and night_at(other).pays_for(minute) }
     }
   }
+}
 
-  has_minimums = every block in award.blocks {
-    if pay.is_cut_short(block, work, minimum) {
+pub spec fn minimums_are_awarded<K: Ordered>(night_at: fn(K) -> Night, at: K) -> Bool {
+  award = night_at(at).award else return true
+  every block in award.blocks {
+    if pay.is_cut_short(block, night_at(at).callout_work(), award.terms.minimum_minutes) {
       any later: K { at < later and night_at(later).pays_from(block.to) }
     }
   }
+}
 
-  pay.are_earned(award.blocks, work, minimum) and is_all_paid and has_minimums
+// A list of nights fits together just when the same nights do by date.
+pub proof fn same_by_date(
+  dates: [time.Date],
+  listed: fn(Int) -> Night,
+  dated: fn(time.Date) -> Night,
+) {
+  require every later in 0..dates.size {
+    every i in 0..later { dates[i] < dates[later] }
+  }
+
+  require every i: Int {
+    identical(listed(i), if dates.get(i) is some(date) { dated(date) } else { Night() })
+  }
+
+  require every date: time.Date { dates.has(date) or identical(dated(date), Night()) }
+  claim calls_are_in_order(listed) == calls_are_in_order(dated)
+  claim pay_is_fair(listed) == pay_is_fair(dated)
+
+  prove every i in 0..dates.size { identical(listed(i), dated(dates[i])) }
+  prove every i in 0..dates.size {
+    every j in 0..dates.size {
+      (i < j) == (dates[i] < dates[j]) and (i <= j) == (dates[i] <= dates[j])
+    }
+  }
+
+  prove every i in 0..dates.size {
+    work_is_awarded(listed, i) == work_is_awarded(dated, dates[i])
+  }
+
+  prove every i in 0..dates.size {
+    minimums_are_awarded(listed, i) == minimums_are_awarded(dated, dates[i])
+  }
+
+  prove every i in 0..dates.size { has_fair_award(listed, i) == has_fair_award(dated, dates[i]) }
 }

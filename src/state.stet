@@ -1,4 +1,6 @@
 // What the server saves, and the rules that every change has to follow.
+part state_checks
+
 import time
 import server/members
 import server/private_rows { Private }
@@ -7,6 +9,8 @@ import server/store
 import ../share/steps { Party }
 import ../share/terms { Terms }
 import ../share/workplace { Workplace }
+import ./fit
+import ./fit_checks
 import ./night { Night, inside }
 import ./night_rules
 import ./roles { Role }
@@ -95,26 +99,41 @@ pub State is saved_state.Stored {
     kept_paid_once =
       checks.keeps_rule("no two accepted nights pay for the same minute", is_paid_once)
     proved require kept_paid_once
+
+    // This rests on the time zone database, so it's only checked.
+    in_order = calls_stay_in_order(before, after)
+    checks.guard_rule("no callout begins before one of an earlier night", in_order)
+
+    is_fair = pay_stays_fair(before, after)
+    checks.guard_rule("accepted pay is what was earned, and leaves no work unpaid", is_fair)
+    proved require if before.is_valid() and checks.have_passed() and in_order and is_fair {
+      after.is_valid()
+    }
   }
 }
 
-fn State.pays_alone(self, person_id: Text, date: time.Date) -> Bool {
-  claim result == every other: time.Date {
-    other == date
-      or night_rules.share_no_minute(@night_on(person_id, date), @night_on(person_id, other))
+// Returns the dates of a person's saved nights, in order.
+pub fn State.dates_of(self, person_id: Str) -> List<time.Date> {
+  claim every date: time.Date {
+    result.has(date) == (@nights.row((person_id, date)) is not none)
   }
 
-  changed = @read_night((person_id, date))
-  changed.award is none or @nights.keys_in(:under(person_id)).all(other => {
-    other.1 == date or night_rules.share_no_minute(changed, @read_night(other))
-  })
-}
+  claim every later in 0..result.size {
+    every i in 0..later { result[i] < result[later] }
+  }
 
-// This is only for `State.invariants`, as the claim in main.stet sees to.
-fn State.read_night(self, key: (Text, time.Date)) -> Night {
-  claim identical(result, @night_on(key.0, key.1))
+  keys = @nights.keys_in(:under(person_id))
+  prove every key in keys { key.0 == person_id }
+  prove every date: time.Date {
+    if @nights.row((person_id, date)) is not none { keys.has((person_id, date)) }
+  }
 
-  inside(@nights.get(key), private_rows.read_as(key.0))
+  prove every i in 1..keys.size { keys[i - 1].1 < keys[i].1 }
+  prove every later in 0..keys.size {
+    every i in 0..later { keys[i].1 < keys[later].1 }
+  }
+
+  keys.map(key => key.1)
 }
 
 // Returns what a user is to this person's nights, if anything.

@@ -2,16 +2,22 @@
 // would notice if a rule were weakened or removed.
 import ../share/spans { Span }
 import ../share/steps { Step }
+import ../share/terms { HourlyRate }
 import ./night { Award, Callout, Event }
 
+const saturday = time.Date { year: 2027, month: 2, day: 27 }
 const sunday = time.Date { year: 2027, month: 2, day: 28 }
 
-// Returns whether the rules let `user_id` make this edit to `before`.
-fn allows(before: State, user_id: Str, role: Role, make_edit: fn(edit State)) -> Bool {
+// Returns the first rule that stops `user_id` from making this edit to `before`, or else "".
+fn broken_rule(before: State, user_id: Str, role: Role, make_edit: fn(edit State)) -> Text {
   var after = copy before, tx = saved_state.fake_tx(user_id, Moment.epoch(), role.rank())
   make_edit(edit after)
   saved_state.run_rules(before, after, edit tx)
-  tx.broken_rule is none
+  "{tx.broken_rule?.text() else ""}"
+}
+
+fn allows(before: State, user_id: Str, role: Role, make_edit: fn(edit State)) -> Bool {
+  broken_rule(before, user_id, role, make_edit).is_empty()
 }
 
 test "only a supervisor sets someone else's name" {
@@ -40,10 +46,19 @@ test "only an admin changes someone's supervisor, and never to that person" {
 
 // ## Nights
 
-// Returns a night with one callout, which earns the two hours from `from`, after these steps.
-fn night_after(taken: [Step], from: Int = 0) -> Night {
-  var saved = Night([Callout { id: 1, work: Span { from: 0, to: 10 } }])
-  offer = Award(Terms { hourly_rate: 30 }, [Span { from, to: from + 120 }])
+// Returns a night with one callout, which is offered the two hours from `from`, after these steps.
+fn night_after(taken: [Step], from: Int = 0, hourly_rate: HourlyRate = 30) -> Night {
+  night_with([(0, 10)], [(from, from + 120)], taken, hourly_rate)
+}
+
+fn night_with(
+  work: [(Int, Int)],
+  paid: [(Int, Int)],
+  taken: [Step],
+  hourly_rate: HourlyRate = 30,
+) -> Night {
+  var saved = Night(work.map(((from, to)) => Callout { id: 1, work: Span { from, to } }))
+  offer = Award(Terms { hourly_rate }, paid.map(((from, to)) => Span { from, to }))
   for step in taken {
     saved.take_step(Event { step, at: Moment.epoch(), by_id: "" }, offer)
   }
@@ -86,6 +101,7 @@ test "the claimant sends, and the supervisor decides" {
 test "accepted pay is fixed until it's reopened" {
   accepted = night_after([:send, :accept])
   expect who_may(accepted, night_after([:send, :accept], from: 5)).is_empty()
+  expect who_may(accepted, night_after([:send, :accept], hourly_rate: 31)).is_empty()
   expect who_may(accepted, Night()).is_empty()
   expect who_may(accepted, night_after([:send, :accept, :reopen])) == ["sue"]
 }
@@ -94,12 +110,79 @@ test "a night's history is only added to" {
   expect who_may(night_after([:send, :take_back]), night_after([])).is_empty()
 }
 
+// ## How a person's nights fit together
+
+const paid_twice = "no two accepted nights pay for the same minute"
+const out_of_order = "no callout begins before one of an earlier night"
+const unfair = "accepted pay is what was earned, and leaves no work unpaid"
+
+// Returns the rule that Sue would break by accepting this work with these blocks.
+fn accepting(others: State, date: time.Date, work: [(Int, Int)], paid: [(Int, Int)]) -> Text {
+  var db = copy others
+  db.save_night("ann", date, night_with(work, paid, [:send]))
+  saving(db, "sue", date, night_with(work, paid, [:send, :accept]))
+}
+
+fn saving(before: State, user_id: Str, date: time.Date, saved: Night) -> Text {
+  broken_rule(before, user_id, :supervisor, db => db.save_night("ann", date, saved))
+}
+
 test "no two accepted nights pay for the same minute" {
-  from = each(-120, -119, 0, 119, 120)
-  saturday = time.Date { ..sunday, day: 27 }
-  var before = state_with(night_after([:send, :accept]))
-  before.save_night("ann", saturday, night_after([:send]))
-  accepted = night_after([:send, :accept], from)
-  expect allows(before, "sue", :supervisor, db => db.save_night("ann", saturday, accepted))
-    == (from.abs() == 120)
+  (from, expected) =
+    each((-120, ""), (-119, paid_twice), (0, paid_twice), (119, paid_twice), (120, out_of_order))
+  before = state_with(night_after([:send, :accept]))
+  expect accepting(before, saturday, [(from, from + 10)], [(from, from + 120)]) == expected
+}
+
+fn accepting_alone(work: [(Int, Int)], paid: [(Int, Int)]) -> Text {
+  accepting(state_with(Night()), sunday, work, paid)
+}
+
+test accepting_alone {
+  [(0, 10)], [(0, 120)]                         => ""
+  [(0, 10)], []                                 => unfair
+  [(0, 10)], [(0, 119)]                         => unfair
+  [(0, 10)], [(0, 121)]                         => unfair
+  [(0, 10)], [(-1, 119)]                        => unfair
+  [(0, 10)], [(1, 10)]                          => unfair
+  [(0, 10)], [(0, 120), (0, 120)]               => unfair
+  [(0, 10)], [(0, 120), (200, 320)]             => unfair
+  [(0, 150)], [(0, 149)]                        => unfair
+  [(0, 10), (119, 130)], [(0, 130)]             => ""
+  [(0, 10), (119, 130)], [(0, 119), (119, 239)] => unfair
+  [(0, 10), (120, 130)], [(0, 120), (120, 240)] => ""
+  [(0, 10), (120, 130)], [(0, 130)]             => unfair
+}
+
+test "a night only leaves its work to an earlier one that's accepted, and stays so" {
+  var db = state_with(Night())
+  db.save_night("ann", saturday, night_after([:send]))
+  expect accepting(db, sunday, [(100, 130)], [(120, 130)]) == unfair
+
+  db.save_night("ann", saturday, night_after([:send, :accept]))
+  expect accepting(db, sunday, [(100, 130)], [(120, 130)]) == ""
+  expect accepting(db, sunday, [(100, 130)], [each((121, 130), (120, 240))]) == unfair
+  expect accepting(db, sunday, [(120, 130)], [(120, 130)]) == unfair
+
+  db.save_night("ann", sunday, night_with([(100, 130)], [(120, 130)], [:send, :accept]))
+  expect saving(db, "sue", saturday, night_after([:send, :accept, :reopen])) == unfair
+}
+
+test "a block only stops short for a later night that's accepted, and stays so" {
+  expect accepting(state_with(night_after([:send])), saturday, [(-60, -50)], [(-60, 0)]) == unfair
+
+  var db = state_with(night_after([:send, :accept]))
+  expect accepting(db, saturday, [(-60, -50)], [(-60, 0)]) == ""
+  expect accepting(db, saturday, [(-60, -50)], [(-60, -1)]) == unfair
+
+  db.save_night("ann", saturday, night_with([(-60, -50)], [(-60, 0)], [:send, :accept]))
+  expect saving(db, "sue", sunday, night_after([:send, :accept, :reopen])) == unfair
+}
+
+test "a callout doesn't run into a later night's accepted pay, or begin after its calls" {
+  db = state_with(night_after([:send, :accept]))
+  expect saving(db, "ann", saturday, night_with([(-60, 0)], [], [])) == ""
+  expect saving(db, "ann", saturday, night_with([(-60, 1)], [], [])) == unfair
+  expect saving(state_with(night_after([])), "ann", saturday, night_with([(1, 5)], [], []))
+    == out_of_order
 }
