@@ -23,7 +23,7 @@ export mutation add(user: User, edit db: State, now: Now, date: time.Date, entry
 
   id = (callouts.map(callout => callout.id).max() else 0) + 1
   callouts.push(checked_callout(opened, id, entry, now))
-  save(edit db, user, date, callouts, opened.night().saved.day_ended)
+  save(edit db, user, opened, callouts, opened.night().saved.day_ended)
 }
 
 export mutation change(
@@ -40,7 +40,7 @@ export mutation change(
   typed = entry.over(callouts[position].entry(opened.night().clock))
   changed = checked_callout(opened, id, typed, now)
   callouts[position] = changed
-  save(edit db, user, date, callouts, opened.night().saved.day_ended)
+  save(edit db, user, opened, callouts, opened.night().saved.day_ended)
   changed.entry(opened.night().clock)
 }
 
@@ -56,7 +56,7 @@ export mutation remove(
   var callouts = opened.night().saved.callouts
   removed = callouts.remove(position_of(callouts, id))
   seen.check_unchanged(removed.entry(opened.night().clock))
-  save(edit db, user, date, callouts, opened.night().saved.day_ended)
+  save(edit db, user, opened, callouts, opened.night().saved.day_ended)
 }
 
 export mutation set_day_end(
@@ -73,18 +73,20 @@ export mutation set_day_end(
   // If the clocks showed that time twice, the later one is safer for rest.
   ended = typed.map(it => entries.minute_showing(clock, clock.reading_of(it), is_second_time: true))
   if ended is some(minute) { check_has_passed(opened, minute, now) }
-  save(edit db, user, date, saved.callouts, ended)
+  save(edit db, user, opened, saved.callouts, ended)
   ended.map(minute => clock.time_at(minute))
 }
 
 fn save(
   edit db: State,
   user: User,
-  date: time.Date,
+  opened: Diary,
   take callouts: List<Callout>,
   day_ended: Minute?,
 ) {
-  spec key = (user.id, date)
+  proved require access.are_nights_of(db, user.id, opened.nights)
+  proved require every callout in callouts { opened.has_room_for(callout) }
+  spec key = (user.id, opened.night().clock.date)
   spec reader = private_rows.read_as(user.id)
   claim if succeeds {
     night_rules.allows(
@@ -94,10 +96,13 @@ fn save(
     )
   }
 
-  claim if succeeds { db.night_on(user.id, date).award is none }
+  claim if succeeds { db.night_on(user.id, key.1).award is none }
+  claim if succeeds and (old db).is_valid() { db.all_pay_is_fair() }
 
-  saved = access.saved_night(db, user, user.id, date)
-  db.save_night(user.id, date, saved.with_work(callouts, day_ended))
+  saved = access.saved_night(db, user, user.id, opened.night().clock.date)
+  changed = saved.with_work(callouts, day_ended)
+  proof opened.fair_edit(changed)
+  opened.save(edit db, user.id, changed)
 }
 
 fn position_of(callouts: [Callout], id: Int) -> Size {
@@ -106,6 +111,8 @@ fn position_of(callouts: [Callout], id: Int) -> Size {
 }
 
 fn checked_callout(opened: Diary, id: Int, entry: Entry, now: Moment) -> Callout {
+  claim if succeeds { opened.has_room_for(result) }
+
   clock = opened.night().clock
   work = entry.work(clock)
   check_has_passed(opened, work.to, now)

@@ -3,14 +3,16 @@ import calls { Seen }
 import time
 import server/backend { Tx, User }
 import ../share/entries { Note }
-import ../share/spans { Span }
+import ../share/spans { Minute, Span }
 import ../share/steps { Party, Status, Step }
 import ../share/terms { Money }
 import ../share/words
 import ./access
 import ./diary { Diary }
+import ./fit
 import ./night { Award, Event, Night }
 import ./night_rules
+import ./pay
 import ./reckoning { DatedNight }
 import ./state { State }
 
@@ -45,7 +47,7 @@ export mutation take_step(
     other == date or night_rules.share_no_minute(saved, db.night_on(person_id, other))
   }
 
-  db.save_night(person_id, date, saved)
+  opened.save(edit db, person_id, saved)
 }
 
 fn after_step(opened: Diary, event: Event) -> Night {
@@ -59,9 +61,35 @@ fn after_step(opened: Diary, event: Event) -> Night {
     }
   }
 
+  claim if succeeds { opened.stays_fair(result) }
+
   check_step(opened, event.step, event.note)
   var saved = opened.night().saved
   saved.take_step(event, Award(opened.night().terms, opened.blocks()))
+  prove if reckoning.fit_together(opened.nights) { opened.stays_fair(saved) } by {
+    prove every i in 0..opened.nights.size {
+      i == opened.position or identical(opened.night_after(saved, i), opened.nights[i].saved)
+    }
+
+    prove identical(opened.night_after(saved, opened.position), saved)
+    prove identical(saved.callouts, opened.night().saved.callouts)
+    prove identical(saved.callout_work(), opened.night().saved.callout_work())
+    prove reckoning.has_fair_blocks(opened.blocks(), opened.nights, opened.position)
+    prove if saved.award is not none {
+      fit.work_is_awarded<Int>(i => opened.night_after(saved, i), opened.position)
+    }
+
+    prove fit.minimums_are_awarded<Int>(i => opened.night_after(saved, i), opened.position)
+    prove every i in opened.position + 1..opened.nights.size {
+      fit.work_ends_first(saved, opened.nights[i].saved)
+    } by {
+      reckoning.pair_fits(opened.nights, opened.position, i)
+    }
+
+    prove every i in 0..opened.position { fit.work_ends_first(opened.nights[i].saved, saved) }
+    opened.fair_change(saved)
+  }
+
   saved
 }
 
@@ -74,9 +102,9 @@ fn check_step(opened: Diary, step: Step, note: Str) {
     fail calls.invalid("Say what needs to change.", field: "note")
   }
 
-  if step is :accept { check_night_before(opened) }
+  if step is :accept { check_nights_before(opened) }
   if step is :reopen {
-    check_night_after(opened)
+    check_nights_after(opened)
     check_nothing_was_cut_short(opened)
   }
 }
@@ -87,33 +115,65 @@ fn leans_on(later: Night, earlier_blocks: [Span]) -> Bool {
   later.callouts.any(callout => earlier_blocks.any(block => callout.work.from < block.to))
 }
 
-fn check_night_before(opened: Diary) {
-  before = opened.nights.get(opened.position - 1) else return
-  its_blocks = reckoning.blocks_by_night(opened.nights)[opened.position - 1]
-  if before.saved.award is none and leans_on(opened.night().saved, its_blocks) {
-    fail calls.invalid(
-      "The night of {words.day(before.clock.date)} runs into this one, so it has to be accepted first."
-    )
+fn check_nights_before(opened: Diary) {
+  // Whatever work this night doesn't pay for is in accepted pay already.
+  claim every minute: Minute {
+    if succeeds
+        and reckoning.fit_together(opened.nights)
+        and opened.night().saved.works_in(minute) {
+      (any block in opened.blocks() { block.has(minute) })
+        or any i in 0..opened.position { opened.nights[i].saved.pays_for(minute) }
+    }
+  }
+
+  paid = reckoning.blocks_by_night(opened.nights)
+  for i, before in opened.nights[..opened.position] {
+    if before.saved.award is none and leans_on(opened.night().saved, paid[i]) {
+      fail calls.invalid(
+        "The night of {words.day(before.clock.date)} runs into this one, so it has to be accepted first."
+      )
+    }
   }
 }
 
-fn check_night_after(opened: Diary) {
-  after = opened.nights.get(opened.position + 1) else return
-  if after.saved.award is not none and leans_on(after.saved, opened.blocks()) {
-    fail calls.invalid(
-      "This night runs into the night of {words.day(after.clock.date)}, so reopen that one first."
-    )
+fn check_nights_after(opened: Diary) {
+  // This night pays for none of a later accepted night's work.
+  claim every i in opened.position + 1..opened.nights.size {
+    later = opened.nights[i].saved
+    if succeeds and later.award is not none {
+      every minute: Minute {
+        not (later.works_in(minute) and opened.night().saved.pays_for(minute))
+      }
+    }
+  }
+
+  blocks = opened.night().saved.awarded_blocks()
+  for after in opened.nights[opened.position + 1..] {
+    if after.saved.award is not none and leans_on(after.saved, blocks) {
+      fail calls.invalid(
+        "This night runs into the night of {words.day(after.clock.date)}, so reopen that one first."
+      )
+    }
   }
 }
 
 // In the same way, a block that stopped early for this night's pay would be left too short.
 fn check_nothing_was_cut_short(opened: Diary) {
-  before = opened.nights.get(opened.position - 1) else return
-  last = before.saved.awarded_blocks().last() else return
-  if last.to == opened.blocks().first()?.from and lacks_minimum(before, last) {
-    fail calls.invalid(
-      "The night of {words.day(before.clock.date)} was cut short for this one, so reopen that one first."
-    )
+  claim fails == any i in 0..opened.position {
+    earlier = opened.nights[i].saved
+    earlier.award is some(award) and any block in award.blocks {
+      pay.is_cut_short(block, earlier.callout_work(), award.terms.minimum_minutes)
+        and opened.night().saved.pays_from(block.to)
+    }
+  }
+
+  for before in opened.nights[..opened.position] {
+    if before.saved.awarded_blocks()
+        .any(block => opened.night().saved.pays_from(block.to) and lacks_minimum(before, block)) {
+      fail calls.invalid(
+        "The night of {words.day(before.clock.date)} was cut short for this one, so reopen that one first."
+      )
+    }
   }
 }
 

@@ -1,14 +1,18 @@
 // A person's nights, opened at one of them.
+part diary_lemmas
+
 import calls
 import time
 import server/backend { User }
-import ../share/spans { Span }
+import ../share/spans { Minute, Span }
 import ./access
 import ./agreement
 import ./clocks
-import ./night { Night }
+import ./fit
+import ./night { Callout, Night }
 import ./reckoning { DatedNight }
 import ./state { State }
+import ./pay
 
 pub data Diary { nights: List<DatedNight>, position: Size } where position < nights.size
 
@@ -43,4 +47,58 @@ fn blank_night(db: State, date: time.Date, now: Moment) -> DatedNight {
 
 pub fn Diary.night(self) -> read DatedNight { @nights[@position] }
 
-pub fn Diary.blocks(self) -> List<Span> { reckoning.blocks_by_night(@nights)[@position] }
+pub fn Diary.blocks(self) -> List<Span> {
+  claim result == reckoning.blocks_by_night(@nights)[@position]
+  claim if reckoning.fit_together(@nights) { reckoning.has_fair_blocks(result, @nights, @position) }
+  claim if reckoning.fit_together(@nights) and @night().saved.award is none {
+    every i in 0..@position {
+      every callout in @nights[i].saved.callouts {
+        every block in result { callout.work.to <= block.from }
+      }
+    }
+  }
+
+  paid = reckoning.blocks_by_night(@nights)
+  prove every i in 0..@position {
+    every callout in @nights[i].saved.callouts { @nights[i].saved.works_in(callout.work.to - 1) }
+  }
+
+  paid[@position]
+}
+
+// Whether the person's pay would stay fair with `changed` in place of the night that's open.
+pub spec fn Diary.stays_fair(self, changed: Night) -> Bool {
+  opaque
+  if reckoning.fit_together(@nights) { fit.pay_is_fair<Int>(i => @night_after(changed, i)) }
+}
+
+pub spec fn Diary.night_after(self, changed: Night, position: Int) -> Night {
+  if position == @position { changed } else { reckoning.saved_at(@nights, position) }
+}
+
+// Saves `changed` in place of the night that's open.
+pub fn Diary.save(self, edit db: State, person_id: Str, changed: Night) {
+  proved require access.are_nights_of(db, person_id, @nights), @stays_fair(changed)
+  spec key = (person_id, @night().clock.date)
+  claim db.nights.differs_only_at((old db).nights, key)
+  claim identical(db.night_on(person_id, key.1), changed)
+  claim if db.nights.row(key) is some(row) { row.owner == person_id }
+  claim if (old db).is_valid() { db.all_pay_is_fair() }
+
+  spec before = db
+  db.save_night(person_id, @night().clock.date, changed)
+  prove if before.is_valid() { db.all_pay_is_fair() } by {
+    access.valid_nights_fit(before, person_id, @nights)
+    fit.same_by_date(
+      @nights.map(dated => dated.clock.date),
+      i => @night_after(changed, i),
+      date => db.night_on(person_id, date),
+    )
+    prove db.pay_is_fair(person_id)
+    prove every id: Text {
+      if id != person_id { db.pay_is_fair(id) }
+    } by {
+      state.unchanged_nights_fit(before, db, id)
+    }
+  }
+}

@@ -41,7 +41,7 @@ proof fn all_work_is_paid(nights: [DatedNight], paid: [List<Span>], at: Size) {
   }
 }
 
-proof fn pair_fits(nights: [DatedNight], earlier: Size, later: Size) {
+pub proof fn pair_fits(nights: [DatedNight], earlier: Size, later: Size) {
   require fit_together(nights), earlier < later < nights.size
   claim fit.calls_begin_first(nights[earlier].saved, nights[later].saved)
   claim fit.work_ends_first(nights[earlier].saved, nights[later].saved)

@@ -85,6 +85,13 @@ pub State is saved_state.Stored {
 
     kept_nights = tx.keeps_rule("a night changes only as night_rules.stet allows", follows_rules)
     proved require kept_nights
+
+    // No mutation can fail the check on accepted pay below, though a start on other rows could.
+    if not tx.skips_proof {
+      proved require if before.is_valid() {
+        identical(nights, before.nights) or after.all_pay_is_fair()
+      }
+    }
   }
 
   // These are tested after every change too, and on the rows that a new release starts with.
