@@ -1,9 +1,11 @@
 // Takes three nights through any mix of callouts and steps. The callouts cluster around noon, where
-// one night's pay can run into the next.
-import calls { Seen }
+// one night's pay can run into the next. A plain model says what's paid and what's refused.
+import calls { Edit, Seen }
 import server/scenarios
 import ../share/entries { Entry }
-import ../share/steps { Step }
+import ../share/steps { Status, Step }
+import ../share/terms { Terms }
+import ./agreement { usual_period }
 import ./callouts
 import ./clocks { at, day }
 import ./payroll
@@ -14,7 +16,14 @@ const dates = [day("2027-02-20"), day("2027-02-21"), day("2027-02-22")]
 
 type WhichNight = Int where 0 <= it < 3
 type Quarters = Int where 1 <= it <= 12
-type Deed = call_out(start: Quarters, length: Quarters) | remove | settle | step(Step)
+
+type Deed =
+  | call_out(start: Quarters, length: Quarters)
+  | remove
+  | settle
+  | step(Step)
+  | set_minimum(Quarters)
+
 type Move { night: WhichNight, deed: Deed }
 
 fn make(it: Team, move: Move) {
@@ -33,6 +42,103 @@ fn make(it: Team, move: Move) {
     }
     :settle => it.send_and_accept(date)
     :step(step) => it.step(step, date)
+    :set_minimum(quarters) => {
+      agreed = it.admin.send(Server.agreement.current()).periods[0].terms
+      change = Edit.of(agreed, Terms { ..agreed, minimum_minutes: 15 * quarters })
+      _ = it.admin.send(Server.agreement.change_terms(usual_period.first_night, change))
+    }
+  }
+}
+
+// ## The model
+// It's written from NOTES.md, and counts in quarters of an hour from the first night's noon.
+
+const quarters_a_day = 96
+
+data Pay { quarters: List<Int> = [], is_cut_short: Bool = false }
+data ModelNight { calls: List<(Int, Int)> = [], status: Status = :draft, awarded: Pay = Pay {} }
+data Model { nights: List<ModelNight> = List.filled(3, ModelNight {}), minimum: Int = 8 }
+
+fn Model.awarded_after(self, which: Int) -> Int {
+  @nights[which + 1..].flat_map(it => it.awarded.quarters).min() else (4 * quarters_a_day)
+}
+
+fn Model.pay(self, which: Int) -> Pay {
+  if @nights[which].status is :accepted { return @nights[which].awarded }
+  paid_before = if which > 0 { @pay(which - 1) } else { Pay {} }
+  first_unpaid = (paid_before.quarters.max() else -1) + 1
+  var quarters = List<Int>(), block_end = first_unpaid
+  for quarter in 0..@awarded_after(which) {
+    for (from, to) in @nights[which].calls {
+      if from != quarter { continue }
+      block_end = max(to, if from < block_end { block_end } else { from + @minimum })
+    }
+
+    if first_unpaid <= quarter < block_end { quarters.push(quarter) }
+  }
+
+  Pay { quarters, is_cut_short: block_end > @awarded_after(which) }
+}
+
+fn Model.leans_on_night_before(self, which: Int) -> Bool {
+  which > 0 and @nights[which].calls.any(((from, _)) => @pay(which - 1).quarters.has(from))
+}
+
+fn Model.status_after(self, which: Int, step: Step) -> Status? {
+  (before, after) = (@nights.get(which - 1), @nights.get(which + 1))
+  is_relied_on = before?.awarded.is_cut_short == true
+    or (after?.status == :accepted and @leans_on_night_before(which + 1))
+  match (@nights[which].status, step) {
+    (:draft | :returned, :send) if not @nights[which].calls.is_empty() => :waiting
+    (:waiting, :take_back) => :draft
+    (:waiting, :send_back) => :returned
+    (:waiting, :accept) if before?.status == :accepted or not @leans_on_night_before(which) =>
+      :accepted
+    (:accepted, :reopen) if not is_relied_on => :returned
+    else => none
+  }
+}
+
+// Returns false if the server should refuse.
+fn Model.make(edit self, which: Int, deed: Deed) -> Bool {
+  is_open = @nights[which].status is :draft | :returned
+  match deed {
+    :call_out(start, length) => {
+      from = which * quarters_a_day + (start - 7).floor_mod(quarters_a_day)
+      call = (from, from + length)
+      if not is_open or @nights[which].calls.has(call) or call.1 > @awarded_after(which) {
+        return false
+      }
+
+      @nights[which].calls.push(call)
+      @nights[which].calls.sort()
+    }
+    :remove if @nights[which].calls.is_empty() => {}
+    :remove => if is_open { _ = @nights[which].calls.remove(0) } else { return false }
+    :settle => return @make(which, :step(:send)) and @make(which, :step(:accept))
+    :step(step) => {
+      status = @status_after(which, step) else return false
+      @nights[which].awarded = if status is :accepted { @pay(which) } else { Pay {} }
+      @nights[which].status = status
+    }
+    :set_minimum(quarters) => @minimum = quarters
+  }
+
+  true
+}
+
+// ## The server against the model
+
+fn expect_as_modeled(sheets: [Sheet], model: Model) {
+  first_noon = spans.minute_of(dates[0].start_of_day() + 12h)
+  for which, one in sheets {
+    quarters = model.pay(which).quarters
+    expect one.standing.status == model.nights[which].status
+    expect spans.total_minutes(one.standing.blocks) == 15 * quarters.size
+    expect one.standing.amount.units == 750 * quarters.size
+    for quarter in quarters {
+      expect one.standing.blocks.any(block => block.has(first_noon + 15 * quarter))
+    }
   }
 }
 
@@ -47,18 +153,57 @@ fn expect_fair_pay(sheets: [Sheet]) {
   }
 }
 
-test "every minute of work is paid just once, whatever is done in whatever order" (
-  moves: [Move; 25],
-) with scenarios {
-  set_time_limit(10m)
+fn play_out(moves: [Move]) {
   with_team(it => {
+    var model = Model {}
     for move in moves {
-      make(it, move) catch refusal { expect refusal.kind is :invalid }
-      expect_fair_pay(dates.map(date => it.sheet(date)))
+      if model.make(move.night, move.deed) {
+        expect make(it, move) succeeds
+      } else {
+        expect make(it, move) fails refusal and refusal.kind is :invalid
+      }
+
+      sheets = dates.map(date => it.sheet(date))
+      expect_fair_pay(sheets)
+      expect_as_modeled(sheets, model)
     }
 
     accepted = dates.map(date => it.sheet(date).standing).filter(one => one.status is :accepted)
     to_pay = it.sue.send(Server.payroll.of_month(none))?.entries else []
     expect to_pay.sum(entry => entry.amount) == accepted.sum(one => one.amount)
   })
+}
+
+test "every minute of work is paid just once, whatever is done in whatever order" (
+  moves: [Move; 25],
+) with scenarios {
+  set_time_limit(10m)
+  play_out(moves)
+}
+
+// Random moves seldom accept two nights whose pay meets, so this tries each way that it can.
+test "two nights that meet are accepted and reopened in each order" with scenarios {
+  set_time_limit(10m)
+  (first_accepted, first_reopened) = (each(0, 1), each(0, 1))
+  callouts: List<Move> = [
+    Move { night: 0, deed: :call_out(1, 1) },  // at 10:30, which is paid until 12:30
+    Move { night: 1, deed: :call_out(each(7, 8, 9, 10), 2) },  // at 12:00, 12:15, 12:30 or 12:45
+  ]
+  settle = [
+    Move { night: first_accepted, deed: :settle },
+    Move { night: 1 - first_accepted, deed: :settle },
+  ]
+  reopen = [
+    Move { night: first_reopened, deed: :step(:reopen) },
+    Move { night: 1 - first_reopened, deed: :step(:reopen) },
+  ]
+  if each(true, false) {
+    play_out(callouts + settle + reopen + reopen)
+  } else {
+    play_out(
+      [callouts[first_accepted], settle[0], callouts[1 - first_accepted], settle[1]]
+        + reopen
+        + reopen
+    )
+  }
 }
