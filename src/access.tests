@@ -1,8 +1,9 @@
 import calls { Edit, Seen }
 import server/access_test { Customer }
-import server/scenarios { TestClient, anonymous }
+import server/scenarios { Reply, TestClient, anonymous }
 import server/two_worlds
 import ../share/entries
+import ../share/steps { Step }
 import ./account { joined, signed_in }
 import ./agreement { agree, london, usual_period }
 import ./callouts
@@ -11,7 +12,8 @@ import ./clocks { at, entry }
 import ./main { play }
 import ./people { invited }
 import ./sheet
-import ./team { Team, assign, last_night, new_team, saturday }
+import ./team { Team, assign, friday, last_night, new_team, saturday }
+import ./payroll
 
 // This fails if a user can see or change what's another's, or use what's only for staff. It finds
 // each export by itself. What the app is meant to share is listed here.
@@ -61,12 +63,50 @@ test "others learn nothing of Ann's claims but when she's due back" with scenari
   })
 }
 
+// Ann is due back at the same time in both worlds, but only one has any pay or any reasons.
+test "others learn nothing of what Sue decides, or of what Ann is paid" with scenarios {
+  set_time_limit(10m)
+  two_worlds.run(play, worlds => {
+    it = new_team()
+    ((bo, bo_id), (sam, sam_id)) = (invited("bo"), invited("sam", :supervisor))
+
+    // Sam has a payroll and a queue of his own, in which Ann's nights could turn up.
+    assign(it.admin, bo_id, sam_id)
+    others = Team { ..it, ann: copy bo, ann_id: bo_id, sue: copy sam, sue_id: sam_id }
+    for date in [saturday, friday] { others.call_out("01:00", "01:30", date) }
+    others.send_and_accept(saturday)
+    others.step(:send, friday)
+
+    outsiders = [bo, sam, copy it.admin, anonymous()]
+    it.call_out("00:10", "03:00")
+    _ = worlds.secretly(owner: it.sue, outsiders: outsiders, () => decide_each_way(it))
+    for outsider in outsiders { pry(outsider, it.ann_id) }
+  })
+}
+
+// Leaves one of Ann's nights accepted, one returned and one reopened.
+fn decide_each_way(it: Team) -> Reply {
+  for date in [friday, saturday] { it.call_out("22:00", "23:00", date) }
+  for date in [saturday, last_night] { it.send_and_accept(date) }
+  it.step(:send, friday)
+  it.sue.send(it.step_call(:send_back, friday, "That was Bo's job"))
+  reply = it.sue.post_call(it.step_call(:reopen, saturday, "The log disagrees"))
+  expect reply.status() == 200
+  reply
+}
+
 // Makes the calls whose arguments two_worlds can't guess.
 fn pry(outsider: TestClient, person_id: Str) {
   (guess, no_pay) =
     (entry("02:50", "03:00"), Standing { status: :waiting, steps_taken: 1, blocks: [], amount: 0 })
-  _ = outsider.post_call(Server.sheet.of_night(person_id, last_night))
-  _ = outsider.post_call(Server.claims.take_step(person_id, last_night, :accept, Seen.of(no_pay)))
+  for date in [friday, saturday, last_night] {
+    _ = outsider.post_call(Server.sheet.of_night(person_id, date))
+    for step in Step.all {
+      _ = outsider.post_call(Server.claims.take_step(person_id, date, step, Seen.of(no_pay), "Why"))
+    }
+  }
+
+  _ = outsider.post_call(Server.payroll.of_month(last_night.year_month()))
   _ = outsider.post_call(Server.callouts.add(last_night, guess))
   _ = outsider.post_call(Server.callouts.change(last_night, 1, Edit.of(guess, guess)))
   _ = outsider.post_call(Server.callouts.set_day_end(last_night, Edit.of(none, guess.end)))

@@ -7,7 +7,7 @@ import ./agreement { Period, london }
 import ./callouts
 import ./clocks { at, entry }
 import ./people { invited }
-import ./team { Team, last_night, saturday, with_team }
+import ./team { Team, friday, last_night, saturday, with_team }
 
 test "a night is returned, corrected, sent again and accepted" with scenarios {
   with_team(it => {
@@ -95,7 +95,6 @@ test "of several steps that are taken at once, exactly one counts" with scenario
 
 test "new terms apply from their date, but not to a night that's accepted" with scenarios {
   with_team(it => {
-    friday = clocks.day("2027-02-26")
     for date in [friday, saturday, last_night] { it.call_out("02:00", "02:30", date) }
     it.send_and_accept(last_night)
     raise = Terms { hourly_rate: 40, minimum_minutes: 180 }
@@ -141,7 +140,7 @@ test "a late claim isn't paid for minutes that the next night was" with scenario
 
 test "a short block that only carries on isn't taken for one that was cut short" with scenarios {
   with_team(it => {
-    (thursday, friday) = (clocks.day("2027-02-25"), clocks.day("2027-02-26"))
+    thursday = clocks.day("2027-02-25")
     terms = Terms { hourly_rate: 30, minimum_minutes: 720 }
     it.admin.send(Server.agreement.add_period(Period { first_night: thursday, terms }))
     it.call_out("11:00", "02:00", thursday)

@@ -13,6 +13,7 @@ import ./main { play }
 import ./people { invited }
 import ./sheet { Sheet }
 
+pub const friday = time.Date { year: 2027, month: 2, day: 26 }
 pub const saturday = time.Date { year: 2027, month: 2, day: 27 }
 pub const last_night = time.Date { year: 2027, month: 2, day: 28 }
 
