@@ -66,6 +66,8 @@ fn after_step(opened: Diary, event: Event) -> Night {
   check_step(opened, event.step, event.note)
   var saved = opened.night().saved
   saved.take_step(event, Award(opened.night().terms, opened.blocks()))
+
+  // This night's own award is fair, it keeps clear of the others, and they lose nothing by it.
   prove if reckoning.fit_together(opened.nights) { opened.stays_fair(saved) } by {
     prove every i in 0..opened.nights.size {
       i == opened.position or identical(opened.night_after(saved, i), opened.nights[i].saved)
@@ -167,9 +169,10 @@ fn check_nothing_was_cut_short(opened: Diary) {
     }
   }
 
+  starts = opened.night().saved.awarded_blocks().map(block => block.from)
   for before in opened.nights[..opened.position] {
-    if before.saved.awarded_blocks()
-        .any(block => opened.night().saved.pays_from(block.to) and lacks_minimum(before, block)) {
+    its_blocks = before.saved.awarded_blocks()
+    if its_blocks.any(block => starts.has(block.to) and lacks_minimum(before, block)) {
       fail calls.invalid(
         "The night of {words.day(before.clock.date)} was cut short for this one, so reopen that one first."
       )

@@ -10,9 +10,9 @@ import ./agreement
 import ./clocks
 import ./fit
 import ./night { Callout, Night }
+import ./pay
 import ./reckoning { DatedNight }
 import ./state { State }
-import ./pay
 
 pub data Diary { nights: List<DatedNight>, position: Size } where position < nights.size
 
@@ -50,6 +50,8 @@ pub fn Diary.night(self) -> read DatedNight { @nights[@position] }
 pub fn Diary.blocks(self) -> List<Span> {
   claim result == reckoning.blocks_by_night(@nights)[@position]
   claim if reckoning.fit_together(@nights) { reckoning.has_fair_blocks(result, @nights, @position) }
+
+  // They come after all the work of earlier nights, so accepting them cuts none of that off.
   claim if reckoning.fit_together(@nights) and @night().saved.award is none {
     every i in 0..@position {
       every callout in @nights[i].saved.callouts {
@@ -87,18 +89,5 @@ pub fn Diary.save(self, edit db: State, person_id: Str, changed: Night) {
 
   spec before = db
   db.save_night(person_id, @night().clock.date, changed)
-  prove if before.is_valid() { db.all_pay_is_fair() } by {
-    access.valid_nights_fit(before, person_id, @nights)
-    fit.same_by_date(
-      @nights.map(dated => dated.clock.date),
-      i => @night_after(changed, i),
-      date => db.night_on(person_id, date),
-    )
-    prove db.pay_is_fair(person_id)
-    prove every id: Text {
-      if id != person_id { db.pay_is_fair(id) }
-    } by {
-      state.unchanged_nights_fit(before, db, id)
-    }
-  }
+  proof @fair_save(changed, person_id, before, db)
 }

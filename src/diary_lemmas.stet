@@ -72,3 +72,32 @@ pub spec fn Diary.has_room_for(self, callout: Callout) -> Bool {
     every block in @nights[later].saved.awarded_blocks() { callout.work.to <= block.from }
   }
 }
+
+// What's fair in the diary is fair in the store, and nobody else's nights are touched.
+proof fn Diary.fair_save(self, changed: Night, person_id: Text, before: State, after: State) {
+  require access.are_nights_of(before, person_id, @nights), @stays_fair(changed)
+  require every date: time.Date {
+    is_open = date == @nights[@position].clock.date
+    identical(
+      after.night_on(person_id, date),
+      if is_open { changed } else { before.night_on(person_id, date) },
+    )
+  }
+
+  require every id: Text { id == person_id or state.is_unchanged(before, after, id) }
+  claim if before.is_valid() { after.all_pay_is_fair() }
+
+  if not before.is_valid() { return }
+  access.valid_nights_fit(before, person_id, @nights)
+  fit.same_by_date(
+    @nights.map(dated => dated.clock.date),
+    i => @night_after(changed, i),
+    date => after.night_on(person_id, date),
+  )
+  prove after.pay_is_fair(person_id)
+  prove every id: Text {
+    if id != person_id { after.pay_is_fair(id) }
+  } by {
+    state.unchanged_nights_fit(before, after, id)
+  }
+}

@@ -78,26 +78,7 @@ pub fn blocks_by_night(nights: [DatedNight]) -> List<List<Span>> {
     paid.push(blocks)
   }
 
-  prove if fit_together(nights) {
-    every i in 0..nights.size {
-      has_fair_blocks(paid[i], nights, i) and misses_no_work(paid, nights, i)
-    }
-  } by {
-    prove every i in 0..nights.size {
-      if nights[i].saved.award is not none {
-        has_fair_blocks(paid[i], nights, i) and misses_no_work(paid, nights, i)
-      }
-    } by {
-      award_is_fair(nights, paid, i)
-    }
-  }
-
-  prove every i in 0..nights.size {
-    if fit_together(nights) { is_all_paid(paid, nights, i) }
-  } by {
-    all_work_is_paid(nights, paid, i)
-  }
-
+  proof fitting_nights_are_paid(nights, paid)
   paid
 }
 

@@ -1,6 +1,34 @@
 // The steps from each night's blocks to all of a person's work being paid.
 part of reckoning
 
+proof fn fitting_nights_are_paid(nights: [DatedNight], paid: [List<Span>]) {
+  require paid.size == nights.size
+  require every i in 0..nights.size {
+    if nights[i].saved.award is some(award) {
+      paid[i] == award.blocks
+    } else {
+      has_fair_blocks(paid[i], nights, i) and misses_no_work(paid, nights, i)
+    }
+  }
+
+  claim if fit_together(nights) {
+    every i in 0..nights.size {
+      is_all_paid(paid, nights, i) and has_fair_blocks(paid[i], nights, i)
+    }
+  }
+
+  if not fit_together(nights) { return }
+  prove every i in 0..nights.size {
+    has_fair_blocks(paid[i], nights, i) and misses_no_work(paid, nights, i)
+  } by {
+    if nights[i].saved.award is not none { award_is_fair(nights, paid, i) }
+  }
+
+  prove every i in 0..nights.size { is_all_paid(paid, nights, i) } by {
+    all_work_is_paid(nights, paid, i)
+  }
+}
+
 proof fn award_is_fair(nights: [DatedNight], paid: [List<Span>], at: Size) {
   require fit_together(nights), at < nights.size, paid.size == nights.size
   require nights[at].saved.award is not none
