@@ -68,3 +68,21 @@ test "the night that's under way changes at noon where the team is" {
   expect current(zone_named("Pacific/Auckland"), noon_in_auckland - 1s).date == day("2027-02-28")
   expect current(zone_named("Pacific/Auckland"), noon_in_auckland).date == day("2027-03-01")
 }
+
+// `State.invariants` would refuse a callout that began before one of an earlier night.
+test "in every zone, a night ends as the next begins, even when the clocks change" {
+  set_time_limit(2m)
+  for name in tzdata.names() {
+    team_zone = zone_named(name)
+    var since = day("2026-01-01").start_of_day()
+    for _ in 0..6 {
+      since = team_zone.next_change(since) else break
+      for days_before in 0..=3 {
+        evening = since - 24h * days_before
+        (clock, next) =
+          (for_night(team_zone, time.date(evening)), for_night(team_zone, time.date(evening + 24h)))
+        expect entry("11:59", "12:00").work(clock).to == entry("12:00", "12:01").work(next).from
+      }
+    }
+  }
+}
