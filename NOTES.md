@@ -13,6 +13,7 @@
 - A call that begins within a block extends it only if it runs past its end, and then only to its own end.
 - No minute is paid twice, within a night or between two nights.
 - Every minute that was worked is paid.
+- An accepted amount is the price of the blocks that the night's callouts earn, at the terms that it was accepted with.
 - What payroll is told about a night adds up to what's now accepted for it.
 
 **Rest**
@@ -45,6 +46,7 @@
 - Work on a later night breaks a rest too.
 - A person is due back when their rest is complete, or at the usual start of work if that's later. The app doesn't know about days off.
 - Colleagues see a due-back time as soon as a callout is entered, but only while a rest is keeping that person away past their usual start. If another call after noon breaks that rest, they're shown as due the next morning at the earliest.
+- That time comes from the last five days' nights. An older night's sheet can show a later one, if work has kept breaking its rest and the agreed rest has since been shortened.
 - A night uses the terms for its date, and keeps them once it's accepted. Nothing can be entered for a night before the first terms, and those can't be removed.
 - The time zone and the currency can't change while any night is saved.
 - A supervisor sees a night before it's sent, and has to give a reason to return or reopen one.

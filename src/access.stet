@@ -106,7 +106,7 @@ pub proof fn valid_nights_fit(db: State, person_id: Text, nights: [DatedNight]) 
 }
 
 // This is the one fact about a person's nights that any colleague may have. A night's work and
-// rest are over within five days of its date.
+// rest are over within five days of its date, unless a later night's work starts the rest again.
 pub fn late_start(db: State, person_id: Str, now: Moment) -> Minute? {
   recent = db.nights.all().under(person_id).from((person_id, time.date(now - 24h * 5)))
   nights = nights_at(db, private_rows.read_as(person_id), recent.map(row => row.key().1))
