@@ -8,6 +8,7 @@ import ./callouts
 import ./clocks { at, entry }
 import ./people { invited }
 import ./team { Team, friday, last_night, saturday, with_team }
+import ./payroll
 
 test "a night is returned, corrected, sent again and accepted" with scenarios {
   with_team(it => {
@@ -135,6 +136,36 @@ test "a late claim isn't paid for minutes that the next night was" with scenario
     expect it.step(:reopen) fails e and e.message.contains("Sat 27 Feb was cut short")
     for date in [saturday, last_night] { it.step(:reopen, date) }
     expect it.sheet(saturday).standing.amount == 60 and it.sheet().standing.amount == 0
+  })
+}
+
+// The call at 12:30 is within the block from 11:30, so the one at 14:00 earns a block of its own.
+test "a late claim is paid what it would have been if it had come first" with scenarios {
+  with_team(it => {
+    it.call_out("12:30", "12:40")
+    it.call_out("14:00", "14:10")
+    it.send_and_accept(last_night)
+    it.call_out("11:30", "11:40", saturday)
+    expect it.send_and_accept(saturday) fails e and e.message.contains("reopen that one first")
+
+    it.step(:reopen)
+    it.step(:accept, saturday)
+    it.send_and_accept(last_night)
+    expect it.sue.send(Server.payroll.of_month(none))?.entries.sum(line => line.amount) == 120
+  })
+}
+
+// The next night pays from 12:30 to 14:30, and not for the rest of this callout.
+test "someone whose callout runs into accepted pay is told how to claim all of it" with scenarios {
+  with_team(it => {
+    it.call_out("12:30", "12:40")
+    it.send_and_accept(last_night)
+    expect it.call_out("11:30", "18:00", saturday) fails e
+      and e.message.contains("Ask your supervisor to reopen")
+
+    it.step(:reopen)
+    it.call_out("11:30", "18:00", saturday)
+    expect it.sheet(saturday).standing.amount == 195 and it.sheet().standing.amount == 0
   })
 }
 
