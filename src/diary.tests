@@ -153,6 +153,25 @@ fn expect_fair_pay(sheets: [Sheet]) {
   }
 }
 
+// This is written from SPEC.md, which knows nothing of noons or of the order of decisions. So it
+// takes all the accepted callouts as one run.
+fn expect_accepted_as_earned(sheets: [Sheet]) {
+  var earned = List<Int>(), paid = List<Int>(), block_end = 0
+  for one in sheets.filter(it => it.standing.status is :accepted) {
+    for block in one.standing.blocks { paid.append(minutes_between(block.from, block.to)) }
+    for line in one.lines {
+      (from, to) = (line.work.from, line.work.to)
+      new_end = max(to, if from < block_end { block_end } else { from + one.terms.minimum_minutes })
+      earned.append(minutes_between(max(from, block_end), new_end))
+      block_end = new_end
+    }
+  }
+
+  expect paid.size == earned.size and paid == earned
+}
+
+fn minutes_between(from: Int, to: Int) -> List<Int> { List.filled_by(to - from, i => from + i) }
+
 fn play_out(moves: [Move]) {
   with_team(it => {
     var model = Model {}
@@ -165,6 +184,7 @@ fn play_out(moves: [Move]) {
 
       sheets = dates.map(date => it.sheet(date))
       expect_fair_pay(sheets)
+      expect_accepted_as_earned(sheets)
       expect_as_modeled(sheets, model)
     }
 

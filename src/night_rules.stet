@@ -2,6 +2,7 @@
 // from the steps that the mutations follow, so that one slip can't change both.
 import ../share/steps { Party, Status }
 import ./night { Night }
+import ./pay
 
 pub fn allows(party: Party, before: Night, after: Night) -> Bool {
   may_edit(party, before, after)
@@ -34,6 +35,14 @@ fn keeps_award(before: Night, after: Night) -> Bool {
 fn keeps_history(before: Night, after: Night) -> Bool {
   before.history.size <= after.history.size
     and every i in 0..before.history.size { after.history[i] == before.history[i] }
+}
+
+// No block is accepted with less than the minimum that it has earned.
+pub fn awards_in_full(before: Night, after: Night) -> Bool {
+  award = after.award else return true
+  before.award is not none or award.blocks.all(block => {
+    not pay.is_cut_short(block, after.callout_work(), award.terms.minimum_minutes)
+  })
 }
 
 pub fn share_no_minute(one: Night, other: Night) -> Bool {

@@ -86,6 +86,15 @@ pub State is saved_state.Stored {
     kept_nights = tx.keeps_rule("a night changes only as night_rules.stet allows", follows_rules)
     proved require kept_nights
 
+    // This isn't an invariant, since an earlier release may have accepted a short block.
+    is_in_full = nights.all_changes(before.nights, (key, old_row, new_row) => {
+      reader = private_rows.read_as(key.0)
+      night_rules.awards_in_full(inside(old_row, reader), inside(new_row, reader))
+    })
+
+    kept_in_full = tx.keeps_rule("no block is accepted short of its minimum", is_in_full)
+    proved require kept_in_full
+
     // No mutation can fail the check on accepted pay below, though a start on other rows could.
     if not tx.skips_proof {
       proved require if before.is_valid() {
