@@ -13,6 +13,7 @@
 - A call that begins within a block extends it only if it runs past its end, and then only to its own end.
 - No minute is paid twice, within a night or between two nights.
 - Every minute that was worked is paid.
+- The order in which nights are entered and accepted makes no difference to their pay.
 - An accepted amount is the price of the blocks that the night's callouts earn, at the terms that it was accepted with.
 - What payroll is told about a night adds up to what's now accepted for it.
 
@@ -41,7 +42,8 @@
 - Time is paid as it really passed when the clocks change. A time that they skipped is refused, and for one that they repeated the form asks which was meant.
 - A night's pay is rounded once, to the nearest hundredth, with a half going up.
 - A block that runs past noon covers the next night's calls that begin within it. The earlier night then has to be accepted first, and reopened last.
-- If the next night was accepted first, a block stops where that night's pay begins, and a callout that runs past there is refused. The night that was cut short then has to be reopened first.
+- If the next night was accepted first, a block that runs into its pay is shown as stopping there, and can't be accepted until that night is reopened. A callout that runs into its pay can't be entered until then.
+- If an earlier release accepted such a short block, its pay stands. To correct it, reopen that night and then the next, and accept them in order.
 - A person may say when their day's work ended, which counts as work for rest but earns nothing. A rest before a callout can only count if they've said so.
 - Work on a later night breaks a rest too.
 - A person is due back when their rest is complete, or at the usual start of work if that's later. The app doesn't know about days off.

@@ -123,7 +123,7 @@ fn checked_callout(opened: Diary, id: Int, entry: Entry, now: Moment) -> Callout
   paid_from = reckoning.next_awarded_minute(opened.nights, opened.position)
   if work.to > paid_from {
     fail calls.invalid(
-      "The next night has been accepted, and already pays you from {clock.label(paid_from)}."
+      "The next night already pays you from {clock.label(paid_from)}. Ask your supervisor to reopen it, and then enter this callout in full."
     )
   }
 

@@ -53,6 +53,7 @@ export mutation take_step(
 fn after_step(opened: Diary, event: Event) -> Night {
   claim if succeeds {
     night_rules.allows(event.step.party(), opened.night().saved, result)
+      and night_rules.awards_in_full(opened.night().saved, result)
   }
 
   claim if succeeds {
@@ -104,7 +105,11 @@ fn check_step(opened: Diary, step: Step, note: Str) {
     fail calls.invalid("Say what needs to change.", field: "note")
   }
 
-  if step is :accept { check_nights_before(opened) }
+  if step is :accept {
+    check_nights_before(opened)
+    check_blocks_are_whole(opened)
+  }
+
   if step is :reopen {
     check_nights_after(opened)
     check_nothing_was_cut_short(opened)
@@ -138,6 +143,14 @@ fn check_nights_before(opened: Diary) {
   }
 }
 
+// If the next night was accepted first, a call of its own was given a block that began within one
+// of these. That moved the blocks after it too, so its pay has to be worked out again.
+fn check_blocks_are_whole(opened: Diary) {
+  if opened.blocks().any(block => lacks_minimum(opened.night(), block)) {
+    fail calls.invalid("This night runs into the next one, so reopen that one first.")
+  }
+}
+
 fn check_nights_after(opened: Diary) {
   // This night pays for none of a later accepted night's work.
   claim every i in opened.position + 1..opened.nights.size {
@@ -159,7 +172,8 @@ fn check_nights_after(opened: Diary) {
   }
 }
 
-// In the same way, a block that stopped early for this night's pay would be left too short.
+// An earlier release may have accepted a block that stops early for this night's pay, and that
+// would be left too short.
 fn check_nothing_was_cut_short(opened: Diary) {
   claim fails == any i in 0..opened.position {
     earlier = opened.nights[i].saved

@@ -6,9 +6,10 @@ import ../share/workplace { Workplace }
 import ./agreement { Period, london }
 import ./callouts
 import ./clocks { at, entry }
-import ./people { invited }
-import ./team { Team, friday, last_night, saturday, with_team }
 import ./payroll
+import ./people { invited }
+import ./reckoning { accepted, night_of }
+import ./team { Team, friday, last_night, saturday, with_team }
 
 test "a night is returned, corrected, sent again and accepted" with scenarios {
   with_team(it => {
@@ -130,13 +131,23 @@ test "a late claim isn't paid for minutes that the next night was" with scenario
     expect it.call_out("11:30", "12:31", saturday) fails e
       and e.message.contains("already pays you from 12:30")
     it.call_out("11:30", "12:30", saturday)
-    it.send_and_accept(saturday)
     expect it.sheet(saturday).standing.amount == 30 and it.sheet().standing.amount == 60
 
-    expect it.step(:reopen) fails e and e.message.contains("Sat 27 Feb was cut short")
-    for date in [saturday, last_night] { it.step(:reopen, date) }
+    it.step(:reopen)
     expect it.sheet(saturday).standing.amount == 60 and it.sheet().standing.amount == 0
   })
+}
+
+// Only an earlier release could have saved these two.
+test "a night that was accepted with a short block is reopened before the one that cut it short" {
+  sunday = accepted(night_of("2027-02-28", ["12:30-12:40"]))
+  nights: List<DatedNight> = [
+    accepted(night_of("2027-02-27", ["11:30-12:30"]), later: [copy sunday]),
+    sunday,
+  ]
+  expect check_step(Diary { nights, position: 1 }, :reopen, "A reason") fails e
+    and e.message.contains("Sat 27 Feb was cut short")
+  expect check_step(Diary { nights, position: 0 }, :reopen, "A reason") succeeds
 }
 
 // The call at 12:30 is within the block from 11:30, so the one at 14:00 earns a block of its own.

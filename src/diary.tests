@@ -86,12 +86,12 @@ fn Model.leans_on_night_before(self, which: Int) -> Bool {
 
 fn Model.status_after(self, which: Int, step: Step) -> Status? {
   (before, after) = (@nights.get(which - 1), @nights.get(which + 1))
-  is_relied_on = before?.awarded.is_cut_short == true
-    or (after?.status == :accepted and @leans_on_night_before(which + 1))
+  is_relied_on = after?.status == :accepted and @leans_on_night_before(which + 1)
   match (@nights[which].status, step) {
     (:draft | :returned, :send) if not @nights[which].calls.is_empty() => :waiting
     (:waiting, :take_back) => :draft
     (:waiting, :send_back) => :returned
+    (:waiting, :accept) if @pay(which).is_cut_short => none
     (:waiting, :accept) if before?.status == :accepted or not @leans_on_night_before(which) =>
       :accepted
     (:accepted, :reopen) if not is_relied_on => :returned

@@ -3,14 +3,14 @@ import ./clocks { at, day, entry, zone_named }
 import ./night { Award, Callout, Event }
 
 // Makes a night in London from callouts such as "23:40-00:20".
-fn night_of(date: Str, calls: [Text]) -> DatedNight {
+pub fn night_of(date: Str, calls: [Text]) -> DatedNight {
   clock = clocks.for_night(zone_named("Europe/London"), day(date))
   callouts = calls.map(call => Callout { id: 0, work: entry(call[..5], call[6..]).work(clock) })
   DatedNight { clock, terms: Terms { hourly_rate: 30 }, saved: Night(callouts) }
 }
 
-fn accepted(take dated: DatedNight) -> DatedNight {
-  offer = Award(dated.terms, blocks_by_night([copy dated])[0])
+pub fn accepted(take dated: DatedNight, later: [DatedNight] = []) -> DatedNight {
+  offer = Award(dated.terms, blocks_by_night([copy dated] + later)[0])
   for step in [Step.send, :accept] {
     dated.saved.take_step(Event { step, at: Moment.epoch(), by_id: "" }, offer)
   }

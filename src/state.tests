@@ -7,6 +7,7 @@ import ./night { Award, Callout, Event }
 
 const saturday = time.Date { year: 2027, month: 2, day: 27 }
 const sunday = time.Date { year: 2027, month: 2, day: 28 }
+const monday = time.Date { year: 2027, month: 3, day: 1 }
 
 // Returns the first rule that stops `user_id` from making this edit to `before`, or else "".
 fn broken_rule(before: State, user_id: Str, role: Role, make_edit: fn(edit State)) -> Text {
@@ -115,12 +116,20 @@ test "a night's history is only added to" {
 const paid_twice = "no two accepted nights pay for the same minute"
 const out_of_order = "no callout begins before one of an earlier night"
 const unfair = "accepted pay is what was earned, and leaves no work unpaid"
+const too_short = "no block is accepted short of its minimum"
 
 // Returns the rule that Sue would break by accepting this work with these blocks.
 fn accepting(others: State, date: time.Date, work: [(Int, Int)], paid: [(Int, Int)]) -> Text {
   var db = copy others
   db.save_night("ann", date, night_with(work, paid, [:send]))
   saving(db, "sue", date, night_with(work, paid, [:send, :accept]))
+}
+
+// Returns the rule that Ann's next change would break, if another release had accepted them.
+fn inheriting(others: State, date: time.Date, work: [(Int, Int)], paid: [(Int, Int)]) -> Text {
+  var db = copy others
+  db.save_night("ann", date, night_with(work, paid, [:send, :accept]))
+  saving(db, "ann", monday, night_with([(2000, 2010)], [], []))
 }
 
 fn saving(before: State, user_id: Str, date: time.Date, saved: Night) -> Text {
@@ -141,7 +150,7 @@ fn accepting_alone(work: [(Int, Int)], paid: [(Int, Int)]) -> Text {
 test accepting_alone {
   [(0, 10)], [(0, 120)]                         => ""
   [(0, 10)], []                                 => unfair
-  [(0, 10)], [(0, 119)]                         => unfair
+  [(0, 10)], [(0, 119)]                         => too_short
   [(0, 10)], [(0, 121)]                         => unfair
   [(0, 10)], [(-1, 119)]                        => unfair
   [(0, 10)], [(1, 10)]                          => unfair
@@ -149,7 +158,7 @@ test accepting_alone {
   [(0, 10)], [(0, 120), (200, 320)]             => unfair
   [(0, 150)], [(0, 149)]                        => unfair
   [(0, 10), (119, 130)], [(0, 130)]             => ""
-  [(0, 10), (119, 130)], [(0, 119), (119, 239)] => unfair
+  [(0, 10), (119, 130)], [(0, 119), (119, 239)] => too_short
   [(0, 10), (120, 130)], [(0, 120), (120, 240)] => ""
   [(0, 10), (120, 130)], [(0, 130)]             => unfair
 }
@@ -162,18 +171,20 @@ test "a night only leaves its work to an earlier one that's accepted, and stays 
   db.save_night("ann", saturday, night_after([:send, :accept]))
   expect accepting(db, sunday, [(100, 130)], [(120, 130)]) == ""
   expect accepting(db, sunday, [(100, 130)], [each((121, 130), (120, 240))]) == unfair
-  expect accepting(db, sunday, [(120, 130)], [(120, 130)]) == unfair
+  expect accepting(db, sunday, [(120, 130)], [(120, 130)]) == too_short
+  expect inheriting(db, sunday, [(120, 130)], [(120, 130)]) == unfair
 
   db.save_night("ann", sunday, night_with([(100, 130)], [(120, 130)], [:send, :accept]))
   expect saving(db, "sue", saturday, night_after([:send, :accept, :reopen])) == unfair
 }
 
-test "a block only stops short for a later night that's accepted, and stays so" {
-  expect accepting(state_with(night_after([:send])), saturday, [(-60, -50)], [(-60, 0)]) == unfair
+test "a short block is only inherited, and only beside a later night that stays accepted" {
+  expect inheriting(state_with(night_after([:send])), saturday, [(-60, -50)], [(-60, 0)]) == unfair
 
   var db = state_with(night_after([:send, :accept]))
-  expect accepting(db, saturday, [(-60, -50)], [(-60, 0)]) == ""
-  expect accepting(db, saturday, [(-60, -50)], [(-60, -1)]) == unfair
+  expect accepting(db, saturday, [(-60, -50)], [(-60, 0)]) == too_short
+  expect inheriting(db, saturday, [(-60, -50)], [(-60, 0)]) == ""
+  expect inheriting(db, saturday, [(-60, -50)], [(-60, -1)]) == unfair
 
   db.save_night("ann", saturday, night_with([(-60, -50)], [(-60, 0)], [:send, :accept]))
   expect saving(db, "sue", sunday, night_after([:send, :accept, :reopen])) == unfair
