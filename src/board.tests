@@ -3,7 +3,7 @@ import server/scenarios { anonymous, becomes_true, wait }
 import ../share/terms { Terms }
 import ./agreement { Period }
 import ./callouts
-import ./clocks { day, entry }
+import ./clocks { at, day, entry }
 import ./people { invited }
 import ./team { last_night, saturday, with_team }
 
@@ -55,6 +55,19 @@ test "a callout that doesn't delay anyone isn't shown" with scenarios {
     expect times_shown(it.admin).is_empty()
     it.call_out("21:00", "21:01", day("2027-03-01"))
     expect times_shown(it.admin) == ["ann Tue 08:01"]
+  })
+}
+
+test "a call just after noon delays a team that starts in the afternoon" with scenarios {
+  with_team(it => {
+    (monday, terms) = (day("2027-03-01"), Terms { hourly_rate: 30, usual_start: at("14:00") })
+    it.admin.send(Server.agreement.add_period(Period { first_night: saturday, terms }))
+    wait(4h)
+    it.call_out("12:10", "12:30", monday)
+    expect times_shown(it.admin) == ["ann Mon 23:30"]
+    wait(2h)
+    it.call_out("14:30", "14:40", monday)
+    expect times_shown(it.admin) == ["ann Tue 14:00"]
   })
 }
 
