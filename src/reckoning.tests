@@ -1,4 +1,5 @@
 import ../share/steps { Step }
+import ../share/terms { RestHours }
 import ./clocks { at, day, entry, zone_named }
 import ./night { Award, Callout, Event }
 
@@ -84,4 +85,31 @@ test "colleagues are given a time until the very minute that the rest is over" {
 test "a rest has its full length when the clocks change" {
   expect rest_of([night_of("2027-03-27", ["23:00-23:30"])]) == "rested Sun 11:30, due Sun 11:30"
   expect rest_of([night_of("2026-10-24", ["23:00-23:30"])]) == "rested Sun 09:30, due Sun 09:30"
+}
+
+type HalfHour = Int where 0 <= it < 48
+type Hours = Int where 1 <= it <= 24
+
+// London keeps to UTC on these days, so this can find each day's start without the night's clock.
+test "nobody is expected at a usual start that comes too soon after a call" (
+  usual: HalfHour,
+  calls: [HalfHour; 2],
+  rest_hours: Hours,
+) {
+  var sunday = night_of("2027-02-28", [])
+  sunday.terms.usual_start = at("00:00").plus(30m * usual)
+  sunday.terms.rest_hours = RestHours.units(100 * rest_hours)
+  midnight = spans.minute_of(sunday.clock.date.start_of_day())
+  usual_starts = List.filled_by(3, days => midnight + 24 * 60 * days + 30 * usual)
+  for call in calls.sorted() {
+    from = midnight + 12 * 60 + 30 * call
+    (to, rested) = (from + 10, from + 10 + 60 * rest_hours)
+    sunday.saved.callouts.push(Callout { id: 0, work: Span { from, to } })
+
+    next_start = usual_starts.first_where(start => start >= from) else panic("it's within a day")
+    expected_by_colleagues = late_start([copy sunday], now: to) else next_start
+    for due in [expected_by_colleagues, sunday.recovery([copy sunday])?.due_back else 0] {
+      expect rested <= due <= max(rested, next_start)
+    }
+  }
 }
