@@ -46,8 +46,8 @@
 - If an earlier release accepted such a short block, its pay stands. To correct it, reopen that night and then the next, and accept them in order.
 - A person may say when their day's work ended, which counts as work for rest but earns nothing. A rest before a callout can only count if they've said so.
 - Work on a later night breaks a rest too.
-- A person is due back when their rest is complete, or at the usual start of work if that's later. The app doesn't know about days off.
-- Colleagues see a due-back time as soon as a callout is entered, but only while a rest is keeping that person away past their usual start. If another call after noon breaks that rest, they're shown as due the next morning at the earliest.
+- A person is due back when their rest is complete, or at the usual start of work if that's later. That's the next day's start, unless the team starts after noon and all the night's work began by then. The app doesn't know about days off.
+- Colleagues see a due-back time as soon as a callout is entered, but only while a rest is keeping that person away past their usual start. If another call breaks that rest after noon, and after that day's usual start, they're shown as due the next day at the earliest.
 - That time comes from the last five days' nights. An older night's sheet can show a later one, if work has kept breaking its rest and the agreed rest has since been shortened.
 - A night uses the terms for its date, and keeps them once it's accepted. Nothing can be entered for a night before the first terms, and those can't be removed.
 - The time zone and the currency can't change while any night is saved.

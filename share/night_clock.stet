@@ -35,10 +35,17 @@ pub fn NightClock.minutes_showing(self, reading: Reading) -> List<Minute> {
   candidates.filter(minute => @reading_at(minute) == reading)
 }
 
-// Returns when the clocks first show this time on the day after the night's date. If they skip it,
-// that's when it would have come.
+pub fn NightClock.same_day_at(self, of_day: time.TimeOfDay) -> Minute {
+  @first_showing(@date.day_number(), of_day)
+}
+
 pub fn NightClock.next_day_at(self, of_day: time.TimeOfDay) -> Minute {
-  reading = (@date.day_number() + 1) * minutes_a_day + of_day.hour * 60 + of_day.minute
+  @first_showing(@date.day_number() + 1, of_day)
+}
+
+// If the clocks skip this time, that's when it would have come.
+fn NightClock.first_showing(self, day_number: Int, of_day: time.TimeOfDay) -> Minute {
+  reading = day_number * minutes_a_day + of_day.hour * 60 + of_day.minute
   @minutes_showing(reading).first() else (reading - @offset)
 }
 

@@ -170,7 +170,8 @@ pub fn DatedNight.pay_for(self, blocks: [Span]) -> Money {
   pay.amount(spans.total_minutes(blocks), @terms.hourly_rate)
 }
 
-pub data Recovery { rest: Span, usual_start: Minute, due_back: Minute }
+// `is_late` says that the night keeps them from a usual start.
+pub data Recovery { rest: Span, usual_start: Minute, due_back: Minute, is_late: Bool }
 
 // Returns the rest that follows this night, or none if it had no work.
 pub fn DatedNight.recovery(self, nights: [DatedNight]) -> Recovery? {
@@ -181,8 +182,21 @@ pub fn DatedNight.recovery(self, nights: [DatedNight]) -> Recovery? {
   claim if result is some(found) {
     found.rest.to - found.rest.from == @terms.rest_minutes()
       and @can_rest_from(found.rest.from, nights)
-      and found.usual_start == @clock.next_day_at(@terms.usual_start)
       and found.due_back == max(found.rest.to, found.usual_start)
+  }
+
+  // The usual start is the next day's, unless all the work began by that time on the night's date.
+  claim if result is some(found) {
+    same_day = @clock.same_day_at(@terms.usual_start)
+    works_later = any job in @saved.all_work() { job.from > same_day }
+    found.usual_start == if works_later { @clock.next_day_at(@terms.usual_start) } else { same_day }
+  }
+
+  claim if result is some(found) {
+    same_day = @clock.same_day_at(@terms.usual_start)
+    found.is_late
+      == (found.rest.to > found.usual_start
+        or any job in @saved.all_work() { job.from <= same_day < job.to + @terms.rest_minutes() })
   }
 
   // It's the first such rest.
@@ -200,8 +214,14 @@ pub fn DatedNight.recovery(self, nights: [DatedNight]) -> Recovery? {
 
   work = nights.flat_map(dated => dated.saved.all_work())
   unbroken = rest.first_unbroken(work, try @earliest_rest(), @terms.rest_minutes())
-  usual_start = @clock.next_day_at(@terms.usual_start)
-  Recovery { rest: unbroken, usual_start, due_back: max(unbroken.to, usual_start) }
+
+  // A night begins at noon, so for a team that starts after that, a call can come before work.
+  (own, same_day) = (@saved.all_work(), @clock.same_day_at(@terms.usual_start))
+  is_before_work = own.all(job => job.from <= same_day)
+  usual_start = if is_before_work { same_day } else { @clock.next_day_at(@terms.usual_start) }
+  is_late = unbroken.to > usual_start
+    or own.any(job => job.from <= same_day < job.to + @terms.rest_minutes())
+  Recovery { rest: unbroken, usual_start, due_back: max(unbroken.to, usual_start), is_late }
 }
 
 // A night's rest comes after all of its work. It may only come before a callout if the terms say
@@ -228,7 +248,7 @@ spec fn work_ends_at(saved: Night, minute: Minute) -> Bool {
 pub fn late_start(nights: [DatedNight], now: Minute) -> Minute? {
   // Colleagues get a time only while a rest is keeping the person away past their usual start.
   claim (result is not none) == any dated in nights {
-    dated.recovery(nights) is some(found) and found.rest.to > max(found.usual_start, now)
+    dated.recovery(nights) is some(found) and found.is_late and found.rest.to > now
   }
 
   // It's still to come, and is the latest that any of their sheets gives.
@@ -243,7 +263,7 @@ pub fn late_start(nights: [DatedNight], now: Minute) -> Minute? {
   // Nobody is expected before they've rested from each night's work, even if no time is shown.
   claim every dated in nights {
     if not dated.saved.callouts.is_empty() or dated.saved.day_ended is not none {
-      expected = result else max(now, dated.clock.next_day_at(dated.terms.usual_start))
+      expected = result else max(now, dated.recovery(nights)?.usual_start else now)
       any start: Minute {
         dated.can_rest_from(start, nights) and start + dated.terms.rest_minutes() <= expected
       }
@@ -259,7 +279,7 @@ pub fn late_start(nights: [DatedNight], now: Minute) -> Minute? {
     if dated.recovery(nights) is some(found) { recoveries.has(found) }
   }
 
-  if not recoveries.any(it => it.due_back > max(it.usual_start, now)) { return none }
+  if not recoveries.any(it => it.is_late and it.rest.to > now) { return none }
   recoveries.map(it => it.due_back).max()
 }
 
