@@ -5,6 +5,7 @@ import ./main { play }
 import ./people
 import ./reset
 import ./roles { Role }
+import ./team { assign }
 
 // Returns someone whom the admin has invited, and their account's id.
 pub fn invited(name: Str, role: Role = :member) -> (TestClient, Text) {
@@ -95,5 +96,15 @@ test "only an admin chooses a supervisor, who has to be one, and someone else" w
       and e.message == "Nobody can be their own supervisor."
     expect admin.send(Server.people.set_supervisor(sue_id, seen, ann_id)) fails e
       and e.message == "That person isn't a supervisor."
+  })
+}
+
+test "a supervisor who is invited again as a member leaves their people with none" with scenarios {
+  play(() => {
+    (admin, (_, ann_id)) = (signed_in("admin"), invited("ann"))
+    admin.send(Server.people.invite("sue", "sue@example.com", :supervisor))
+    assign(admin, ann_id, id_of(admin, "sue"))
+    admin.send(Server.people.invite("sue", "sue@example.com", :member))
+    expect supervisors_listed(admin) == ["Admin: ", "ann: ", "sue: Admin"]
   })
 }
