@@ -108,3 +108,33 @@ test "a supervisor who is invited again as a member leaves their people with non
     expect supervisors_listed(admin) == ["Admin: ", "ann: ", "sue: Admin"]
   })
 }
+
+type AccountChange = invite(Role) | set_role(Role) | set_disabled(Bool) | withdraw
+
+test "whatever is done to an account, it supervises people only while it may" (
+  changes: [AccountChange; 6],
+) with scenarios {
+  play(() => {
+    (admin, (_, ann_id)) = (signed_in("admin"), invited("ann"))
+    admin.send(Server.people.invite("sue", "sue@example.com", :supervisor))
+    for change in changes {
+      sue = listed(admin, "sue")
+      sue_id = sue?.id else ""
+      if sue?.may_supervise == true { assign(admin, ann_id, sue_id) }
+      reply = admin.post_call(match change {
+        :invite(role) => Server.people.invite("sue", "sue@example.com", role)
+        :set_role(role) => Server.people.set_role(sue_id, role)
+        :set_disabled(is_disabled) => Server.people.set_disabled(sue_id, is_disabled)
+        :withdraw => Server.people.withdraw(sue_id)
+      })
+
+      expect reply.status() < 500
+      still_may = sue?.may_supervise == true and listed(admin, "sue")?.may_supervise == true
+      expect listed(admin, "ann")?.supervisor_id == if still_may { some(sue_id) } else { none }
+    }
+  })
+}
+
+fn listed(staff: TestClient, name: Str) -> Person? {
+  staff.send(Server.people.list()).first_where(it => it.email == "{name}@example.com")
+}
