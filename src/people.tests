@@ -15,10 +15,7 @@ pub fn invited(name: Str, role: Role = :member) -> (TestClient, Text) {
   (signed_in(name), id_of(admin, name))
 }
 
-fn id_of(staff: TestClient, name: Str) -> Text {
-  everyone = staff.send(Server.people.list())
-  copy (everyone.first_where(it => it.email == "{name}@example.com") else panic("not listed")).id
-}
+fn id_of(staff: TestClient, name: Str) -> Text { listed(staff, name)?.id else panic("not listed") }
 
 test "an admin invites a supervisor, demotes them, and disables them" with scenarios, test_tabs {
   play(() => {
