@@ -135,3 +135,21 @@ test "whatever is done to an account, it supervises people only while it may" (
 fn listed(staff: TestClient, name: Str) -> Person? {
   staff.send(Server.people.list()).first_where(it => it.email == "{name}@example.com")
 }
+
+test "a supervisor can't take over someone whom another has invited" with scenarios, test_tabs {
+  play(() => {
+    (admin, (sue, _), (sam, _)) =
+      (signed_in("admin"), invited("sue", :supervisor), invited("sam", :supervisor))
+    inviting = Server.people.invite("cy", "cy@example.com", :member)
+    sue.send(inviting)
+    call = each(Server.people.withdraw(id_of(admin, "cy")), inviting)
+    expect sam.send(call) fails e and e.kind is :forbidden
+    for (staff, is_offered) in [(copy sam, false), (copy sue, true), (copy admin, true)] {
+      tab = staff.open_tab("/people")
+      tab.click("Change cy@example.com")
+      expect tab.is_visible("Withdraw the invitation") == is_offered
+    }
+
+    expect each(sue, admin).send(call) succeeds
+  })
+}
