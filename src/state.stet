@@ -68,6 +68,17 @@ pub State is saved_state.Stored {
       tx.keeps_rule("only an admin changes someone's supervisor", is_admin or only_invitees)
     proved require kept_supervisors
 
+    // Otherwise another supervisor could remove them, and invite them again as their own.
+    only_own_people = names.all_changes(before.names, (id, _, name) => {
+      name is not none or before.supervisors.get(id) == tx.user_id
+    })
+
+    kept_people = tx.keeps_rule(
+      "only an admin or their supervisor removes someone",
+      is_admin or only_own_people,
+    )
+    proved require kept_people
+
     not_their_own = supervisors.all_changes(before.supervisors, (id, _, chosen) => chosen != id)
     kept_not_their_own = tx.keeps_rule("nobody is their own supervisor", not_their_own)
     proved require kept_not_their_own

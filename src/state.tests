@@ -45,6 +45,15 @@ test "only an admin changes someone's supervisor, and never to that person" {
   expect not allows(before, "ann", :member, db => db.supervisors.remove("ann"))
 }
 
+test "only an admin or their supervisor removes someone" {
+  var before = State {}
+  before.names.put("ann", "Ann")
+  before.supervisors.put("ann", "sue")
+  expect allows(before, "al", :admin, db => db.names.remove("ann"))
+  expect allows(before, "sue", :supervisor, db => db.names.remove("ann"))
+  expect not allows(before, "sam", :supervisor, db => db.names.remove("ann"))
+}
+
 // ## Nights
 
 // Returns a night with one callout, which is offered the two hours from `from`, after these steps.
