@@ -2,7 +2,7 @@
 // themselves.
 import calls
 import time
-import server/backend { User }
+import server/backend { Tx, User }
 import server/private_rows { Reader }
 import ../share/spans { Minute }
 import ../share/steps { Party, Step }
@@ -19,6 +19,16 @@ pub fn is_supervisor(user: User) -> Bool { user.role >= Role.supervisor.rank() }
 pub fn check_may_change_agreement(user: User) {
   if not is_admin(user) {
     fail calls.forbidden("Only an admin can change the agreement.")
+  }
+}
+
+pub fn may_change_invitation(db: State, user_id: Str, rank: Int, invitee_id: Str) -> Bool {
+  rank >= Role.admin.rank() or db.party(user_id, rank, invitee_id) == :supervisor
+}
+
+pub fn check_may_change_invitation(db: State, tx: Tx, invitee_id: Str) {
+  if not may_change_invitation(db, tx.user_id, tx.role, invitee_id) {
+    fail calls.forbidden("Only an admin or their supervisor can change that person's invitation.")
   }
 }
 

@@ -9,6 +9,7 @@ import fields
 import server/backend { After, Staff, Tx }
 import server/members
 import server/password_reset
+import ./access
 import ./account
 import ./account { UserName }
 import ./account_mail
@@ -39,6 +40,7 @@ pub data Person {
   is_disabled: Bool,
   may_supervise: Bool,
   may_change: Bool,
+  may_withdraw: Bool,
 }
 
 pub Person is fields.Fields
@@ -61,6 +63,8 @@ export query list(staff: Staff) -> List<Person> {
     may_supervise: may_supervise(member),
     may_change: member.role < staff.role
       or (member.role == staff.role and staff.role >= Role.admin.rank() and member.id != staff.id),
+    may_withdraw: member.invited
+      and access.may_change_invitation(db, staff.id, staff.role, member.id),
   })
 }
 
@@ -81,6 +85,7 @@ Invitation is backend.Change {
     give_role(staff, edit db, edit tx, member.id, @role)
     is_newcomer = not db.names.has(member.id) and member.id != staff.id
     if is_newcomer { db.supervisors.put(member.id, staff.id) }
+    access.check_may_change_invitation(db, tx, member.id)
     db.names.put(member.id, @name)
   }
 }
@@ -88,6 +93,7 @@ Invitation is backend.Change {
 // Removes someone who hasn't accepted, which ends their link and frees their address.
 export mutation withdraw(staff: Staff, edit db: State, edit tx: Tx, id: Text) {
   members.withdraw_invitation(edit tx, id, members.as_staff(staff), database)
+  access.check_may_change_invitation(db, tx, id)
   db.names.remove(id)
   db.supervisors.remove(id)
   stop_supervising(edit db, tx, id)

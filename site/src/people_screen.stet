@@ -81,7 +81,7 @@ view PersonMenu(person: Person, is_admin: Bool, on.assign) {
       >
         if person.is_disabled { "Enable" } else { "Disable" }
       </menus.MenuItem>
-      if person.is_invited {
+      if person.may_withdraw {
         <menus.MenuItem on.click={await Server.people.withdraw(person.id)}>
           "Withdraw the invitation"
         </menus.MenuItem>
