@@ -1,6 +1,8 @@
+import calls
 import test_tabs { css }
 import server/scenarios { becomes_true }
-import ./clocks { day }
+import ./callouts
+import ./clocks { day, entry }
 import ./nights { table_rows }
 import ./people { invited }
 import ./sheet
@@ -27,6 +29,16 @@ test "a supervisor's queue has their people's waiting nights, oldest first"
     it.step(:send_back)
     expect it.ann.open_tab("/").texts(css("nav .count")) == ["1"]
     expect becomes_true(15s, () => tab.texts(css("nav .count")) == ["1"])
+  })
+}
+
+test "a returned night stops asking for attention once its callouts are removed" with scenarios {
+  with_team(it => {
+    it.call_out("02:00", "02:10")
+    it.step(:send)
+    it.sue.send(it.step_call(:send_back, note: "That's the wrong night."))
+    it.ann.send(Server.callouts.remove(last_night, 1, calls.Seen.of(entry("02:00", "02:10"))))
+    expect it.ann.send(Server.review.counts()).returned == 0
   })
 }
 
