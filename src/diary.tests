@@ -9,6 +9,7 @@ import ./agreement { usual_period }
 import ./callouts
 import ./clocks { at, day }
 import ./payroll
+import ./review
 import ./sheet { Sheet }
 import ./team { Team, with_team }
 
@@ -172,6 +173,14 @@ fn expect_accepted_as_earned(sheets: [Sheet]) {
 
 fn minutes_between(from: Int, to: Int) -> List<Int> { List.filled_by(to - from, i => from + i) }
 
+// A tab counts just the nights on which its reader has a step to take.
+fn expect_counted(it: Team, sheets: [Sheet]) {
+  expect it.ann.send(Server.review.counts()).returned
+    == sheets.count(one => one.standing.status is :returned and one.next_steps.has(:send))
+  expect it.sue.send(Server.review.counts()).waiting
+    == sheets.count(one => one.standing.status is :waiting)
+}
+
 fn play_out(moves: [Move]) {
   with_team(it => {
     var model = Model {}
@@ -186,6 +195,7 @@ fn play_out(moves: [Move]) {
       expect_fair_pay(sheets)
       expect_accepted_as_earned(sheets)
       expect_as_modeled(sheets, model)
+      expect_counted(it, sheets)
     }
 
     accepted = dates.map(date => it.sheet(date).standing).filter(one => one.status is :accepted)
@@ -199,6 +209,13 @@ test "every minute of work is paid just once, whatever is done in whatever order
 ) with scenarios {
   set_time_limit(10m)
   play_out(moves)
+}
+
+// Random moves seldom return a night, so this begins with one.
+test "anything may follow a night's return" (deeds: [Deed; 4]) with scenarios {
+  set_time_limit(10m)
+  returning: List<Deed> = [:call_out(1, 1), :step(:send), :step(:send_back)]
+  play_out((returning + deeds).map(deed => Move { night: 0, deed }))
 }
 
 // Random moves seldom accept two nights whose pay meets, so this tries each way that it can.
