@@ -21,13 +21,14 @@ export query queue(user: User, db: State) -> Queue {
   found
 }
 
-// How many of the user's own nights have been returned, and how many await their decision.
+// How many of the user's own nights are theirs to send again, and how many await their decision.
 pub data Counts { returned: Int, waiting: Int }
 
 export query counts(user: User, db: State) -> Counts {
   theirs = access.supervised_by(db, user).flat_map(id => access.nights_of(db, user, id))
+  own = access.nights_of(db, user, user.id)
   Counts {
-    returned: access.nights_of(db, user, user.id).count(dated => dated.saved.status is :returned),
+    returned: own.count(it => it.saved.status is :returned and not it.saved.callouts.is_empty()),
     waiting: theirs.count(dated => dated.saved.status is :waiting),
   }
 }
