@@ -81,6 +81,18 @@ test "the form asks which 01:10 is meant when the clocks go back" with scenarios
   })
 }
 
+test "it also asks of a long callout that ends on the next night" with scenarios, test_tabs {
+  with_team(it => {
+    tab = it.ann.open_tab("/nights/{it.ann_id}/2026-10-23")
+    tab.type("Started", "11:30")
+    tab.type("Ended", "01:30")
+    expect tab.is_visible("Sat 11:30 to Sun 01:30, which is 14 h")
+    tab.click("Ended after the clocks went back")
+    tab.click("Add callout")
+    expect tab.texts(css(".times + span")) == ["· 15 h"]
+  })
+}
+
 test "a callout is added once, whatever the network does" with scenarios, test_tabs {
   with_team(it => {
     tab = it.ann.open_tab(it.address())
