@@ -1,6 +1,8 @@
 // A night's sheet, through the page.
 import test_tabs { BrowserTab, css }
 import server/scenarios { becomes_true, wait }
+import ../share/entries { Entry }
+import ./clocks { day, entry }
 import ./team { saturday, with_team }
 
 fn type_callout(tab: BrowserTab, start: Str, end: Str) {
@@ -90,6 +92,25 @@ test "it also asks of a long callout that ends on the next night" with scenarios
     tab.click("Ended after the clocks went back")
     tab.click("Add callout")
     expect tab.texts(css(".times + span")) == ["· 15 h"]
+  })
+}
+
+test "the form asks about a time just when the answer changes the callout"
+    with scenarios, test_tabs {
+  with_team(it => {
+    date = day(each("2026-10-23", "2026-10-24", "2026-10-25"))
+    (tab, clock) = (it.ann.open_tab(it.address(date)), it.sheet(date).clock)
+    for start in ["12:00", "00:30", "01:10", "11:30"] {
+      for end in ["01:30", "02:30"] {
+        tab.type("Started", start)
+        tab.type("Ended", end)
+        typed = entry(start, end)
+        expect tab.is_visible("Started after the clocks went back")
+          == (Entry { ..typed, starts_second_time: true }.work(clock) != typed.work(clock))
+        expect tab.is_visible("Ended after the clocks went back")
+          == (Entry { ..typed, ends_second_time: true }.work(clock) != typed.work(clock))
+      }
+    }
   })
 }
 
