@@ -29,9 +29,8 @@ pub fn Entry.of(work: Span, note: Note, clock: NightClock) -> Entry {
 }
 
 pub fn Entry.work(self, clock: NightClock) -> Span {
-  start = clock.reading_of(@start)
-  from = minute_showing(clock, start, @starts_second_time)
-  end = start + (clock.reading_of(@end) - start).floor_mod(minutes_a_day)
+  from = minute_showing(clock, clock.reading_of(@start), @starts_second_time)
+  end = @end_reading(clock)
 
   // A call from 01:50 to 01:10 lasts 20 minutes if the clocks go back during it.
   to = clock.minutes_showing(end - minutes_a_day).first_where(minute => minute > from)
@@ -47,6 +46,14 @@ pub fn Entry.work(self, clock: NightClock) -> Span {
 
   Span { from, to }
 }
+
+// The end is the first such time from the start on, which may be in the next night.
+fn Entry.end_reading(self, clock: NightClock) -> Reading {
+  start = clock.reading_of(@start)
+  start + (clock.reading_of(@end) - start).floor_mod(minutes_a_day)
+}
+
+pub fn Entry.end_repeats(self, clock: NightClock) -> Bool { clock.repeats(@end_reading(clock)) }
 
 pub fn minute_showing(clock: NightClock, reading: Reading, is_second_time: Bool) -> Minute {
   minutes = clock.minutes_showing(reading)

@@ -53,8 +53,8 @@ pub fn NightClock.closes(self) -> Minute {
   @next_day_at(time.TimeOfDay { hour: 12, minute: 0, second: 0, ms: 0 })
 }
 
-pub fn NightClock.repeats(self, of_day: time.TimeOfDay) -> Bool {
-  @minutes_showing(@reading_of(of_day)).size > 1
+pub fn NightClock.repeats(self, reading: Reading) -> Bool {
+  @minutes_showing(reading).size > 1
 }
 
 pub fn NightClock.is_second_showing(self, minute: Minute) -> Bool {

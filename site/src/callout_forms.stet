@@ -52,12 +52,14 @@ view EntryFields(edit entry: Draft<Entry>, clock: NightClock) {
     <TimeField
       label="Started"
       of_day={edit @entry.start}
+      repeats={@entry.start.value() is some(start) and clock.repeats(clock.reading_of(start))}
       is_second_time={edit @entry.starts_second_time}
       clock={clock}
     />
     <TimeField
       label="Ended"
       of_day={edit @entry.end}
+      repeats={@entry.value()?.end_repeats(clock) == true}
       is_second_time={edit @entry.ends_second_time}
       clock={clock}
     />
@@ -77,6 +79,7 @@ fn read_back(typed: Entry, clock: NightClock) -> Text? {
 view TimeField(
   label: Str,
   edit of_day: Draft<time.TimeOfDay>,
+  repeats: Bool,
   edit is_second_time: Draft<Bool>,
   clock: NightClock,
 ) {
@@ -96,7 +99,7 @@ view TimeField(
         "Just now"
       </button>
     }
-    if @of_day.value() is some(typed) and clock.repeats(typed) {
+    if repeats {
       <label>
         <input type="checkbox" checked={edit @is_second_time}/>
         "{label} after the clocks went back"
