@@ -95,6 +95,19 @@ test "of several steps that are taken at once, exactly one counts" with scenario
   })
 }
 
+test "a night can be taken back 100 times, and is then left for its supervisor" with scenarios {
+  with_team(it => {
+    it.call_out("02:00", "02:30")
+    it.step(:send)
+    for _ in 0..100 {
+      for step in [Step.take_back, :send] { it.step(step) }
+    }
+
+    expect it.step(:take_back) fails e and e.message.contains("Ask your supervisor to return it")
+    for step in [Step.send_back, :send, :accept] { it.step(step) }
+  })
+}
+
 test "new terms apply from their date, but not to a night that's accepted" with scenarios {
   with_team(it => {
     for date in [friday, saturday, last_night] { it.call_out("02:00", "02:30", date) }
