@@ -37,6 +37,15 @@ fn keeps_history(before: Night, after: Night) -> Bool {
     and every i in 0..before.history.size { after.history[i] == before.history[i] }
 }
 
+pub const long_history = 200
+
+// Once a history is long, its claimant can only add the step that hands it to their supervisor.
+pub fn limits_history(party: Party, before: Night, after: Night) -> Bool {
+  is_sent = before.status is not :waiting and after.status is :waiting
+  party is :supervisor
+    or after.history.size <= max(long_history, before.history.size + if is_sent { 1 } else { 0 })
+}
+
 // No block is accepted with less than the minimum that it has earned.
 pub fn awards_in_full(before: Night, after: Night) -> Bool {
   award = after.award else return true

@@ -106,6 +106,15 @@ pub State is saved_state.Stored {
     kept_in_full = tx.keeps_rule("no block is accepted short of its minimum", is_in_full)
     proved require kept_in_full
 
+    is_limited = nights.all_changes(before.nights, (key, old_row, new_row) => {
+      reader = private_rows.read_as(key.0)
+      party = before.party(tx.user_id, tx.role, key.0) else return false
+      night_rules.limits_history(party, inside(old_row, reader), inside(new_row, reader))
+    })
+
+    kept_limit = tx.keeps_rule("nobody can keep adding to a history alone", is_limited)
+    proved require kept_limit
+
     // No mutation can fail the check on accepted pay below, though a start on other rows could.
     if not tx.skips_proof {
       proved require if before.is_valid() {

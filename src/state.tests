@@ -120,6 +120,15 @@ test "a night's history is only added to" {
   expect who_may(night_after([:send, :take_back]), night_after([])).is_empty()
 }
 
+test "a long history only grows with its supervisor's help" {
+  var long = List<Step>()
+  for _ in 0..100 { long.extend([Step.send, :take_back]) }
+  sent = night_after(long + [Step.send])
+  expect who_may(night_after(long), sent) == ["ann"]
+  expect who_may(sent, night_after(long + [Step.send, :take_back])).is_empty()
+  expect who_may(sent, night_after(long + [Step.send, :send_back])) == ["sue"]
+}
+
 // ## How a person's nights fit together
 
 const paid_twice = "no two accepted nights pay for the same minute"
