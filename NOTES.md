@@ -51,6 +51,7 @@
 - That time comes from the last five days' nights. An older night's sheet can show a later one, if work has kept breaking its rest and the agreed rest has since been shortened.
 - A night uses the terms for its date, and keeps them once it's accepted. Nothing can be entered for a night before the first terms, and those can't be removed.
 - The time zone and the currency can't change while any night is saved.
+- Once a night's history has 200 steps, it can't be taken back. It can still be returned, sent and accepted.
 - A supervisor sees a night before it's sent, and has to give a reason to return or reopen one.
 - Whoever invites a person supervises them, until an admin changes that. Only their supervisor or an admin can withdraw the invitation, or send it again. A new supervisor takes over all their nights, and the old one sees none. Demoting or disabling a supervisor leaves their people with none, and what those people send waits for a new one.
 - Payroll lists a night in the month in which it was accepted. Reopening it adds a line that takes the amount back.

@@ -54,6 +54,7 @@ fn after_step(opened: Diary, event: Event) -> Night {
   claim if succeeds {
     night_rules.allows(event.step.party(), opened.night().saved, result)
       and night_rules.awards_in_full(opened.night().saved, result)
+      and night_rules.limits_history(event.step.party(), opened.night().saved, result)
   }
 
   claim if succeeds {
@@ -103,6 +104,10 @@ fn check_step(opened: Diary, step: Step, note: Str) {
 
   if step is :send_back | :reopen and note.is_blank() {
     fail calls.invalid("Say what needs to change.", field: "note")
+  }
+
+  if step is :take_back and opened.night().saved.history.size >= night_rules.long_history {
+    fail calls.invalid("This night has been sent too often. Ask your supervisor to return it.")
   }
 
   if step is :accept {
