@@ -1,11 +1,14 @@
 # Notes
 
 ## Open questions
-- **Does a full rest that came before a callout count?** The brief can be read either way, so the agreement chooses. It starts with the safer answer, which is that every callout starts the rest again.
-- **Is "the supervisor" one person, or anyone with the role?** Each person has one named supervisor, and other supervisors see nothing. An admin chooses who that is, and could choose themselves. The person's own screen always names who can see their claims.
+- **Whose payroll has a night after its claimant changes supervisor?** The new supervisor's, for past months too, and nobody's while they have none. So if that happens between two supervisors' downloads, a night is in both CSVs or in neither. The alternatives are to leave it with whoever accepted it, or to have one payroll for the team. Both show pay to someone who isn't the person's supervisor.
+- **Does a full rest that came before a callout count?** The brief can be read either way, so the agreement chooses. It starts with the safer answer, which is that every callout starts the rest again. With the other, even a 16-hour callout earns no rest if a full one came before it.
+- **Is "the supervisor" one person, or anyone with the role?** Each person has one named supervisor, and other supervisors see nothing. An admin chooses who that is, and could choose themselves. The person's own screen names who can see their claims now, but shows no sign of an admin who took over, looked, and handed them back. It could list each change of supervisor.
 - **Is there one rate?** There's one hourly rate for the whole team at any date, with nothing extra for grades, weekends or standing by.
 - **Is it acceptable that a due-back time hints at the night?** A colleague who knows the agreed rest can work out when the last job ended. They learn nothing else.
-- **Should a night be accepted before it's over at noon?** It can be. Another callout that morning then needs the night reopened, and doesn't move the due-back time until it's entered.
+- **Should a night be accepted before it's over at noon?** It can be. Another callout that morning then needs the night reopened, and until it's entered the person is shown as due back too early. The alternative is to refuse Accept until noon.
+- **Is a longer rest still owed once the agreed rest has been shortened?** An older night's sheet says so for as long as work keeps breaking that rest, but the board forgets it after five days.
+- **May a supervisor disable or enable anyone on call?** They may, even someone else's people, or a leaver whom an admin disabled. The alternative is to allow that only for their own people, or only for admins.
 
 ## Rules that always hold
 **Pay**
@@ -13,7 +16,7 @@
 - A call that begins within a block extends it only if it runs past its end, and then only to its own end.
 - No minute is paid twice, within a night or between two nights.
 - Every minute that was worked is paid.
-- The order in which nights are entered and accepted makes no difference to their pay.
+- At the same terms, the order in which nights are entered and accepted makes no difference to their accepted pay.
 - An accepted amount is the price of the blocks that the night's callouts earn, at the terms that it was accepted with.
 - What payroll is told about a night adds up to what's now accepted for it.
 
@@ -48,7 +51,7 @@
 - Work on a later night breaks a rest too.
 - A person is due back when their rest is complete, or at the usual start of work if that's later. That's the next day's start, unless the team starts after noon and all the night's work began by then. The app doesn't know about days off.
 - Colleagues see a due-back time as soon as a callout is entered, but only while a rest is keeping that person away past their usual start. If another call breaks that rest after noon, and after that day's usual start, they're shown as due the next day at the earliest.
-- That time comes from the last five days' nights. An older night's sheet can show a later one, if work has kept breaking its rest and the agreed rest has since been shortened.
+- That time comes from the last five days' nights.
 - A night uses the terms for its date, and keeps them once it's accepted. Nothing can be entered for a night before the first terms, and those can't be removed.
 - The time zone and the currency can't change while any night is saved.
 - Once a night's history has 200 steps, it can't be taken back. It can still be returned, sent and accepted.

@@ -53,9 +53,7 @@ pub fn NightClock.closes(self) -> Minute {
   @next_day_at(time.TimeOfDay { hour: 12, minute: 0, second: 0, ms: 0 })
 }
 
-pub fn NightClock.repeats(self, reading: Reading) -> Bool {
-  @minutes_showing(reading).size > 1
-}
+pub fn NightClock.repeats(self, reading: Reading) -> Bool { @minutes_showing(reading).size > 1 }
 
 pub fn NightClock.is_second_showing(self, minute: Minute) -> Bool {
   @minutes_showing(@reading_at(minute)).first() != minute

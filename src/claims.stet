@@ -148,8 +148,8 @@ fn check_nights_before(opened: Diary) {
   }
 }
 
-// If the next night was accepted first, a call of its own was given a block that began within one
-// of these. That moved the blocks after it too, so its pay has to be worked out again.
+// A block is short if the next night was accepted first, with a new block for a call that began
+// within this one. That night's pay is then wrong, and has to be worked out again.
 fn check_blocks_are_whole(opened: Diary) {
   if opened.blocks().any(block => lacks_minimum(opened.night(), block)) {
     fail calls.invalid("This night runs into the next one, so reopen that one first.")

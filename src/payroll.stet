@@ -1,5 +1,6 @@
 // What to pay in a month. Entries go by when a night was accepted or reopened, and not by its date,
-// so a month that has been paid never changes, and a late claim is never missed.
+// so a person's pay for a past month never changes, and a late claim is never missed. All of a
+// person's entries go to whoever supervises them now, which NOTES.md has as an open question.
 import fields
 import time
 import zone { Zone }
