@@ -2,12 +2,7 @@
 
 ## Open questions
 - **Whose payroll has a night after its claimant changes supervisor?** The new supervisor's, for past months too, and nobody's while they have none. So if that happens between two supervisors' downloads, a night is in both CSVs or in neither. The alternatives are to leave it with whoever accepted it, or to have one payroll for the team. Both show pay to someone who isn't the person's supervisor.
-- **Does a full rest that came before a callout count?** The brief can be read either way, so the agreement chooses. It starts with the safer answer, which is that every callout starts the rest again. With the other, even a 16-hour callout earns no rest if a full one came before it.
-- **Is "the supervisor" one person, or anyone with the role?** Each person has one named supervisor, and other supervisors see nothing. An admin chooses who that is, and could choose themselves. The person's own screen names who can see their claims now, but shows no sign of an admin who took over, looked, and handed them back. It could list each change of supervisor.
-- **Is there one rate?** There's one hourly rate for the whole team at any date, with nothing extra for grades, weekends or standing by.
-- **Is it acceptable that a due-back time hints at the night?** A colleague who knows the agreed rest can work out when the last job ended. They learn nothing else.
 - **Should a night be accepted before it's over at noon?** It can be. Another callout that morning then needs the night reopened, and until it's entered the person is shown as due back too early. The alternative is to refuse Accept until noon.
-- **Is a longer rest still owed once the agreed rest has been shortened?** An older night's sheet says so for as long as work keeps breaking that rest, but the board forgets it after five days.
 - **May a supervisor disable or enable anyone on call?** They may, even someone else's people, or a leaver whom an admin disabled. The alternative is to allow that only for their own people, or only for admins.
 
 ## Rules that always hold
@@ -43,18 +38,22 @@
 - A call that begins in the very minute that a block ends earns a new block.
 - Callouts may overlap, but two can't have the same start and end. One lasts from a minute to 16 hours, and is entered once it's over. A night has at most 50.
 - Time is paid as it really passed when the clocks change. A time that they skipped is refused, and for one that they repeated the form asks which was meant.
+- There's one hourly rate for the whole team at any date, with nothing extra for grades, weekends or standing by.
 - A night's pay is rounded once, to the nearest hundredth, with a half going up.
 - A block that runs past noon covers the next night's calls that begin within it. The earlier night then has to be accepted first, and reopened last.
 - If the next night was accepted first, a block that runs into its pay is shown as stopping there, and can't be accepted until that night is reopened. A callout that runs into its pay can't be entered until then.
 - If an earlier release accepted such a short block, its pay stands. To correct it, reopen that night and then the next, and accept them in order.
+- The agreement chooses whether a full rest that came before a callout counts. At first it doesn't, so every callout starts the rest again. If it does, a callout after a full rest earns no more rest, however long it is, and the setting says so.
 - A person may say when their day's work ended, which counts as work for rest but earns nothing. A rest before a callout can only count if they've said so.
 - Work on a later night breaks a rest too.
 - A person is due back when their rest is complete, or at the usual start of work if that's later. That's the next day's start, unless the team starts after noon and all the night's work began by then. The app doesn't know about days off.
 - Colleagues see a due-back time as soon as a callout is entered, but only while a rest is keeping that person away past their usual start. If another call breaks that rest after noon, and after that day's usual start, they're shown as due the next day at the earliest.
-- That time comes from the last five days' nights.
+- That time comes from the last five days' nights, even after the agreed rest is shortened.
+- A due-back time may hint at when the last job ended, to a colleague who knows the agreed rest.
 - A night uses the terms for its date, and keeps them once it's accepted. Nothing can be entered for a night before the first terms, and those can't be removed.
 - The time zone and the currency can't change while any night is saved.
 - Once a night's history has 200 steps, it can't be taken back. It can still be returned, sent and accepted.
+- Each person has one named supervisor, and the role alone shows nobody's claims.
 - A supervisor sees a night before it's sent, and has to give a reason to return or reopen one.
 - Whoever invites a person supervises them, until an admin changes that. Only their supervisor or an admin can withdraw the invitation, or send it again. A new supervisor takes over all their nights, and the old one sees none. Demoting or disabling a supervisor leaves their people with none, and what those people send waits for a new one.
 - Payroll lists a night in the month in which it was accepted. Reopening it adds a line that takes the amount back.
