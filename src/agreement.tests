@@ -84,3 +84,17 @@ test "an admin's mistakes are explained" with scenarios {
       and e.message.contains("The earliest terms can't be removed")
   })
 }
+
+test "the setting for an earlier rest says what it costs" with scenarios, test_tabs {
+  play(() => {
+    admin = signed_in("admin")
+    agree(admin)
+    (tab, cost) = (admin.open_tab("/agreement"), "earns no more rest, however long it is")
+    expect tab.texts(css(".detail"))[2] == "Starts again after every call"
+    tab.click("Edit the terms from Thu 1 Jan 2026")
+    expect tab.is_visible("If this is ticked, a callout after a full rest {cost}.")
+    tab.click("A full rest still counts if a callout comes after it")
+    tab.click("Save")
+    expect tab.texts(css(".detail"))[2] == "A callout after a full rest {cost}"
+  })
+}

@@ -76,7 +76,7 @@ view TermsFigures(agreed: Terms, currency: Str) {
       figure={words.length(agreed.rest_minutes())}
       detail={
         if agreed.earlier_rest_counts {
-          "A full rest before a call counts"
+          "A callout after a full rest earns no more rest, however long it is"
         } else {
           "Starts again after every call"
         }

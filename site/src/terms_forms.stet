@@ -74,4 +74,7 @@ view TermsFields(edit agreed: Draft<Terms>) {
     <input type="checkbox" checked={edit @agreed.earlier_rest_counts}/>
     "A full rest still counts if a callout comes after it"
   </label>
+  <small class="muted">
+    "If this is ticked, a callout after a full rest earns no more rest, however long it is."
+  </small>
 }
