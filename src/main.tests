@@ -1,9 +1,17 @@
 // Scenes run the real main on a simulated network, disk and clock.
+import test_tabs
 import server/scenarios
+import ./account { signed_in }
+import ./clocks { day }
+import ./nights { table_rows }
+import ./sheet
 import ./team { new_team }  // so that stet eval has it
 
 // Starts the server and runs a scene. Put any settings that the server needs here, as in "LIMIT=5".
-pub fn play(scene: fn()) {
+pub fn play(scene: fn()) { play_on([], scene) }
+
+// The server's disk starts with these files.
+pub fn play_on(files: [(Str, [u8])], scene: fn()) {
   settings: [Str] = [
     "ADMIN_EMAIL=admin@example.com",
     "ADMIN_PASSWORD=a-password",
@@ -12,5 +20,28 @@ pub fn play(scene: fn()) {
     "SITE_URL=https://app.example",
   ]
 
-  scenarios.run(main, settings: settings, scene)
+  scenarios.run(main, settings: settings, files: files, scene)
+}
+
+// A scene saved these with the release that paid through the present supervisor. In it, Sue
+// accepted Ann's night of 7 January at 09:30, before it was over, and Ann was then moved to Sam.
+const journal_0: [u8] = embed "../test/earlier_data/state.0"
+const journal_1: [u8] = embed "../test/earlier_data/state.1"
+const journal_end: [u8] = embed "../test/earlier_data/state.end"
+
+test "what an earlier release saved is kept, and paid by whoever accepted it"
+    with scenarios, test_tabs {
+  files: [(Str, [u8])] = [
+    ("data/state.0", journal_0),
+    ("data/state.1", journal_1),
+    ("data/state.end", journal_end),
+  ]
+  play_on(files, () => {
+    ann = signed_in("ann")
+    its_sheet = Server.sheet.of_night(ann.send(Server.account.me()).id, day("2027-01-07"))
+    expect ann.send(its_sheet).standing.status is :accepted
+    expect table_rows(signed_in("sue").open_tab("/payroll?month=2027-01"), ".entries")
+      == ["ann | Thu 7 Jan 2027 | Accepted Fri 8 Jan | 2 h | £60.00"]
+    expect table_rows(signed_in("sam").open_tab("/payroll?month=2027-01")).is_empty()
+  })
 }

@@ -1,10 +1,12 @@
 import calls
-import test_tabs { css }
+import test_tabs { BrowserTab, css }
 import server/scenarios { move_clock }
 import ./account { signed_in }
+import ./clocks { day }
 import ./nights { table_rows }
 import ./people { invited }
 import ./team { Team, assign, last_night, saturday, with_team }
+import ./sheet
 
 test "a night that's reopened in a later month is paid only the difference"
     with scenarios, test_tabs {
@@ -68,5 +70,77 @@ test "each person has their own total, even if two have the same name" with scen
     tab = it.sue.open_tab("/payroll")
     expect table_rows(tab, ".totals").sorted() == ["ann | 2 h | £60.00", "ann | 3 h | £90.00"]
     expect tab.is_visible("£150.00 to pay")
+  })
+}
+
+// ## When a person changes hands
+
+const november_night = day("2026-11-09")
+const sixty_pounds = "ann | Mon 9 Nov 2026 | Accepted Wed 11 Nov | 2 h | £60.00"
+const sixty_pounds_csv = "ann,ann@example.com,2026-11-09,2026-11-11,120,60.00,GBP"
+
+fn payroll_tab(name: Str, month: Str) -> BrowserTab {
+  signed_in(name).open_tab("/payroll?month={month}")
+}
+
+// Returns the lines after the CSV's header.
+fn download(tab: BrowserTab, button: Str) -> List<Text> {
+  tab.click(button)
+  (tab.downloads().last()?.text() else "").replace(`"`, "").lines()[1..].map(line => Text(line))
+}
+
+fn expect_november_is_sues() {
+  tab = payroll_tab("sue", "2026-11")
+  expect table_rows(tab, ".entries") == [sixty_pounds] and tab.is_visible("£60.00 to pay")
+  expect download(tab, "Download CSV") == [sixty_pounds_csv]
+  expect tab.count(css("table a")) == 0
+  for name in ["sam", "admin"] { expect payroll_tab(name, "2026-11").count(css("table")) == 0 }
+}
+
+// Sue accepts a night of Ann's, and it's then 20 November.
+fn accept_in_november(team: Team) -> Team {
+  it = team.at("2026-11-11T10:00:00Z")
+  it.call_out("02:00", "02:30", november_night)
+  it.send_and_accept(november_night)
+  it.at("2026-11-20T10:00:00Z")
+}
+
+// Sam takes Ann over, reopens that night in December, and accepts it with another callout.
+fn correct_in_december(team: Team, sam_id: Text) -> Team {
+  assign(team.admin, team.ann_id, sam_id)
+  it = Team { ..team.at("2026-12-02T10:00:00Z"), sue: signed_in("sam") }
+  it.step(:reopen, november_night)
+  it.call_out("03:30", "04:30", november_night)
+  it.send_and_accept(november_night)
+  Team { ..it, sue: signed_in("sue") }
+}
+
+test "a line stays with whoever accepted it, who can't open the night" with scenarios, test_tabs {
+  with_team(team => {
+    (_, sam_id) = invited("sam", :supervisor)
+    it = accept_in_november(team)
+    expect payroll_tab("sue", "2026-11").attribute(css("table a"), "href")
+      == it.address(november_night)
+    for supervisor_id in [none, some(copy sam_id)] {
+      assign(it.admin, it.ann_id, supervisor_id)
+      expect_november_is_sues()
+      expect it.sue.send(Server.sheet.of_night(it.ann_id, november_night)) fails e
+        and e.kind is :not_found
+      expect it.sue.send(Server.nights.of_person(it.ann_id)) fails e and e.kind is :not_found
+    }
+  })
+}
+
+test "a new supervisor who corrects a night pays only the difference" with scenarios, test_tabs {
+  with_team(team => {
+    _ = correct_in_december(accept_in_november(team), invited("sam", :supervisor).1)
+    tab = payroll_tab("sam", "2026-12")
+    expect tab.is_visible("£15.00 to pay")
+      and table_rows(tab, ".entries") == [
+        "ann | Mon 9 Nov 2026 | Reopened Wed 2 Dec | -2 h | -£60.00",
+        "ann | Mon 9 Nov 2026 | Accepted Wed 2 Dec | 2 h 30 min | £75.00",
+      ]
+    expect_november_is_sues()
+    expect payroll_tab("sue", "2026-12").count(css("table")) == 0
   })
 }

@@ -7,15 +7,15 @@ import ./reset
 import ./roles { Role }
 import ./team { assign }
 
-// Returns someone whom the admin has invited, and their account's id.
-pub fn invited(name: Str, role: Role = :member) -> (TestClient, Text) {
-  (admin, since) = (signed_in("admin"), checkpoint())
-  admin.send(Server.people.invite(name, "{name}@example.com", role))
+// Returns someone who has been invited and has joined, and their account's id.
+pub fn invited(name: Str, role: Role = :member, inviter: Str = "admin") -> (TestClient, Text) {
+  (staff, since) = (signed_in(inviter), checkpoint())
+  staff.send(Server.people.invite(name, "{name}@example.com", role))
   anonymous().send(Server.reset.set_password(mailed_code(name, since), "a-password"))
-  (signed_in(name), id_of(admin, name))
+  (signed_in(name), id_of(staff, name))
 }
 
-fn id_of(staff: TestClient, name: Str) -> Text { listed(staff, name)?.id else panic("not listed") }
+pub fn id_of(staff: TestClient, name: Str) -> Text { listed(staff, name)?.id else panic("not listed") }
 
 test "an admin invites a supervisor, demotes them, and disables them" with scenarios, test_tabs {
   play(() => {

@@ -1,7 +1,7 @@
 // The team that most scenes start with. A scene begins on Monday 2027-03-01, just after 09:00.
 import calls { ExportCall, Seen }
 import time
-import server/scenarios { TestClient }
+import server/scenarios { TestClient, checkpoint, move_clock }
 import ../share/entries { Note }
 import ../share/steps { Step }
 import ./account { signed_in }
@@ -28,6 +28,13 @@ pub fn new_team() -> Team {
   agree(admin)
   assign(admin, ann_id, sue_id)
   Team { admin, ann, ann_id, sue, sue_id }
+}
+
+// Sets the server's clock, and not a page's. Everyone signs in again, since sessions run out.
+pub fn Team.at(self, when: Str) -> Team {
+  moment = time.parse(when) else panic("that isn't a time")
+  move_clock(Duration.from_ms(moment.ms() - checkpoint().at))
+  Team { ..self, admin: signed_in("admin"), ann: signed_in("ann"), sue: signed_in("sue") }
 }
 
 pub fn assign(admin: TestClient, person_id: Str, supervisor_id: Text?) {
