@@ -1,10 +1,11 @@
 import calls
 import test_tabs { BrowserTab, css }
-import server/scenarios { move_clock }
+import server/scenarios { TestClient, move_clock }
 import ./account { signed_in }
 import ./clocks { day }
 import ./nights { table_rows }
 import ./people { invited }
+import ./roles { Role }
 import ./team { Team, assign, last_night, saturday, with_team }
 import ./sheet
 
@@ -142,5 +143,63 @@ test "a new supervisor who corrects a night pays only the difference" with scena
       ]
     expect_november_is_sues()
     expect payroll_tab("sue", "2026-12").count(css("table")) == 0
+  })
+}
+
+// ## Any run of decisions, and of changes to who may make them
+
+const staff_names: List<Text> = ["sue", "sam", "kim"]
+
+type WhichStaff = Int where 0 <= it < 3
+
+type Turn =
+  | decide(WhichStaff)
+  | assign(WhichStaff?)
+  | set_role(WhichStaff, Role)
+  | set_disabled(WhichStaff, Bool)
+
+// Accepts Ann's night for an hour more than last time, or else reopens it. Returns what that pays.
+fn decide(it: Team) -> Money {
+  standing = it.sheet(saturday).standing
+  if standing.status is :accepted {
+    it.step(:reopen, saturday)
+    return -standing.amount
+  }
+
+  it.call_out("00:00", "{(3 + it.sheet(saturday).lines.size).zero_pad(2)}:00", saturday)
+  it.send_and_accept(saturday)
+  it.sheet(saturday).standing.amount
+}
+
+fn may_supervise(admin: TestClient, id: Str) -> Bool {
+  admin.send(Server.people.list()).any(person => person.id == id and person.may_supervise)
+}
+
+test "each decision is in its maker's payroll and no other, whoever supervises whom" (
+  turns: [Turn; 8],
+) with scenarios {
+  set_time_limit(5m)
+  with_team(it => {
+    ids = [copy it.sue_id, invited("sam", :supervisor).1, invited("kim", :admin).1]
+    var made: List<(Int, Money)> = [(0, decide(it))]
+    for turn in turns {
+      match turn {
+        :decide(who) | :assign(some(who)) if not may_supervise(it.admin, ids[who]) => continue
+        :decide(who) => {
+          assign(it.admin, it.ann_id, ids[who])
+          made.push((who, decide(Team { ..it, sue: signed_in(staff_names[who]) })))
+        }
+        :assign(who) => assign(it.admin, it.ann_id, who.map(i => copy ids[i]))
+        :set_role(who, role) => it.admin.send(Server.people.set_role(ids[who], role))
+        :set_disabled(who, is_so) => it.admin.send(Server.people.set_disabled(ids[who], is_so))
+      }
+
+      for person in it.admin.send(Server.people.list()).filter(one => not one.is_disabled) {
+        pay = signed_in(person.email.cut('@').0).send(Server.payroll.of_month(none))
+          else panic("there's an agreement")
+        own = made.filter(((who, _)) => ids[who] == person.id and person.role is not :member)
+        expect pay.entries.map(entry => entry.amount) == own.map(((_, amount)) => amount)
+      }
+    }
   })
 }
