@@ -1,7 +1,7 @@
 # Notes
 
 ## Open questions
-- **Whose payroll has a night after its claimant changes supervisor?** The new supervisor's, for past months too, and nobody's while they have none. So if that happens between two supervisors' downloads, a night is in both CSVs or in neither. The alternatives are to leave it with whoever accepted it, or to have one payroll for the team. Both show pay to someone who isn't the person's supervisor.
+- **May someone who's no longer a supervisor still read their own payroll?** They can't, as with someone who's disabled, since pay would then be shown to a person who has no such role. Their lines stay theirs, and they see them again if they're made a supervisor again.
 - **Should a night be accepted before it's over at noon?** It can be. Another callout that morning then needs the night reopened, and until it's entered the person is shown as due back too early. The alternative is to refuse Accept until noon.
 - **May a supervisor disable or enable anyone on call?** They may, even someone else's people, or a leaver whom an admin disabled. The alternative is to allow that only for their own people, or only for admins.
 
@@ -14,6 +14,7 @@
 - At the same terms, the order in which nights are entered and accepted makes no difference to their accepted pay.
 - An accepted amount is the price of the blocks that the night's callouts earn, at the terms that it was accepted with.
 - What payroll is told about a night adds up to what's now accepted for it.
+- Each acceptance and each reopening counts in exactly one person's own payroll, that of whoever made it. No change of supervisor or role moves it to another's.
 
 **Rest**
 - Rest is measured from actual work, and never from the padded end of a paid block.
@@ -25,7 +26,7 @@
 |-|-|-|
 | A visitor | Nothing | Signs in, once they've been invited |
 | Someone on call | Their own claims, the agreement, and when each colleague is due back | Enters their callouts, sends a night, and takes it back until it's decided |
-| A supervisor | The same, and the claims of the people whom they supervise | Accepts, returns and reopens those people's nights. Invites and disables people on call |
+| A supervisor | The same, the claims of the people whom they supervise, and the payroll lines of their own decisions | Accepts, returns and reopens those people's nights. Invites and disables people on call |
 | An admin | The same as a supervisor, and no other claims | Also sets the agreement, gives roles and chooses each person's supervisor |
 
 - Only I can change my callouts, and not while my night is waiting or accepted.
@@ -55,6 +56,6 @@
 - Once a night's history has 200 steps, it can't be taken back. It can still be returned, sent and accepted.
 - Each person has one named supervisor, and the role alone shows nobody's claims.
 - A supervisor sees a night before it's sent, and has to give a reason to return or reopen one.
-- Whoever invites a person supervises them, until an admin changes that. Only their supervisor or an admin can withdraw the invitation, or send it again. A new supervisor takes over all their nights, and the old one sees none. Demoting or disabling a supervisor leaves their people with none, and what those people send waits for a new one.
+- Whoever invites a person supervises them, until an admin changes that. Only their supervisor or an admin can withdraw the invitation, or send it again. A new supervisor takes over all their nights, and the old one keeps only their own payroll lines, with no link to the night and no news of it. Demoting or disabling a supervisor leaves their people with none, and what those people send waits for a new one.
 - Payroll lists a night in the month in which it was accepted. Reopening it adds a line that takes the amount back.
 - Anyone may change their own name, so payroll's CSV has their email address too.

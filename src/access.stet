@@ -8,7 +8,7 @@ import ../share/spans { Minute }
 import ../share/steps { Party, Step }
 import ./agreement
 import ./fit
-import ./night { Night, inside }
+import ./night { Event, Night, inside }
 import ./reckoning { DatedNight }
 import ./roles { Role }
 import ./state { State }
@@ -39,6 +39,10 @@ pub fn party(db: State, user: User, person_id: Str) -> Party {
   )
 }
 
+pub fn may_open_nights(db: State, user: User, person_id: Str) -> Bool {
+  db.party(user.id, user.role, person_id) is not none
+}
+
 pub fn supervised_by(db: State, user: User) -> List<Text> {
   db.supervisors.all().keys().filter(id => db.party(user.id, user.role, id) == :supervisor)
 }
@@ -51,7 +55,7 @@ pub fn check_may_take(db: State, user: User, person_id: Str, step: Step) {
   })
 }
 
-// This is the only way for a query or a mutation to look inside a person's nights.
+// This is the only way for a query or a mutation to get the whole of a person's night.
 pub fn reader_for(db: State, user: User, person_id: Str) -> Reader {
   claim succeeds
     == (person_id == user.id
@@ -113,6 +117,67 @@ pub proof fn valid_nights_fit(db: State, person_id: Text, nights: [DatedNight]) 
     i => reckoning.saved_at(nights, i),
     date => db.night_on(person_id, date),
   )
+}
+
+// An acceptance or a reopening, which is at `position` in that night's history.
+pub data Decision { person_id: Text, night: time.Date, position: Int, event: Event }
+
+// Returns what's in the user's own payroll. This is all that a supervisor keeps of the nights of
+// someone who has moved on.
+pub fn own_decisions(db: State, user: User) -> List<Decision> {
+  claim every it in result { user.role > Role.member.rank() and is_by(db, it, user.id) }
+  claim every it: Decision {
+    if user.role > Role.member.rank() and is_by(db, it, user.id) { result.has(it) }
+  }
+
+  claim result.all_distinct(it => it)
+
+  if not is_supervisor(user) { return [] }
+  var own = List<Decision>()
+  keys = db.nights.all().keys()
+  for done, key in keys {
+    invariant every it in own { is_by(db, it, user.id) and keys[..done].has(it.key()) }
+    invariant every it: Decision {
+      if is_by(db, it, user.id) and keys[..done].has(it.key()) { own.has(it) }
+    }
+
+    invariant own.all_distinct(it => it)
+
+    decisions = decisions_on(db, private_rows.read_as(key.0), key.1)
+    own.append(decisions.filter(it => it.event.by_id == user.id))
+  }
+
+  own
+}
+
+spec fn Decision.key(self) -> (Text, time.Date) { (@person_id, @night) }
+
+spec fn is_saved(db: State, it: Decision) -> Bool {
+  db.night_on(it.person_id, it.night).history.get(it.position) == it.event
+    and it.event.step is :accept | :reopen
+}
+
+spec fn is_by(db: State, it: Decision, user_id: Text) -> Bool {
+  is_saved(db, it) and it.event.by_id == user_id
+}
+
+fn decisions_on(db: State, reader: Reader, date: time.Date) -> List<Decision> {
+  claim every it in result { it.key() == (reader.owner, date) and is_saved(db, it) }
+  claim every it: Decision {
+    if it.key() == (reader.owner, date) and is_saved(db, it) { result.has(it) }
+  }
+
+  claim result.all_distinct(it => it)
+
+  history = inside(db.nights.get((reader.owner, date)), reader).history
+  taken = List.filled_by(history.size, position => Decision {
+    person_id: reader.owner,
+    night: date,
+    position,
+    event: history[position],
+  })
+
+  taken.filter(it => it.event.step is :accept | :reopen)
 }
 
 // This is the one fact about a person's nights that any colleague may have. A night's work and

@@ -95,6 +95,27 @@ fn decide_each_way(it: Team) -> Reply {
   reply
 }
 
+// Sue has a line for that night, and Ann is due back at the same time in both worlds.
+test "an old supervisor learns nothing of what happens to a night that they accepted"
+    with scenarios {
+  set_time_limit(10m)
+  two_worlds.run(play, worlds => {
+    (first, (sam, sam_id)) = (new_team(), invited("sam", :supervisor))
+    first.call_out("22:00", "23:00", friday)
+    first.send_and_accept(friday)
+    assign(first.admin, first.ann_id, sam_id)
+    it = Team { ..first, sue: copy sam, sue_id: sam_id }
+    _ = worlds.secretly(owner: sam, outsiders: [copy first.sue], () => {
+      it.step(:reopen, friday)
+      it.call_out("19:00", "19:30", friday)
+      it.step(:send, friday)
+      sam.post_call(it.step_call(:accept, friday))
+    })
+
+    pry(first.sue, it.ann_id)
+  })
+}
+
 // Makes the calls whose arguments two_worlds can't guess.
 fn pry(outsider: TestClient, person_id: Str) {
   (guess, no_pay) =

@@ -20,6 +20,7 @@ import ./state { database }
 // Only these can look inside a saved night.
 claim never uses private_rows.read_as except [
   access.reader_for,
+  access.own_decisions,
   access.late_start,
   state.State.rules,
   state.State.invariants,

@@ -46,7 +46,7 @@ test "a night that's reopened in a later month is paid only the difference"
   })
 }
 
-test "payroll has only what's accepted, and only for one's own people" with scenarios {
+test "payroll has only what's accepted, and only for whoever accepted it" with scenarios {
   with_team(it => {
     for date in [saturday, last_night] { it.call_out("02:00", "02:10", date) }
     it.send_and_accept(saturday)

@@ -15,7 +15,9 @@ pub fn invited(name: Str, role: Role = :member, inviter: Str = "admin") -> (Test
   (signed_in(name), id_of(staff, name))
 }
 
-pub fn id_of(staff: TestClient, name: Str) -> Text { listed(staff, name)?.id else panic("not listed") }
+pub fn id_of(staff: TestClient, name: Str) -> Text {
+  listed(staff, name)?.id else panic("not listed")
+}
 
 test "an admin invites a supervisor, demotes them, and disables them" with scenarios, test_tabs {
   play(() => {

@@ -42,7 +42,7 @@ test "a returned night stops asking for attention once its callouts are removed"
   })
 }
 
-test "a new supervisor takes over a person's nights, and the old one sees none"
+test "a new supervisor takes over a person's nights, and the old one can open none"
     with scenarios, test_tabs {
   with_team(it => {
     it.call_out("02:00", "02:10")

@@ -21,7 +21,7 @@ view PayrollScreen(month: time.YearMonth? = none) at "/payroll" in Shell {
     if pay.entries.is_empty() {
       <div class="empty">
         <Icon name={icons.banknote}/>
-        <p>"None of your people's nights were accepted in this month."</p>
+        <p>"You didn't accept or reopen any nights in this month."</p>
       </div>
     } else {
       <h2>"{money.text(pay.entries.sum(entry => entry.amount), pay.currency)} to pay"</h2>
@@ -38,7 +38,7 @@ view MonthHeader(pay: PayMonth) {
   <header>
     <hgroup>
       <h1>"Payroll for {locale.date(pay.month.first_day(), :month_and_year)}"</h1>
-      <p>"A night is paid in the month in which it's accepted."</p>
+      <p>"A night is paid by whoever accepts it, in the month in which they do."</p>
     </hgroup>
     <div class="row">
       if pay.month.plus_months(-1) is some(earlier) {
@@ -133,9 +133,13 @@ view EntriesTable(pay: PayMonth) {
   <data_table.Table table={@table} label="Each night" class="entries">
     view cell(entry, field) {
       match field {
-        "night" => <a class="row-link" href="/nights/{entry.person_id}/{entry.night}">
+        "night" if entry.may_open => <a
+          class="row-link"
+          href="/nights/{entry.person_id}/{entry.night}"
+        >
           {words.day_and_year(entry.night)}
         </a>
+        "night" => "{words.day_and_year(entry.night)}"
         "decided" if entry.is_reopening => <span class="warning">
           "Reopened {words.day(entry.decided)}"
         </span>
