@@ -58,4 +58,5 @@
 - A supervisor sees a night before it's sent, and has to give a reason to return or reopen one.
 - Whoever invites a person supervises them, until an admin changes that. Only their supervisor or an admin can withdraw the invitation, or send it again. A new supervisor takes over all their nights, and the old one keeps only their own payroll lines, with no link to the night and no news of it. Demoting or disabling a supervisor leaves their people with none, and what those people send waits for a new one.
 - Payroll lists a night in the month in which it was accepted. Reopening it adds a line that takes the amount back.
+- While whoever made a decision is disabled or is no longer a supervisor, the claimant's present supervisor sees that line, and nobody else does. It's shown apart, under the decider's name, with its own CSV and a warning that it may have been paid already. It never enters that supervisor's own totals or CSV.
 - Anyone may change their own name, so payroll's CSV has their email address too.

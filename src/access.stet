@@ -3,6 +3,7 @@
 import calls
 import time
 import server/backend { Tx, User }
+import server/members { Member, Members }
 import server/private_rows { Reader }
 import ../share/spans { Minute }
 import ../share/steps { Party, Step }
@@ -15,6 +16,10 @@ import ./state { State }
 
 pub fn is_admin(user: User) -> Bool { user.role >= Role.admin.rank() }
 pub fn is_supervisor(user: User) -> Bool { user.role >= Role.supervisor.rank() }
+
+pub fn may_supervise(member: Member) -> Bool {
+  member.role >= Role.supervisor.rank() and not member.disabled
+}
 
 pub fn check_may_change_agreement(user: User) {
   if not is_admin(user) {
@@ -148,6 +153,19 @@ pub fn own_decisions(db: State, user: User) -> List<Decision> {
   }
 
   own
+}
+
+// Returns the decisions about the user's people whose makers can no longer open their own payroll.
+pub fn decisions_left_behind(db: State, accounts: Members, user: User) -> List<Decision> {
+  var left = List<Decision>()
+  for person_id in supervised_by(db, user) {
+    reader = reader_for(db, user, person_id)
+    left.append(db.dates_of(person_id).flat_map(date => decisions_on(db, reader, date)))
+  }
+
+  left.filter(
+    it => it.event.by_id != user.id and accounts.get(it.event.by_id).map(may_supervise) != true
+  )
 }
 
 spec fn Decision.key(self) -> (Text, time.Date) { (@person_id, @night) }

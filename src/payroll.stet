@@ -27,18 +27,53 @@ pub data PayEntry {
 
 pub PayEntry is fields.Fields
 
-pub data PayMonth { month: time.YearMonth, currency: Text, entries: List<PayEntry> }
+// The entries of someone who is disabled, or is no longer a supervisor.
+pub data LeftBehind { key decider_id: Text, decider: Text, email: Text, entries: List<PayEntry> }
+
+// `entries` are the user's own. Those that were left behind are only there to be checked.
+pub data PayMonth {
+  month: time.YearMonth,
+  currency: Text,
+  entries: List<PayEntry>,
+  left_behind: List<LeftBehind>,
+}
 
 // It's none until the team has a time zone.
 export query of_month(user: User, now: Now, chosen: time.YearMonth?) -> PayMonth? {
   db = database.state()
   team_zone = try agreement.team_zone(db)
   month = chosen else team_zone.to_local(now).date.year_month()
-  entries = access.own_decisions(db, user)
-    .filter(it => team_zone.to_local(it.event.at).date.year_month() == month)
-    .map(it => entry_for(db, user, it, team_zone))
-  PayMonth { month, currency: agreement.currency(db), entries }
+  own = made_in(access.own_decisions(db, user), month, team_zone)
+  left = made_in(access.decisions_left_behind(db, database.members(), user), month, team_zone)
+  PayMonth {
+    month,
+    currency: agreement.currency(db),
+    entries: own.map(decision => entry_for(db, user, decision, team_zone)),
+    left_behind: by_decider(db, user, left, team_zone),
+  }
 }
+
+fn made_in(decisions: [Decision], month: time.YearMonth, team_zone: Zone) -> List<Decision> {
+  decisions.filter(it => team_zone.to_local(it.event.at).date.year_month() == month)
+}
+
+fn by_decider(db: State, user: User, decisions: [Decision], team_zone: Zone) -> List<LeftBehind> {
+  var entries_by = Map<Text, List<PayEntry>>()
+  for it in decisions {
+    entries_by.get_or_insert(it.event.by_id, []).push(entry_for(db, user, it, team_zone))
+  }
+
+  groups = entries_by.map((decider_id, entries) => LeftBehind {
+    decider_id,
+    decider: account.name_of(db, decider_id),
+    email: email_of(decider_id),
+    entries,
+  })
+
+  groups.sorted_by(group => group.decider)
+}
+
+fn email_of(user_id: Str) -> Text { database.members().get(user_id)?.name else "" }
 
 fn entry_for(db: State, user: User, decision: Decision, team_zone: Zone) -> PayEntry {
   Decision { person_id, night, position, event } = decision
@@ -46,7 +81,7 @@ fn entry_for(db: State, user: User, decision: Decision, team_zone: Zone) -> PayE
     id: "{person_id} {night} {position}",
     person_id,
     person: account.name_of(db, person_id),
-    email: database.members().get(person_id)?.name else "",
+    email: email_of(person_id),
     night,
     decided: team_zone.to_local(event.at).date,
     is_reopening: event.step is :reopen,

@@ -1,12 +1,12 @@
 import calls
 import test_tabs { BrowserTab, css }
-import server/scenarios { TestClient, move_clock }
+import server/scenarios { TestClient, becomes_true, move_clock }
 import ./account { signed_in }
 import ./clocks { day }
 import ./nights { table_rows }
 import ./people { invited }
 import ./roles { Role }
-import ./team { Team, assign, last_night, saturday, with_team }
+import ./team { Team, assign, friday, last_night, saturday, with_team }
 import ./sheet
 
 test "a night that's reopened in a later month is paid only the difference"
@@ -146,6 +146,51 @@ test "a new supervisor who corrects a night pays only the difference" with scena
   })
 }
 
+test "the lines of someone who can't check them are shown apart to the present supervisor"
+    with scenarios, test_tabs {
+  with_team(team => {
+    it = correct_in_december(accept_in_november(team), invited("sam", :supervisor).1)
+    (leaving, returning) = each(
+      (Server.people.set_disabled(it.sue_id, true), Server.people.set_disabled(it.sue_id, false)),
+      (Server.people.set_role(it.sue_id, :member), Server.people.set_role(it.sue_id, :supervisor)),
+    )
+    it.admin.send(leaving)
+    tab = payroll_tab("sam", "2026-11")
+    expect tab.texts(css("h2")) == ["Decided by sue"] and tab.is_disabled("Download CSV")
+    expect tab.has_text(css(".left-behind .alert"), "These may have been paid already")
+    expect table_rows(tab, ".left-behind") == [sixty_pounds]
+    expect download(tab, "Download their CSV (sue@example.com)") == [sixty_pounds_csv]
+    expect tab.downloads()[0].name == "check-2026-11-decided-by-sue@example.com.csv"
+    for name in ["admin", "ann"] { expect payroll_tab(name, "2026-11").count(css("table")) == 0 }
+    expect payroll_tab("sam", "2026-12").texts(css("h2")) == ["£15.00 to pay", "Night by night"]
+
+    it.admin.send(returning)
+    expect becomes_true(15s, () => tab.count(css("table")) == 0)
+    expect_november_is_sues()
+  })
+}
+
+test "lines that are shown apart stay out of the supervisor's totals and CSV"
+    with scenarios, test_tabs {
+  with_team(it => {
+    (sam, sam_id) = invited("sam", :supervisor)
+    it.call_out("02:00", "02:10", friday)
+    it.call_out("02:00", "05:00", saturday)
+    it.send_and_accept(friday)
+    assign(it.admin, it.ann_id, sam_id)
+    Team { ..it, sue: copy sam }.send_and_accept(saturday)
+    it.admin.send(Server.people.set_disabled(it.sue_id, true))
+
+    tab = sam.open_tab("/payroll")
+    expect tab.texts(css("h2")) == ["£90.00 to pay", "Night by night", "Decided by sue"]
+    expect table_rows(tab, ".totals") == ["ann | 3 h | £90.00"]
+    expect download(tab, "Download CSV")
+      == ["ann,ann@example.com,2027-02-27,2027-03-01,180,90.00,GBP"]
+    expect download(tab, "Download their CSV (sue@example.com)")
+      == ["ann,ann@example.com,2027-02-26,2027-03-01,120,60.00,GBP"]
+  })
+}
+
 // ## Any run of decisions, and of changes to who may make them
 
 const staff_names: List<Text> = ["sue", "sam", "kim"]
@@ -194,11 +239,19 @@ test "each decision is in its maker's payroll and no other, whoever supervises w
         :set_disabled(who, is_so) => it.admin.send(Server.people.set_disabled(ids[who], is_so))
       }
 
-      for person in it.admin.send(Server.people.list()).filter(one => not one.is_disabled) {
+      everyone = it.admin.send(Server.people.list())
+      present_id = everyone.first_where(one => one.id == it.ann_id)?.supervisor_id
+      left = made.filter(((who, _)) => not may_supervise(it.admin, ids[who]))
+      for person in everyone.filter(one => not one.is_disabled) {
         pay = signed_in(person.email.cut('@').0).send(Server.payroll.of_month(none))
           else panic("there's an agreement")
         own = made.filter(((who, _)) => ids[who] == person.id and person.role is not :member)
         expect pay.entries.map(entry => entry.amount) == own.map(((_, amount)) => amount)
+
+        apart = pay.left_behind.flat_map(by => by.entries.map(line => "{by.decider} {line.amount}"))
+        to_check = left.filter(_ => person.id == present_id)
+        expect apart.sorted()
+          == to_check.map(((who, amount)) => "{staff_names[who]} {amount}").sorted()
       }
     }
   })

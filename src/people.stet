@@ -45,10 +45,6 @@ pub data Person {
 
 pub Person is fields.Fields
 
-fn may_supervise(member: members.Member) -> Bool {
-  member.role >= Role.supervisor.rank() and not member.disabled
-}
-
 export query list(staff: Staff) -> List<Person> {
   db = database.state()
   database.members().list().items.map(member => Person {
@@ -60,7 +56,7 @@ export query list(staff: Staff) -> List<Person> {
     supervisor: account.supervisor_name(db, member.id) else "",
     is_invited: member.invited,
     is_disabled: member.disabled,
-    may_supervise: may_supervise(member),
+    may_supervise: access.may_supervise(member),
     may_change: member.role < staff.role
       or (member.role == staff.role and staff.role >= Role.admin.rank() and member.id != staff.id),
     may_withdraw: member.invited
@@ -141,7 +137,7 @@ export mutation set_supervisor(
   seen.check_unchanged(db.supervisors.get(id))
   chosen = supervisor_id else return db.supervisors.remove(id)
   if chosen == id { fail calls.invalid("Nobody can be their own supervisor.") }
-  if tx.members.get(chosen).map(may_supervise) != true {
+  if tx.members.get(chosen).map(access.may_supervise) != true {
     fail calls.invalid("That person isn't a supervisor.")
   }
 

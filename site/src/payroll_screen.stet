@@ -8,7 +8,7 @@ import time
 import extra/data_table
 import ../../share/terms { Money }
 import ../../share/words
-import ../../src/payroll { PayEntry, PayMonth }
+import ../../src/payroll { LeftBehind, PayEntry, PayMonth }
 import ./money
 import ./shell { Shell }
 
@@ -27,8 +27,14 @@ view PayrollScreen(month: time.YearMonth? = none) at "/payroll" in Shell {
       <h2>"{money.text(pay.entries.sum(entry => entry.amount), pay.currency)} to pay"</h2>
       <TotalsTable pay={pay}/>
       <h2>"Night by night"</h2>
-      <EntriesTable pay={pay}/>
+      <EntriesTable
+        entries={pay.entries}
+        currency={pay.currency}
+        label="Each night"
+        class="entries"
+      />
     }
+    for left in pay.left_behind { <LeftBehindLines pay={pay} left={left}/> }
   } else {
     <p class="empty">"An admin hasn't set up the agreement yet."</p>
   }
@@ -54,7 +60,7 @@ view MonthHeader(pay: PayMonth) {
       <button
         class="primary"
         disabled={pay.entries.is_empty()}
-        on.click={Files.download(File([spreadsheet(pay)], "callouts-{pay.month}.csv"))}
+        on.click={download(pay.entries, pay.currency, "callouts-{pay.month}")}
       >
         <Icon name={icons.download}/>"Download CSV"
       </button>
@@ -62,10 +68,33 @@ view MonthHeader(pay: PayMonth) {
   </header>
 }
 
-fn spreadsheet(pay: PayMonth) -> Text {
+view LeftBehindLines(pay: PayMonth, left: LeftBehind) {
+  <section class="stack left-behind">
+    <div class="row">
+      <h2>"Decided by {left.decider}"</h2>
+      <button
+        class="end"
+        aria-label="Download their CSV ({left.email})"
+        on.click={download(left.entries, pay.currency, "check-{pay.month}-decided-by-{left.email}")}
+      >
+        <Icon name={icons.download}/>"Download their CSV"
+      </button>
+    </div>
+    <p class="alert warning">
+      "These may have been paid already, so check first. They're in the payroll of {left.decider} ({left.email}), who is disabled or is no longer a supervisor, and aren't in your totals or your CSV."
+    </p>
+    <EntriesTable entries={left.entries} currency={pay.currency} label="Decided by {left.decider}"/>
+  </section>
+}
+
+fn download(entries: [PayEntry], currency: Str, name: Str) {
+  Files.download(File([spreadsheet(entries, currency)], "{name}.csv"))
+}
+
+fn spreadsheet(entries: [PayEntry], currency: Str) -> Text {
   var writer = csv.Writer.for_people(',', [:words, :words])
   writer.write_row(["Person", "Email", "Night", "Decided", "Minutes", "Amount", "Currency"])
-  for it in pay.entries {
+  for it in entries {
     writer.write_row([
       it.person,
       it.email,
@@ -73,7 +102,7 @@ fn spreadsheet(pay: PayMonth) -> Text {
       "{it.decided}",
       "{it.minutes}",
       "{it.amount}",
-      pay.currency,
+      currency,
     ])
   }
 
@@ -120,7 +149,7 @@ view TotalsTable(pay: PayMonth) {
   if @table.records.size > 10 { <data_table.Footer table={@table}/> }
 }
 
-view EntriesTable(pay: PayMonth) {
+view EntriesTable(entries: List<PayEntry>, currency: Str, label: Str, ...div) {
   live columns = [
     data_table.column("person", "Person"),
     data_table.column("night", "Night"),
@@ -128,9 +157,9 @@ view EntriesTable(pay: PayMonth) {
     data_table.column("minutes", "Paid time", numeric: true),
     data_table.column("amount", "Pay", numeric: true),
   ]
-  live table = data_table.table(pay.entries, entry => entry.id, @columns, default_sort: "person")
+  live table = data_table.table(entries, entry => entry.id, @columns, default_sort: "person")
 
-  <data_table.Table table={@table} label="Each night" class="entries">
+  <data_table.Table table={@table} label={label} ...>
     view cell(entry, field) {
       match field {
         "night" if entry.may_open => <a
@@ -145,10 +174,10 @@ view EntriesTable(pay: PayMonth) {
         </span>
         "decided" => "Accepted {words.day(entry.decided)}"
         "minutes" => "{words.length(entry.minutes)}"
-        "amount" => "{money.text(entry.amount, pay.currency)}"
+        "amount" => "{money.text(entry.amount, currency)}"
         else => "{entry.person}"
       }
     }
   </data_table.Table>
-  if pay.entries.size > 10 { <data_table.Footer table={@table}/> }
+  if entries.size > 10 { <data_table.Footer table={@table}/> }
 }
