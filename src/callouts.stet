@@ -97,6 +97,11 @@ fn save(
   }
 
   claim if succeeds { db.night_on(user.id, key.1).award is none }
+  claim if succeeds {
+    (before, after) = ((old db).night_on(user.id, key.1), db.night_on(user.id, key.1))
+    after.status == before.status and after.history.size == before.history.size
+  }
+
   claim if succeeds and (old db).is_valid() { db.all_pay_is_fair() }
 
   saved = access.saved_night(db, user, user.id, opened.night().clock.date)

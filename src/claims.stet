@@ -55,6 +55,7 @@ fn after_step(opened: Diary, event: Event) -> Night {
     night_rules.allows(event.step.party(), opened.night().saved, result)
       and night_rules.awards_in_full(opened.night().saved, result)
       and night_rules.limits_history(event.step.party(), opened.night().saved, result)
+      and night_rules.records_step(event.by_id, event.at, opened.night().saved, result)
   }
 
   claim if succeeds {

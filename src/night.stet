@@ -89,6 +89,7 @@ pub fn Night.take_step(edit self, take event: Event, offer: Award) {
   claim steps.status_after(old @status, (old event).step) == @status
   claim if @status is :accepted { identical(@award, some(offer)) }
   claim not @history.is_empty() and night_rules.allows((old event).step.party(), old self, self)
+  claim night_rules.records_step((old event).by_id, (old event).at, old self, self)
 
   status = steps.status_after(@status, event.step) else panic("the step has been checked")
   award: Award? = if status is :accepted { offer } else { none }

@@ -37,6 +37,17 @@ fn keeps_history(before: Night, after: Night) -> Bool {
     and every i in 0..before.history.size { after.history[i] == before.history[i] }
 }
 
+// Payroll goes by these steps, so each change of status adds one, which says who made it and when.
+pub fn records_step(user_id: Str, now: Moment, before: Night, after: Night) -> Bool {
+  if after.status == before.status { return after.history.size == before.history.size }
+  after.history.size == before.history.size + 1
+    and after.history.last() is some(event)
+    and event.by_id == user_id
+    and event.at == now
+    and (event.step is :accept) == (after.status is :accepted)
+    and (event.step is :reopen) == (before.status is :accepted)
+}
+
 pub const long_history = 200
 
 // Once a history is long, its claimant can only add the step that hands it to their supervisor.

@@ -115,6 +115,14 @@ pub State is saved_state.Stored {
     kept_limit = tx.keeps_rule("nobody can keep adding to a history alone", is_limited)
     proved require kept_limit
 
+    is_recorded = nights.all_changes(before.nights, (key, old_row, new_row) => {
+      reader = private_rows.read_as(key.0)
+      night_rules.records_step(tx.user_id, tx.now, inside(old_row, reader), inside(new_row, reader))
+    })
+
+    kept_record = tx.keeps_rule("each step is recorded under whoever took it", is_recorded)
+    proved require kept_record
+
     // No mutation can fail the check on accepted pay below, though a start on other rows could.
     if not tx.skips_proof {
       proved require if before.is_valid() {

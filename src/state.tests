@@ -8,10 +8,11 @@ import ./night { Award, Callout, Event }
 const saturday = time.Date { year: 2027, month: 2, day: 27 }
 const sunday = time.Date { year: 2027, month: 2, day: 28 }
 const monday = time.Date { year: 2027, month: 3, day: 1 }
+const now = monday.start_of_day() + 12h
 
 // Returns the first rule that stops `user_id` from making this edit to `before`, or else "".
 fn broken_rule(before: State, user_id: Str, role: Role, make_edit: fn(edit State)) -> Text {
-  var after = copy before, tx = saved_state.fake_tx(user_id, Moment.epoch(), role.rank())
+  var after = copy before, tx = saved_state.fake_tx(user_id, now, role.rank())
   make_edit(edit after)
   saved_state.run_rules(before, after, edit tx)
   "{tx.broken_rule?.text() else ""}"
@@ -70,7 +71,8 @@ fn night_with(
   var saved = Night(work.map(((from, to)) => Callout { id: 1, work: Span { from, to } }))
   offer = Award(Terms { hourly_rate }, paid.map(((from, to)) => Span { from, to }))
   for step in taken {
-    saved.take_step(Event { step, at: Moment.epoch(), by_id: "" }, offer)
+    by_id = if step.party() is :claimant { "ann" } else { "sue" }
+    saved.take_step(Event { step, at: now, by_id }, offer)
   }
 
   saved
@@ -84,12 +86,16 @@ fn state_with(saved: Night) -> State {
   db
 }
 
-// Returns who may replace one night with the other, even if they're all admins.
+const misrecorded = "each step is recorded under whoever took it"
+
+// Returns who may replace one night with the other, even if they're all admins. It overlooks whose
+// name is on the steps, since that rule comes last and would hide a slip in the others.
 fn who_may(before: Night, after: Night) -> List<Text> {
   people: List<Text> = ["ann", "sue", "bo", ""]
-  people.filter(
-    id => allows(state_with(before), id, :admin, db => db.save_night("ann", sunday, after))
-  )
+  people.filter(id => {
+    broken = broken_rule(state_with(before), id, :admin, db => db.save_night("ann", sunday, after))
+    broken == "" or broken == misrecorded
+  })
 }
 
 test "only its claimant edits a night, while it's open" {
@@ -118,6 +124,18 @@ test "accepted pay is fixed until it's reopened" {
 
 test "a night's history is only added to" {
   expect who_may(night_after([:send, :take_back]), night_after([])).is_empty()
+}
+
+test "a decision is recorded once, with the name of whoever made it and the time" {
+  (by_id, at, expected) =
+    each(("sue", now, ""), ("sam", now, misrecorded), ("sue", now - 1m, misrecorded))
+  waiting = night_after([:send])
+  var accepted = copy waiting
+  offer = Award(Terms { hourly_rate: 30 }, [Span { from: 0, to: 120 }])
+  accepted.take_step(Event { step: :accept, at, by_id }, offer)
+  expect saving(state_with(waiting), "sue", sunday, accepted) == expected
+  expect saving(state_with(waiting), "sue", sunday, night_after([:send, :accept, :reopen]))
+    == misrecorded
 }
 
 test "a long history only grows with its supervisor's help" {
