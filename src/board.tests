@@ -33,7 +33,7 @@ test "colleagues see who is resting, soonest first, until each is due back"
   })
 }
 
-fn times_shown(client: scenarios.TestClient) -> List<Text> {
+pub fn times_shown(client: scenarios.TestClient) -> List<Text> {
   team = client.send(Server.board.current()) else panic("there's an agreement")
   team.colleagues.filter_map(it => "{it.name} {team.clock.label_with_day(try it.due_back)}")
 }

@@ -4,6 +4,7 @@ import server/scenarios { anonymous }
 import ../share/terms { Terms }
 import ../share/workplace { Workplace }
 import ./agreement { Period, london }
+import ./board { times_shown }
 import ./callouts
 import ./clocks { at, entry }
 import ./payroll
@@ -207,5 +208,49 @@ test "a short block that only carries on isn't taken for one that was cut short"
 
     expect it.step(:reopen, friday) fails e and e.message.contains("reopen that one first")
     for date in reverse dates { it.step(:reopen, date) }
+  })
+}
+
+// ## A night isn't accepted until it's over
+
+fn expect_too_early(it: Team, date: time.Date) {
+  before = it.sheet(date).standing
+  expect it.step(:accept, date) fails e and e.message.contains("isn't over")
+  expect it.sheet(date).standing == before and before.status is :waiting
+}
+
+test "a night stays open to the morning's callout until noon" with scenarios {
+  with_team(team => {
+    (it, thursday) = (team.at("2027-01-08T09:30:00Z"), clocks.day("2027-01-07"))
+    it.call_out("01:00", "01:30", thursday)
+    it.step(:send, thursday)
+    expect_too_early(it, thursday)
+
+    it.step(:take_back, thursday)
+    it.call_out("08:00", "08:45", thursday)
+    it.step(:send, thursday)
+    expect times_shown(it.admin) == ["ann Fri 19:45"]
+    expect_too_early(it.at("2027-01-08T11:59:59Z"), thursday)
+
+    noon = it.at("2027-01-08T12:00:00Z")
+    noon.step(:accept, thursday)
+    paid = noon.sue.send(Server.payroll.of_month(none))?.entries else []
+    expect paid.map(line => (line.minutes, line.amount)) == [(240, 120)]
+  })
+}
+
+test "a night in which the clocks change is over at noon by those clocks" with scenarios {
+  with_team(team => {
+    (date, eleven, last_minute, noon) = each(
+      ("2026-10-24", "2026-10-25T11:00:00Z", "2026-10-25T11:59:00Z", "2026-10-25T12:00:00Z"),
+      ("2027-03-27", "2027-03-28T10:00:00Z", "2027-03-28T10:59:00Z", "2027-03-28T11:00:00Z"),
+    )
+    (it, night) = (team.at(eleven), clocks.day(date))
+    it.call_out("23:00", "23:30", night)
+    it.step(:send, night)
+    expect_too_early(it, night)
+    expect_too_early(it.at(last_minute), night)
+    it.at(noon).step(:accept, night)
+    expect it.sheet(night).standing.status is :accepted and it.sheet(night).standing.amount == 60
   })
 }
