@@ -85,6 +85,10 @@ fn saved_terms(db: State, first_night: time.Date) -> Terms {
 
 pub fn team_zone(db: State) -> Zone? { tzdata.load((try db.workplace).zone) }
 
+pub fn is_over(db: State, date: time.Date, now: Moment) -> Bool {
+  team_zone(db) is some(clocks_zone) and clocks.is_over(clocks_zone, date, now)
+}
+
 pub fn currency(db: State) -> Text { db.workplace?.currency else "" }
 
 // Gives a night its clock and its terms, or returns none if it's from before the first terms.

@@ -20,4 +20,9 @@ pub fn current(team_zone: Zone, now: Moment) -> NightClock {
   for_night(team_zone, for_night(team_zone, time.date(now)).night_at(spans.minute_of(now)))
 }
 
+// A night is over from noon on the day after its date.
+pub fn is_over(team_zone: Zone, date: time.Date, now: Moment) -> Bool {
+  for_night(team_zone, date).closes() <= spans.minute_of(now)
+}
+
 fn offset_at(team_zone: Zone, moment: Moment) -> Int { team_zone.offset_at(moment).seconds / 60 }

@@ -86,3 +86,22 @@ test "in every zone, a night ends as the next begins, even when the clocks chang
     }
   }
 }
+
+// The rule against accepting early trusts `is_over`, so this asks the time zone itself.
+test "in every zone, a night is over just when the clocks have reached the next day's noon" {
+  set_time_limit(2m)
+  for name in tzdata.names() {
+    team_zone = zone_named(name)
+    var since = day("2026-01-01").start_of_day()
+    for _ in 0..4 {
+      for days_before in 0..=3 {
+        date = time.date(since - 24h * days_before)
+        noon = Moment.from_seconds(for_night(team_zone, date).closes() * 60)
+        expect team_zone.format("%Y-%m-%d %H:%M", noon) == "{date.plus_days(1) else date} 12:00"
+        expect is_over(team_zone, date, noon) and not is_over(team_zone, date, noon - 1ms)
+      }
+
+      since = team_zone.next_change(since) else break
+    }
+  }
+}

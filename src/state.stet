@@ -9,6 +9,7 @@ import server/store
 import ../share/steps { Party }
 import ../share/terms { Terms }
 import ../share/workplace { Workplace }
+import ./agreement
 import ./fit
 import ./fit_checks
 import ./night { Night, inside }
@@ -105,6 +106,17 @@ pub State is saved_state.Stored {
 
     kept_in_full = tx.keeps_rule("no block is accepted short of its minimum", is_in_full)
     proved require kept_in_full
+
+    // This isn't one either, since an earlier release may have accepted a night early.
+    is_in_time = nights.all_changes(before.nights, (key, old_row, new_row) => {
+      reader = private_rows.read_as(key.0)
+      inside(new_row, reader).status is not :accepted
+        or inside(old_row, reader).status is :accepted
+        or agreement.is_over(before, key.1, tx.now)
+    })
+
+    kept_in_time = tx.keeps_rule("no night is accepted before it's over", is_in_time)
+    proved require kept_in_time
 
     is_limited = nights.all_changes(before.nights, (key, old_row, new_row) => {
       reader = private_rows.read_as(key.0)

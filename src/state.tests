@@ -8,6 +8,8 @@ import ./night { Award, Callout, Event }
 const saturday = time.Date { year: 2027, month: 2, day: 27 }
 const sunday = time.Date { year: 2027, month: 2, day: 28 }
 const monday = time.Date { year: 2027, month: 3, day: 1 }
+
+// The time of each change, which is just as Sunday's night ends.
 const now = monday.start_of_day() + 12h
 
 // Returns the first rule that stops `user_id` from making this edit to `before`, or else "".
@@ -80,7 +82,7 @@ fn night_with(
 
 // Sue supervises Ann, whose night this is.
 fn state_with(saved: Night) -> State {
-  var db = State {}
+  var db = State { workplace: Workplace { zone: "Europe/London", currency: "GBP" } }
   db.supervisors.put("ann", "sue")
   db.save_night("ann", sunday, saved)
   db
@@ -197,6 +199,16 @@ test accepting_alone {
   [(0, 10), (119, 130)], [(0, 119), (119, 239)] => too_short
   [(0, 10), (120, 130)], [(0, 120), (120, 240)] => ""
   [(0, 10), (120, 130)], [(0, 130)]             => unfair
+}
+
+test "a night is only accepted once it's over" {
+  expect accepting(state_with(Night()), sunday, [(0, 10)], [(0, 120)]) == ""
+  expect accepting(state_with(Night()), monday, [(0, 10)], [(0, 120)])
+    == "no night is accepted before it's over"
+
+  var accepted_early = state_with(Night())
+  accepted_early.save_night("ann", monday, night_after([:send, :accept]))
+  expect saving(accepted_early, "sue", monday, night_after([:send, :accept, :reopen])) == ""
 }
 
 test "a night only leaves its work to an earlier one that's accepted, and stays so" {
