@@ -2,7 +2,6 @@
 
 ## Open questions
 - **May someone who's no longer a supervisor still read their own payroll?** They can't, as with someone who's disabled, since pay would then be shown to a person who has no such role. Their lines stay theirs, and they see them again if they're made a supervisor again.
-- **Should a night be accepted before it's over at noon?** It can be. Another callout that morning then needs the night reopened, and until it's entered the person is shown as due back too early. The alternative is to refuse Accept until noon.
 - **May a supervisor disable or enable anyone on call?** They may, even someone else's people, or a leaver whom an admin disabled. The alternative is to allow that only for their own people, or only for admins.
 
 ## Rules that always hold
@@ -31,6 +30,7 @@
 
 - Only I can change my callouts, and not while my night is waiting or accepted.
 - Only my supervisor can accept, return or reopen my night, and nobody is their own supervisor.
+- No night is newly accepted before it's over, at noon on the team's clocks.
 - An accepted night's pay doesn't change unless it's reopened.
 - A night's history is only ever added to.
 
@@ -55,6 +55,7 @@
 - The time zone and the currency can't change while any night is saved.
 - Once a night's history has 200 steps, it can't be taken back. It can still be returned, sent and accepted.
 - Each person has one named supervisor, and the role alone shows nobody's claims.
+- Until a waiting night is over, its sheet tells the supervisor when they can accept it, and allows that from then without a reload. A night that an earlier release accepted early stays accepted.
 - A supervisor sees a night before it's sent, and has to give a reason to return or reopen one.
 - Whoever invites a person supervises them, until an admin changes that. Only their supervisor or an admin can withdraw the invitation, or send it again. A new supervisor takes over all their nights, and the old one keeps only their own payroll lines, with no link to the night and no news of it. Demoting or disabling a supervisor leaves their people with none, and what those people send waits for a new one.
 - Payroll lists a night in the month in which it was accepted. Reopening it adds a line that takes the amount back.

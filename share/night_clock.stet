@@ -78,4 +78,8 @@ pub fn NightClock.label_with_day(self, minute: Minute) -> Text {
   "{words.weekday(@date_at(minute))} {@label(minute)}"
 }
 
+pub fn NightClock.closing_label(self) -> Text {
+  "{@label(@closes())} on {words.day(@date_at(@closes()))}"
+}
+
 pub fn NightClock.span_label(self, span: Span) -> Text { "{@label(span.from)}–{@label(span.to)}" }

@@ -1,6 +1,6 @@
 import calls { Edit, Seen }
 import server/access_test { Customer }
-import server/scenarios { Reply, TestClient, anonymous }
+import server/scenarios { Reply, TestClient, anonymous, wait }
 import server/two_worlds
 import ../share/entries
 import ../share/steps { Step }
@@ -79,6 +79,7 @@ test "others learn nothing of what Sue decides, or of what Ann is paid" with sce
 
     outsiders = [bo, sam, copy it.admin, anonymous()]
     it.call_out("00:10", "03:00")
+    wait(3h)  // until last night can be accepted
     _ = worlds.secretly(owner: it.sue, outsiders: outsiders, () => decide_each_way(it))
     for outsider in outsiders { pry(outsider, it.ann_id) }
   })

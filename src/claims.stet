@@ -8,6 +8,7 @@ import ../share/steps { Party, Status, Step }
 import ../share/terms { Money }
 import ../share/words
 import ./access
+import ./agreement
 import ./diary { Diary }
 import ./fit
 import ./night { Award, Event, Night }
@@ -42,6 +43,11 @@ export mutation take_step(
   opened = diary.open(db, user, person_id, date, tx.now)
   standing = standing_of(opened)
   seen.check_unchanged(standing, "This claim has changed since you saw it. Please check it again.")
+  if step is :accept and not agreement.is_over(db, date, tx.now) {
+    closing = opened.night().clock.closing_label()
+    fail calls.invalid("This night isn't over yet. You can accept it from {closing}.")
+  }
+
   saved = after_step(opened, Event { step, at: tx.now, by_id: user.id, note })
   prove every other: time.Date {
     other == date or night_rules.share_no_minute(saved, db.night_on(person_id, other))

@@ -10,10 +10,10 @@ import ./clocks { at, entry }
 import ./payroll
 import ./people { invited }
 import ./reckoning { accepted, night_of }
-import ./team { Team, friday, last_night, saturday, with_team }
+import ./team { Team, friday, last_night, saturday, with_team, with_team_at_noon }
 
 test "a night is returned, corrected, sent again and accepted" with scenarios {
-  with_team(it => {
+  with_team_at_noon(it => {
     expect it.step(:send) fails e and e.message.contains("Add a callout before")
     it.call_out("02:00", "02:30")
     it.step(:send)
@@ -29,7 +29,7 @@ test "a night is returned, corrected, sent again and accepted" with scenarios {
 }
 
 test "nobody else can take a step for Ann or for her supervisor" with scenarios {
-  with_team(it => {
+  with_team_at_noon(it => {
     outsiders = [copy it.admin, invited("sam", :supervisor).0, invited("bo").0]
     it.call_out("02:00", "02:30")
     for step in [Step.send, :take_back, :send, :send_back, :send, :accept, :reopen] {
@@ -59,7 +59,7 @@ fn expect_locked(it: Team, message: Str) {
 }
 
 test "callouts can't change while a night is waiting or accepted" with scenarios {
-  with_team(it => {
+  with_team_at_noon(it => {
     it.call_out("02:00", "02:30")
     it.step(:send)
     expect_locked(it, "is waiting for a decision")
@@ -69,7 +69,7 @@ test "callouts can't change while a night is waiting or accepted" with scenarios
 }
 
 test "a supervisor can't accept a claim that has grown since they saw it" with scenarios {
-  with_team(it => {
+  with_team_at_noon(it => {
     it.call_out("02:00", "02:30")
     it.step(:send)
     stale = it.step_call(:accept)
@@ -82,7 +82,7 @@ test "a supervisor can't accept a claim that has grown since they saw it" with s
 }
 
 test "of several steps that are taken at once, exactly one counts" with scenarios {
-  with_team(it => {
+  with_team_at_noon(it => {
     it.call_out("02:00", "02:30")
     it.step(:send)
     racers = [Step.accept, :accept, :send_back, :take_back].map(
@@ -97,7 +97,7 @@ test "of several steps that are taken at once, exactly one counts" with scenario
 }
 
 test "a night can be taken back 100 times, and is then left for its supervisor" with scenarios {
-  with_team(it => {
+  with_team_at_noon(it => {
     it.call_out("02:00", "02:30")
     it.step(:send)
     for _ in 0..100 {
@@ -110,7 +110,7 @@ test "a night can be taken back 100 times, and is then left for its supervisor" 
 }
 
 test "new terms apply from their date, but not to a night that's accepted" with scenarios {
-  with_team(it => {
+  with_team_at_noon(it => {
     for date in [friday, saturday, last_night] { it.call_out("02:00", "02:30", date) }
     it.send_and_accept(last_night)
     raise = Terms { hourly_rate: 40, minimum_minutes: 180 }
@@ -125,7 +125,7 @@ test "new terms apply from their date, but not to a night that's accepted" with 
 }
 
 test "a night that runs into the next is accepted first, and reopened last" with scenarios {
-  with_team(it => {
+  with_team_at_noon(it => {
     it.call_out("11:30", "11:40", saturday)
     it.call_out("13:00", "14:00")
     expect it.send_and_accept(last_night) fails e
@@ -139,7 +139,7 @@ test "a night that runs into the next is accepted first, and reopened last" with
 }
 
 test "a late claim isn't paid for minutes that the next night was" with scenarios {
-  with_team(it => {
+  with_team_at_noon(it => {
     it.call_out("12:30", "12:40")
     it.send_and_accept(last_night)
     expect it.call_out("11:30", "12:31", saturday) fails e
@@ -166,7 +166,7 @@ test "a night that was accepted with a short block is reopened before the one th
 
 // The call at 12:30 is within the block from 11:30, so the one at 14:00 earns a block of its own.
 test "a late claim is paid what it would have been if it had come first" with scenarios {
-  with_team(it => {
+  with_team_at_noon(it => {
     it.call_out("12:30", "12:40")
     it.call_out("14:00", "14:10")
     it.send_and_accept(last_night)
@@ -182,7 +182,7 @@ test "a late claim is paid what it would have been if it had come first" with sc
 
 // The next night pays from 12:30 to 14:30, and not for the rest of this callout.
 test "someone whose callout runs into accepted pay is told how to claim all of it" with scenarios {
-  with_team(it => {
+  with_team_at_noon(it => {
     it.call_out("12:30", "12:40")
     it.send_and_accept(last_night)
     expect it.call_out("11:30", "18:00", saturday) fails e
@@ -236,6 +236,15 @@ test "a night stays open to the morning's callout until noon" with scenarios {
     noon.step(:accept, thursday)
     paid = noon.sue.send(Server.payroll.of_month(none))?.entries else []
     expect paid.map(line => (line.minutes, line.amount)) == [(240, 120)]
+  })
+}
+
+test "a night can be returned before it's over" with scenarios {
+  with_team(it => {
+    it.call_out("02:00", "02:30")
+    for step in [Step.send, :send_back, :send] { it.step(step) }
+    expect it.step(:accept) fails e
+      and e.message == "This night isn't over yet. You can accept it from 12:00 on Mon 1 Mar."
   })
 }
 

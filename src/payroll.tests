@@ -6,18 +6,18 @@ import ./clocks { day }
 import ./nights { table_rows }
 import ./people { invited }
 import ./roles { Role }
-import ./team { Team, assign, friday, last_night, saturday, with_team }
+import ./team { Team, assign, friday, last_night, saturday, with_team, with_team_at_noon }
 import ./sheet
 
 test "a night that's reopened in a later month is paid only the difference"
     with scenarios, test_tabs {
-  with_team(march => {
+  with_team_at_noon(march => {
     march.call_out("02:00", "02:10", saturday)
     march.call_out("02:00", "04:15")
     for date in [saturday, last_night] { march.send_and_accept(date) }
 
     // That's 00:30 on 1 April in London, and still March in UTC.
-    move_clock(24h * 30 + 14h + 30m)
+    move_clock(24h * 30 + 11h + 30m)
     april = Team { ..march, ann: signed_in("ann"), sue: signed_in("sue") }
     april.step(:reopen, saturday)
     april.call_out("03:50", "04:20", saturday)
@@ -58,7 +58,7 @@ test "payroll has only what's accepted, and only for whoever accepted it" with s
 }
 
 test "each person has their own total, even if two have the same name" with scenarios, test_tabs {
-  with_team(it => {
+  with_team_at_noon(it => {
     (bo, bo_id) = invited("bo")
     assign(it.admin, bo_id, it.sue_id)
     _ = bo.send(Server.account.rename(calls.Edit.of("bo", "ann")))

@@ -6,7 +6,7 @@ import ./clocks { day, entry }
 import ./nights { table_rows }
 import ./people { invited }
 import ./sheet
-import ./team { assign, last_night, saturday, with_team }
+import ./team { assign, last_night, saturday, with_team, with_team_at_noon }
 
 test "a supervisor's queue has their people's waiting nights, oldest first"
     with scenarios, test_tabs {
@@ -44,7 +44,7 @@ test "a returned night stops asking for attention once its callouts are removed"
 
 test "a new supervisor takes over a person's nights, and the old one can open none"
     with scenarios, test_tabs {
-  with_team(it => {
+  with_team_at_noon(it => {
     it.call_out("02:00", "02:10")
     it.step(:send)
     (tab, (sam, sam_id)) = (it.sue.open_tab(it.address()), invited("sam", :supervisor))

@@ -26,6 +26,7 @@ pub data Sheet {
   supervisor: Text?,
   is_own: Bool,
   may_edit: Bool,
+  is_over: Bool,  // by the server's clock, since the reader's may be wrong
   clock: NightClock,
   terms: Terms,
   currency: Text,
@@ -46,6 +47,7 @@ export query of_night(user: User, db: State, now: Now, person_id: Text, date: ti
     supervisor: account.supervisor_name(db, person_id),
     is_own: party is :claimant,
     may_edit: party is :claimant and standing.status.is_open(),
+    is_over: agreement.is_over(db, date, now),
     clock: dated.clock,
     terms: dated.terms,
     currency: agreement.currency(db),

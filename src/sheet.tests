@@ -1,9 +1,9 @@
 // A night's sheet, through the page.
 import test_tabs { BrowserTab, css }
-import server/scenarios { becomes_true, wait }
+import server/scenarios { becomes_true, move_clock, wait }
 import ../share/entries { Entry }
 import ./clocks { day, entry }
-import ./team { saturday, with_team }
+import ./team { saturday, with_team, with_team_at_noon }
 
 fn type_callout(tab: BrowserTab, start: Str, end: Str) {
   tab.type("Started", start)
@@ -152,7 +152,7 @@ fn shows_status(tab: BrowserTab, status: Str) -> Bool {
 
 test "a claim goes back and forth, and each person is offered only their own steps"
     with scenarios, test_tabs {
-  with_team(it => {
+  with_team_at_noon(it => {
     it.call_out("02:00", "02:30")
     (ann, buttons) = (it.ann.open_tab(it.address()), css(".step-buttons button"))
     ann.click("Send the claim")
@@ -176,13 +176,35 @@ test "a claim goes back and forth, and each person is offered only their own ste
     expect sue.texts(buttons) == ["Reopen it"]
     expect ann.texts(css(".deed"))
       == ["ann sent it", "sue returned it", "ann sent it", "sue accepted it"]
-    expect ann.texts(css(".history small"))[0] == "1 Mar 2027, 09:00"
+    expect ann.texts(css(".history small"))[0] == "1 Mar 2027, 12:00"
+  })
+}
+
+test "the sheet says when a night can be accepted, and allows that from then"
+    with scenarios, test_tabs {
+  with_team(it => {
+    it.call_out("02:00", "02:30")
+    it.step(:send)
+    (sue, notice) = (it.sue.open_tab(it.address()), css(".too-early"))
+    expect sue.texts(notice)
+      == ["You can accept this night from 12:00 on Mon 1 Mar, when it's over by the team's clocks."]
+    expect sue.is_disabled("Accept £60.00") and sue.is_enabled("Return it")
+    expect it.ann.open_tab(it.address()).count(notice) == 0
+
+    // The page's own clock is left three hours slow.
+    move_clock(2h + 59m)
+    wait(45s)
+    expect sue.is_disabled("Accept £60.00")
+    wait(20s)
+    expect sue.count(notice) == 0
+    sue.click("Accept £60.00")
+    expect it.sheet().standing.status is :accepted
   })
 }
 
 test "Accept is stopped once if the claim changed while it was on the screen"
     with scenarios, test_tabs {
-  with_team(it => {
+  with_team_at_noon(it => {
     it.call_out("02:00", "02:30")
     it.step(:send)
     sue = it.sue.open_tab(it.address())

@@ -1,7 +1,7 @@
 // The team that most scenes start with. A scene begins on Monday 2027-03-01, just after 09:00.
 import calls { ExportCall, Seen }
 import time
-import server/scenarios { TestClient, checkpoint, move_clock }
+import server/scenarios { TestClient, checkpoint, move_clock, wait }
 import ../share/entries { Note }
 import ../share/steps { Step }
 import ./account { signed_in }
@@ -21,6 +21,14 @@ pub const last_night = time.Date { year: 2027, month: 2, day: 28 }
 pub data Team { admin: TestClient, ann: TestClient, ann_id: Text, sue: TestClient, sue_id: Text }
 
 pub fn with_team(scene: fn(Team)) { play(() => scene(new_team())) }
+
+// Last night can't be accepted before noon, so this scene begins just after that.
+pub fn with_team_at_noon(scene: fn(Team)) {
+  with_team(it => {
+    wait(3h)
+    scene(it)
+  })
+}
 
 pub fn new_team() -> Team {
   (admin, (ann, ann_id), (sue, sue_id)) =

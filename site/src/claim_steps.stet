@@ -48,7 +48,11 @@ pub view StepButtons(person_id: Text, night: Sheet) {
           <Icon name={icons.send}/>"Send the claim"
         </button>
         :take_back => <button on.click={take_step(step, "Taken back")}>"Take it back"</button>
-        :accept => <button class="primary" on.click={take_step(step, "Accepted {@amount}")}>
+        :accept => <button
+          class="primary"
+          disabled={not night.is_over}
+          on.click={take_step(step, "Accepted {@amount}")}
+        >
           <Icon name={icons.check}/>"Accept {@amount}"
         </button>
         :send_back => <button on.click={@explaining = step}>"Return it"</button>
@@ -78,6 +82,14 @@ pub view StepButtons(person_id: Text, night: Sheet) {
 pub view ReturnNotice(night: Sheet) {
   if night.standing.status is :returned and night.history.last() is some(latest) {
     <p class="alert warning reason">"{latest.by} returned this night: {latest.note}"</p>
+  }
+}
+
+pub view TooEarlyNotice(night: Sheet) {
+  if night.next_steps.has(:accept) and not night.is_over {
+    <p class="alert too-early">
+      "You can accept this night from {night.clock.closing_label()}, when it's over by the team's clocks."
+    </p>
   }
 }
 

@@ -4,7 +4,7 @@ import time
 import ../../share/words
 import ../../src/sheet { Sheet }
 import ./callout_list { Callouts }
-import ./claim_steps { History, ReturnNotice, StatusBadge, StepButtons }
+import ./claim_steps { History, ReturnNotice, StatusBadge, StepButtons, TooEarlyNotice }
 import ./layout { BackLink }
 import ./night_drawing { NightDrawing }
 import ./shell { Shell }
@@ -27,6 +27,7 @@ view SheetScreen(person_id: Text, date: time.Date) at "/nights/{person_id}/{date
     <StepButtons person_id={person_id} night={@night}/>
   </header>
   <ReturnNotice night={@night}/>
+  <TooEarlyNotice night={@night}/>
   if @night.recovery is some(recovery) { <NightDrawing night={@night} recovery={recovery}/> }
   if not @night.lines.is_empty() { <Figures night={@night}/> }
   <div class="sheet-columns">
