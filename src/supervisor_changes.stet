@@ -1,0 +1,1 @@
+// A person's list of who has supervised them.
