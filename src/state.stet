@@ -1,5 +1,6 @@
 // What the server saves, and the rules that every change has to follow.
 part state_checks
+part state_supervisors
 
 import time
 import server/members
@@ -25,6 +26,8 @@ pub type State {
   pub names: store.Table<Text, UserName> = store.Table(),
   // Each person's supervisor, by their ids.
   pub supervisors: store.Table<Text, Text> = store.Table(),
+  // By person, oldest first. It isn't pub, since only that person may see their list.
+  supervisor_changes: store.Table<Text, List<SupervisorChange>> = store.Table(),
   pub workplace: Workplace? = none,
   // By the first night that they apply to.
   pub agreed_terms: store.Table<time.Date, Terms> = store.Table(),
@@ -53,7 +56,7 @@ pub State is saved_state.Stored {
   // This runs after every change, and if a rule is broken, nothing is saved. Each `proved require`
   // has the prover show that no mutation can break that rule.
   fn rules(before: State, after: State, edit tx: saved_state.Tx) {
-    State { names, supervisors, workplace: _, agreed_terms, nights } = after
+    State { names, supervisors, supervisor_changes, workplace: _, agreed_terms, nights } = after
     is_admin = tx.role >= Role.admin.rank()
     is_supervisor = tx.role >= Role.supervisor.rank()
 
@@ -83,6 +86,20 @@ pub State is saved_state.Stored {
     not_their_own = supervisors.all_changes(before.supervisors, (id, _, chosen) => chosen != id)
     kept_not_their_own = tx.keeps_rule("nobody is their own supervisor", not_their_own)
     proved require kept_not_their_own
+
+    is_listed = supervisors.all_changes(before.supervisors, (id, _, _) => {
+      lists_change(before, after, id, tx.user_id, tx.now)
+    })
+
+    kept_listed = tx.keeps_rule("each change of supervisor is in that person's list", is_listed)
+    proved require kept_listed
+
+    is_unedited = supervisor_changes.all_changes(before.supervisor_changes, (id, _, _) => {
+      lists_change(before, after, id, tx.user_id, tx.now)
+    })
+
+    kept_lists = tx.keeps_rule("nothing else changes a person's list", is_unedited)
+    proved require kept_lists
 
     is_as_agreed = after.workplace == before.workplace
       and agreed_terms.all_changes(before.agreed_terms, (_, _, _) => false)

@@ -42,10 +42,47 @@ test "only an admin changes someone's supervisor, and never to that person" {
   var before = State {}
   before.names.put("ann", "Ann")
   before.supervisors.put("ann", "sue")
-  expect allows(before, "al", :admin, db => db.supervisors.put("ann", "sam"))
-  expect not allows(before, "al", :admin, db => db.supervisors.put("ann", "ann"))
-  expect not allows(before, "sam", :supervisor, db => db.supervisors.put("ann", "sam"))
-  expect not allows(before, "ann", :member, db => db.supervisors.remove("ann"))
+  expect allows(before, "al", :admin, db => hand_over(edit db, "sam", "al"))
+  expect not allows(before, "al", :admin, db => hand_over(edit db, "ann", "al"))
+  expect not allows(before, "sam", :supervisor, db => hand_over(edit db, "sam", "sam"))
+  expect not allows(before, "ann", :member, db => hand_over(edit db, none, "ann"))
+}
+
+fn listing(chosen: Text?, by_id: Str, at: Moment = now) -> SupervisorChange {
+  supervisor = chosen.map(id => Named { id, name: "" })
+  SupervisorChange { at, by: Named { id: by_id, name: "" }, supervisor }
+}
+
+// Changes Ann's supervisor, and adds that to her list.
+fn hand_over(edit db: State, chosen: Text?, by_id: Str) {
+  if chosen is some(id) { db.supervisors.put("ann", id) } else { db.supervisors.remove("ann") }
+  db.supervisor_changes.put("ann", db.changes_for("ann") + [listing(chosen, by_id)])
+}
+
+// Returns whether Al may leave Ann, whom Sue invited, with this supervisor and this list.
+fn may_leave(chosen: Text?, listed: [SupervisorChange]) -> Bool {
+  var before = State {}
+  before.names.put("ann", "Ann")
+  hand_over(edit before, "sue", "sue")
+  allows(before, "al", :admin, db => {
+    hand_over(edit db, chosen, "al")
+    db.supervisor_changes.put("ann", listed)
+  })
+}
+
+test "a person's list gains each change of supervisor, as it happened, and nothing else" {
+  (first, chosen) = (listing("sue", "sue"), each(some(Text("al")), none))
+  expect may_leave(chosen, [first, listing(chosen, "al")])
+  expect not may_leave(chosen, [first])
+  expect not may_leave(chosen, [listing(chosen, "al")])
+  expect not may_leave(chosen, [first, listing("sam", "al")])
+  expect not may_leave(chosen, [first, listing(chosen, "sue")])
+  expect not may_leave(chosen, [first, listing(chosen, "al", now - 1m)])
+
+  expect may_leave("sue", [first])
+  expect not may_leave("sue", [])
+  expect not may_leave("sue", [listing("sue", "al")])
+  expect not may_leave("sue", [first, listing("sue", "al")])
 }
 
 test "only an admin or their supervisor removes someone" {
