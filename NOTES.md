@@ -24,7 +24,7 @@
 | Who | Sees | Does |
 |-|-|-|
 | A visitor | Nothing | Signs in, once they've been invited |
-| Someone on call | Their own claims, the agreement, and when each colleague is due back | Enters their callouts, sends a night, and takes it back until it's decided |
+| Someone on call | Their own claims and changes of supervisor, the agreement, and when each colleague is due back | Enters their callouts, sends a night, and takes it back until it's decided |
 | A supervisor | The same, the claims of the people whom they supervise, and the payroll lines of their own decisions | Accepts, returns and reopens those people's nights. Invites and disables people on call |
 | An admin | The same as a supervisor, and no other claims | Also sets the agreement, gives roles and chooses each person's supervisor |
 
@@ -33,6 +33,7 @@
 - No night is newly accepted before it's over, at noon on the team's clocks.
 - An accepted night's pay doesn't change unless it's reopened.
 - A night's history is only ever added to.
+- Nobody becomes my supervisor without it showing in my list. Only I see that list, and nobody can edit or shorten it while my account exists.
 
 ## Other rules
 - A night runs from noon to noon in the team's time zone, and has the date of its evening. A callout belongs to the night in which it begins.
@@ -58,6 +59,8 @@
 - Until a waiting night is over, its sheet tells the supervisor when they can accept it, and allows that from then without a reload. A night that an earlier release accepted early stays accepted.
 - A supervisor sees a night before it's sent, and has to give a reason to return or reopen one.
 - Whoever invites a person supervises them, until an admin changes that. Only their supervisor or an admin can withdraw the invitation, or send it again. A new supervisor takes over all their nights, and the old one keeps only their own payroll lines, with no link to the night and no news of it. Demoting or disabling a supervisor leaves their people with none, and what those people send waits for a new one.
+- A person's list has each change of their supervisor, newest first: when it happened, who made it, and who supervised them from then on, or nobody. That includes being invited, and losing a supervisor who's demoted, disabled or withdrawn. Choosing the same one again adds nothing. For an account from an earlier release, it starts empty.
+- That list gives each name as it was then, and also as it is now if that differs. Its times are in UTC until the team has a time zone.
 - Payroll lists a night in the month in which it was accepted. Reopening it adds a line that takes the amount back.
 - While whoever made a decision is disabled or is no longer a supervisor, the claimant's present supervisor sees that line, and nobody else does. It's shown apart, under the decider's name, with its own CSV and a warning that it may have been paid already. It never enters that supervisor's own totals or CSV.
 - Anyone may change their own name, so payroll's CSV has their email address too.

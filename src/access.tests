@@ -117,6 +117,20 @@ test "an old supervisor learns nothing of what happens to a night that they acce
   })
 }
 
+test "nobody else can tell what's in a person's list of supervisors" with scenarios {
+  set_time_limit(10m)
+  two_worlds.run(play, worlds => {
+    it = new_team()
+    (bo, (sam, sam_id), (kim, _)) =
+      (invited("bo").0, invited("sam", :supervisor), invited("kim", :admin))
+    outsiders = [bo, sam, copy it.sue, copy it.admin, anonymous()]
+    _ = worlds.secretly(owner: it.ann, outsiders: outsiders, () => {
+      assign(kim, it.ann_id, sam_id)
+      kim.post_call(Server.people.set_supervisor(it.ann_id, Seen.of(some(copy sam_id)), it.sue_id))
+    })
+  })
+}
+
 // Makes the calls whose arguments two_worlds can't guess.
 fn pry(outsider: TestClient, person_id: Str) {
   (guess, no_pay) =

@@ -6,6 +6,7 @@ import ./clocks { day }
 import ./nights { table_rows }
 import ./sheet
 import ./team { new_team }  // so that stet eval has it
+import ./supervisor_changes
 
 // Starts the server and runs a scene. Put any settings that the server needs here, as in "LIMIT=5".
 pub fn play(scene: fn()) { play_on([], scene) }
@@ -40,6 +41,7 @@ test "what an earlier release saved is kept, and paid by whoever accepted it"
     ann = signed_in("ann")
     its_sheet = Server.sheet.of_night(ann.send(Server.account.me()).id, day("2027-01-07"))
     expect ann.send(its_sheet).standing.status is :accepted
+    expect ann.send(Server.supervisor_changes.mine()).is_empty()
     expect table_rows(signed_in("sue").open_tab("/payroll?month=2027-01"), ".entries")
       == ["ann | Thu 7 Jan 2027 | Accepted Fri 8 Jan | 2 h | £60.00"]
     expect table_rows(signed_in("sam").open_tab("/payroll?month=2027-01")).is_empty()

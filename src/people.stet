@@ -78,9 +78,9 @@ Invitation is backend.Change {
   fn save(self, staff: Staff, edit db: State, edit tx: Tx) {
     if @role is not :member { roles.check_at_least(staff.role, :admin) }
     member = password_reset.invite(edit tx, @email, members.as_staff(staff), database)
-    give_role(staff, edit db, edit tx, member.id, @role)
     is_newcomer = not db.names.has(member.id) and member.id != staff.id
-    if is_newcomer { db.supervisors.put(member.id, staff.id) }
+    if is_newcomer { db.set_supervisor(tx, member.id, staff.id) }
+    give_role(staff, edit db, edit tx, member.id, @role)
     access.check_may_change_invitation(db, tx, member.id)
     db.names.put(member.id, @name)
   }
@@ -90,8 +90,7 @@ Invitation is backend.Change {
 export mutation withdraw(staff: Staff, edit db: State, edit tx: Tx, id: Text) {
   members.withdraw_invitation(edit tx, id, members.as_staff(staff), database)
   access.check_may_change_invitation(db, tx, id)
-  db.names.remove(id)
-  db.supervisors.remove(id)
+  db.forget(id)
   stop_supervising(edit db, tx, id)
 }
 
@@ -135,20 +134,17 @@ export mutation set_supervisor(
   }
 
   seen.check_unchanged(db.supervisors.get(id))
-  chosen = supervisor_id else return db.supervisors.remove(id)
+  chosen = supervisor_id else return db.set_supervisor(tx, id, none)
   if chosen == id { fail calls.invalid("Nobody can be their own supervisor.") }
   if tx.members.get(chosen).map(access.may_supervise) != true {
     fail calls.invalid("That person isn't a supervisor.")
   }
 
-  db.supervisors.put(id, chosen)
+  db.set_supervisor(tx, id, chosen)
 }
 
 // Leaves their people with no supervisor, so that the People screen shows who needs a new one. Only
 // an admin can demote, disable or withdraw someone who has any.
 fn stop_supervising(edit db: State, tx: Tx, supervisor_id: Str) {
-  if tx.role < Role.admin.rank() { return }
-  for id in db.supervisors.all().keys() {
-    if db.supervisors.get(id) == supervisor_id { db.supervisors.remove(id) }
-  }
+  if tx.role >= Role.admin.rank() { db.release_people_of(tx, supervisor_id) }
 }

@@ -3,6 +3,7 @@ part state_checks
 part state_supervisors
 
 import time
+import server/backend { User }
 import server/members
 import server/private_rows { Private }
 import server/saved_state
@@ -25,7 +26,7 @@ pub type State {
   // By user id. Show these to others, and not email addresses.
   pub names: store.Table<Text, UserName> = store.Table(),
   // Each person's supervisor, by their ids.
-  pub supervisors: store.Table<Text, Text> = store.Table(),
+  pub readonly supervisors: store.Table<Text, Text> = store.Table(),
   // By person, oldest first. It isn't pub, since only that person may see their list.
   supervisor_changes: store.Table<Text, List<SupervisorChange>> = store.Table(),
   pub workplace: Workplace? = none,
@@ -88,14 +89,14 @@ pub State is saved_state.Stored {
     proved require kept_not_their_own
 
     is_listed = supervisors.all_changes(before.supervisors, (id, _, _) => {
-      lists_change(before, after, id, tx.user_id, tx.now)
+      after.has_gone(id) or lists_change(before, after, id, tx.user_id, tx.now)
     })
 
     kept_listed = tx.keeps_rule("each change of supervisor is in that person's list", is_listed)
     proved require kept_listed
 
     is_unedited = supervisor_changes.all_changes(before.supervisor_changes, (id, _, _) => {
-      lists_change(before, after, id, tx.user_id, tx.now)
+      after.has_gone(id) or lists_change(before, after, id, tx.user_id, tx.now)
     })
 
     kept_lists = tx.keeps_rule("nothing else changes a person's list", is_unedited)

@@ -12,6 +12,7 @@ import ./people_screen
 import ./reset_screens
 import ./review_screens
 import ./sheet_screen
+import ./supervisor_changes_screen
 import ./sign_in { SignInForm }
 
 // The page's settings, which an ordinary app leaves as they are.

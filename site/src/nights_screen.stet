@@ -27,11 +27,15 @@ view MyNights() at "/" in Shell {
     <hgroup>
       <h1>"My nights"</h1>
       <p>
-        if @list.supervisor is some(name) {
-          "Your claims go to {name}."
-        } else {
-          "You have no supervisor yet, so your claims will wait until an admin chooses one."
-        }
+        <span>
+          if @list.supervisor is some(name) {
+            "Your claims go to {name}."
+          } else {
+            "You have no supervisor yet, so your claims will wait until an admin chooses one."
+          }
+        </span>
+        " "
+        <a href="/supervisors">"Changes of supervisor"</a>
       </p>
     </hgroup>
     if @list.clock is some(clock) { <NightPicker person_id={@list.person_id} clock={clock}/> }
