@@ -155,3 +155,50 @@ test "a supervisor can't take over someone whom another has invited" with scenar
     expect each(sue, admin).send(call) succeeds
   })
 }
+
+// Returns what People offers to do to someone.
+fn offers(staff: TestClient, name: Str) -> List<Text> {
+  (tab, menu) = (staff.open_tab("/people"), "Change {name}@example.com")
+  if tab.is_visible(menu) { tab.click(menu) }
+  tab.texts(test_tabs.role(:menuitem))
+}
+
+fn can_sign_in(name: Str) -> Bool {
+  anonymous().post_call(Server.account.sign_in("{name}@example.com", "a-password")).status() == 200
+}
+
+test "only their supervisor or an admin disables someone, and only an admin lets them back"
+    with scenarios, test_tabs {
+  play(() => {
+    ((sue, _), (sam, _)) = (invited("sue", :supervisor), invited("sam", :supervisor))
+    (admin, (_, bo_id)) = (signed_in("admin"), invited("bo", inviter: "sue"))
+    expect sam.send(Server.people.set_disabled(bo_id, true)) fails e and e.kind is :forbidden
+    expect offers(sam, "bo").is_empty() and can_sign_in("bo")
+
+    expect offers(sue, "bo") == ["Disable"]
+    sue.send(Server.people.set_disabled(bo_id, true))
+    for staff in [sue, sam] {
+      expect staff.send(Server.people.set_disabled(bo_id, false)) fails e and e.kind is :forbidden
+      expect offers(staff, "bo").is_empty() and not can_sign_in("bo")
+    }
+
+    tab = admin.open_tab("/people")
+    tab.click("Change bo@example.com")
+    tab.click("Enable")
+    expect can_sign_in("bo") and listed(admin, "bo")?.supervisor == "sue"
+  })
+}
+
+test "a supervisor can't undo a disabling by withdrawing the invitation and sending another"
+    with scenarios, test_tabs {
+  play(() => {
+    (admin, (sue, _)) = (signed_in("admin"), invited("sue", :supervisor))
+    inviting = Server.people.invite("cy", "cy@example.com", :member)
+    sue.send(inviting)
+    admin.send(Server.people.set_disabled(id_of(admin, "cy"), true))
+    withdrawing = Server.people.withdraw(id_of(admin, "cy"))
+    for call in [copy withdrawing, inviting] { _ = sue.post_call(call) }
+    expect listed(admin, "cy")?.is_disabled == true and offers(sue, "cy").is_empty()
+    expect admin.send(withdrawing) succeeds
+  })
+}
