@@ -112,6 +112,12 @@ export mutation set_disabled(
   id: Text,
   is_disabled: Bool,
 ) {
+  spec is_admin = (old tx).role >= Role.admin.rank()
+  claim before members.enable(_, _, _, _) { is_admin }
+  claim before members.disable(_, disabled_id, _, _) {
+    is_admin or (old db).supervisors.get(disabled_id) == (old tx).user_id
+  }
+
   if is_disabled {
     members.disable(edit tx, id, members.as_staff(staff), database)
     stop_supervising(edit db, tx, id)

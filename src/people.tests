@@ -202,3 +202,30 @@ test "a supervisor can't undo a disabling by withdrawing the invitation and send
     expect admin.send(withdrawing) succeeds
   })
 }
+
+// Sue supervises everyone else here. Cy hasn't joined, and Sam is a supervisor too.
+test "each caller can disable and enable just whom they may" with scenarios {
+  set_time_limit(5m)
+  play(() => {
+    (admin, (_, sue_id), (_, sam_id)) =
+      (signed_in("admin"), invited("sue", :supervisor), invited("sam", :supervisor))
+    for name in ["ann", "bo"] { _ = invited(name, inviter: "sue") }
+    signed_in("sue").send(Server.people.invite("cy", "cy@example.com", :member))
+    assign(admin, sam_id, sue_id)
+
+    for caller_name in ["sam", "ann", "sue", "admin"] {
+      caller = signed_in(caller_name)
+      for name in ["bo", "cy", "sam"] {
+        if name == caller_name { continue }
+        for (was_disabled, disabling) in [(false, true), (true, false)] {
+          id = id_of(admin, name)
+          admin.send(Server.people.set_disabled(id, was_disabled))
+          may = caller_name == "admin" or (caller_name == "sue" and disabling and name != "sam")
+          status = caller.post_call(Server.people.set_disabled(id, disabling)).status()
+          expect status == if may { 200 } else { 403 }
+          expect listed(admin, name)?.is_disabled == if may { disabling } else { was_disabled }
+        }
+      }
+    }
+  })
+}
