@@ -2,7 +2,6 @@
 
 ## Open questions
 - **May someone who's no longer a supervisor still read their own payroll?** They can't, as with someone who's disabled, since pay would then be shown to a person who has no such role. Their lines stay theirs, and they see them again if they're made a supervisor again.
-- **May a supervisor disable or enable anyone on call?** They may, even someone else's people, or a leaver whom an admin disabled. The alternative is to allow that only for their own people, or only for admins.
 
 ## Rules that always hold
 **Pay**
@@ -25,14 +24,15 @@
 |-|-|-|
 | A visitor | Nothing | Signs in, once they've been invited |
 | Someone on call | Their own claims and changes of supervisor, the agreement, and when each colleague is due back | Enters their callouts, sends a night, and takes it back until it's decided |
-| A supervisor | The same, the claims of the people whom they supervise, and the payroll lines of their own decisions | Accepts, returns and reopens those people's nights. Invites and disables people on call |
-| An admin | The same as a supervisor, and no other claims | Also sets the agreement, gives roles and chooses each person's supervisor |
+| A supervisor | The same, the claims of the people whom they supervise, and the payroll lines of their own decisions | Accepts, returns and reopens those people's nights. Invites people on call, and disables those whom they supervise |
+| An admin | The same as a supervisor, and no other claims | Also sets the agreement, gives roles, chooses each person's supervisor, and disables or enables anyone else |
 
 - Only I can change my callouts, and not while my night is waiting or accepted.
 - Only my supervisor can accept, return or reopen my night, and nobody is their own supervisor.
 - No night is newly accepted before it's over, at noon on the team's clocks.
 - An accepted night's pay doesn't change unless it's reopened.
 - A night's history is only ever added to.
+- Only an admin or my supervisor can disable me, and only an admin can enable anyone.
 - Nobody becomes my supervisor without it showing in my list. Only I see that list, and nobody can edit or shorten it while my account exists.
 
 ## Other rules
@@ -59,6 +59,7 @@
 - Until a waiting night is over, its sheet tells the supervisor when they can accept it, and allows that from then without a reload. A night that an earlier release accepted early stays accepted.
 - A supervisor sees a night before it's sent, and has to give a reason to return or reopen one.
 - Whoever invites a person supervises them, until an admin changes that. Only their supervisor or an admin can withdraw the invitation, or send it again. A new supervisor takes over all their nights, and the old one keeps only their own payroll lines, with no link to the night and no news of it. Demoting or disabling a supervisor leaves their people with none, and what those people send waits for a new one.
+- Only an admin can withdraw the invitation of someone who's disabled, since inviting that address again would let them in. People offers each reader only what they may do.
 - A person's list has each change of their supervisor, newest first: when it happened, who made it, and who supervised them from then on, or nobody. That includes being invited, and losing a supervisor who's demoted, disabled or withdrawn. Choosing the same one again adds nothing. For an account from an earlier release, it starts empty.
 - That list gives each name as it was then, and also as it is now if that differs. Its times are in UTC until the team has a time zone.
 - Payroll lists a night in the month in which it was accepted. Reopening it adds a line that takes the amount back.

@@ -27,12 +27,26 @@ pub fn check_may_change_agreement(user: User) {
   }
 }
 
-pub fn may_change_invitation(db: State, user_id: Str, rank: Int, invitee_id: Str) -> Bool {
-  rank >= Role.admin.rank() or db.party(user_id, rank, invitee_id) == :supervisor
+pub fn is_in_charge_of(db: State, user_id: Str, rank: Int, person_id: Str) -> Bool {
+  rank >= Role.admin.rank() or db.party(user_id, rank, person_id) == :supervisor
+}
+
+pub fn check_may_disable(db: State, tx: Tx, person_id: Str) {
+  if not is_in_charge_of(db, tx.user_id, tx.role, person_id) {
+    fail calls.forbidden("Only an admin or their supervisor can disable that person.")
+  }
+}
+
+pub fn may_enable(rank: Int) -> Bool { rank >= Role.admin.rank() }
+
+pub fn check_may_enable(tx: Tx) {
+  if not may_enable(tx.role) {
+    fail calls.forbidden("Only an admin can let a disabled person back in.")
+  }
 }
 
 pub fn check_may_change_invitation(db: State, tx: Tx, invitee_id: Str) {
-  if not may_change_invitation(db, tx.user_id, tx.role, invitee_id) {
+  if not is_in_charge_of(db, tx.user_id, tx.role, invitee_id) {
     fail calls.forbidden("Only an admin or their supervisor can change that person's invitation.")
   }
 }

@@ -1,6 +1,6 @@
-// What supervisors and admins do to other people's accounts. Each can change those of a lower rank,
-// and admins can also demote or disable each other. Nobody can change their own, so an admin is
-// always left.
+// What supervisors and admins do to other people's accounts. A supervisor can change only the
+// people on call whom they supervise, and an admin anyone else, even another admin. Nobody can
+// change their own, so an admin is always left.
 //
 // Nothing here sets a password or an address, since whoever can do that can sign in as anyone, and
 // read what's private to them. People choose their own passwords, by a link that's mailed to them.
@@ -39,7 +39,9 @@ pub data Person {
   is_invited: Bool,
   is_disabled: Bool,
   may_supervise: Bool,
-  may_change: Bool,
+  may_set_role: Bool,
+  may_disable: Bool,
+  may_enable: Bool,
   may_withdraw: Bool,
 }
 
@@ -47,7 +49,16 @@ pub Person is fields.Fields
 
 export query list(staff: Staff) -> List<Person> {
   db = database.state()
-  database.members().list().items.map(member => Person {
+  database.members().list().items.map(member => person_for(db, staff, member))
+}
+
+fn person_for(db: State, staff: Staff, member: members.Member) -> Person {
+  is_admin = staff.role >= Role.admin.rank()
+  outranks =
+    member.role < staff.role or (member.role == staff.role and is_admin and member.id != staff.id)
+  may_change = outranks and access.is_in_charge_of(db, staff.id, staff.role, member.id)
+  may_enable = may_change and member.disabled and access.may_enable(staff.role)
+  Person {
     id: member.id,
     name: account.name_of(db, member.id),
     email: member.name,
@@ -57,11 +68,11 @@ export query list(staff: Staff) -> List<Person> {
     is_invited: member.invited,
     is_disabled: member.disabled,
     may_supervise: access.may_supervise(member),
-    may_change: member.role < staff.role
-      or (member.role == staff.role and staff.role >= Role.admin.rank() and member.id != staff.id),
-    may_withdraw: member.invited
-      and access.may_change_invitation(db, staff.id, staff.role, member.id),
-  })
+    may_set_role: may_change and is_admin,
+    may_disable: may_change and not member.disabled,
+    may_enable,
+    may_withdraw: may_change and member.invited and (may_enable or not member.disabled),
+  }
 }
 
 // Adds a member, and mails them a link. Until they've used it, inviting them again sends a new one.
@@ -88,6 +99,8 @@ Invitation is backend.Change {
 
 // Removes someone who hasn't accepted, which ends their link and frees their address.
 export mutation withdraw(staff: Staff, edit db: State, edit tx: Tx, id: Text) {
+  // Inviting that address again would undo a disabling.
+  if tx.members.get(id)?.disabled == true { access.check_may_enable(tx) }
   members.withdraw_invitation(edit tx, id, members.as_staff(staff), database)
   access.check_may_change_invitation(db, tx, id)
   db.forget(id)
@@ -119,9 +132,11 @@ export mutation set_disabled(
   }
 
   if is_disabled {
+    access.check_may_disable(db, tx, id)
     members.disable(edit tx, id, members.as_staff(staff), database)
     stop_supervising(edit db, tx, id)
   } else {
+    access.check_may_enable(tx)
     members.enable(edit tx, id, members.as_staff(staff), database)
   }
 }

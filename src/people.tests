@@ -147,9 +147,7 @@ test "a supervisor can't take over someone whom another has invited" with scenar
     call = each(Server.people.withdraw(id_of(admin, "cy")), inviting)
     expect sam.send(call) fails e and e.kind is :forbidden
     for (staff, is_offered) in [(copy sam, false), (copy sue, true), (copy admin, true)] {
-      tab = staff.open_tab("/people")
-      tab.click("Change cy@example.com")
-      expect tab.is_visible("Withdraw the invitation") == is_offered
+      expect offers(staff, "cy").has("Withdraw the invitation") == is_offered
     }
 
     expect each(sue, admin).send(call) succeeds
@@ -204,7 +202,8 @@ test "a supervisor can't undo a disabling by withdrawing the invitation and send
 }
 
 // Sue supervises everyone else here. Cy hasn't joined, and Sam is a supervisor too.
-test "each caller can disable and enable just whom they may" with scenarios {
+test "each caller can disable and enable just whom they may, and is offered just that"
+    with scenarios {
   set_time_limit(5m)
   play(() => {
     (admin, (_, sue_id), (_, sam_id)) =
@@ -221,6 +220,12 @@ test "each caller can disable and enable just whom they may" with scenarios {
           id = id_of(admin, name)
           admin.send(Server.people.set_disabled(id, was_disabled))
           may = caller_name == "admin" or (caller_name == "sue" and disabling and name != "sam")
+          if caller_name != "ann" {
+            offered = listed(caller, name) else panic("not listed")
+            expect (offered.may_disable, offered.may_enable)
+              == (may and disabling, may and not disabling)
+          }
+
           status = caller.post_call(Server.people.set_disabled(id, disabling)).status()
           expect status == if may { 200 } else { 403 }
           expect listed(admin, name)?.is_disabled == if may { disabling } else { was_disabled }

@@ -64,28 +64,28 @@ view NameCell(person: Person) {
 }
 
 view PersonMenu(person: Person, is_admin: Bool, on.assign) {
-  if not is_admin and not person.may_change { return }
+  if not (is_admin or person.may_disable or person.may_withdraw) { return }
   <menus.Menu aria-label="Change {person.email}" class="ghost icon small">
     view label() { <Icon name={icons.ellipsis}/> }
     if is_admin {
       <menus.MenuItem on.click={on.assign()}>"Choose their supervisor"</menus.MenuItem>
     }
-    if person.may_change {
-      for role in Role.all.filter(it => is_admin and it != person.role) key role {
-        <menus.MenuItem on.click={await Server.people.set_role(person.id, role)}>
-          "Make {role.name}"
-        </menus.MenuItem>
-      }
+    for role in Role.all.filter(it => person.may_set_role and it != person.role) key role {
+      <menus.MenuItem on.click={await Server.people.set_role(person.id, role)}>
+        "Make {role.name}"
+      </menus.MenuItem>
+    }
+    if person.may_disable or person.may_enable {
       <menus.MenuItem
         on.click={await Server.people.set_disabled(person.id, not person.is_disabled)}
       >
         if person.is_disabled { "Enable" } else { "Disable" }
       </menus.MenuItem>
-      if person.may_withdraw {
-        <menus.MenuItem on.click={await Server.people.withdraw(person.id)}>
-          "Withdraw the invitation"
-        </menus.MenuItem>
-      }
+    }
+    if person.may_withdraw {
+      <menus.MenuItem on.click={await Server.people.withdraw(person.id)}>
+        "Withdraw the invitation"
+      </menus.MenuItem>
     }
   </menus.Menu>
 }
