@@ -1,7 +1,7 @@
 # Notes
 
 ## Open questions
-- **May someone who's no longer a supervisor still read their own payroll?** They can't, as with someone who's disabled, since pay would then be shown to a person who has no such role. Their lines stay theirs, and they see them again if they're made a supervisor again.
+- **May someone who's no longer a supervisor still read their own payroll?** They can't, as with someone who's disabled, since pay would then be shown to a person who has no such role. Their lines stay theirs, and they see them again if they're made a supervisor again. Until then, nobody sees those of a claimant who has no supervisor.
 
 ## Rules that always hold
 **Pay**

@@ -21,7 +21,7 @@ view PayrollScreen(month: time.YearMonth? = none) at "/payroll" in Shell {
     if pay.entries.is_empty() {
       <div class="empty">
         <Icon name={icons.banknote}/>
-        <p>"You didn't accept or reopen any nights in this month."</p>
+        <p>"You have nothing to pay for this month."</p>
       </div>
     } else {
       <h2>"{money.text(pay.entries.sum(entry => entry.amount), pay.currency)} to pay"</h2>
@@ -44,7 +44,7 @@ view MonthHeader(pay: PayMonth) {
   <header>
     <hgroup>
       <h1>"Payroll for {locale.date(pay.month.first_day(), :month_and_year)}"</h1>
-      <p>"A night is paid by whoever accepts it, in the month in which they do."</p>
+      <p>"This has the nights that you accepted or reopened in this month."</p>
     </hgroup>
     <div class="row">
       if pay.month.plus_months(-1) is some(earlier) {
