@@ -1,7 +1,7 @@
 # Notes
 
 ## Open questions
-- **May someone who's no longer a supervisor still read their own payroll?** They can't, as with someone who's disabled, since pay would then be shown to a person who has no such role. Their lines stay theirs, and they see them again if they're made a supervisor again. Until then, nobody sees those of a claimant who has no supervisor.
+- **Should a sheet name a holiday whose minutes earn some other rate?** It doesn't. A night names a holiday only if some of its minutes on that date count as holiday time, so not if there's no holiday rate, or if Sunday's is higher.
 
 ## Rules that always hold
 **Pay**
@@ -9,9 +9,11 @@
 - A call that begins within a block extends it only if it runs past its end, and then only to its own end.
 - No minute is paid twice, within a night or between two nights.
 - Every minute that was worked is paid.
-- At the same terms, the order in which nights are entered and accepted makes no difference to their accepted pay.
-- An accepted amount is the price of the blocks that the night's callouts earn, at the terms that it was accepted with.
-- What payroll is told about a night adds up to what's now accepted for it.
+- Each paid minute is priced once, at the highest rate that applies to it, and a night's parts add up exactly to its minutes and its pay.
+- At the same terms and holidays, the order in which nights are entered and accepted makes no difference to their accepted pay.
+- An accepted amount is the price of the blocks that the night's callouts earn, at the terms and holidays that it was accepted with.
+- No change of rates or holidays alters an accepted night's breakdown, or a line that payroll already has.
+- What payroll is told about a night adds up to what's now accepted for it, in all and for each kind of rate.
 - Each acceptance and each reopening counts in exactly one person's own payroll, that of whoever made it. No change of supervisor or role moves it to another's.
 
 **Rest**
@@ -23,14 +25,14 @@
 | Who | Sees | Does |
 |-|-|-|
 | A visitor | Nothing | Signs in, once they've been invited |
-| Someone on call | Their own claims and changes of supervisor, the agreement, and when each colleague is due back | Enters their callouts, sends a night, and takes it back until it's decided |
+| Someone on call | Their own claims and changes of supervisor, the agreement with its rates and holidays, and when each colleague is due back | Enters their callouts, sends a night, and takes it back until it's decided |
 | A supervisor | The same, the claims of the people whom they supervise, and the payroll lines of their own decisions | Accepts, returns and reopens those people's nights. Invites people on call, and disables those whom they supervise |
-| An admin | The same as a supervisor, and no other claims | Also sets the agreement, gives roles, chooses each person's supervisor, and disables or enables anyone else |
+| An admin | The same as a supervisor, and no other claims | Also sets the agreement, adds and removes holidays, gives roles, chooses each person's supervisor, and disables or enables anyone else |
 
 - Only I can change my callouts, and not while my night is waiting or accepted.
 - Only my supervisor can accept, return or reopen my night, and nobody is their own supervisor.
 - No night is newly accepted before it's over, at noon on the team's clocks.
-- An accepted night's pay doesn't change unless it's reopened.
+- An accepted night's pay doesn't change unless it's reopened. Only I and my supervisor learn that it would now be priced differently.
 - A night's history is only ever added to.
 - Only an admin or my supervisor can disable me, and only an admin can enable anyone.
 - Nobody becomes my supervisor without it showing in my list. Only I see that list, and nobody can edit or shorten it while my account exists.
@@ -40,8 +42,17 @@
 - A call that begins in the very minute that a block ends earns a new block.
 - Callouts may overlap, but two can't have the same start and end. One lasts from a minute to 16 hours, and is entered once it's over. A night has at most 50.
 - Time is paid as it really passed when the clocks change. A time that they skipped is refused, and for one that they repeated the form asks which was meant.
-- There's one hourly rate for the whole team at any date, with nothing extra for grades, weekends or standing by.
-- A night's pay is rounded once, to the nearest hundredth, with a half going up.
+- Each set of terms has five kinds of hourly rate, in this order: ordinary, late, Saturday, Sunday and holiday. They're the same for the whole team, with nothing extra for grades or standing by. The last four are optional, have the ordinary rate's limits, and are refused if they're below it.
+- A late rate needs a start and an end, which differ and may span midnight. Late hours include their start and not their end.
+- A holiday has a date, past or future, and a name of 1 to 60 characters that isn't blank. A second on the same date is refused.
+- Every paid minute, padding included, is priced by the date and time that the team's clocks showed as it began, also when they change. Saturdays, Sundays and holidays run from midnight to midnight.
+- Rates are never added together. Between equal rates, a minute counts as the kind that's later in the order.
+- The rates are those of the night that pays for the minute, even when its block runs past noon.
+- A night's pay is rounded once, to the nearest hundredth, with a half going up. Each kind's part is rounded down, and the spare hundredths go, one each, to the parts that lost most. A tie goes to the kind that's later in the order.
+- A sheet gives the minutes, rate and amount of each kind that the night has, and names any holiday that it pays for. Its drawing shows where the rate changes within a block, by more than color.
+- Changing rates or holidays reprices every night that isn't accepted. Accept is stopped once if the breakdown changed while it was on the screen, even when the total didn't. That includes when each rate applies, and a holiday's name.
+- An accepted night keeps its breakdown and its holidays' names. While its accepted blocks would come to another total, at the terms that its date now has and today's holidays, it's marked in that person's list of nights. Its sheet then gives that total, and says that only reopening corrects it.
+- What an earlier release accepted is all ordinary time, at the amounts that it had, and so are its payroll lines.
 - A block that runs past noon covers the next night's calls that begin within it. The earlier night then has to be accepted first, and reopened last.
 - If the next night was accepted first, a block that runs into its pay is shown as stopping there, and can't be accepted until that night is reopened. A callout that runs into its pay can't be entered until then.
 - If an earlier release accepted such a short block, its pay stands. To correct it, reopen that night and then the next, and accept them in order.
@@ -62,6 +73,8 @@
 - Only an admin can withdraw the invitation of someone who's disabled, since inviting that address again would let them in. People offers each reader only what they may do.
 - A person's list has each change of their supervisor, newest first: when it happened, who made it, and who supervised them from then on, or nobody. That includes being invited, and losing a supervisor who's demoted, disabled or withdrawn. Choosing the same one again adds nothing. For an account from an earlier release, it starts empty.
 - That list gives each name as it was then, and also as it is now if that differs. Its times are in UTC until the team has a time zone.
-- Payroll lists a night in the month in which it was accepted. Reopening it adds a line that takes the amount back.
+- Payroll lists a night in the month in which it was accepted. Reopening it adds a line that takes back exactly the parts that were accepted.
+- Payroll shows each person's time and pay by kind for the month, leaving out a kind in which both come to nothing. Both CSVs have a line for each decision. After "Currency" come the minutes and the amount of each kind, in order, with 0 and 0.00 where there's none.
+- Someone who's no longer a supervisor can't read their payroll. Their lines stay theirs, and they see them again if they're made a supervisor again. Until then, nobody sees those of a claimant who has no supervisor.
 - While whoever made a decision is disabled or is no longer a supervisor, the claimant's present supervisor sees that line, and nobody else does. It's shown apart, under the decider's name, with its own CSV and a warning that it may have been paid already. It never enters that supervisor's own totals or CSV.
 - Anyone may change their own name, so payroll's CSV has their email address too.
