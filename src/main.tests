@@ -5,7 +5,7 @@ import ./account { signed_in }
 import ./clocks { day }
 import ./nights { table_rows }
 import ./sheet
-import ./team { new_team }  // so that stet eval has it
+import ./team { Team, new_team }  // so that stet eval has new_team
 import ./supervisor_changes
 
 // Starts the server and runs a scene. Put any settings that the server needs here, as in "LIMIT=5".
@@ -45,5 +45,35 @@ test "what an earlier release saved is kept, and paid by whoever accepted it"
     expect table_rows(signed_in("sue").open_tab("/payroll?month=2027-01"), ".entries")
       == ["ann | Thu 7 Jan 2027 | Accepted Fri 8 Jan | 2 h | £60.00"]
     expect table_rows(signed_in("sam").open_tab("/payroll?month=2027-01")).is_empty()
+  })
+}
+
+// A scene saved these with the last release that had only one rate, which was £30. In it, Ann's
+// night of Saturday 14 November has 02:00–02:30, and Sue accepted, reopened and accepted it.
+const one_rate_0: [u8] = embed "../test/one_rate_data/state.0"
+const one_rate_1: [u8] = embed "../test/one_rate_data/state.1"
+const one_rate_end: [u8] = embed "../test/one_rate_data/state.end"
+
+pub fn with_one_rate_data(scene: fn(Team)) {
+  files: [(Str, [u8])] = [
+    ("data/state.0", one_rate_0),
+    ("data/state.1", one_rate_1),
+    ("data/state.end", one_rate_end),
+  ]
+  play_on(files, () => {
+    (ann, sue, me) = (signed_in("ann"), signed_in("sue"), Server.account.me())
+    (ann_id, sue_id) = (ann.send(me).id, sue.send(me).id)
+    scene(Team { admin: signed_in("admin"), ann, ann_id, sue, sue_id })
+  })
+}
+
+test "what was saved with one rate keeps its amounts" with scenarios, test_tabs {
+  with_one_rate_data(it => {
+    expect table_rows(it.ann.open_tab("/")) == ["Sat 14 Nov 2026 | 1 | 2 h | £60.00 | Accepted"]
+    expect table_rows(it.sue.open_tab("/payroll?month=2026-11"), ".entries") == [
+      "ann | Sat 14 Nov 2026 | Accepted Mon 16 Nov | 2 h | £60.00",
+      "ann | Sat 14 Nov 2026 | Reopened Mon 16 Nov | -2 h | -£60.00",
+      "ann | Sat 14 Nov 2026 | Accepted Mon 16 Nov | 2 h | £60.00",
+    ]
   })
 }

@@ -1,0 +1,2 @@
+
+4197422304 19031 31 2 5197
