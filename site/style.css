@@ -25,6 +25,7 @@ fieldset[name=code] { display: contents }
 .refusal h1 { font-size: 1.25rem }
 .short-form { max-width: 28rem }
 .field-pair { display: grid; grid-template-columns: repeat(auto-fit, minmax(8rem, 1fr)); gap: 1rem; align-items: start }
+.day-rates { grid-template-columns: repeat(auto-fit, minmax(5.5rem, 1fr)) }
 .person { display: inline-flex; align-items: center; gap: .6rem; font-weight: 500 }
 .card h2 { font-size: 1.05rem }
 article.card { gap: .75rem }

@@ -1,6 +1,8 @@
 import test_tabs { css }
 import server/scenarios
+import ../share/terms { Late }
 import ./account { signed_in }
+import ./clocks { at, day }
 import ./main { play }
 import ./people { invited }
 
@@ -15,6 +17,22 @@ pub const london = Workplace { zone: "Europe/London", currency: "GBP" }
 pub fn agree(admin: scenarios.TestClient) {
   admin.send(Server.agreement.set_workplace(Seen.of(none), london))
   admin.send(Server.agreement.add_period(usual_period))
+}
+
+pub const higher_rates = Terms {
+  hourly_rate: 30,
+  late: Late { rate: 40, start: at("22:00"), end: at("06:00") },
+  saturday_rate: 45,
+  sunday_rate: 60,
+  holiday_rate: 75,
+}
+
+// Corrects the earliest terms.
+pub fn correct_terms(admin: scenarios.TestClient, corrected: Terms) {
+  earliest = admin.send(Server.agreement.current()).periods.last() else panic("there are terms")
+  _ = admin.send(
+    Server.agreement.change_terms(earliest.first_night, Edit.of(earliest.terms, corrected))
+  )
 }
 
 test "an admin sets up the agreement, which everyone can read" with scenarios, test_tabs {
@@ -96,5 +114,85 @@ test "the setting for an earlier rest says what it costs" with scenarios, test_t
     tab.click("A full rest still counts if a callout comes after it")
     tab.click("Save")
     expect tab.texts(css(".detail"))[2] == "A callout after a full rest {cost}"
+  })
+}
+
+test "an admin sets the higher rates, which everyone can read, and drops some again"
+    with scenarios, test_tabs {
+  play(() => {
+    admin = signed_in("admin")
+    agree(admin)
+    office = admin.open_tab("/agreement")
+    office.click("Edit the terms from Thu 1 Jan 2026")
+    office.click("Late hours have their own rate")
+    office.type("Late rate", "40")
+    office.type("Late hours start", "22:00")
+    office.type("Late hours end", "06:00")
+    office.type("Saturday rate", "45")
+    office.type("Sunday rate", "60")
+    office.type("Holiday rate", "75")
+    office.click("Save")
+    expect admin.send(Server.agreement.current()).periods[0].terms == higher_rates
+
+    tab = invited("bo").0.open_tab("/agreement")
+    expect tab.texts(css(".higher-rates dt"))
+      == ["Late rate", "Saturday rate", "Sunday rate", "Holiday rate"]
+    expect tab.texts(css(".higher-rates .figure")) == ["£40.00", "£45.00", "£60.00", "£75.00"]
+    expect tab.is_visible("From 22:00 to 06:00") and tab.is_visible("For ordinary time")
+
+    office.click("Edit the terms from Thu 1 Jan 2026")
+    office.click("Late hours have their own rate")
+    office.type("Sunday rate", "")
+    office.type("Saturday rate", "30")
+    office.click("Save")
+    expect office.texts(css(".higher-rates dt")) == ["Saturday rate", "Holiday rate"]
+    expect office.texts(css(".higher-rates .figure")) == ["£30.00", "£75.00"]
+  })
+}
+
+const too_low = "A late, Saturday, Sunday or holiday rate can't be below the hourly rate."
+
+test "a higher rate that's too low, too high or without its hours is refused"
+    with scenarios, test_tabs {
+  play(() => {
+    admin = signed_in("admin")
+    agree(admin)
+    correct_terms(admin, higher_rates)
+    (field, typed, message) = each(
+      ("Saturday rate", "1.50", too_low),
+      ("Sunday rate", "29.99", too_low),
+      ("Holiday rate", "29.99", too_low),
+      ("Late rate", "29.99", too_low),
+      ("Hourly rate", "40.01", too_low),
+      ("Holiday rate", "1000000.01", "Enter a rate from 0 to 1,000,000."),
+      ("Late hours end", "22:00", "Late hours have to start and end at different times."),
+      ("Late hours start", "", "This is required."),
+      ("Late hours end", "", "This is required."),
+    )
+    tab = admin.open_tab("/agreement")
+    tab.click("Edit the terms from Thu 1 Jan 2026")
+    tab.type(field, typed)
+    tab.click("Save")
+    expect tab.has_text(css("dialog"), message)
+    expect admin.send(Server.agreement.current()).periods[0].terms == higher_rates
+  })
+}
+
+test "the server refuses those too, whatever the page sends" with scenarios {
+  play(() => {
+    admin = signed_in("admin")
+    agree(admin)
+    call =
+      Server.agreement.add_period(Period { first_night: day("2026-11-14"), terms: higher_rates })
+    (fair, unfair) = each(
+      ("45.00", "1.50"),
+      ("06:00:00", "22:00:00"),
+      ("06:00:00", "22:00:30"),
+      (`"06:00:00"`, "null"),
+    )
+    expect call.body.contains(fair)
+    expect admin.send(calls.ExportCall { ..call, body: call.body.replace(fair, unfair) }) fails _
+    expect admin.send(Server.agreement.current()).periods == [usual_period]
+    expect admin.send(call) succeeds
   })
 }

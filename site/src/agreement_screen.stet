@@ -1,7 +1,7 @@
 // The terms that nights are worked out by.
 import calls
 import widgets/dialog
-import ../../share/terms { Terms }
+import ../../share/terms { RateKind, Terms }
 import ../../share/words
 import ../../share/workplace { Workplace }
 import ../../src/account
@@ -60,6 +60,9 @@ view PeriodCard(period: Period, currency: Str, children: view()) {
 }
 
 view TermsFigures(agreed: Terms, currency: Str) {
+  live higher =
+    RateKind.all.filter(kind => kind is not :ordinary and agreed.rate_of(kind) is not none)
+
   <dl class="stats">
     <Stat
       label="Minimum block"
@@ -69,7 +72,7 @@ view TermsFigures(agreed: Terms, currency: Str) {
     <Stat
       label="Hourly rate"
       figure={money.text(agreed.hourly_rate, currency)}
-      detail="For all paid time"
+      detail={if @higher.is_empty() { "For all paid time" } else { "For ordinary time" }}
     />
     <Stat
       label="Unbroken rest"
@@ -88,6 +91,29 @@ view TermsFigures(agreed: Terms, currency: Str) {
       detail="Nobody is due back earlier"
     />
   </dl>
+  if not @higher.is_empty() {
+    <dl class="stats higher-rates">
+      for kind in @higher key kind {
+        rate = agreed.rate_of(kind) else continue
+        <Stat
+          label="{kind.label} rate"
+          figure={money.text(rate, currency)}
+          detail={hours_of(kind, agreed)}
+        />
+      }
+    </dl>
+    <p class="muted">
+      "Each minute earns the highest rate that applies to it. Rates are never added together."
+    </p>
+  }
+}
+
+fn hours_of(kind: RateKind, agreed: Terms) -> Text {
+  if kind is :late and agreed.late is some(late) {
+    return "From {words.clock_time(late.start)} to {words.clock_time(late.end)}"
+  }
+
+  "From midnight to midnight"
 }
 
 view PeriodButtons(period: Period, is_earliest: Bool) {

@@ -61,6 +61,7 @@ view TermsFields(edit agreed: Draft<Terms>) {
     />
     <Field label="Hourly rate" inputmode="decimal" value={edit @agreed.hourly_rate} required/>
   </div>
+  <HigherRateFields agreed={edit @agreed}/>
   <div class="field-pair">
     <Field
       label="Unbroken rest, in hours"
@@ -77,4 +78,37 @@ view TermsFields(edit agreed: Draft<Terms>) {
   <small class="muted">
     "If this is ticked, a callout after a full rest earns no more rest, however long it is."
   </small>
+}
+
+view HigherRateFields(edit agreed: Draft<Terms>) {
+  <label>
+    <input type="checkbox" checked={edit @agreed.late}/> "Late hours have their own rate"
+  </label>
+  if @agreed.late.is_on() {
+    <Field label="Late rate" inputmode="decimal" value={edit @agreed.late.rate} required/>
+    <div class="field-pair">
+      <Field label="Late hours start" type="time" value={edit @agreed.late.start} required/>
+      <Field label="Late hours end" type="time" value={edit @agreed.late.end} required/>
+    </div>
+  }
+  <div class="field-pair day-rates">
+    <Field
+      label="Saturday rate"
+      inputmode="decimal"
+      placeholder="None"
+      value={edit @agreed.saturday_rate}
+    />
+    <Field
+      label="Sunday rate"
+      inputmode="decimal"
+      placeholder="None"
+      value={edit @agreed.sunday_rate}
+    />
+    <Field
+      label="Holiday rate"
+      inputmode="decimal"
+      placeholder="None"
+      value={edit @agreed.holiday_rate}
+    />
+  </div>
 }
