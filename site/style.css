@@ -26,6 +26,7 @@ fieldset[name=code] { display: contents }
 .short-form { max-width: 28rem }
 .field-pair { display: grid; grid-template-columns: repeat(auto-fit, minmax(8rem, 1fr)); gap: 1rem; align-items: start }
 .day-rates { grid-template-columns: repeat(auto-fit, minmax(5.5rem, 1fr)) }
+.holiday-name { overflow-wrap: anywhere; white-space: normal }
 .person { display: inline-flex; align-items: center; gap: .6rem; font-weight: 500 }
 .card h2 { font-size: 1.05rem }
 article.card { gap: .75rem }

@@ -5,7 +5,7 @@ import server/two_worlds
 import ../share/entries
 import ../share/steps { Step }
 import ./account { joined, signed_in }
-import ./agreement { agree, london, usual_period }
+import ./agreement { agree, christmas, correct_terms, higher_rates, london, usual_period }
 import ./callouts
 import ./claims { Standing }
 import ./clocks { at, entry }
@@ -148,6 +148,7 @@ fn pry(outsider: TestClient, person_id: Str) {
   _ = outsider.post_call(Server.callouts.set_day_end(last_night, Edit.of(none, guess.end)))
   _ = outsider.post_call(Server.agreement.set_workplace(Seen.of(london), london))
   _ = outsider.post_call(Server.agreement.remove_period(Seen.of(usual_period)))
+  _ = outsider.post_call(Server.agreement.remove_holiday(Seen.of(christmas)))
 }
 
 // List what a lower role may use after `except`, so that a route that's added later is refused too.
@@ -178,6 +179,7 @@ fn set_up_users(name: Str) -> Customer {
     staff_only: [
       "/_calls/people/*", "/_calls/agreement/set_workplace", "/_calls/agreement/add_period",
       "/_calls/agreement/change_terms", "/_calls/agreement/remove_period",
+      "/_calls/agreement/add_holiday", "/_calls/agreement/remove_holiday",
     ],
     refused: [(signed_out, "/_calls/account/me"), (clerk, only_for_admins)],
     leavers: [(leaver, admin.new_call(Server.people.set_disabled(leaver_id, true)))],
@@ -185,9 +187,10 @@ fn set_up_users(name: Str) -> Customer {
 }
 
 fn use_each_export(it: Team, name: Str) {
-  same_terms = Edit.of(usual_period.terms, usual_period.terms)
   it.admin.send(Server.agreement.set_workplace(Seen.of(london), london))
-  _ = it.admin.send(Server.agreement.change_terms(usual_period.first_night, same_terms))
+  correct_terms(it.admin, higher_rates)
+  it.admin.send(Server.agreement.add_holiday(christmas))
+  it.admin.send(Server.agreement.remove_holiday(Seen.of(christmas)))
 
   noted = entry("02:00", "02:40", entries.Note.of("Called by {name}") else panic("it's short"))
   it.call_out("02:00", "02:30")

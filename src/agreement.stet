@@ -4,6 +4,7 @@ import time
 import tzdata
 import zone { Zone }
 import server/backend { User }
+import ../share/holidays { Holiday }
 import ../share/terms { Terms }
 import ../share/workplace { Workplace }
 import ./access
@@ -16,12 +17,13 @@ import ./state { State }
 pub data Period { key first_night: time.Date, terms: Terms }
 
 // The latest period comes first.
-pub data Agreement { workplace: Workplace?, periods: List<Period> }
+pub data Agreement { workplace: Workplace?, periods: List<Period>, holidays: List<Holiday> }
 
 export query current(_user: User, db: State) -> Agreement {
   latest_first = db.agreed_terms.all().reversed()
   periods = latest_first.map(row => Period { first_night: row.key(), terms: row.value() })
-  Agreement { workplace: db.workplace, periods }
+  listed = db.holidays.all().map(row => Holiday { date: row.key(), name: row.value() })
+  Agreement { workplace: db.workplace, periods, holidays: listed }
 }
 
 export query time_zones(_user: User) -> List<Text> { tzdata.names() }
@@ -77,6 +79,25 @@ export mutation remove_period(user: User, edit db: State, seen: Seen<Period>) {
   }
 
   db.agreed_terms.remove(first_night)
+}
+
+// allow(mass-assignment): an admin sets both fields.
+export mutation add_holiday(user: User, edit db: State, holiday: Holiday) {
+  access.check_may_change_agreement(user)
+  if db.holidays.has(holiday.date) {
+    fail calls.invalid("There's already a holiday on that date.", field: "date")
+  }
+
+  db.holidays.insert(holiday.date, holiday.name)
+}
+
+// allow(mass-assignment): what's sent is only compared.
+export mutation remove_holiday(user: User, edit db: State, seen: Seen<Holiday>) {
+  access.check_may_change_agreement(user)
+  date = seen.value.date
+  name = db.holidays.get(date) else fail calls.not_found("That holiday has been removed.")
+  seen.check_unchanged(Holiday { date, name })
+  db.holidays.remove(date)
 }
 
 fn saved_terms(db: State, first_night: time.Date) -> Terms {

@@ -4,6 +4,7 @@ import ../share/terms { Late }
 import ./account { signed_in }
 import ./clocks { at, day }
 import ./main { play }
+import ./nights { table_rows }
 import ./people { invited }
 
 pub const usual_period = Period {
@@ -26,6 +27,8 @@ pub const higher_rates = Terms {
   sunday_rate: 60,
   holiday_rate: 75,
 }
+
+pub const christmas = Holiday { date: day("2026-12-25"), name: "Christmas Day" }
 
 // Corrects the earliest terms.
 pub fn correct_terms(admin: scenarios.TestClient, corrected: Terms) {
@@ -194,5 +197,68 @@ test "the server refuses those too, whatever the page sends" with scenarios {
     expect admin.send(calls.ExportCall { ..call, body: call.body.replace(fair, unfair) }) fails _
     expect admin.send(Server.agreement.current()).periods == [usual_period]
     expect admin.send(call) succeeds
+  })
+}
+
+// ## Holidays
+
+fn type_holiday(tab: test_tabs.BrowserTab, date: Str, name: Str) {
+  tab.type("Holiday's date", date)
+  tab.type("Holiday's name", name)
+  tab.click("Add holiday")
+}
+
+test "an admin adds and removes holidays, past or future, which everyone can read"
+    with scenarios, test_tabs {
+  play(() => {
+    admin = signed_in("admin")
+    agree(admin)
+    office = admin.open_tab("/agreement")
+    expect office.is_visible("No holidays are listed.")
+    type_holiday(office, "2026-12-27", "Day of rest")
+    type_holiday(office, "2027-05-03", "May Day")
+
+    tab = invited("bo").0.open_tab("/agreement")
+    expect table_rows(tab) == ["Mon 3 May 2027 | May Day", "Sun 27 Dec 2026 | Day of rest"]
+    expect tab.count(css("main button", text: "Remove")) == 0 and not tab.is_visible("Add holiday")
+
+    office.click("Remove May Day, Mon 3 May 2027")
+    office.click("Remove it")
+    tab.reload()
+    expect table_rows(tab) == ["Sun 27 Dec 2026 | Day of rest"]
+  })
+}
+
+test "a holiday needs a date of its own, and a name of 1 to 60 characters"
+    with scenarios, test_tabs {
+  play(() => {
+    admin = signed_in("admin")
+    agree(admin)
+    tab = admin.open_tab("/agreement")
+    type_holiday(tab, "2026-12-27", "é".repeat(60))
+    type_holiday(tab, "2026-12-27", "Another")
+    expect tab.is_visible("There's already a holiday on that date.")
+    type_holiday(tab, "2026-12-28", each("  ", "é".repeat(61)))
+    expect tab.is_visible("Enter a name of 1 to 60 characters.")
+    expect admin.send(Server.agreement.current()).holidays.map(it => it.name) == ["é".repeat(60)]
+  })
+}
+
+test "only an admin adds or removes a holiday, and only the one that they saw" with scenarios {
+  play(() => {
+    admin = signed_in("admin")
+    admin.send(Server.agreement.add_holiday(christmas))
+    boxing_day = Holiday { date: day("2026-12-26"), name: "Boxing Day" }
+    for other in [invited("bo").0, invited("sue", :supervisor).0] {
+      expect other.send(Server.agreement.add_holiday(boxing_day)) fails e and e.kind is :forbidden
+      expect other.send(Server.agreement.remove_holiday(Seen.of(christmas))) fails e
+        and e.kind is :forbidden
+    }
+
+    for stale in [boxing_day, Holiday { ..christmas, name: "Yule" }] {
+      expect admin.send(Server.agreement.remove_holiday(Seen.of(stale))) fails _
+    }
+
+    expect admin.send(Server.agreement.current()).holidays == [christmas]
   })
 }

@@ -8,6 +8,7 @@ import server/members
 import server/private_rows { Private }
 import server/saved_state
 import server/store
+import ../share/holidays { HolidayName }
 import ../share/steps { Party }
 import ../share/terms { Terms }
 import ../share/workplace { Workplace }
@@ -32,6 +33,7 @@ pub type State {
   pub workplace: Workplace? = none,
   // By the first night that they apply to.
   pub agreed_terms: store.Table<time.Date, Terms> = store.Table(),
+  pub holidays: store.Table<time.Date, HolidayName> = store.Table(),
   // By person and date.
   pub nights: store.Table<(Text, time.Date), Private<Night>> = store.Table(),
 }
@@ -57,7 +59,8 @@ pub State is saved_state.Stored {
   // This runs after every change, and if a rule is broken, nothing is saved. Each `proved require`
   // has the prover show that no mutation can break that rule.
   fn rules(before: State, after: State, edit tx: saved_state.Tx) {
-    State { names, supervisors, supervisor_changes, workplace: _, agreed_terms, nights } = after
+    State { names, supervisors, supervisor_changes, workplace: _, agreed_terms, holidays, nights } =
+      after
     is_admin = tx.role >= Role.admin.rank()
     is_supervisor = tx.role >= Role.supervisor.rank()
 
@@ -104,6 +107,7 @@ pub State is saved_state.Stored {
 
     is_as_agreed = after.workplace == before.workplace
       and agreed_terms.all_changes(before.agreed_terms, (_, _, _) => false)
+      and holidays.all_changes(before.holidays, (_, _, _) => false)
     kept_agreement = tx.keeps_rule("only an admin changes the agreement", is_admin or is_as_agreed)
     proved require kept_agreement
 

@@ -34,6 +34,8 @@ test "only an admin changes the agreement" (role: Role) {
   expect allows(State {}, "ann", role, db => db.agreed_terms.put(sunday, Terms { hourly_rate: 99 }))
     == (role is :admin)
 
+  expect allows(State {}, "ann", role, db => db.holidays.put(sunday, "Feast")) == (role is :admin)
+
   tokyo = Workplace { zone: "Asia/Tokyo", currency: "JPY" }
   expect allows(State {}, "ann", role, db => { db.workplace = tokyo }) == (role is :admin)
 }

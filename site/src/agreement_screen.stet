@@ -6,6 +6,7 @@ import ../../share/words
 import ../../share/workplace { Workplace }
 import ../../src/account
 import ../../src/agreement { Period }
+import ./holiday_list { HolidayList }
 import ./layout { Stat }
 import ./money
 import ./shell { Shell }
@@ -39,6 +40,7 @@ view AgreementScreen() at "/agreement" in Shell {
       </PeriodCard>
     }
     <WorkplaceLine place={place} may_change={@me.is_admin}/>
+    <HolidayList listed={@current.holidays} may_change={@me.is_admin}/>
   } else if @me.is_admin {
     <div class="card short-form"><WorkplaceForm saved={none} on.save={}/></div>
   } else {
