@@ -96,6 +96,20 @@ fn wait_for(of_day: time.TimeOfDay, reading: Reading) -> Int {
   minutes_a_day - (reading - of_day.hour * 60 - of_day.minute).floor_mod(minutes_a_day)
 }
 
+// Whether any of these stretches earns the holiday rate on that holiday's date.
+pub fn Tariff.pays_for(self, holiday: Holiday, priced: [Stretch]) -> Bool {
+  for stretch in priced {
+    if stretch.kind is not :holiday { continue }
+    var minute = stretch.span.from
+    while minute < stretch.span.to {
+      if @clock.date_at(minute) == holiday.date { return true }
+      minute = @next_boundary(minute)
+    }
+  }
+
+  false
+}
+
 // ## What the agreement says
 // These are for claims, so the code above mustn't share their sums.
 

@@ -1,0 +1,34 @@
+// Paid time and its pay, by kind of rate.
+import ./terms { Money, RateKind }
+
+pub data Part { minutes: Int = 0, amount: Money = 0 }
+
+pub data Parts {
+  ordinary: Part = Part {},
+  late: Part = Part {},
+  saturday: Part = Part {},
+  sunday: Part = Part {},
+  holiday: Part = Part {},
+}
+
+pub fn Parts.filled_by(part_for: fn(RateKind) -> Part) -> Parts {
+  Parts {
+    ordinary: part_for(:ordinary),
+    late: part_for(:late),
+    saturday: part_for(:saturday),
+    sunday: part_for(:sunday),
+    holiday: part_for(:holiday),
+  }
+}
+
+pub fn Parts.get(self, kind: RateKind) -> Part {
+  match kind {
+    :ordinary => @ordinary
+    :late => @late
+    :saturday => @saturday
+    :sunday => @sunday
+    :holiday => @holiday
+  }
+}
+
+pub fn Parts.amount(self) -> Money { RateKind.all.sum(kind => @get(kind).amount) }
