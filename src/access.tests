@@ -6,6 +6,7 @@ import ../share/entries
 import ../share/steps { Step }
 import ./account { joined, signed_in }
 import ./agreement { agree, christmas, correct_terms, higher_rates, london, usual_period }
+import ./breakdown { Breakdown }
 import ./callouts
 import ./claims { Standing }
 import ./clocks { at, entry }
@@ -133,8 +134,10 @@ test "nobody else can tell what's in a person's list of supervisors" with scenar
 
 // Makes the calls whose arguments two_worlds can't guess.
 fn pry(outsider: TestClient, person_id: Str) {
-  (guess, no_pay) =
-    (entry("02:50", "03:00"), Standing { status: :waiting, steps_taken: 1, blocks: [], amount: 0 })
+  (guess, no_pay) = (
+    entry("02:50", "03:00"),
+    Standing { status: :waiting, steps_taken: 1, blocks: [], amount: 0, breakdown: Breakdown {} },
+  )
   for date in [friday, saturday, last_night] {
     _ = outsider.post_call(Server.sheet.of_night(person_id, date))
     for step in Step.all {
@@ -147,6 +150,8 @@ fn pry(outsider: TestClient, person_id: Str) {
   _ = outsider.post_call(Server.callouts.change(last_night, 1, Edit.of(guess, guess)))
   _ = outsider.post_call(Server.callouts.set_day_end(last_night, Edit.of(none, guess.end)))
   _ = outsider.post_call(Server.agreement.set_workplace(Seen.of(london), london))
+  raise = Edit.of(usual_period.terms, higher_rates)
+  _ = outsider.post_call(Server.agreement.change_terms(usual_period.first_night, raise))
   _ = outsider.post_call(Server.agreement.remove_period(Seen.of(usual_period)))
   _ = outsider.post_call(Server.agreement.remove_holiday(Seen.of(christmas)))
 }

@@ -122,3 +122,9 @@ pub fn apply_to(db: State, clocks_zone: Zone, date: time.Date, take saved: Night
   agreed = saved.award?.terms else try in_force.first()
   DatedNight { clock: clocks.for_night(clocks_zone, date), terms: agreed, saved }
 }
+
+// Returns the holidays that a night's pay could reach, and perhaps some later ones. A callout that
+// begins just before the closing noon can run past the next midnight, which makes three dates.
+pub fn holidays_from(db: State, date: time.Date) -> List<Holiday> {
+  db.holidays.all().from(date).limit(3).map(row => Holiday { date: row.key(), name: row.value() })
+}

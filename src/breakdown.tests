@@ -14,6 +14,14 @@ fn priced(tariff: Tariff, times: [Text]) -> Breakdown {
   price(tariff, blocks_at(tariff.clock, times))
 }
 
+fn amount(minutes: Int, hourly_rate: HourlyRate) -> Money {
+  price(london_tariff("2026-11-09", Terms { hourly_rate }), [Span { from: 0, to: minutes }]).parts
+    .amount()
+}
+
+expect amount(135, 30) == 67.50
+expect amount(1, 0.30) == 0.01 and amount(1, 0.29) == 0
+
 test "a spare hundredth goes to the part that lost most, or in a tie to the later kind" {
   (rate, expected): (HourlyRate, List<Text>) = each(
     (10.03, ["30 ordinary 5.00", "90 late 15.05"]),

@@ -3,12 +3,14 @@ import calls { Seen }
 import time
 import server/backend { Tx, User }
 import ../share/entries { Note }
+import ../share/holidays { Holiday }
 import ../share/spans { Minute, Span }
 import ../share/steps { Party, Status, Step }
 import ../share/terms { Money }
 import ../share/words
 import ./access
 import ./agreement
+import ./breakdown { Breakdown }
 import ./diary { Diary }
 import ./fit
 import ./night { Award, Event, Night }
@@ -18,12 +20,24 @@ import ./reckoning { DatedNight }
 import ./state { State }
 
 // All that a step depends on. `steps_taken` shows if a night was taken back and sent again.
-pub data Standing { status: Status, steps_taken: Int, blocks: List<Span>, amount: Money }
+pub data Standing {
+  status: Status,
+  steps_taken: Int,
+  blocks: List<Span>,
+  amount: Money,
+  breakdown: Breakdown,
+}
 
-pub fn standing_of(opened: Diary) -> Standing {
+pub fn standing_of(opened: Diary, listed: List<Holiday>) -> Standing {
   (dated, blocks) = (opened.night(), opened.blocks())
-  amount = dated.pay_for(blocks)
-  Standing { status: dated.saved.status, steps_taken: dated.saved.history.size, blocks, amount }
+  priced = dated.pay_for(blocks, listed)
+  Standing {
+    status: dated.saved.status,
+    steps_taken: dated.saved.history.size,
+    blocks,
+    amount: priced.parts.amount(),
+    breakdown: priced,
+  }
 }
 
 export mutation take_step(
@@ -41,14 +55,15 @@ export mutation take_step(
   if steps.status_after(status, step) is none { fail calls.invalid(night.too_late(status)) }
 
   opened = diary.open(db, user, person_id, date, tx.now)
-  standing = standing_of(opened)
+  listed = agreement.holidays_from(db, date)
+  standing = standing_of(opened, listed)
   seen.check_unchanged(standing, "This claim has changed since you saw it. Please check it again.")
   if step is :accept and not agreement.is_over(db, date, tx.now) {
     closing = opened.night().clock.closing_label()
     fail calls.invalid("This night isn't over yet. You can accept it from {closing}.")
   }
 
-  saved = after_step(opened, Event { step, at: tx.now, by_id: user.id, note })
+  saved = after_step(opened, listed, Event { step, at: tx.now, by_id: user.id, note })
   prove every other: time.Date {
     other == date or night_rules.share_no_minute(saved, db.night_on(person_id, other))
   }
@@ -56,7 +71,7 @@ export mutation take_step(
   opened.save(edit db, person_id, saved)
 }
 
-fn after_step(opened: Diary, event: Event) -> Night {
+fn after_step(opened: Diary, listed: List<Holiday>, event: Event) -> Night {
   claim if succeeds {
     night_rules.allows(event.step.party(), opened.night().saved, result)
       and night_rules.awards_in_full(opened.night().saved, result)
@@ -74,7 +89,7 @@ fn after_step(opened: Diary, event: Event) -> Night {
 
   check_step(opened, event.step, event.note)
   var saved = opened.night().saved
-  saved.take_step(event, Award(opened.night().terms, opened.blocks()))
+  saved.take_step(event, Award(opened.night().tariff(listed), opened.blocks()))
 
   // This night's own award is fair, it keeps clear of the others, and they lose nothing by it.
   prove if reckoning.fit_together(opened.nights) { opened.stays_fair(saved) } by {

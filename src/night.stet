@@ -4,34 +4,66 @@ import server/private_rows { Private, Reader }
 import server/store
 import ../share/entries { Entry, Note }
 import ../share/night_clock { NightClock }
+import ../share/parts { Part, Parts }
 import ../share/spans { Minute, Span }
 import ../share/steps { Status, Step }
-import ../share/terms { Money, Terms }
+import ../share/terms { Money, RateKind, Terms }
+import ./breakdown { Breakdown, hundredths_in, minutes_in }
 import ./night_rules
-import ./pay
+import ./rates { Stretch, Tariff }
 
 // An id is unique within its night.
 pub data Callout { id: Int, work: Span, note: Note = "" }
 
 pub fn Callout.entry(self, clock: NightClock) -> Entry { Entry.of(@work, @note, clock) }
 
-// What a supervisor accepted. It's saved, so that later terms or callouts can't change it.
+// What a supervisor accepted. It's saved, so that later terms, holidays or callouts can't change
+// it.
 pub type Award {
   pub readonly terms: Terms,
   pub readonly blocks: List<Span>,
   pub readonly amount: Money,
+  by_kind: Breakdown? = none,  // none if it's from a release that had only the ordinary rate
 }
   // Its amount is the price of its own blocks at its own terms, to the nearest hundredth.
-  claim -30 < @amount.units * 60 - length_of(@blocks) * @terms.hourly_rate.units <= 30
+  claim if @by_kind is some(priced) {
+    priced.adds_up(@blocks)
+      and hundredths_in(priced.parts) == @amount.units
+      and every stretch in priced.stretches { @terms.rate_of(stretch.kind) == stretch.rate }
+  } else {
+    -30 < @amount.units * 60 - length_of(@blocks) * @terms.hourly_rate.units <= 30
+  }
 
 pub Award is store.Row
 
-pub fn Award.new(terms: Terms, take blocks: List<Span>) -> Award {
-  amount = pay.amount(spans.total_minutes(blocks), terms.hourly_rate)
-  Award { terms, blocks, amount }
+pub fn Award.new(tariff: Tariff, take blocks: List<Span>) -> Award {
+  claim result.by_kind is some(priced)
+    and tariff.prices_each_minute(result.blocks, priced.stretches)
+
+  priced = breakdown.price(tariff, blocks)
+  Award { terms: tariff.terms, blocks, amount: priced.parts.amount(), by_kind: priced }
+}
+
+pub fn Award.breakdown(self) -> Breakdown {
+  @by_kind else Breakdown {
+    stretches: @blocks.map(span => Stretch { span, kind: :ordinary, rate: @terms.hourly_rate }),
+    parts: Parts { ordinary: Part { minutes: spans.total_minutes(@blocks), amount: @amount } },
+  }
 }
 
 spec fn length_of(blocks: [Span]) -> Int { blocks.sum(block => block.to - block.from) }
+
+pub spec fn accepted_minutes(accepted: Award?, kind: RateKind) -> Int {
+  award = accepted else return 0
+  award.by_kind?.parts.get(kind).minutes
+    else if kind is :ordinary { length_of(award.blocks) } else { 0 }
+}
+
+pub spec fn accepted_hundredths(accepted: Award?, kind: RateKind) -> Int {
+  award = accepted else return 0
+  award.by_kind?.parts.get(kind).amount.units
+    else if kind is :ordinary { award.amount.units } else { 0 }
+}
 
 // `minutes` and `amount` are what this step adds to the person's pay, or takes back.
 pub data Event {
@@ -41,6 +73,11 @@ pub data Event {
   note: Note = "",
   minutes: Int = 0,
   amount: Money = 0,
+  by_kind: Parts? = none,  // none if it's from a release that had only the ordinary rate
+}
+
+pub fn Event.parts(self) -> Parts {
+  @by_kind else Parts { ordinary: Part { minutes: @minutes, amount: @amount } }
 }
 
 pub type Night {
@@ -54,6 +91,16 @@ pub type Night {
   // However often it's reopened and accepted again, a night is paid once.
   claim @history.sum(event => event.amount.units) == (@award?.amount.units else 0)
   claim @history.sum(event => event.minutes) == length_of(@award?.blocks else [])
+  // That goes for each kind of rate too, and each line's parts add up to that line.
+  claim every kind in RateKind.all {
+    @history.sum(event => event.parts().get(kind).minutes) == accepted_minutes(@award, kind)
+      and @history.sum(event => event.parts().get(kind).amount.units)
+        == accepted_hundredths(@award, kind)
+  }
+  claim every event in @history {
+    minutes_in(event.parts()) == event.minutes
+      and hundredths_in(event.parts()) == event.amount.units
+  }
 
 pub Night is store.Row
 
@@ -96,6 +143,8 @@ pub fn Night.take_step(edit self, take event: Event, offer: Award) {
   event.minutes =
     spans.total_minutes(award?.blocks else []) - spans.total_minutes(@awarded_blocks())
   event.amount = (award?.amount else 0) - (@award?.amount else 0)
+  (gained, lost) = (award?.breakdown().parts else Parts {}, @award?.breakdown().parts else Parts {})
+  event.by_kind = gained.minus(lost)
   @status = status
   @award = award
   @history.push(event)

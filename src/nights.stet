@@ -69,7 +69,7 @@ pub fn rows_of(db: State, user: User, person_id: Str) -> List<NightRow> {
       outline: Outline { closes: dated.clock.closes(), work: dated.saved.callout_work(), blocks },
       callouts: dated.saved.callouts.size,
       paid_minutes: spans.total_minutes(blocks),
-      amount: dated.pay_for(blocks),
+      amount: dated.pay_for(blocks, agreement.holidays_from(db, dated.clock.date)).parts.amount(),
       status: dated.saved.status,
     })
   }

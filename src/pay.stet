@@ -1,6 +1,6 @@
-// Merges callouts into paid blocks, and prices them.
+// Merges callouts into paid blocks.
 import ../share/spans { Minute, Span }
-import ../share/terms { BlockMinutes, HourlyRate, Money }
+import ../share/terms { BlockMinutes }
 
 // The time in which a night may pay. What's outside it is paid by the person's other nights.
 pub data Unpaid { from: Minute = Int.min_value(), to: Minute = Int.max_value() }
@@ -97,11 +97,4 @@ fn carries_on(block: Span, work: [Span]) -> Bool { is_under_way(block.from, work
 // Whether a call that began before this minute is still running.
 fn is_under_way(minute: Minute, work: [Span]) -> Bool {
   work.any(job => job.from < minute < job.to)
-}
-
-pub fn amount(minutes: Int, rate: HourlyRate) -> Money {
-  // It's the nearest hundredth to the exact amount, and a half goes up.
-  claim -30 < result.units * 60 - minutes * rate.units <= 30
-
-  Money.units((minutes * rate.units + 30).floor_div(60))
 }

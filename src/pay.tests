@@ -32,9 +32,6 @@ test "a night pays nothing that its neighbors do" {
   expect paid([(0, 10)], Unpaid { to: 60 }) == [(0, 60)]
 }
 
-expect amount(135, 30) == 67.50
-expect amount(1, 0.30) == 0.01 and amount(1, 0.29) == 0
-
 type Call { start: u8, extra_minutes: Int where 0 <= it < 40 }
 type ShortMinimum = Int where 1 <= it <= 60
 

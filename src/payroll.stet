@@ -5,13 +5,14 @@ import fields
 import time
 import zone { Zone }
 import server/backend { Now, User }
+import ../share/parts { Parts }
 import ../share/terms { Money }
 import ./access { Decision }
 import ./account
 import ./agreement
 import ./state { database, State }
 
-// A night that's reopened gets an entry whose minutes and amount are negative.
+// A night that's reopened gets an entry whose minutes, amount and parts are negative.
 pub data PayEntry {
   id: Text,
   person_id: Text,
@@ -22,6 +23,7 @@ pub data PayEntry {
   is_reopening: Bool,
   minutes: Int,
   amount: Money,
+  parts: Parts,
   may_open: Bool,
 }
 
@@ -87,6 +89,7 @@ fn entry_for(db: State, user: User, decision: Decision, team_zone: Zone) -> PayE
     is_reopening: event.step is :reopen,
     minutes: event.minutes,
     amount: event.amount,
+    parts: event.parts(),
     may_open: access.may_open_nights(db, user, person_id),
   }
 }

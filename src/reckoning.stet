@@ -2,12 +2,15 @@
 // next one. These functions take the nights in order of date.
 part reckoning_lemmas
 
+import ../share/holidays { Holiday }
 import ../share/night_clock { NightClock }
 import ../share/spans { Minute, Span }
-import ../share/terms { Money, Terms }
+import ../share/terms { RateKind, Terms }
+import ./breakdown { Breakdown }
 import ./fit
 import ./night { Night }
 import ./pay { Unpaid }
+import ./rates { Tariff }
 import ./rest
 
 // `terms` are the award's if it has one, and otherwise the agreement's for its date.
@@ -163,11 +166,22 @@ pub fn next_awarded_minute(nights: [DatedNight], position: Size) -> Minute {
   first
 }
 
-pub fn DatedNight.pay_for(self, blocks: [Span]) -> Money {
-  // What's shown for an accepted night is what payroll was told.
-  claim if @saved.award is some(award) and blocks == award.blocks { result == award.amount }
+pub fn DatedNight.tariff(self, take listed: List<Holiday>) -> Tariff {
+  Tariff { terms: @terms, clock: @clock, holidays: listed }
+}
 
-  pay.amount(spans.total_minutes(blocks), @terms.hourly_rate)
+pub fn DatedNight.pay_for(self, blocks: [Span], listed: List<Holiday>) -> Breakdown {
+  // What's shown for an accepted night is what payroll was told, whatever the holidays are now.
+  claim if @saved.award is some(award) {
+    result.parts.amount() == award.amount and every kind in RateKind.all {
+      result.parts.get(kind).minutes == night.accepted_minutes(award, kind)
+        and result.parts.get(kind).amount.units == night.accepted_hundredths(award, kind)
+    }
+  } else {
+    @tariff(listed).prices_each_minute(blocks, result.stretches) and result.adds_up(blocks)
+  }
+
+  @saved.award?.breakdown() else breakdown.price(@tariff(listed), blocks)
 }
 
 // `is_late` says that the night keeps them from a usual start.

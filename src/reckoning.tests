@@ -11,7 +11,7 @@ pub fn night_of(date: Str, calls: [Text]) -> DatedNight {
 }
 
 pub fn accepted(take dated: DatedNight, later: [DatedNight] = []) -> DatedNight {
-  offer = Award(dated.terms, blocks_by_night([copy dated] + later)[0])
+  offer = Award(dated.tariff([]), blocks_by_night([copy dated] + later)[0])
   for step in [Step.send, :accept] {
     dated.saved.take_step(Event { step, at: Moment.epoch(), by_id: "" }, offer)
   }

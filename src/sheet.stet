@@ -41,7 +41,8 @@ pub data Sheet {
 export query of_night(user: User, db: State, now: Now, person_id: Text, date: time.Date) -> Sheet {
   party = access.party(db, user, person_id)
   opened = diary.open(db, user, person_id, date, now)
-  (dated, standing) = (opened.night(), claims.standing_of(opened))
+  (dated, standing) =
+    (opened.night(), claims.standing_of(opened, agreement.holidays_from(db, date)))
   Sheet {
     person: account.name_of(db, person_id),
     supervisor: account.supervisor_name(db, person_id),

@@ -3,7 +3,7 @@
 import ../share/spans { Span }
 import ../share/steps { Step }
 import ../share/terms { HourlyRate }
-import ./night { Award, Callout, Event }
+import ./night { Callout, Event, award_at }
 
 const saturday = time.Date { year: 2027, month: 2, day: 27 }
 const sunday = time.Date { year: 2027, month: 2, day: 28 }
@@ -110,7 +110,7 @@ fn night_with(
   hourly_rate: HourlyRate = 30,
 ) -> Night {
   var saved = Night(work.map(((from, to)) => Callout { id: 1, work: Span { from, to } }))
-  offer = Award(Terms { hourly_rate }, paid.map(((from, to)) => Span { from, to }))
+  offer = award_at(Terms { hourly_rate }, paid.map(((from, to)) => Span { from, to }))
   for step in taken {
     by_id = if step.party() is :claimant { "ann" } else { "sue" }
     saved.take_step(Event { step, at: now, by_id }, offer)
@@ -172,7 +172,7 @@ test "a decision is recorded once, with the name of whoever made it and the time
     each(("sue", now, ""), ("sam", now, misrecorded), ("sue", now - 1m, misrecorded))
   waiting = night_after([:send])
   var accepted = copy waiting
-  offer = Award(Terms { hourly_rate: 30 }, [Span { from: 0, to: 120 }])
+  offer = award_at(Terms { hourly_rate: 30 }, [Span { from: 0, to: 120 }])
   accepted.take_step(Event { step: :accept, at, by_id }, offer)
   expect saving(state_with(waiting), "sue", sunday, accepted) == expected
   expect saving(state_with(waiting), "sue", sunday, night_after([:send, :accept, :reopen]))

@@ -1,0 +1,173 @@
+// Scenes in which the team has higher rates, and holidays.
+import calls { Seen }
+import test_tabs { css }
+import time
+import server/scenarios
+import ../share/holidays { Holiday }
+import ../share/terms { HourlyRate, Late, Terms }
+import ./agreement { Period, christmas, correct_terms, higher_rates }
+import ./breakdown { described }
+import ./clocks { at, day }
+import ./nights { table_rows }
+import ./payroll
+import ./team { Team, with_team }
+
+pub fn with_rates(agreed: Terms, scene: fn(Team)) {
+  with_team(it => {
+    correct_terms(it.admin, agreed)
+    scene(it)
+  })
+}
+
+// Describes the parts of Ann's night, and then its total.
+pub fn pay_of(it: Team, date: time.Date) -> List<Text> {
+  standing = it.sheet(date).standing
+  described(standing.breakdown.parts) + [Text("{standing.amount}")]
+}
+
+test "each screen has a night's new price, and its rest is as before" with scenarios, test_tabs {
+  with_rates(higher_rates, it => {
+    monday = day("2026-11-09")
+    it.call_out("21:15", "21:30", monday)
+    it.call_out("05:00", "05:20", monday)
+    expect pay_of(it, monday) == ["105 ordinary 52.50", "135 late 90.00", "142.50"]
+    expect it.ann.open_tab(it.address(monday)).texts(css(".figure"))
+      == ["£142.50", "4 h", "Tue 16:20", "Tue 16:20"]
+    expect table_rows(it.ann.open_tab("/")) == ["Mon 9 Nov 2026 | 2 | 4 h | £142.50 | Not sent"]
+
+    it.step(:send, monday)
+    review = it.sue.open_tab("/review")
+    expect table_rows(review) == ["ann | Mon 9 Nov 2026 | 2 | 4 h | £142.50"]
+    expect review.is_visible("1 night waiting, for £142.50")
+    review.click("Mon 9 Nov 2026")
+    review.click("Accept £142.50")
+    expect it.sue.open_tab("/payroll").is_visible("£142.50 to pay")
+  })
+}
+
+test "a weekend runs from midnight to midnight, and changing its rate reprices a night"
+    with scenarios {
+  with_rates(higher_rates, it => {
+    (friday, sunday) = (day("2026-11-13"), day("2026-11-15"))
+    it.call_out("23:30", "23:45", sunday)
+    expect pay_of(it, sunday) == ["90 late 60.00", "30 sunday 30.00", "90.00"]
+
+    it.call_out("23:00", "23:10", friday)
+    it.call_out("00:30", "01:30", friday)
+    expect pay_of(it, friday) == ["60 late 40.00", "90 saturday 67.50", "107.50"]
+    correct_terms(it.admin, Terms { ..higher_rates, saturday_rate: 40 })
+    expect pay_of(it, friday) == ["60 late 40.00", "90 saturday 60.00", "100.00"]
+    correct_terms(it.admin, Terms { ..higher_rates, saturday_rate: 35 })
+    expect pay_of(it, friday) == ["150 late 100.00", "100.00"]
+  })
+}
+
+test "late hours go by the team's clocks when those change" with scenarios {
+  late = Late { rate: 40, start: at("22:00"), end: at("01:30") }
+  with_rates(Terms { ..higher_rates, late, sunday_rate: none }, it => {
+    (autumn, spring) = (day("2026-10-24"), day("2026-03-28"))
+    it.call_out("00:30", "02:30", autumn)
+    expect pay_of(it, autumn) == ["90 ordinary 45.00", "90 late 60.00", "105.00"]
+
+    it.call_out("00:30", "00:45", spring)
+    expect pay_of(it, spring) == ["90 ordinary 45.00", "30 late 20.00", "65.00"]
+    expect it.sheet(spring).clock.span_label(it.sheet(spring).standing.blocks[0]) == "00:30–03:30"
+  })
+}
+
+test "a night is rounded once, and its parts add up to that" with scenarios {
+  (rate, expected): (HourlyRate, List<Text>) = each(
+    (10.03, ["30 ordinary 5.00", "90 late 15.05", "20.05"]),
+    (15.02, ["30 ordinary 5.01", "90 late 22.53", "27.54"]),
+  )
+  late = Late { rate, start: at("22:00"), end: at("06:00") }
+  with_rates(Terms { ..higher_rates, hourly_rate: 10.01, late }, it => {
+    it.call_out("21:30", "21:40", day("2026-11-09"))
+    expect pay_of(it, day("2026-11-09")) == expected
+  })
+}
+
+test "a block that runs past noon keeps its own night's rates" with scenarios {
+  with_rates(higher_rates, it => {
+    (friday, saturday) = (day("2026-11-13"), day("2026-11-14"))
+    raised = Terms { ..higher_rates, saturday_rate: 50 }
+    it.admin.send(Server.agreement.add_period(Period { first_night: saturday, terms: raised }))
+    it.call_out("11:00", "11:20", friday)
+    it.call_out("12:30", "13:30", saturday)
+    expect pay_of(it, friday) == ["120 saturday 90.00", "90.00"]
+    expect pay_of(it, saturday) == ["30 saturday 25.00", "25.00"]
+  })
+}
+
+test "the longest callout finds a holiday two dates after its night's, among many" with scenarios {
+  with_rates(higher_rates, it => {
+    for date in day("2026-12-20").through(day("2026-12-28")) {
+      it.admin.send(Server.agreement.add_holiday(Holiday { date, name: "Feast" }))
+    }
+
+    night = day("2026-12-23")
+    it.call_out("23:00", "23:10", night)
+    it.call_out("11:59", "03:59", night)
+    expect pay_of(it, night) == ["1080 holiday 1350.00", "1350.00"]
+    expect it.sheet(night).standing.breakdown.holidays.map(one => one.date.day) == [23, 24, 25]
+  })
+}
+
+test "Accept is stopped once if the breakdown changed, though the total didn't"
+    with scenarios, test_tabs {
+  with_rates(Terms { ..higher_rates, holiday_rate: 60 }, it => {
+    night = day("2026-12-26")
+    it.call_out("02:00", "02:30", night)
+    it.step(:send, night)
+    expect pay_of(it, night) == ["120 sunday 120.00", "120.00"]
+
+    (sue, stale) = (it.sue.open_tab(it.address(night)), it.step_call(:accept, night))
+    it.admin.send(Server.agreement.add_holiday(Holiday { date: day("2026-12-27"), name: "Feast" }))
+    expect it.sue.send(stale) fails e and e.message.contains("has changed since you saw it")
+    scenarios.wait(each(0s, 20s))  // The page may have had the change by then, or not.
+    sue.click("Accept £120.00")
+    expect sue.has_text(css("body"), "has changed since")
+      and it.sheet(night).standing.status is :waiting
+    sue.click("Accept £120.00")
+    expect it.sheet(night).standing.status is :accepted
+    expect pay_of(it, night) == ["120 holiday 120.00", "120.00"]
+  })
+}
+
+test "Accept isn't stopped by a rate or a holiday that the night doesn't have" with scenarios {
+  with_rates(higher_rates, it => {
+    night = day("2026-12-24")
+    it.call_out("22:00", "22:30", night)
+    it.step(:send, night)
+    accepting = it.step_call(:accept, night)
+    it.admin.send(Server.agreement.add_holiday(christmas))
+    correct_terms(it.admin, Terms { ..higher_rates, sunday_rate: 61 })
+    expect it.sue.send(accepting) succeeds
+  })
+}
+
+test "an accepted night and its line in payroll outlast any change of rates or holidays"
+    with scenarios {
+  with_rates(higher_rates, it => {
+    night = day("2026-12-24")
+    it.admin.send(Server.agreement.add_holiday(christmas))
+    it.call_out("23:00", "23:30", night)
+    it.send_and_accept(night)
+    (accepted, paid) = (it.sheet(night).standing, it.sue.send(Server.payroll.of_month(none)))
+    expect accepted.breakdown.holidays == [christmas]
+
+    it.admin.send(Server.agreement.remove_holiday(Seen.of(christmas)))
+    it.admin.send(Server.agreement.add_holiday(Holiday { ..christmas, name: "Yule" }))
+    correct_terms(it.admin, Terms { hourly_rate: 20 })
+    scenarios.kill()
+    scenarios.start([])
+    expect it.sheet(night).standing == accepted
+      and it.sue.send(Server.payroll.of_month(none)) == paid
+
+    it.step(:reopen, night)
+    lines = it.sue.send(Server.payroll.of_month(none))?.entries else []
+    expect lines.map(line => described(line.parts).join(", "))
+      == ["60 late 40.00, 60 holiday 75.00", "-60 late -40.00, -60 holiday -75.00"]
+    expect pay_of(it, night) == ["120 ordinary 40.00", "40.00"]
+  })
+}
