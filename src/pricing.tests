@@ -31,8 +31,11 @@ test "each screen has a night's new price, and its rest is as before" with scena
     it.call_out("21:15", "21:30", monday)
     it.call_out("05:00", "05:20", monday)
     expect pay_of(it, monday) == ["105 ordinary 52.50", "135 late 90.00", "142.50"]
-    expect it.ann.open_tab(it.address(monday)).texts(css(".figure"))
-      == ["£142.50", "4 h", "Tue 16:20", "Tue 16:20"]
+    tab = it.ann.open_tab(it.address(monday))
+    expect tab.texts(css(".figure")) == ["£142.50", "4 h", "Tue 16:20", "Tue 16:20"]
+    expect tab.is_visible("At £30.00 to £40.00 an hour")
+    expect table_rows(tab, ".by-rate")
+      == ["Ordinary | 1 h 45 min | £30.00 | £52.50", "Late | 2 h 15 min | £40.00 | £90.00"]
     expect table_rows(it.ann.open_tab("/")) == ["Mon 9 Nov 2026 | 2 | 4 h | £142.50 | Not sent"]
 
     it.step(:send, monday)
@@ -130,7 +133,9 @@ test "Accept is stopped once if the breakdown changed, though the total didn't"
       and it.sheet(night).standing.status is :waiting
     sue.click("Accept £120.00")
     expect it.sheet(night).standing.status is :accepted
-    expect pay_of(it, night) == ["120 holiday 120.00", "120.00"]
+    expect table_rows(sue, ".by-rate") == ["Holiday | 2 h | £60.00 | £120.00"]
+    expect sue.is_visible("At £60.00 an hour")
+      and sue.is_visible("Holiday pay is for Feast, Sun 27 Dec.")
   })
 }
 

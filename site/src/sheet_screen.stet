@@ -7,6 +7,7 @@ import ./callout_list { Callouts }
 import ./claim_steps { History, ReturnNotice, StatusBadge, StepButtons, TooEarlyNotice }
 import ./layout { BackLink }
 import ./night_drawing { NightDrawing }
+import ./rate_workings { RateWorkings }
 import ./shell { Shell }
 import ./workings { Figures, PayWorkings, RestWorkings }
 
@@ -31,7 +32,10 @@ view SheetScreen(person_id: Text, date: time.Date) at "/nights/{person_id}/{date
   if @night.recovery is some(recovery) { <NightDrawing night={@night} recovery={recovery}/> }
   if not @night.lines.is_empty() { <Figures night={@night}/> }
   <div class="sheet-columns">
-    <Callouts night={@night}/>
+    <div class="stack">
+      <Callouts night={@night}/>
+      if not @night.standing.blocks.is_empty() { <RateWorkings night={@night}/> }
+    </div>
     <div class="stack">
       <PayWorkings night={@night}/>
       <RestWorkings night={@night}/>

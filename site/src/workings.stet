@@ -13,7 +13,7 @@ pub view Figures(night: Sheet) {
     <Stat
       label="Pay"
       figure={money.text(night.standing.amount, night.currency)}
-      detail="At {money.text(night.terms.hourly_rate, night.currency)} an hour"
+      detail="At {range_of_rates(night)} an hour"
     />
     <Stat
       label="Paid time"
@@ -36,6 +36,14 @@ pub view Figures(night: Sheet) {
       />
     }
   </dl>
+}
+
+fn range_of_rates(night: Sheet) -> Text {
+  earned = night.standing.breakdown.stretches.map(stretch => stretch.rate)
+  lowest = earned.min() else night.terms.hourly_rate
+  highest = earned.max() else lowest
+  if lowest == highest { return money.text(lowest, night.currency) }
+  "{money.text(lowest, night.currency)} to {money.text(highest, night.currency)}"
 }
 
 pub view PayWorkings(night: Sheet) {
