@@ -2,7 +2,10 @@
 import test_tabs { BrowserTab, css }
 import server/scenarios { becomes_true, move_clock, wait }
 import ../share/entries { Entry }
-import ./clocks { day, entry }
+import ../share/terms { Late }
+import ./agreement { higher_rates }
+import ./clocks { at, day, entry }
+import ./pricing { with_rates }
 import ./team { saturday, with_team, with_team_at_noon }
 
 fn type_callout(tab: BrowserTab, start: Str, end: Str) {
@@ -139,6 +142,34 @@ test "the drawing puts the work, the blocks and the rest at their times" with sc
     expect place_of(tab, ".rest") == "left:40%;width:55%;"
     expect place_of(tab, ".usual") == "left:60%;" and place_of(tab, ".now") == "left:65%;"
     expect place_of(tab, ".due") == "left:95%;" and tab.is_visible("Due back 15:00")
+    expect tab.count(css(".rate, figcaption")) == 0
+  })
+}
+
+// The axis is the same, on a Sunday night.
+test "the drawing shows where the rate changes, and says so in words" with scenarios, test_tabs {
+  with_rates(higher_rates, it => {
+    it.call_out("21:00", "21:30")
+    it.call_out("23:30", "23:40")
+    it.call_out("03:00", "04:00")
+    tab = it.ann.open_tab(it.address())
+    expect place_of(tab, ".rate.kind-sunday:nth-child(1)") == "left:5%;width:10%;"
+    expect place_of(tab, ".rate.kind-sunday:nth-child(2)") == "left:17.5%;width:2.5%;"
+    expect place_of(tab, ".rate.kind-late:nth-child(3)") == "left:20%;width:7.5%;"
+    expect place_of(tab, ".rate.kind-late:nth-child(4)") == "left:35%;width:10%;"
+    expect tab.texts(css(".key li")) == ["Late", "Sunday"]
+    expect tab.texts(css(".close-up p")) == ["The rate changes within 23:30–01:30"]
+    expect tab.texts(css(".close-up li > :not(.swatch)"))
+      == ["Sunday", "from 23:30", "Late", "from 00:00"]
+  })
+}
+
+test "the drawing tells a repeated hour's two showings apart" with scenarios, test_tabs {
+  late = Late { rate: 40, start: at("22:00"), end: at("01:30") }
+  with_rates(Terms { hourly_rate: 30, late }, it => {
+    it.call_out("00:30", "02:30", day("2026-10-24"))
+    expect it.ann.open_tab(it.address(day("2026-10-24"))).texts(css(".close-up li > :last-child"))
+      == ["from 00:30", "from 01:30", "from 01:00 (2nd)", "from 01:30 (2nd)"]
   })
 }
 

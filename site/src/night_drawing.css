@@ -30,6 +30,26 @@
 .paid { container-type: inline-size }
 @container (width < 4.5rem) { .paid > span { display: none } }
 
+/* Each kind of rate has its own pattern, so that color isn't needed to tell them apart. */
+.kind-ordinary { background: var(--paid) }
+.kind-late { background: repeating-linear-gradient(135deg, #7cc4ff 0 4px, #14132b 4px 6px) }
+.kind-saturday { background: radial-gradient(#14132b 1.4px, #ffb38a 1.9px) 0 0 / 6px 6px }
+.kind-sunday { background: repeating-linear-gradient(#ff9dd6 0 4px, #14132b 4px 6px) }
+.kind-holiday { background: repeating-conic-gradient(#f4f1a1 0 25%, #14132b 0 50%) 0 0 / 8px 8px }
+.rate { border-radius: 0 }
+.rate::before { content: ""; position: absolute; inset-block: -.3rem; left: -1px; border-left: 2px solid white }
+
+figcaption { grid-column: 1 / -1; display: grid; gap: 1rem; margin-block: 2.5rem -2rem; color: inherit; font-size: .8rem }
+figcaption :is(p, ul, ol, li) { margin: 0; padding: 0; list-style: none }
+.key { display: flex; flex-wrap: wrap; gap: .4rem 1.25rem }
+.key > li { display: flex; align-items: center; gap: .4rem }
+.key .swatch { width: 1.5rem }
+.swatch { height: 1rem }
+.close-up > ol { display: flex; flex-wrap: wrap; row-gap: .6rem; margin-top: .4rem }
+.close-up li { flex-basis: 0; min-width: max-content; display: grid; border-left: 2px solid white }
+.close-up li > :not(.swatch) { padding-inline: .35rem }
+.close-up strong { margin-top: .2rem; color: white }
+
 .mark { position: absolute; inset-block: -.75rem 0; border-left: 1px solid #ffffff1c }
 .mark > span { position: absolute; white-space: nowrap }
 .hour > span { top: calc(100% + .3rem); translate: -50% }

@@ -1,7 +1,9 @@
 // Draws a night's work, pay and rest, one above the other along the same hours.
 import ../../share/night_clock { NightClock }
 import ../../share/spans { Minute, Span }
+import ../../share/terms { RateKind }
 import ../../share/words
+import ../../src/rates { Stretch }
 import ../../src/reckoning { Recovery }
 import ../../src/sheet { Sheet }
 import ./ticker
@@ -9,9 +11,15 @@ import ./ticker
 pub view NightDrawing(night: Sheet, recovery: Recovery) {
   live axis = axis_for(night, recovery)
   live clock = night.clock
+  live stretches = night.standing.breakdown.stretches
+  live has_higher_rate = @stretches.any(stretch => stretch.kind is not :ordinary)
 
   <figure class="sky" aria-label="The night's work, pay and rest">
-    <div class="lane-names"><span>"Work"</span><span>"Paid"</span><span>"Rest"</span></div>
+    <div class="lane-names">
+      <span>"Work"</span><span>"Paid"</span>
+      if @has_higher_rate { <span>"Rate"</span> }
+      <span>"Rest"</span>
+    </div>
     <div class="plot">
       <Hours axis={@axis} clock={@clock}/>
       <div class="lane">
@@ -38,6 +46,18 @@ pub view NightDrawing(night: Sheet, recovery: Recovery) {
           </Bar>
         }
       </div>
+      if @has_higher_rate {
+        <div class="lane">
+          for stretch in @stretches key stretch.span.from {
+            <Bar
+              class="rate kind-{stretch.kind.name}"
+              span={stretch.span}
+              axis={@axis}
+              title="{stretch.kind.label}, {@clock.span_label(stretch.span)}"
+            />
+          }
+        </div>
+      }
       <div class="lane">
         <Bar class="rest" span={recovery.rest} axis={@axis}>
           "{words.length(recovery.rest.minutes())} unbroken"
@@ -58,7 +78,46 @@ pub view NightDrawing(night: Sheet, recovery: Recovery) {
         <Mark class="now" minute={ticker.minute} axis={@axis} label="Now"/>
       }
     </div>
+    if @has_higher_rate {
+      <figcaption>
+        <RateKey stretches={@stretches}/>
+        for block in night.standing.blocks key block.from {
+          within = @stretches.filter(stretch => block.has(stretch.span.from))
+          if within.size > 1 {
+            <CloseUp block={block} stretches={within} clock={@clock}/>
+          }
+        }
+      </figcaption>
+    }
   </figure>
+}
+
+view RateKey(stretches: List<Stretch>) {
+  <ul class="key">
+    for kind in RateKind.all if stretches.any(stretch => stretch.kind == kind) key kind {
+      <li><span class="swatch kind-{kind.name}"></span>{kind.label}</li>
+    }
+  </ul>
+}
+
+// On a phone a whole block is about a finger wide. So one whose rate changes is drawn again, with
+// room for each stretch's name and start, however short that is.
+view CloseUp(block: Span, stretches: List<Stretch>, clock: NightClock) {
+  <div class="close-up">
+    <p>"The rate changes within {clock.span_label(block)}"</p>
+    <ol>
+      for stretch in stretches key stretch.span.from {
+        <li style.flex-grow="{stretch.span.minutes()}">
+          <span class="swatch kind-{stretch.kind.name}"></span>
+          <strong>{stretch.kind.label}</strong>
+          <span>
+            "from {clock.label(stretch.span.from)}"
+            if clock.is_second_showing(stretch.span.from) { " (2nd)" }
+          </span>
+        </li>
+      }
+    </ol>
+  </div>
 }
 
 // The axis runs from one whole hour to another, with some room around all that's drawn.
@@ -84,7 +143,7 @@ view Hours(axis: Span, clock: NightClock) {
   }
 }
 
-view Bar(span: Span, axis: Span, children: view(), ...div) {
+view Bar(span: Span, axis: Span, children: view() = view() {}, ...div) {
   <div
     class="bar"
     style.left="{percent(span.from - axis.from, axis)}%"

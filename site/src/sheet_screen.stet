@@ -32,11 +32,9 @@ view SheetScreen(person_id: Text, date: time.Date) at "/nights/{person_id}/{date
   if @night.recovery is some(recovery) { <NightDrawing night={@night} recovery={recovery}/> }
   if not @night.lines.is_empty() { <Figures night={@night}/> }
   <div class="sheet-columns">
+    <Callouts night={@night}/>
     <div class="stack">
-      <Callouts night={@night}/>
       if not @night.standing.blocks.is_empty() { <RateWorkings night={@night}/> }
-    </div>
-    <div class="stack">
       <PayWorkings night={@night}/>
       <RestWorkings night={@night}/>
       if not @night.history.is_empty() { <History night={@night}/> }
