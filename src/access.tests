@@ -3,6 +3,7 @@ import server/access_test { Customer }
 import server/scenarios { Reply, TestClient, anonymous, wait }
 import server/two_worlds
 import ../share/entries
+import ../share/holidays { Holiday }
 import ../share/steps { Step }
 import ./account { joined, signed_in }
 import ./agreement { agree, christmas, correct_terms, higher_rates, london, usual_period }
@@ -115,6 +116,32 @@ test "an old supervisor learns nothing of what happens to a night that they acce
     })
 
     pry(first.sue, it.ann_id)
+  })
+}
+
+// Sue has a line for that night, but only Sam supervises Ann now. The admin adds the same holiday
+// in both worlds, and it changes the night's price in just one.
+test "others can't tell whether a holiday has marked Ann's night" with scenarios {
+  set_time_limit(10m)
+  two_worlds.run(play, worlds => {
+    (first, (sam, sam_id)) = (new_team(), invited("sam", :supervisor))
+    correct_terms(first.admin, higher_rates)
+    first.call_out("22:00", "23:00", friday)
+    first.send_and_accept(friday)
+    assign(first.admin, first.ann_id, sam_id)
+    it = Team { ..first, sue: copy sam, sue_id: sam_id }
+    outsiders = [copy first.sue, invited("bo").0, copy it.admin]
+    _ = worlds.secretly(owner: sam, outsiders: outsiders, () => {
+      it.step(:reopen, friday)
+      it.call_out("23:50", "00:30", friday)
+      it.step(:send, friday)
+      sam.post_call(it.step_call(:accept, friday))
+    })
+
+    it.admin.send(Server.agreement.add_holiday(Holiday { date: saturday, name: "Feast" }))
+    night = it.sheet(friday)
+    expect (night.would_now_be is none) == (night.lines.size == 1)
+    for outsider in outsiders { pry(outsider, it.ann_id) }
   })
 }
 

@@ -5,11 +5,13 @@ import tzdata
 import zone { Zone }
 import server/backend { User }
 import ../share/holidays { Holiday }
-import ../share/terms { Terms }
+import ../share/terms { Money, Terms }
 import ../share/workplace { Workplace }
 import ./access
+import ./breakdown
 import ./clocks
 import ./night { Night }
+import ./rates { Tariff }
 import ./reckoning { DatedNight }
 import ./state { State }
 
@@ -118,13 +120,25 @@ pub fn apply_to(db: State, clocks_zone: Zone, date: time.Date, take saved: Night
     dated.clock.date == date and identical(dated.saved, old saved)
   }
 
-  in_force = db.agreed_terms.all().through(date).reversed().limit(1).values()
-  agreed = saved.award?.terms else try in_force.first()
+  agreed = saved.award?.terms else try terms_on(db, date)
   DatedNight { clock: clocks.for_night(clocks_zone, date), terms: agreed, saved }
+}
+
+fn terms_on(db: State, date: time.Date) -> Terms? {
+  db.agreed_terms.all().through(date).reversed().limit(1).values().first()
 }
 
 // Returns the holidays that a night's pay could reach, and perhaps some later ones. A callout that
 // begins just before the closing noon can run past the next midnight, which makes three dates.
 pub fn holidays_from(db: State, date: time.Date) -> List<Holiday> {
   db.holidays.all().from(date).limit(3).map(row => Holiday { date: row.key(), name: row.value() })
+}
+
+// Returns what an accepted night's blocks would come to today, if that isn't what it pays.
+pub fn other_total(db: State, dated: DatedNight) -> Money? {
+  (award, date) = (try dated.saved.award, dated.clock.date)
+  agreed = terms_on(db, date) else panic("a saved night has terms")
+  today = Tariff { terms: agreed, clock: dated.clock, holidays: holidays_from(db, date) }
+  total = breakdown.price(today, award.blocks).parts.amount()
+  if total != award.amount { total } else { none }
 }

@@ -25,6 +25,7 @@ pub data NightRow {
   paid_minutes: Int,
   amount: Money,
   status: Status,
+  is_outdated: Bool,  // It's accepted, and would now be priced at another total.
 }
 
 pub NightRow is fields.Fields
@@ -71,6 +72,7 @@ pub fn rows_of(db: State, user: User, person_id: Str) -> List<NightRow> {
       paid_minutes: spans.total_minutes(blocks),
       amount: dated.pay_for(blocks, agreement.holidays_from(db, dated.clock.date)).parts.amount(),
       status: dated.saved.status,
+      is_outdated: agreement.other_total(db, dated) is not none,
     })
   }
 

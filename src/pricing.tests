@@ -176,3 +176,64 @@ test "an accepted night and its line in payroll outlast any change of rates or h
     expect pay_of(it, night) == ["120 ordinary 40.00", "40.00"]
   })
 }
+
+// ## When an accepted night would now be priced at another total
+
+// Checks that Ann and Sue are both told this total, or that neither is told of any.
+pub fn expect_would_now_be(it: Team, date: time.Date, total: Text?) {
+  pays = it.sheet(date).standing.amount
+  for (reader, list) in [(copy it.ann, Text("/")), (copy it.sue, "/review/{it.ann_id}")] {
+    tab = reader.open_tab(list)
+    expect tab.count(css("tbody .outdated")) == if total is none { 0 } else { 1 }
+    tab.visit(it.address(date))
+    expect tab.texts(css(".figure"))[0] == "£{pays}"
+    expect tab.texts(css(".outdated")).first() == total.map(amount => {
+      "The rates or holidays have changed, and this night would now be {amount}. It still pays the £{pays} that was accepted, and only reopening corrects it."
+    })
+  }
+}
+
+test "a holiday that was forgotten marks an accepted night, and only reopening corrects that"
+    with scenarios, test_tabs {
+  with_rates(higher_rates, team => {
+    (december, night) = (team.at("2026-12-28T10:00:00Z"), day("2026-12-24"))
+    december.call_out("23:00", "23:30", night)
+    december.send_and_accept(night)
+    expect_would_now_be(december, night, none)
+
+    it = december.at("2027-01-04T10:00:00Z")
+    it.admin.send(Server.agreement.add_holiday(christmas))
+    expect pay_of(it, night) == ["120 late 80.00", "80.00"]
+    expect_would_now_be(it, night, "£115.00")
+    expect table_rows(it.ann.open_tab("/"))
+      == ["Thu 24 Dec 2026 | 1 | 2 h | £80.00 | Accepted Price has changed"]
+
+    it.step(:reopen, night)
+    it.send_and_accept(night)
+    expect_would_now_be(it, night, none)
+
+    it.admin.send(Server.agreement.remove_holiday(Seen.of(christmas)))
+    expect pay_of(it, night) == ["60 late 40.00", "60 holiday 75.00", "115.00"]
+    expect it.ann.open_tab(it.address(night))
+      .is_visible("Holiday pay is for Christmas Day, Fri 25 Dec.")
+    expect_would_now_be(it, night, "£80.00")
+  })
+}
+
+test "only another total for its accepted blocks marks a night, and only while that lasts"
+    with scenarios {
+  with_rates(higher_rates, it => {
+    night = day("2026-12-26")
+    it.call_out("02:00", "02:30", night)
+    it.send_and_accept(night)
+    it.admin.send(Server.agreement.add_holiday(Holiday { date: day("2026-12-27"), name: "Feast" }))
+    correct_terms(it.admin, Terms { ..higher_rates, holiday_rate: 60, minimum_minutes: 180 })
+    expect it.sheet(night).would_now_be is none
+
+    later = Period { first_night: night, terms: Terms { hourly_rate: 31 } }
+    it.admin.send(Server.agreement.add_period(later))
+    expect it.sheet(night).would_now_be == 62
+    it.admin.send(Server.agreement.remove_period(Seen.of(later)))
+    expect it.sheet(night).would_now_be is none
+  })
+}

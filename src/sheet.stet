@@ -5,7 +5,7 @@ import ../share/entries { Entry }
 import ../share/night_clock { NightClock }
 import ../share/spans { Minute, Span }
 import ../share/steps { Party, Step }
-import ../share/terms { Terms }
+import ../share/terms { Money, Terms }
 import ./access
 import ./account
 import ./agreement
@@ -33,6 +33,7 @@ pub data Sheet {
   lines: List<Line>,
   day_ended: Minute?,
   standing: Standing,
+  would_now_be: Money?,  // if it was accepted at another total
   recovery: Recovery?,
   history: List<PastStep>,
   next_steps: List<Step>,
@@ -55,6 +56,7 @@ export query of_night(user: User, db: State, now: Now, person_id: Text, date: ti
     lines: lines_of(dated, standing.blocks),
     day_ended: dated.saved.day_ended,
     standing,
+    would_now_be: agreement.other_total(db, dated),
     recovery: dated.recovery(opened.nights),
     history: history_of(db, dated.saved),
     next_steps: next_steps(party, dated.saved),

@@ -85,6 +85,14 @@ pub view ReturnNotice(night: Sheet) {
   }
 }
 
+pub view OutdatedNotice(night: Sheet) {
+  if night.would_now_be is some(total) {
+    <p class="alert warning outdated">
+      "The rates or holidays have changed, and this night would now be {money.text(total, night.currency)}. It still pays the {money.text(night.standing.amount, night.currency)} that was accepted, and only reopening corrects it."
+    </p>
+  }
+}
+
 pub view TooEarlyNotice(night: Sheet) {
   if night.next_steps.has(:accept) and not night.is_over {
     <p class="alert too-early">

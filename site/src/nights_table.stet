@@ -33,7 +33,12 @@ pub view NightsTable(rows: List<NightRow>, columns: List<Column>, sort: Str, cur
         "drawing" => <Strip outline={row.outline}/>
         "paid_minutes" => "{words.length(row.paid_minutes)}"
         "amount" => "{money.text(row.amount, currency)}"
-        "status" => <StatusBadge status={row.status}/>
+        "status" => {
+          <StatusBadge status={row.status}/>
+          if row.is_outdated {
+            " " <span class="badge warning outdated">"Price has changed"</span>
+          }
+        }
         else => "{@table.cell_text(row, field)}"
       }
     }

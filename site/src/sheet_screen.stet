@@ -4,7 +4,9 @@ import time
 import ../../share/words
 import ../../src/sheet { Sheet }
 import ./callout_list { Callouts }
-import ./claim_steps { History, ReturnNotice, StatusBadge, StepButtons, TooEarlyNotice }
+import ./claim_steps {
+  History, OutdatedNotice, ReturnNotice, StatusBadge, StepButtons, TooEarlyNotice,
+}
 import ./layout { BackLink }
 import ./night_drawing { NightDrawing }
 import ./rate_workings { RateWorkings }
@@ -29,6 +31,7 @@ view SheetScreen(person_id: Text, date: time.Date) at "/nights/{person_id}/{date
   </header>
   <ReturnNotice night={@night}/>
   <TooEarlyNotice night={@night}/>
+  <OutdatedNotice night={@night}/>
   if @night.recovery is some(recovery) { <NightDrawing night={@night} recovery={recovery}/> }
   if not @night.lines.is_empty() { <Figures night={@night}/> }
   <div class="sheet-columns">
