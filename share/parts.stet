@@ -33,6 +33,13 @@ pub fn Parts.get(self, kind: RateKind) -> Part {
 
 pub fn Parts.amount(self) -> Money { RateKind.all.sum(kind => @get(kind).amount) }
 
+pub fn Parts.plus(self, other: Parts) -> Parts {
+  Parts.filled_by(kind => Part {
+    minutes: @get(kind).minutes + other.get(kind).minutes,
+    amount: @get(kind).amount + other.get(kind).amount,
+  })
+}
+
 pub fn Parts.minus(self, other: Parts) -> Parts {
   Parts.filled_by(kind => Part {
     minutes: @get(kind).minutes - other.get(kind).minutes,

@@ -61,6 +61,8 @@ pub fn with_one_rate_data(scene: fn(Team)) {
     ("data/state.end", one_rate_end),
   ]
   play_on(files, () => {
+    // Every scene gives its mutations the same ids, so wait until the store forgets that one's.
+    scenarios.wait(48h)
     (ann, sue, me) = (signed_in("ann"), signed_in("sue"), Server.account.me())
     (ann_id, sue_id) = (ann.send(me).id, sue.send(me).id)
     scene(Team { admin: signed_in("admin"), ann, ann_id, sue, sue_id })

@@ -1,10 +1,14 @@
 import calls
 import test_tabs { BrowserTab, css }
 import server/scenarios { TestClient, becomes_true, move_clock }
+import ../share/terms { Terms }
 import ./account { signed_in }
+import ./agreement { christmas, correct_terms, higher_rates }
 import ./clocks { day }
+import ./main { with_one_rate_data }
 import ./nights { table_rows }
 import ./people { invited }
+import ./pricing { expect_would_now_be, pay_of, with_rates }
 import ./roles { Role }
 import ./team { Team, assign, friday, last_night, saturday, with_team, with_team_at_noon }
 import ./sheet
@@ -34,9 +38,9 @@ test "a night that's reopened in a later month is paid only the difference"
     expect tab.downloads()[0].name == "callouts-2027-04.csv"
     expect tab.downloads()[0].body.starts_with("\u{feff}")
     expect tab.downloads()[0].text().replace(`"`, "").lines() == [
-      "Person,Email,Night,Decided,Minutes,Amount,Currency",
-      "ann,ann@example.com,2027-02-27,2027-04-01,-120,-60.00,GBP",
-      "ann,ann@example.com,2027-02-27,2027-04-01,140,70.00,GBP",
+      "Person,Email,Night,Decided,Minutes,Amount,Currency,Ordinary minutes,Ordinary amount,Late minutes,Late amount,Saturday minutes,Saturday amount,Sunday minutes,Sunday amount,Holiday minutes,Holiday amount",
+      "ann,ann@example.com,2027-02-27,2027-04-01,-120,-60.00,GBP,-120,-60.00,0,0.00,0,0.00,0,0.00,0,0.00",
+      "ann,ann@example.com,2027-02-27,2027-04-01,140,70.00,GBP,140,70.00,0,0.00,0,0.00,0,0.00,0,0.00",
     ]
 
     tab.click("Previous month")
@@ -70,6 +74,8 @@ test "each person has their own total, even if two have the same name" with scen
 
     tab = it.sue.open_tab("/payroll")
     expect table_rows(tab, ".totals").sorted() == ["ann | 2 h | £60.00", "ann | 3 h | £90.00"]
+    expect table_rows(tab, ".kinds").sorted()
+      == ["ann | Ordinary | 2 h | £60.00", "ann | Ordinary | 3 h | £90.00"]
     expect tab.is_visible("£150.00 to pay")
   })
 }
@@ -78,7 +84,9 @@ test "each person has their own total, even if two have the same name" with scen
 
 const november_night = day("2026-11-09")
 const sixty_pounds = "ann | Mon 9 Nov 2026 | Accepted Wed 11 Nov | 2 h | £60.00"
-const sixty_pounds_csv = "ann,ann@example.com,2026-11-09,2026-11-11,120,60.00,GBP"
+
+const sixty_pounds_csv =
+  "ann,ann@example.com,2026-11-09,2026-11-11,120,60.00,GBP,120,60.00,0,0.00,0,0.00,0,0.00,0,0.00"
 
 fn payroll_tab(name: Str, month: Str) -> BrowserTab {
   signed_in(name).open_tab("/payroll?month={month}")
@@ -162,7 +170,8 @@ test "the lines of someone who can't check them are shown apart to the present s
     expect download(tab, "Download their CSV (sue@example.com)") == [sixty_pounds_csv]
     expect tab.downloads()[0].name == "check-2026-11-decided-by-sue@example.com.csv"
     for name in ["admin", "ann"] { expect payroll_tab(name, "2026-11").count(css("table")) == 0 }
-    expect payroll_tab("sam", "2026-12").texts(css("h2")) == ["£15.00 to pay", "Night by night"]
+    expect payroll_tab("sam", "2026-12").texts(css("h2"))
+      == ["£15.00 to pay", "By kind of rate", "Night by night"]
 
     it.admin.send(returning)
     expect becomes_true(15s, () => tab.count(css("table")) == 0)
@@ -182,12 +191,97 @@ test "lines that are shown apart stay out of the supervisor's totals and CSV"
     it.admin.send(Server.people.set_disabled(it.sue_id, true))
 
     tab = sam.open_tab("/payroll")
-    expect tab.texts(css("h2")) == ["£90.00 to pay", "Night by night", "Decided by sue"]
+    expect tab.texts(css("h2"))
+      == ["£90.00 to pay", "By kind of rate", "Night by night", "Decided by sue"]
     expect table_rows(tab, ".totals") == ["ann | 3 h | £90.00"]
-    expect download(tab, "Download CSV")
-      == ["ann,ann@example.com,2027-02-27,2027-03-01,180,90.00,GBP"]
-    expect download(tab, "Download their CSV (sue@example.com)")
-      == ["ann,ann@example.com,2027-02-26,2027-03-01,120,60.00,GBP"]
+    expect table_rows(tab, ".kinds") == ["ann | Ordinary | 3 h | £90.00"]
+    expect download(tab, "Download CSV") == [
+      "ann,ann@example.com,2027-02-27,2027-03-01,180,90.00,GBP,180,90.00,0,0.00,0,0.00,0,0.00,0,0.00",
+    ]
+    expect download(tab, "Download their CSV (sue@example.com)") == [
+      "ann,ann@example.com,2027-02-26,2027-03-01,120,60.00,GBP,120,60.00,0,0.00,0,0.00,0,0.00,0,0.00",
+    ]
+  })
+}
+
+// ## By kind of rate
+
+test "a night that's corrected for a holiday takes back its parts, and pays the new ones"
+    with scenarios, test_tabs {
+  with_rates(higher_rates, team => {
+    (december, night) = (team.at("2026-12-28T10:00:00Z"), day("2026-12-24"))
+    december.call_out("23:00", "23:30", night)
+    december.send_and_accept(night)
+    it = december.at("2027-01-04T10:00:00Z")
+    it.admin.send(Server.agreement.add_holiday(christmas))
+    it.step(:reopen, night)
+    it.send_and_accept(night)
+
+    tab = payroll_tab("sue", "2027-01")
+    lines: List<Text> = [
+      "ann,ann@example.com,2026-12-24,2027-01-04,-120,-80.00,GBP,0,0.00,-120,-80.00,0,0.00,0,0.00,0,0.00",
+      "ann,ann@example.com,2026-12-24,2027-01-04,120,115.00,GBP,0,0.00,60,40.00,0,0.00,0,0.00,60,75.00",
+    ]
+    expect tab.is_visible("£35.00 to pay") and download(tab, "Download CSV") == lines
+    expect table_rows(tab, ".kinds")
+      == ["ann | Late | -1 h | -£40.00", "ann | Holiday | 1 h | £75.00"]
+
+    tab.click("Previous month")
+    expect tab.is_visible("£80.00 to pay")
+      and table_rows(tab, ".kinds") == ["ann | Late | 2 h | £80.00"]
+    expect download(tab, "Download CSV") == [
+      "ann,ann@example.com,2026-12-24,2026-12-28,120,80.00,GBP,0,0.00,120,80.00,0,0.00,0,0.00,0,0.00",
+    ]
+
+    assign(it.admin, it.ann_id, invited("sam", :supervisor).1)
+    it.admin.send(Server.people.set_disabled(it.sue_id, true))
+    expect download(payroll_tab("sam", "2027-01"), "Download their CSV (sue@example.com)") == lines
+  })
+}
+
+test "each kind has its own columns, and a corrected rate shows with no minutes"
+    with scenarios, test_tabs {
+  with_rates(higher_rates, team => {
+    (it, night) = (team.at("2026-11-16T10:00:00Z"), day("2026-11-14"))
+    it.call_out("23:20", "23:30", night)
+    it.send_and_accept(night)
+    expect download(payroll_tab("sue", "2026-11"), "Download CSV") == [
+      "ann,ann@example.com,2026-11-14,2026-11-16,120,110.00,GBP,0,0.00,0,0.00,40,30.00,80,80.00,0,0.00",
+    ]
+
+    later = it.at("2026-12-01T10:00:00Z")
+    correct_terms(later.admin, Terms { ..higher_rates, sunday_rate: 63 })
+    later.step(:reopen, night)
+    later.send_and_accept(night)
+    expect table_rows(payroll_tab("sue", "2026-12"), ".kinds") == ["ann | Sunday | 0 min | £4.00"]
+  })
+}
+
+test "what was saved with one rate is ordinary time, until it's reopened"
+    with scenarios, test_tabs {
+  with_one_rate_data(it => {
+    night = day("2026-11-14")
+    (paid, taken_back) = (
+      "120,60.00,GBP,120,60.00,0,0.00,0,0.00,0,0.00,0,0.00",
+      "-120,-60.00,GBP,-120,-60.00,0,0.00,0,0.00,0,0.00,0,0.00",
+    )
+    expect it.admin.send(Server.agreement.current()).periods[0].terms == Terms { hourly_rate: 30 }
+    expect_would_now_be(it, night, none)
+
+    correct_terms(it.admin, Terms { hourly_rate: 30, sunday_rate: 60 })
+    expect table_rows(it.ann.open_tab(it.address(night)), ".by-rate")
+      == ["Ordinary | 2 h | £30.00 | £60.00"]
+    expect_would_now_be(it, night, "£120.00")
+
+    it.step(:reopen, night)
+    it.send_and_accept(night)
+    expect pay_of(it, night) == ["120 sunday 120.00", "120.00"]
+    expect download(payroll_tab("sue", "2026-11"), "Download CSV")
+      == [paid, taken_back, paid].map(line => "ann,ann@example.com,2026-11-14,2026-11-16,{line}")
+    expect download(payroll_tab("sue", "2027-03"), "Download CSV") == [
+      "ann,ann@example.com,2026-11-14,2027-03-03,{taken_back}",
+      "ann,ann@example.com,2026-11-14,2027-03-03,120,120.00,GBP,0,0.00,0,0.00,0,0.00,120,120.00,0,0.00",
+    ]
   })
 }
 

@@ -6,7 +6,8 @@ import icons { Icon }
 import locale
 import time
 import extra/data_table
-import ../../share/terms { Money }
+import ../../share/parts { Part, Parts }
+import ../../share/terms { Money, RateKind }
 import ../../share/words
 import ../../src/payroll { LeftBehind, PayEntry, PayMonth }
 import ./money
@@ -26,6 +27,8 @@ view PayrollScreen(month: time.YearMonth? = none) at "/payroll" in Shell {
     } else {
       <h2>"{money.text(pay.entries.sum(entry => entry.amount), pay.currency)} to pay"</h2>
       <TotalsTable pay={pay}/>
+      <h2>"By kind of rate"</h2>
+      <KindsTable pay={pay}/>
       <h2>"Night by night"</h2>
       <EntriesTable
         entries={pay.entries}
@@ -93,9 +96,16 @@ fn download(entries: [PayEntry], currency: Str, name: Str) {
 
 fn spreadsheet(entries: [PayEntry], currency: Str) -> Text {
   var writer = csv.Writer.for_people(',', [:words, :words])
-  writer.write_row(["Person", "Email", "Night", "Decided", "Minutes", "Amount", "Currency"])
+  var headings: List<Text> = [
+    "Person", "Email", "Night", "Decided", "Minutes", "Amount", "Currency",
+  ]
+  for kind in RateKind.all {
+    headings.extend(["{kind.label} minutes", "{kind.label} amount"])
+  }
+
+  writer.write_row(headings)
   for it in entries {
-    writer.write_row([
+    var cells: List<Text> = [
       it.person,
       it.email,
       "{it.night}",
@@ -103,13 +113,25 @@ fn spreadsheet(entries: [PayEntry], currency: Str) -> Text {
       "{it.minutes}",
       "{it.amount}",
       currency,
-    ])
+    ]
+    for kind in RateKind.all {
+      part = it.parts.get(kind)
+      cells.extend(["{part.minutes}", "{part.amount}"])
+    }
+
+    writer.write_row(cells)
   }
 
   "\u{feff}{writer.take_text()}"  // Excel needs this mark to read the names as UTF-8.
 }
 
-data PersonTotal { id: Text, person: Text, minutes: Int = 0, amount: Money = 0 }
+data PersonTotal {
+  id: Text,
+  person: Text,
+  minutes: Int = 0,
+  amount: Money = 0,
+  parts: Parts = Parts {},
+}
 
 PersonTotal is fields.Fields
 
@@ -123,6 +145,7 @@ fn totals_of(entries: [PayEntry]) -> List<PersonTotal> {
 
     total.minutes += entry.minutes
     total.amount += entry.amount
+    total.parts = total.parts.plus(entry.parts)
   }
 
   totals.values()
@@ -147,6 +170,46 @@ view TotalsTable(pay: PayMonth) {
     }
   </data_table.Table>
   if @table.records.size > 10 { <data_table.Footer table={@table}/> }
+}
+
+data KindTotal { id: Text, person: Text, kind: RateKind, minutes: Int, amount: Money }
+
+KindTotal is fields.Fields
+
+// A corrected rate can leave an amount with no minutes, and that's listed too.
+fn kinds_of(total: PersonTotal) -> List<KindTotal> {
+  RateKind.all.filter(kind => total.parts.get(kind) != Part {}).map(kind => {
+    Part { minutes, amount } = total.parts.get(kind)
+    KindTotal { id: "{total.id} {kind.name}", person: total.person, kind, minutes, amount }
+  })
+}
+
+view KindsTable(pay: PayMonth) {
+  live columns = [
+    data_table.column("person", "Person"),
+    data_table.column("kind", "Kind"),
+    data_table.column("minutes", "Paid time", numeric: true),
+    data_table.column("amount", "Pay", numeric: true),
+  ]
+  live rows = totals_of(pay.entries).flat_map(kinds_of)
+  live table = data_table.table(@rows, row => row.id, @columns, default_sort: "person")
+
+  <data_table.Table
+    table={@table}
+    label="Each person's pay by kind"
+    empty="Each kind comes to nothing."
+    class="kinds"
+  >
+    view cell(row, field) {
+      match field {
+        "kind" => "{row.kind.label}"
+        "minutes" => "{words.length(row.minutes)}"
+        "amount" => "{money.text(row.amount, pay.currency)}"
+        else => "{row.person}"
+      }
+    }
+  </data_table.Table>
+  if @rows.size > 10 { <data_table.Footer table={@table}/> }
 }
 
 view EntriesTable(entries: List<PayEntry>, currency: Str, label: Str, ...div) {
