@@ -64,6 +64,9 @@ a.tile:hover { border-color: var(--ring) }
 .sheet-columns { display: grid; grid-template-columns: minmax(0, 3fr) minmax(0, 2fr); gap: 1rem; align-items: start }
 .sums, .callouts, .history { list-style: none; padding: 0; margin: 0 }
 .sums li { display: flex; justify-content: space-between; padding-block: .45rem; border-top: 1px solid var(--border); font-variant-numeric: tabular-nums }
+.by-rate { grid-template-columns: minmax(0, 1fr) }
+.by-rate :is(th, td):not(:first-child) { padding-inline: .6rem 0 }
+.by-rate :is(th, td):first-child { padding-inline: 0 }
 .callouts { counter-reset: callout }
 .callouts > li { display: grid; grid-template-columns: auto minmax(0, 1fr) auto auto; gap: .1rem .75rem; align-items: center; padding-block: .65rem; border-top: 1px solid var(--border) }
 .callouts .note { grid-column: 2 / 4; overflow-wrap: anywhere }

@@ -206,7 +206,7 @@ test "a holiday that was forgotten marks an accepted night, and only reopening c
     expect pay_of(it, night) == ["120 late 80.00", "80.00"]
     expect_would_now_be(it, night, "£115.00")
     expect table_rows(it.ann.open_tab("/"))
-      == ["Thu 24 Dec 2026 | 1 | 2 h | £80.00 | Accepted Price has changed"]
+      == ["Thu 24 Dec 2026 | 1 | 2 h | £80.00 | Accepted Price out of date"]
 
     it.step(:reopen, night)
     it.send_and_accept(night)

@@ -15,10 +15,10 @@ pub view HolidayList(listed: List<Holiday>, may_change: Bool) {
   ].filter(column => may_change or not column.is_actions)
   live table = data_table.table(listed, it => "{it.date}", @columns, default_sort: "-date")
 
-  <section class="stack holidays">
+  <section class="stack">
     <h2>"Holidays"</h2>
     <p class="muted">
-      "A holiday earns the holiday rate, if the night's terms have one. Adding or removing one changes the pay of each night that hasn't been accepted."
+      "A holiday earns the holiday rate, if the night's terms have one. Adding or removing one reprices the nights that haven't been accepted."
     </p>
     if may_change { <NewHolidayForm/> }
     if listed.is_empty() {
@@ -40,7 +40,6 @@ pub view HolidayList(listed: List<Holiday>, may_change: Bool) {
 
 view NewHolidayForm() {
   <form
-    class="new-holiday"
     on.submit={
       await Server.agreement.add_holiday(form)
       form.reset()

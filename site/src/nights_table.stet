@@ -36,7 +36,7 @@ pub view NightsTable(rows: List<NightRow>, columns: List<Column>, sort: Str, cur
         "status" => {
           <StatusBadge status={row.status}/>
           if row.is_outdated {
-            " " <span class="badge warning outdated">"Price has changed"</span>
+            " " <span class="badge warning outdated">"Price out of date"</span>
           }
         }
         else => "{@table.cell_text(row, field)}"
