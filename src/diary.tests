@@ -1,11 +1,15 @@
-// Takes three nights through any mix of callouts and steps. The callouts cluster around noon, where
-// one night's pay can run into the next. A plain model says what's paid and what's refused.
+// Takes three nights through any mix of callouts, steps, rates and holidays. The callouts cluster
+// around noon, where one night's pay can run into the next. A plain model says what's paid and
+// what's refused.
 import calls { Edit, Seen }
+import time
 import server/scenarios
 import ../share/entries { Entry }
+import ../share/holidays { Holiday }
+import ../share/parts { Part }
 import ../share/steps { Status, Step }
-import ../share/terms { Terms }
-import ./agreement { usual_period }
+import ../share/terms { HourlyRate, Late, Money, RateKind, Terms }
+import ./agreement { correct_terms, usual_period }
 import ./callouts
 import ./clocks { at, day }
 import ./payroll
@@ -18,12 +22,18 @@ const dates = [day("2027-02-20"), day("2027-02-21"), day("2027-02-22")]
 type WhichNight = Int where 0 <= it < 3
 type Quarters = Int where 1 <= it <= 12
 
+// The late, Saturday, Sunday and holiday rates, each as so many £10 above the ordinary £30.
+type Extra = Int where 0 <= it < 3
+type Extras = [Extra?; 4]
+
 type Deed =
   | call_out(start: Quarters, length: Quarters)
   | remove
   | settle
   | step(Step)
   | set_minimum(Quarters)
+  | set_rates(Extras)
+  | toggle_holiday  // on the morning that ends the night
 
 type Move { night: WhichNight, deed: Deed }
 
@@ -48,6 +58,27 @@ fn make(it: Team, move: Move) {
       change = Edit.of(agreed, Terms { ..agreed, minimum_minutes: 15 * quarters })
       _ = it.admin.send(Server.agreement.change_terms(usual_period.first_night, change))
     }
+    :set_rates(extras) => {
+      chosen = extras.map(extra => extra.map(tens => HourlyRate.units(3000 + 1000 * tens)))
+      correct_terms(it.admin, Terms {
+        ..it.admin.send(Server.agreement.current()).periods[0].terms,
+        late: chosen[0].map(rate => Late { rate, start: at("12:30"), end: at("11:00") }),
+        saturday_rate: chosen[1],
+        sunday_rate: chosen[2],
+        holiday_rate: chosen[3],
+      })
+    }
+    :toggle_holiday => {
+      holiday = Holiday { date: time.date(date.start_of_day() + 24h), name: "Feast" }
+      is_listed = it.admin.send(Server.agreement.current()).holidays.has(holiday)
+      it.admin.send(
+        if is_listed {
+          Server.agreement.remove_holiday(Seen.of(holiday))
+        } else {
+          Server.agreement.add_holiday(holiday)
+        }
+      )
+    }
   }
 }
 
@@ -57,8 +88,39 @@ fn make(it: Team, move: Move) {
 const quarters_a_day = 96
 
 data Pay { quarters: List<Int> = [], is_cut_short: Bool = false }
-data ModelNight { calls: List<(Int, Int)> = [], status: Status = :draft, awarded: Pay = Pay {} }
-data Model { nights: List<ModelNight> = List.filled(3, ModelNight {}), minimum: Int = 8 }
+
+data ModelNight {
+  calls: List<(Int, Int)> = [],
+  status: Status = :draft,
+  awarded: Pay = Pay {},
+  awarded_parts: List<Part> = [],
+}
+
+// `is_holiday` is by day, from the first night's, which is a Saturday.
+data Model {
+  nights: List<ModelNight> = List.filled(3, ModelNight {}),
+  minimum: Int = 8,
+  extras: Extras = [none; 4],
+  is_holiday: [Bool; 4] = [false; 4],
+}
+
+// Returns a part for each kind, at today's rates. A quarter is a whole number of pence at each.
+fn Model.price(self, quarters: [Int]) -> List<Part> {
+  var priced = List.filled(5, Part {})
+  for quarter in quarters {
+    (days, of_day) = ((quarter + 48) / quarters_a_day, (quarter + 48) % quarters_a_day)
+    applies = [of_day >= 50 or of_day < 44, days == 0, days == 1, @is_holiday[days]]
+    var kind = 0, highest = 0
+    for i, extra in @extras {
+      if applies[i] and extra is some(tens) and tens >= highest { (kind, highest) = (i + 1, tens) }
+    }
+
+    priced[kind].minutes += 15
+    priced[kind].amount += Money.units(750 + 250 * highest)
+  }
+
+  priced
+}
 
 fn Model.awarded_after(self, which: Int) -> Int {
   @nights[which + 1..].flat_map(it => it.awarded.quarters).min() else (4 * quarters_a_day)
@@ -120,9 +182,12 @@ fn Model.make(edit self, which: Int, deed: Deed) -> Bool {
     :step(step) => {
       status = @status_after(which, step) else return false
       @nights[which].awarded = if status is :accepted { @pay(which) } else { Pay {} }
+      @nights[which].awarded_parts = @price(@nights[which].awarded.quarters)
       @nights[which].status = status
     }
     :set_minimum(quarters) => @minimum = quarters
+    :set_rates(extras) => @extras = extras
+    :toggle_holiday => @is_holiday[which + 1] = not @is_holiday[which + 1]
   }
 
   true
@@ -130,13 +195,19 @@ fn Model.make(edit self, which: Int, deed: Deed) -> Bool {
 
 // ## The server against the model
 
+fn total(priced: [Part]) -> Money { priced.sum(part => part.amount) }
+
 fn expect_as_modeled(sheets: [Sheet], model: Model) {
   first_noon = spans.minute_of(dates[0].start_of_day() + 12h)
   for which, one in sheets {
     quarters = model.pay(which).quarters
     expect one.standing.status == model.nights[which].status
     expect spans.total_minutes(one.standing.blocks) == 15 * quarters.size
-    expect one.standing.amount.units == 750 * quarters.size
+    today = model.price(quarters)
+    owed = if one.standing.status is :accepted { model.nights[which].awarded_parts } else { today }
+    expect RateKind.all.map(kind => one.standing.breakdown.parts.get(kind)) == owed
+    expect one.standing.amount == total(owed)
+    expect one.would_now_be == if total(today) == total(owed) { none } else { some(total(today)) }
     for quarter in quarters {
       expect one.standing.blocks.any(block => block.has(first_noon + 15 * quarter))
     }
@@ -201,11 +272,19 @@ fn play_out(moves: [Move]) {
     accepted = dates.map(date => it.sheet(date).standing).filter(one => one.status is :accepted)
     to_pay = it.sue.send(Server.payroll.of_month(none))?.entries else []
     expect to_pay.sum(entry => entry.amount) == accepted.sum(one => one.amount)
+    for kind in RateKind.all {
+      (told, owed) = (
+        to_pay.map(entry => entry.parts.get(kind)),
+        accepted.map(one => one.breakdown.parts.get(kind)),
+      )
+      expect total(told) == total(owed)
+        and told.sum(part => part.minutes) == owed.sum(part => part.minutes)
+    }
   })
 }
 
 test "every minute of work is paid just once, whatever is done in whatever order" (
-  moves: [Move; 25],
+  moves: [Move; 35],
 ) with scenarios {
   set_time_limit(10m)
   play_out(moves)
@@ -216,6 +295,25 @@ test "anything may follow a night's return" (deeds: [Deed; 4]) with scenarios {
   set_time_limit(10m)
   returning: List<Deed> = [:call_out(1, 1), :step(:send), :step(:send_back)]
   play_out((returning + deeds).map(deed => Move { night: 0, deed }))
+}
+
+// Random moves seldom change the price of an accepted night either.
+test "any rates and holidays may follow a night's acceptance" (
+  first: Extras,
+  second: Extras,
+  deeds: [Deed; 3],
+) with scenarios {
+  set_time_limit(10m)
+  repricing: List<Deed> = [
+    :set_rates(first),
+    :call_out(1, 12),
+    :settle,
+    :toggle_holiday,
+    :set_rates(second),
+    :step(:reopen),
+    :settle,
+  ]
+  play_out((repricing + deeds).map(deed => Move { night: 0, deed }))
 }
 
 // Random moves seldom accept two nights whose pay meets, so this tries each way that it can.

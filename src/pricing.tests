@@ -1,6 +1,8 @@
 // Scenes in which the team has higher rates, and holidays.
 import calls { Seen }
 import test_tabs { css }
+
+import tasks
 import time
 import server/scenarios
 import ../share/holidays { Holiday }
@@ -136,6 +138,30 @@ test "Accept is stopped once if the breakdown changed, though the total didn't"
     expect table_rows(sue, ".by-rate") == ["Holiday | 2 h | £60.00 | £120.00"]
     expect sue.is_visible("At £60.00 an hour")
       and sue.is_visible("Holiday pay is for Feast, Sun 27 Dec.")
+  })
+}
+
+test "an Accept that races a new holiday pays what was seen, or nothing" with scenarios {
+  with_rates(higher_rates, it => {
+    night = day("2026-12-24")
+    it.call_out("23:00", "23:30", night)
+    it.step(:send, night)
+    adding = Server.agreement.add_holiday(christmas)
+    racers = [
+      it.sue.new_call(it.step_call(:accept, night)),
+      it.admin.new_call(adding),
+      it.admin.new_call(adding),
+    ]
+    simulate(only: [], () => {
+      worked = tasks.map_index(racers.size, i => racers[i].send().status() == 200)
+      expect worked[1] != worked[2]
+      after = it.sheet(night)
+      if worked[0] {
+        expect after.standing.amount == 80 and after.would_now_be == 115
+      } else {
+        expect after.standing.amount == 115 and after.standing.status is :waiting
+      }
+    })
   })
 }
 
