@@ -10,7 +10,7 @@ import ./access
 import ./account
 import ./agreement
 import ./clocks
-import ./reckoning
+import ./reckoning { DatedNight }
 import ./state { State }
 
 // What's needed to draw a night small. It closes at noon on the day after its date.
@@ -54,15 +54,21 @@ fn list_of(db: State, user: User, person_id: Str, now: Moment) -> NightList {
     supervisor: account.supervisor_name(db, person_id),
     currency: agreement.currency(db),
     clock: if db.agreed_terms.size() > 0 { clock } else { none },
-    rows: rows_of(db, user, person_id),
+    rows: rows_of(db, person_id, access.nights_of(db, user, person_id)),
   }
 }
 
-pub fn rows_of(db: State, user: User, person_id: Str) -> List<NightRow> {
-  nights = access.nights_of(db, user, person_id)
+// Takes all of a person's nights, since one's blocks can depend on another's.
+pub fn rows_of(
+  db: State,
+  person_id: Str,
+  nights: [DatedNight],
+  only: Status? = none,
+) -> List<NightRow> {
   var rows = List<NightRow>()
   for i, blocks in reckoning.blocks_by_night(nights) {
     dated = nights[i]
+    if only is some(status) and dated.saved.status != status { continue }
     rows.push(NightRow {
       person_id,
       person: account.name_of(db, person_id),

@@ -12,9 +12,9 @@ pub data Queue { currency: Text, waiting: List<NightRow> = [], people: List<Supe
 export query queue(user: User, db: State) -> Queue {
   var found = Queue { currency: agreement.currency(db) }
   for id in access.supervised_by(db, user) {
-    rows = nights.rows_of(db, user, id)
-    found.waiting.append(rows.filter(row => row.status is :waiting))
-    found.people.push(Supervised { id, name: account.name_of(db, id), nights: rows.size })
+    theirs = access.nights_of(db, user, id)
+    found.waiting.append(nights.rows_of(db, id, theirs, only: :waiting))
+    found.people.push(Supervised { id, name: account.name_of(db, id), nights: theirs.size })
   }
 
   found.people.sort_by(person => person.name)
