@@ -14,6 +14,7 @@ pub data Breakdown {
 
 pub fn price(tariff: Tariff, blocks: [Span]) -> Breakdown {
   claim tariff.prices_each_minute(blocks, result.stretches) and result.adds_up(blocks)
+  claim shares_spares_fairly(result.parts, result.stretches)
 
   stretches = tariff.stretches(blocks)
   paid_for = tariff.holidays.filter(holiday => tariff.pays_for(holiday, stretches))
@@ -23,17 +24,7 @@ pub fn price(tariff: Tariff, blocks: [Span]) -> Breakdown {
 fn parts_of(stretches: [Stretch]) -> Parts {
   claim are_parts_of(result, stretches)
   claim minutes_in(result) == stretches.sum(it => it.span.to - it.span.from)
-
-  // The spare hundredths go to the parts that lost most, and in a tie to the later kind.
-  claim every raised: RateKind {
-    every other: RateKind {
-      (its_cost, other_cost) = (cost_of(stretches, raised), cost_of(stretches, other))
-      if result.get(raised).amount.units * 60 > its_cost
-          and result.get(other).amount.units * 60 <= other_cost {
-        (its_cost.floor_mod(60), Int(raised)) > (other_cost.floor_mod(60), Int(other))
-      }
-    }
-  }
+  claim shares_spares_fairly(result, stretches)
 
   // A cost is in sixtieths of a hundredth, since a rate is for an hour.
   var minutes = [0; 5], costs = [0; 5]
@@ -98,6 +89,19 @@ spec fn are_parts_of(parts: Parts, stretches: [Stretch]) -> Bool {
   -30 < hundredths_in(parts) * 60 - exact <= 30 and every kind in RateKind.all {
     parts.get(kind).minutes == minutes_of(stretches, kind)
       and -60 < parts.get(kind).amount.units * 60 - cost_of(stretches, kind) < 60
+  }
+}
+
+// The spare hundredths go to the parts that lost most, and in a tie to the later kind.
+spec fn shares_spares_fairly(parts: Parts, stretches: [Stretch]) -> Bool {
+  every raised: RateKind {
+    every other: RateKind {
+      (its_cost, other_cost) = (cost_of(stretches, raised), cost_of(stretches, other))
+      if parts.get(raised).amount.units * 60 > its_cost
+          and parts.get(other).amount.units * 60 <= other_cost {
+        (its_cost.floor_mod(60), Int(raised)) > (other_cost.floor_mod(60), Int(other))
+      }
+    }
   }
 }
 

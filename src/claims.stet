@@ -16,6 +16,7 @@ import ./fit
 import ./night { Award, Event, Night }
 import ./night_rules
 import ./pay
+import ./rates { Tariff }
 import ./reckoning { DatedNight }
 import ./state { State }
 
@@ -86,6 +87,15 @@ fn after_step(opened: Diary, listed: List<Holiday>, event: Event) -> Night {
   }
 
   claim if succeeds { opened.stays_fair(result) }
+
+  // A night is accepted at its own terms and clock, and with these holidays.
+  claim if succeeds and result.award is some(award) {
+    award.is_priced_by(Tariff {
+      terms: opened.night().terms,
+      clock: opened.night().clock,
+      holidays: listed,
+    })
+  }
 
   check_step(opened, event.step, event.note)
   var saved = opened.night().saved

@@ -37,11 +37,14 @@ pub type Award {
 pub Award is store.Row
 
 pub fn Award.new(tariff: Tariff, take blocks: List<Span>) -> Award {
-  claim result.by_kind is some(priced)
-    and tariff.prices_each_minute(result.blocks, priced.stretches)
+  claim result.is_priced_by(tariff)
 
   priced = breakdown.price(tariff, blocks)
   Award { terms: tariff.terms, blocks, amount: priced.parts.amount(), by_kind: priced }
+}
+
+pub spec fn Award.is_priced_by(self, tariff: Tariff) -> Bool {
+  @by_kind is some(priced) and tariff.prices_each_minute(@blocks, priced.stretches)
 }
 
 pub fn Award.breakdown(self) -> Breakdown {
