@@ -52,7 +52,7 @@
 - A sheet gives the minutes, rate and amount of each kind that the night has, and names any holiday that it pays for. Its drawing shows where the rate changes within a block, by more than color.
 - Changing rates or holidays reprices every night that isn't accepted. Accept is stopped once if the breakdown changed while it was on the screen, even when the total didn't. That includes when each rate applies, and a holiday's name.
 - An accepted night keeps its breakdown and its holidays' names. While its accepted blocks would come to another total, at the terms that its date now has and today's holidays, it's marked in that person's list of nights. Its sheet then gives that total, and says that only reopening corrects it.
-- What an earlier release accepted is all ordinary time, at the amounts that it had, and so are its payroll lines.
+- What was accepted before there were higher rates is all ordinary time, at the amounts that it had, and so are its payroll lines.
 - A block that runs past noon covers the next night's calls that begin within it. The earlier night then has to be accepted first, and reopened last.
 - If the next night was accepted first, a block that runs into its pay is shown as stopping there, and can't be accepted until that night is reopened. A callout that runs into its pay can't be entered until then.
 - If an earlier release accepted such a short block, its pay stands. To correct it, reopen that night and then the next, and accept them in order.
