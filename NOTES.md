@@ -1,7 +1,7 @@
 # Notes
 
 ## Open questions
-- **Should a sheet name a holiday whose minutes earn some other rate?** It doesn't. A night names a holiday only if some of its minutes on that date count as holiday time, so not if there's no holiday rate, or if Sunday's is higher.
+- **Is someone called out on a day off if the callout only runs into it, or is on another night's sheet?** Yes. A night counts each of its own callouts that has a minute on a day off, and any other night's that broke its rest. Paid padding doesn't count, and nor does the end of a day's work.
 
 ## Rules that always hold
 **Pay**
@@ -12,6 +12,7 @@
 - Each paid minute is priced once, at the highest rate that applies to it, and a night's parts add up exactly to its minutes and its pay.
 - At the same terms and holidays, the order in which nights are entered and accepted makes no difference to their accepted pay.
 - An accepted amount is the price of the blocks that the night's callouts earn, at the terms and holidays that it was accepted with.
+- The choice of days off changes no block, no pay and no payroll line, and marks no price as out of date.
 - No change of rates or holidays alters an accepted night's breakdown, or a line that payroll already has.
 - What payroll is told about a night adds up to what's now accepted for it, in all and for each kind of rate.
 - Each acceptance and each reopening counts in exactly one person's own payroll, that of whoever made it. No change of supervisor or role moves it to another's.
@@ -19,13 +20,14 @@
 **Rest**
 - Rest is measured from actual work, and never from the padded end of a paid block.
 - Nobody is due back before they've had an unbroken rest of the agreed length.
+- No night whose terms have days off makes someone due back on one.
 
 **Who may see and do what**
 
 | Who | Sees | Does |
 |-|-|-|
 | A visitor | Nothing | Signs in, once they've been invited |
-| Someone on call | Their own claims and changes of supervisor, the agreement with its rates and holidays, and when each colleague is due back | Enters their callouts, sends a night, and takes it back until it's decided |
+| Someone on call | Their own claims and changes of supervisor, the agreement with its rates, holidays and days off, and when each colleague is due back | Enters their callouts, sends a night, and takes it back until it's decided |
 | A supervisor | The same, the claims of the people whom they supervise, and the payroll lines of their own decisions | Accepts, returns and reopens those people's nights. Invites people on call, and disables those whom they supervise |
 | An admin | The same as a supervisor, and no other claims | Also sets the agreement, adds and removes holidays, gives roles, chooses each person's supervisor, and disables or enables anyone else |
 
@@ -49,7 +51,7 @@
 - Rates are never added together. Between equal rates, a minute counts as the kind that's later in the order.
 - The rates are those of the night that pays for the minute, even when its block runs past noon.
 - A night's pay is rounded once, to the nearest hundredth, with a half going up. Each kind's part is rounded down, and the spare hundredths go, one each, to the parts that lost most. A tie goes to the kind that's later in the order.
-- A sheet gives the minutes, rate and amount of each kind that the night has, and names any holiday that it pays for. Its drawing shows where the rate changes within a block, by more than color.
+- A sheet gives the minutes, rate and amount of each kind that the night has, and names a holiday in its pay only if some minutes earn the holiday rate on that date. Its drawing shows where the rate changes within a block, by more than color.
 - Changing rates or holidays reprices every night that isn't accepted. Accept is stopped once if the breakdown changed while it was on the screen, even when the total didn't. That includes when each rate applies, and a holiday's name.
 - An accepted night keeps its breakdown and its holidays' names. While its accepted blocks would come to another total, at the terms that its date now has and today's holidays, it's marked in that person's list of nights. Its sheet then gives that total, and says that only reopening corrects it.
 - What was accepted before there were higher rates is all ordinary time, at the amounts that it had, and so are its payroll lines.
@@ -59,7 +61,12 @@
 - The agreement chooses whether a full rest that came before a callout counts. At first it doesn't, so every callout starts the rest again. If it does, a callout after a full rest earns no more rest, however long it is, and the setting says so.
 - A person may say when their day's work ended, which counts as work for rest but earns nothing. A rest before a callout can only count if they've said so.
 - Work on a later night breaks a rest too.
-- A person is due back when their rest is complete, or at the usual start of work if that's later. That's the next day's start, unless the team starts after noon and all the night's work began by then. The app doesn't know about days off.
+- A person is due back when their rest is complete, or at the usual start of work if that's later. That's the next day's start, unless the team starts after noon and all the night's work began by then.
+- Each set of terms chooses whether weekends and holidays are days off, from midnight to midnight on the team's clocks. At first they aren't, and nor are they in terms that an earlier release saved.
+- Someone who's called out on a day off, or whose usual start or due-back time would fall on one, isn't due back until the usual start on the next working day, however far off that is. If their rest goes on past that start, they're due when it's complete.
+- A night's days off go by its own terms, and by the holidays as they're listed now, even once it's accepted. A change to them doesn't stop Accept.
+- Where days off have moved the due-back time, the sheet gives its time, weekday and date, with the year if that isn't the night's, and says why. The drawing points to it, and doesn't stretch to reach it.
+- Nobody misses a start on a day off, so the board doesn't show them as resting for it. Someone who missed a working day's start is shown until that rest is complete, even if that's on a day off.
 - Colleagues see a due-back time as soon as a callout is entered, but only while a rest is keeping that person away past their usual start. If another call breaks that rest after noon, and after that day's usual start, they're shown as due the next day at the earliest.
 - That time comes from the last five days' nights, even after the agreed rest is shortened.
 - A due-back time may hint at when the last job ended, to a colleague who knows the agreed rest.
