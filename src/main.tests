@@ -1,5 +1,5 @@
 // Scenes run the real main on a simulated network, disk and clock.
-import test_tabs
+import test_tabs { css }
 import server/scenarios
 import ./account { signed_in }
 import ./clocks { day }
@@ -55,10 +55,14 @@ const one_rate_1: [u8] = embed "../test/one_rate_data/state.1"
 const one_rate_end: [u8] = embed "../test/one_rate_data/state.end"
 
 pub fn with_one_rate_data(scene: fn(Team)) {
+  with_saved_team(one_rate_0, one_rate_1, one_rate_end, scene)
+}
+
+fn with_saved_team(first: [u8], second: [u8], end: [u8], scene: fn(Team)) {
   files: [(Str, [u8])] = [
-    ("data/state.0", one_rate_0),
-    ("data/state.1", one_rate_1),
-    ("data/state.end", one_rate_end),
+    ("data/state.0", first),
+    ("data/state.1", second),
+    ("data/state.end", end),
   ]
   play_on(files, () => {
     // Every scene gives its mutations the same ids, so wait until the store forgets that one's.
@@ -77,5 +81,28 @@ test "what was saved with one rate keeps its amounts" with scenarios, test_tabs 
       "ann | Sat 14 Nov 2026 | Reopened Mon 16 Nov | -2 h | -£60.00",
       "ann | Sat 14 Nov 2026 | Accepted Mon 16 Nov | 2 h | £60.00",
     ]
+  })
+}
+
+// A scene saved these with the last release that had no days off. In it, Ann's nights of Friday 13
+// and Friday 20 November each have 03:00–03:05, Sue accepted the first, and Bo is a colleague.
+const no_days_off_0: [u8] = embed "../test/no_days_off_data/state.0"
+const no_days_off_1: [u8] = embed "../test/no_days_off_data/state.1"
+const no_days_off_end: [u8] = embed "../test/no_days_off_data/state.end"
+
+pub fn with_no_days_off_data(scene: fn(Team)) {
+  with_saved_team(no_days_off_0, no_days_off_1, no_days_off_end, scene)
+}
+
+test "what was saved before days off keeps its due-back times and its pay"
+    with scenarios, test_tabs {
+  with_no_days_off_data(it => {
+    for date in [day("2026-11-13"), day("2026-11-20")] {
+      expect it.ann.open_tab(it.address(date)).texts(css(".figure"))
+        == ["£60.00", "2 h", "Sat 14:05", "Sat 14:05"]
+    }
+
+    expect table_rows(it.sue.open_tab("/payroll?month=2026-11"), ".entries")
+      == ["ann | Fri 13 Nov 2026 | Accepted Mon 23 Nov | 2 h | £60.00"]
   })
 }
