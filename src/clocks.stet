@@ -2,7 +2,7 @@
 import time
 import zone { Zone }
 import ../share/night_clock { ClockChange, NightClock }
-import ../share/spans
+import ../share/spans { Minute }
 
 // The clock is right from the day before this night until the second change after that.
 pub fn for_night(team_zone: Zone, date: time.Date) -> NightClock {
@@ -13,6 +13,11 @@ pub fn for_night(team_zone: Zone, date: time.Date) -> NightClock {
   })
 
   NightClock { date, offset: offset_at(team_zone, day_before), change }
+}
+
+// Returns a clock that's right at this minute, however far that is from any night.
+pub fn around(team_zone: Zone, minute: Minute) -> NightClock {
+  for_night(team_zone, time.date(Moment.from_seconds(minute * 60)))
 }
 
 // Returns the clock of the night that's under way.
