@@ -33,6 +33,8 @@ pub data Terms {
   // Whether a full rest still counts if a callout comes after it.
   earlier_rest_counts: Bool = false,
   usual_start: time.TimeOfDay = time.TimeOfDay { hour: 8, minute: 0, second: 0, ms: 0 },
+  // Whether weekends and holidays are days off, on which nobody is due back.
+  has_days_off: Bool = false,
 }
   where (late?.rate else hourly_rate) >= hourly_rate
       and (saturday_rate else hourly_rate) >= hourly_rate

@@ -8,6 +8,7 @@ import server/private_rows { Reader }
 import ../share/spans { Minute }
 import ../share/steps { Party, Step }
 import ./agreement
+import ./calendar { Calendar }
 import ./fit
 import ./night { Event, Night, inside }
 import ./reckoning { DatedNight }
@@ -214,10 +215,10 @@ fn decisions_on(db: State, reader: Reader, date: time.Date) -> List<Decision> {
 
 // This is the one fact about a person's nights that any colleague may have. A night's work and
 // rest are over within five days of its date, unless a later night's work starts the rest again.
-pub fn late_start(db: State, person_id: Str, now: Moment) -> Minute? {
+pub fn late_start(db: State, days: Calendar, person_id: Str, now: Moment) -> Minute? {
   recent = db.nights.all().under(person_id).from((person_id, time.date(now - 24h * 5)))
   nights = nights_at(db, private_rows.read_as(person_id), recent.map(row => row.key().1))
-  reckoning.late_start(nights, spans.minute_of(now))
+  reckoning.late_start(nights, days, spans.minute_of(now))
 }
 
 fn nights_at(db: State, reader: Reader, dates: [time.Date]) -> List<DatedNight> {

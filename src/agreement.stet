@@ -9,6 +9,7 @@ import ../share/terms { Money, Terms }
 import ../share/workplace { Workplace }
 import ./access
 import ./breakdown
+import ./calendar { Calendar }
 import ./clocks
 import ./night { Night }
 import ./rates { Tariff }
@@ -107,6 +108,10 @@ fn saved_terms(db: State, first_night: time.Date) -> Terms {
 }
 
 pub fn team_zone(db: State) -> Zone? { tzdata.load((try db.workplace).zone) }
+
+pub fn team_calendar(db: State) -> Calendar? {
+  Calendar { team_zone: try team_zone(db), holidays: db.holidays }
+}
 
 pub fn is_over(db: State, date: time.Date, now: Moment) -> Bool {
   team_zone(db) is some(clocks_zone) and clocks.is_over(clocks_zone, date, now)

@@ -15,12 +15,13 @@ pub data Board { clock: NightClock, colleagues: List<Colleague> }
 // Returns none until the team has a time zone.
 export query current(_user: User, now: Now) -> Board? {
   db = database.state()
-  clock = clocks.current(try agreement.team_zone(db), now)
+  days = try agreement.team_calendar(db)
+  clock = clocks.current(days.team_zone, now)
   active = database.members().list().items.filter(member => not (member.disabled or member.invited))
   colleagues = active.map(member => Colleague {
     id: member.id,
     name: account.name_of(db, member.id),
-    due_back: access.late_start(db, member.id, now),
+    due_back: access.late_start(db, days, member.id, now),
   })
 
   Board { clock, colleagues: colleagues.sorted_by(colleague => colleague.name) }

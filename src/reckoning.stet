@@ -7,6 +7,7 @@ import ../share/night_clock { NightClock }
 import ../share/spans { Minute, Span }
 import ../share/terms { RateKind, Terms }
 import ./breakdown { Breakdown }
+import ./calendar { Calendar }
 import ./fit
 import ./night { Night }
 import ./pay { Unpaid }
@@ -184,11 +185,16 @@ pub fn DatedNight.pay_for(self, blocks: [Span], listed: List<Holiday>) -> Breakd
   @saved.award?.breakdown() else breakdown.price(@tariff(listed), blocks)
 }
 
-// `is_late` says that the night keeps them from a usual start.
-pub data Recovery { rest: Span, usual_start: Minute, due_back: Minute, is_late: Bool }
+pub data Recovery {
+  rest: Span,
+  usual_start: Minute,  // on a working day
+  due_back: Minute,
+  is_late: Bool,     // The night keeps them from a usual start.
+  is_put_off: Bool,  // Days off have moved the due-back time.
+}
 
 // Returns the rest that follows this night, or none if it had no work.
-pub fn DatedNight.recovery(self, nights: [DatedNight]) -> Recovery? {
+pub fn DatedNight.recovery(self, nights: [DatedNight], days: Calendar) -> Recovery? {
   proved require any dated in nights { identical(dated, self) }
   claim (result is none) == (@saved.callouts.is_empty() and @saved.day_ended is none)
 
@@ -196,21 +202,39 @@ pub fn DatedNight.recovery(self, nights: [DatedNight]) -> Recovery? {
   claim if result is some(found) {
     found.rest.to - found.rest.from == @terms.rest_minutes()
       and @can_rest_from(found.rest.from, nights)
-      and found.due_back == max(found.rest.to, found.usual_start)
+      and found.due_back >= max(found.rest.to, found.usual_start)
+  }
+
+  // Nobody is due back on a day off, or has a usual start to miss on one.
+  claim if result is some(found) and @terms.has_days_off {
+    not days.is_off_at(found.due_back) and not days.is_off_at(found.usual_start)
+  }
+
+  // Only days off keep them away any longer.
+  claim if result is some(found) {
+    ready = max(found.rest.to, found.usual_start)
+    if @terms.has_days_off {
+      called = @last_call_on_day_off(nights, days, found.rest) else ready
+      found.due_back == @put_off(days, max(ready, @put_off(days, called)))
+    } else {
+      found.due_back == ready and not found.is_put_off
+    }
   }
 
   // The usual start is the next day's, unless all the work began by that time on the night's date.
   claim if result is some(found) {
     same_day = @clock.same_day_at(@terms.usual_start)
     works_later = any job in @saved.all_work() { job.from > same_day }
-    found.usual_start == if works_later { @clock.next_day_at(@terms.usual_start) } else { same_day }
+    start = if works_later { @clock.next_day_at(@terms.usual_start) } else { same_day }
+    found.usual_start == (if @terms.has_days_off { @put_off(days, start) } else { start })
+      and found.is_put_off == (found.due_back != max(found.rest.to, start))
   }
 
   claim if result is some(found) {
     same_day = @clock.same_day_at(@terms.usual_start)
-    found.is_late
-      == (found.rest.to > found.usual_start
-        or any job in @saved.all_work() { job.from <= same_day < job.to + @terms.rest_minutes() })
+    misses_same_day = not (@terms.has_days_off and days.is_off_at(same_day))
+      and any job in @saved.all_work() { job.from <= same_day < job.to + @terms.rest_minutes() }
+    found.is_late == (found.rest.to > found.usual_start or misses_same_day)
   }
 
   // It's the first such rest.
@@ -232,10 +256,40 @@ pub fn DatedNight.recovery(self, nights: [DatedNight]) -> Recovery? {
   // A night begins at noon, so for a team that starts after that, a call can come before work.
   (own, same_day) = (@saved.all_work(), @clock.same_day_at(@terms.usual_start))
   is_before_work = own.all(job => job.from <= same_day)
-  usual_start = if is_before_work { same_day } else { @clock.next_day_at(@terms.usual_start) }
+  next_start = if is_before_work { same_day } else { @clock.next_day_at(@terms.usual_start) }
+  usual_start = @put_off(days, next_start)
   is_late = unbroken.to > usual_start
-    or own.any(job => job.from <= same_day < job.to + @terms.rest_minutes())
-  Recovery { rest: unbroken, usual_start, due_back: max(unbroken.to, usual_start), is_late }
+    or (own.any(job => job.from <= same_day < job.to + @terms.rest_minutes())
+      and not @is_off_at(days, same_day))
+
+  ready = max(unbroken.to, usual_start)
+  called = @last_call_on_day_off(nights, days, unbroken) else ready
+  due_back = @put_off(days, max(ready, @put_off(days, called)))
+  is_put_off = due_back != max(unbroken.to, next_start)
+  Recovery { rest: unbroken, usual_start, due_back, is_late, is_put_off }
+}
+
+fn DatedNight.is_off_at(self, days: Calendar, minute: Minute) -> Bool {
+  @terms.has_days_off and days.is_off_at(minute)
+}
+
+fn DatedNight.put_off(self, days: Calendar, minute: Minute) -> Minute {
+  if @terms.has_days_off { days.put_off(minute, @terms.usual_start) } else { minute }
+}
+
+// Looks at this night's callouts, and at any other night's that broke its rest. A callout is
+// shorter than a day, so its first and last minutes are on all the dates that it touches.
+fn DatedNight.last_call_on_day_off(
+  self,
+  nights: [DatedNight],
+  days: Calendar,
+  unbroken: Span,
+) -> Minute? {
+  if not @terms.has_days_off { return none }
+  earliest = try @earliest_rest()
+  all_calls = nights.flat_map(dated => dated.saved.callout_work())
+  counted = @saved.callout_work() + all_calls.filter(job => earliest < job.to <= unbroken.from)
+  counted.flat_map(job => [job.from, job.to - 1]).filter(minute => days.is_off_at(minute)).max()
 }
 
 // A night's rest comes after all of its work. It may only come before a callout if the terms say
@@ -259,38 +313,38 @@ spec fn work_ends_at(saved: Night, minute: Minute) -> Bool {
 }
 
 // Returns when the person is due back, if a rest that isn't over yet is making them start late.
-pub fn late_start(nights: [DatedNight], now: Minute) -> Minute? {
+pub fn late_start(nights: [DatedNight], days: Calendar, now: Minute) -> Minute? {
   // Colleagues get a time only while a rest is keeping the person away past their usual start.
   claim (result is not none) == any dated in nights {
-    dated.recovery(nights) is some(found) and found.is_late and found.rest.to > now
+    dated.recovery(nights, days) is some(found) and found.is_late and found.rest.to > now
   }
 
   // It's still to come, and is the latest that any of their sheets gives.
   claim if result is some(shown) {
     shown > now
-      and (any dated in nights { dated.recovery(nights)?.due_back == shown })
+      and (any dated in nights { dated.recovery(nights, days)?.due_back == shown })
       and every dated in nights {
-        if dated.recovery(nights) is some(found) { found.due_back <= shown }
+        if dated.recovery(nights, days) is some(found) { found.due_back <= shown }
       }
   }
 
   // Nobody is expected before they've rested from each night's work, even if no time is shown.
   claim every dated in nights {
     if not dated.saved.callouts.is_empty() or dated.saved.day_ended is not none {
-      expected = result else max(now, dated.recovery(nights)?.usual_start else now)
+      expected = result else max(now, dated.recovery(nights, days)?.usual_start else now)
       any start: Minute {
         dated.can_rest_from(start, nights) and start + dated.terms.rest_minutes() <= expected
       }
     }
   }
 
-  recoveries = nights.filter_map(dated => dated.recovery(nights))
+  recoveries = nights.filter_map(dated => dated.recovery(nights, days))
   prove every found in recoveries {
-    any dated in nights { dated.recovery(nights) == found }
+    any dated in nights { dated.recovery(nights, days) == found }
   }
 
   prove every dated in nights {
-    if dated.recovery(nights) is some(found) { recoveries.has(found) }
+    if dated.recovery(nights, days) is some(found) { recoveries.has(found) }
   }
 
   if not recoveries.any(it => it.is_late and it.rest.to > now) { return none }

@@ -1,5 +1,7 @@
+import time
 import ../share/steps { Step }
 import ../share/terms { RestHours }
+import ./calendar { listing }
 import ./clocks { at, day, entry, zone_named }
 import ./night { Award, Callout, Event }
 
@@ -23,9 +25,19 @@ fn paid_minutes(nights: [DatedNight]) -> List<Int> {
   blocks_by_night(nights).map(blocks => spans.total_minutes(blocks))
 }
 
+pub fn recovery_of(nights: [DatedNight], listed: [time.Date] = []) -> Recovery? {
+  dates = listing(listed)
+  nights[0].recovery(nights, Calendar { team_zone: zone_named("Europe/London"), holidays: dates })
+}
+
+pub fn shown_at(nights: [DatedNight], now: Minute, listed: [time.Date] = []) -> Minute? {
+  dates = listing(listed)
+  late_start(nights, Calendar { team_zone: zone_named("Europe/London"), holidays: dates }, now)
+}
+
 // Describes the first night's rest.
 fn rest_of(nights: [DatedNight]) -> Text {
-  (clock, found) = (nights[0].clock, nights[0].recovery(nights) else return "none")
+  (clock, found) = (nights[0].clock, recovery_of(nights) else return "none")
   "rested {clock.label_with_day(found.rest.to)}, due {clock.label_with_day(found.due_back)}"
 }
 
@@ -77,9 +89,9 @@ test "so does the end of the next day's work, even in the rest's last minute" {
 test "colleagues are given a time until the very minute that the rest is over" {
   sunday = night_of("2027-02-28", ["02:00-02:10"])
   rested = sunday.clock.next_day_at(at("13:10"))
-  expect late_start([copy sunday], rested - 1) == rested
-  expect late_start([sunday], rested) is none
-  expect late_start([], rested) is none
+  expect shown_at([copy sunday], rested - 1) == rested
+  expect shown_at([sunday], rested) is none
+  expect shown_at([], rested) is none
 }
 
 test "a rest has its full length when the clocks change" {
@@ -107,8 +119,8 @@ test "nobody is expected at a usual start that comes too soon after a call" (
     sunday.saved.callouts.push(Callout { id: 0, work: Span { from, to } })
 
     next_start = usual_starts.first_where(start => start >= from) else panic("it's within a day")
-    expected_by_colleagues = late_start([copy sunday], now: to) else next_start
-    for due in [expected_by_colleagues, sunday.recovery([copy sunday])?.due_back else 0] {
+    expected_by_colleagues = shown_at([copy sunday], now: to) else next_start
+    for due in [expected_by_colleagues, recovery_of([copy sunday])?.due_back else 0] {
       expect rested <= due <= max(rested, next_start)
     }
   }

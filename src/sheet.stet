@@ -44,6 +44,7 @@ export query of_night(user: User, db: State, now: Now, person_id: Text, date: ti
   opened = diary.open(db, user, person_id, date, now)
   (dated, standing) =
     (opened.night(), claims.standing_of(opened, agreement.holidays_from(db, date)))
+  days = agreement.team_calendar(db) else panic("a night has a time zone")
   Sheet {
     person: account.name_of(db, person_id),
     supervisor: account.supervisor_name(db, person_id),
@@ -57,7 +58,7 @@ export query of_night(user: User, db: State, now: Now, person_id: Text, date: ti
     day_ended: dated.saved.day_ended,
     standing,
     would_now_be: agreement.other_total(db, dated),
-    recovery: dated.recovery(opened.nights),
+    recovery: dated.recovery(opened.nights, days),
     history: history_of(db, dated.saved),
     next_steps: next_steps(party, dated.saved),
   }

@@ -1,0 +1,165 @@
+// When someone is due back, if weekends and holidays are days off.
+import time
+import ../share/spans { Minute, Span }
+import ../share/terms { RestHours, Terms }
+import ./calendar { shown }
+import ./clocks { at, day, zone_named }
+import ./night { Callout }
+import ./reckoning { DatedNight, night_of, recovery_of, shown_at }
+
+const days_off = Terms { hourly_rate: 30, has_days_off: true }
+
+fn night_on(date: Str, calls: [Text], agreed: Terms = days_off) -> DatedNight {
+  DatedNight { ..night_of(date, calls), terms: agreed }
+}
+
+// Describes the first night's due-back time, with "late" if the board shows it during the rest.
+fn due_after(nights: [DatedNight], listed: [Text] = []) -> Text {
+  found = recovery_of(nights, listed.map(date => day(date))) else return "none"
+  due = shown(zone_named("Europe/London"), found.due_back)
+  "{due}{if found.is_put_off { ", put off" } else { "" }}{if found.is_late { ", late" } else { "" }}"
+}
+
+test "a usual start or a due-back time on a day off moves to the next working day's start" {
+  (date, call, expected): (Str, Text, Str) = each(
+    ("2026-11-13", "03:00-03:05", "Mon 2026-11-16 08:00, put off"),
+    ("2026-11-13", "19:00-19:20", "Mon 2026-11-16 08:00, put off"),
+    ("2026-11-21", "11:00-13:30", "Mon 2026-11-23 08:00, put off"),
+    ("2026-11-09", "03:00-03:05", "Tue 2026-11-10 14:05, late"),
+    ("2026-11-12", "10:00-12:59", "Fri 2026-11-13 23:59, late"),
+    ("2026-11-12", "10:00-13:00", "Mon 2026-11-16 08:00, put off, late"),
+    ("2026-11-15", "19:00-19:20", "Mon 2026-11-16 08:00"),
+  )
+  expect due_after([night_on(date, [call])]) == expected
+}
+
+test "days off don't cut short a rest that runs past the next working day's start" {
+  expect due_after([night_on("2026-11-14", ["11:00-21:00"])]) == "Mon 2026-11-16 08:00"
+  expect due_after([night_on("2026-11-14", ["11:00-21:01"])]) == "Mon 2026-11-16 08:01, late"
+  expect due_after([night_on("2026-11-15", ["23:00-23:30"])]) == "Mon 2026-11-16 10:30, late"
+}
+
+test "a team that starts in the afternoon misses that day's start only on a working day" {
+  (date, calls, expected): (Str, List<Text>, Str) = each(
+    ("2026-11-15", ["12:30-13:00"], "Mon 2026-11-16 14:00, put off"),
+    ("2026-11-15", ["12:30-13:00", "15:00-15:10"], "Mon 2026-11-16 14:00"),
+    ("2026-11-13", ["12:30-13:00", "15:00-15:10"], "Mon 2026-11-16 14:00, put off, late"),
+  )
+  expect due_after([night_on(date, calls, Terms { ..days_off, usual_start: at("14:00") })])
+    == expected
+}
+
+// In these two, the usual start and the end of the rest are both on working days.
+test "a callout that runs into a day off counts, from its first minute on that day" {
+  (agreed, listed): (Terms, List<Text>) = (Terms { ..days_off, rest_hours: 24 }, ["2026-11-11"])
+  expect due_after([night_on("2026-11-09", ["11:00-00:00"], agreed)], listed)
+    == "Thu 2026-11-12 00:00, late"
+  expect due_after([night_on("2026-11-09", ["11:00-00:01"], agreed)], listed)
+    == "Thu 2026-11-12 08:00, put off, late"
+}
+
+test "so does another night's callout on a day off, but only if it broke this rest" {
+  listed: List<Text> = ["2026-11-11"]
+  (monday, wednesday) =
+    (night_on("2026-11-09", ["10:00-10:10"]), night_on("2026-11-11", ["13:30-14:00"]))
+  tuesday = night_on("2026-11-10", ["20:00-20:10", "06:00-06:10"])
+  expect due_after([copy monday, copy wednesday], listed) == "Tue 2026-11-10 21:10, late"
+  expect due_after([monday, tuesday, wednesday], listed) == "Thu 2026-11-12 08:00, put off, late"
+}
+
+// ## A plain model
+// It's written from the ticket, and counts in half hours from Monday 2 November 2026, when London
+// keeps to UTC.
+
+const first_day = day("2026-11-02")
+
+type Weekday = Int where 0 <= it < 7
+type HalfHour = Int where 0 <= it < 48
+type Length = Int where 1 <= it <= 32
+type Rest = Int where 2 <= it <= 48
+
+// A call begins so long after its night's noon.
+data Call { start: HalfHour, length: Length }
+
+data Week { usual: HalfHour, rest: Rest, has_days_off: Bool, is_holiday: [Bool; 12] }
+
+fn Week.is_off(self, half_hour: Int) -> Bool {
+  days = half_hour / 48
+  @has_days_off and (days % 7 >= 5 or @is_holiday.get(days) == true)
+}
+
+// Walks on to the first usual start from here that isn't on a day off.
+fn Week.working_start(self, from: Int) -> Int {
+  var start = from
+  while start % 48 != @usual or @is_off(start) { start += 1 }
+  start
+}
+
+fn minute_of(half_hour: Int) -> Minute {
+  spans.minute_of(first_day.start_of_day()) + 30 * half_hour
+}
+
+fn Week.night(self, evening: Int, jobs: [Span]) -> DatedNight {
+  var dated = night_on("{first_day.plus_days(evening) else first_day}", [], Terms {
+    hourly_rate: 30,
+    rest_hours: RestHours.units(50 * @rest),
+    usual_start: at("00:00").plus(30m * @usual),
+    has_days_off: @has_days_off,
+  })
+
+  for job in jobs {
+    work = Span { from: minute_of(job.from), to: minute_of(job.to) }
+    dated.saved.callouts.push(Callout { id: 0, work })
+  }
+
+  dated
+}
+
+fn Call.on(self, evening: Int) -> Span {
+  from = 48 * evening + 24 + @start
+  Span { from, to: from + @length }
+}
+
+test "a night's due-back time, and whether the board shows it, match the model" (
+  week: Week,
+  evening: Weekday,
+  calls: [Call; 2],
+  next_nights: [Call?; 2],
+) {
+  own = calls.map(call => call.on(evening))
+  var nights: List<DatedNight> = [week.night(evening, own)], jobs = copy own
+  for i, call in next_nights {
+    job = call?.on(evening + i + 1) else continue
+    nights.push(week.night(evening + i + 1, [job]))
+    jobs.push(job)
+  }
+
+  var rest_from = own.map(job => job.to).max() else 0
+  while jobs.any(job => job.from < rest_from + week.rest and rest_from < job.to) { rest_from += 1 }
+  (rested, same_day) = (rest_from + week.rest, 48 * evening + week.usual)
+  usual = if own.all(job => job.from <= same_day) { same_day } else { same_day + 48 }
+
+  var due = max(rested, usual)
+  for half_hour in 0..rest_from {
+    if week.is_off(half_hour) and jobs.any(job => job.has(half_hour)) {
+      due = max(due, week.working_start(half_hour))
+    }
+  }
+
+  due = max(due, week.working_start(usual))
+  if week.is_off(due) { due = week.working_start(due) }
+  misses_a_start = week.working_start(usual) < rested
+    or (not week.is_off(same_day) and own.any(job => job.from <= same_day < job.to + week.rest))
+
+  var listed = List<time.Date>()
+  for days, is_listed in week.is_holiday {
+    if is_listed { listed.push(first_day.plus_days(days) else first_day) }
+  }
+
+  found = recovery_of(nights, listed) else panic("there's work")
+  expect found.due_back == minute_of(due) and found.is_late == misses_a_start
+  expect found.is_put_off == (due != max(rested, usual))
+  if misses_a_start {
+    expect (shown_at(nights, minute_of(rested) - 1, listed) else 0) >= found.due_back
+  }
+}
