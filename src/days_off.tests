@@ -1,11 +1,18 @@
 // When someone is due back, if weekends and holidays are days off.
+import calls { Seen }
+import test_tabs { BrowserTab, css }
 import time
+import server/scenarios { becomes_true }
+import ../share/holidays { Holiday }
 import ../share/spans { Minute, Span }
 import ../share/terms { RestHours, Terms }
 import ./calendar { shown }
 import ./clocks { at, day, zone_named }
 import ./night { Callout }
+import ./pricing { expect_would_now_be, with_rates }
 import ./reckoning { DatedNight, night_of, recovery_of, shown_at }
+import ./team { Team }
+import ./agreement
 
 const days_off = Terms { hourly_rate: 30, has_days_off: true }
 
@@ -65,6 +72,96 @@ test "so does another night's callout on a day off, but only if it broke this re
   tuesday = night_on("2026-11-10", ["20:00-20:10", "06:00-06:10"])
   expect due_after([copy monday, copy wednesday], listed) == "Tue 2026-11-10 21:10, late"
   expect due_after([monday, tuesday, wednesday], listed) == "Thu 2026-11-12 08:00, put off, late"
+}
+
+// ## The sheet
+
+const why = "The next working day, as weekends and holidays are days off"
+
+// Returns when the rest is complete, and when Ann is due back.
+fn times_on(tab: BrowserTab) -> List<Text> { tab.texts(css(".figure"))[2..].list() }
+
+fn add_holidays(it: Team, dates: [Str]) {
+  for date in dates {
+    it.admin.send(Server.agreement.add_holiday(Holiday { date: day(date), name: "Feast" }))
+  }
+}
+
+test "the sheet gives a moved time in full and says why, and the drawing stops short of it"
+    with scenarios, test_tabs {
+  with_rates(days_off, it => {
+    it.call_out("03:00", "03:05", day("2026-11-13"))
+    tab = it.ann.open_tab(it.address(day("2026-11-13")))
+    expect tab.texts(css(".figure")) == ["£60.00", "2 h", "Sat 14:05", "08:00 on Mon 16 Nov"]
+    expect tab.is_visible(why) and tab.is_visible("Due back 08:00 on Mon 16 Nov →")
+    expect tab.texts(css(".hour"))
+      == ["02:00", "04:00", "06:00", "08:00", "10:00", "12:00", "14:00"]
+    expect tab.count(css(".usual, .due")) == 0
+  })
+}
+
+// Enters a callout, and returns its sheet's times, their explanation and the drawing's marks.
+fn sheet_after(it: Team, date: Str, start: Str, end: Str) -> List<Text> {
+  it.call_out(start, end, day(date))
+  tab = it.ann.open_tab(it.address(day(date)))
+  times_on(tab) + tab.texts(css(".detail"))[3..] + tab.texts(css(".usual, .due, .due-later"))
+}
+
+test "the sheet's times, and the marks in its drawing, around a weekend" with scenarios, test_tabs {
+  with_rates(days_off, it => {
+    expect sheet_after(it, "2026-11-09", "03:00", "03:05")
+      == ["Tue 14:05", "Tue 14:05", "6 h 5 min later than usual", "Usual start", "Due back 14:05"]
+    expect sheet_after(it, "2026-11-13", "19:00", "19:20")
+      == ["Sat 06:20", "08:00 on Mon 16 Nov", why, "Due back 08:00 on Mon 16 Nov →"]
+    expect sheet_after(it, "2026-11-21", "11:00", "13:30")
+      == ["Mon 00:30", "08:00 on Mon 23 Nov", why, "Due back 08:00 on Mon 23 Nov →"]
+    expect sheet_after(it, "2026-11-26", "10:00", "13:30")
+      == ["Sat 00:30", "08:00 on Mon 30 Nov", why, "Usual start", "Due back 08:00 on Mon 30 Nov →"]
+    expect sheet_after(it, "2026-11-28", "11:00", "20:50")
+      == ["Mon 07:50", "08:00 on Mon 30 Nov", why, "Due back 08:00 on Mon 30 Nov"]
+    expect sheet_after(it, "2026-12-05", "11:00", "23:00")
+      == ["Mon 10:00", "Mon 10:00", "2 h later than usual", "Usual start", "Due back 10:00"]
+  })
+}
+
+test "a team that starts in the afternoon is due on Monday afternoon" with scenarios, test_tabs {
+  with_rates(Terms { ..days_off, usual_start: at("14:00") }, it => {
+    it.call_out("12:30", "13:00", day("2026-11-15"))
+    expect times_on(it.ann.open_tab(it.address(day("2026-11-15"))))
+      == ["Mon 00:00", "14:00 on Mon 16 Nov"]
+  })
+}
+
+test "an accepted night goes by the holidays as they're listed now, and pays the same"
+    with scenarios, test_tabs {
+  with_rates(days_off, it => {
+    night = day("2026-12-24")
+    add_holidays(it, ["2026-12-25", "2026-12-28"])
+    it.call_out("23:00", "23:30", night)
+    tab = it.ann.open_tab(it.address(night))
+    expect times_on(tab) == ["Fri 10:30", "08:00 on Tue 29 Dec"]
+    it.send_and_accept(night)
+    expect_would_now_be(it, night, none)
+
+    add_holidays(it, ["2026-12-29", "2026-12-30", "2026-12-31", "2027-01-01"])
+    expect becomes_true(15s, () => times_on(tab)[1] == "08:00 on Mon 4 Jan 2027")
+    expect_would_now_be(it, night, none)
+
+    feast = Holiday { date: day("2026-12-25"), name: "Feast" }
+    it.admin.send(Server.agreement.remove_holiday(Seen.of(feast)))
+    tab.reload()
+    expect tab.texts(css(".figure")) == ["£60.00", "2 h", "Fri 10:30", "Fri 10:30"]
+    expect_would_now_be(it, night, none)
+  })
+}
+
+test "the usual start is on the team's clocks after they change" with scenarios {
+  with_rates(days_off, it => {
+    it.call_out("03:00", "03:05", day("2026-10-23"))
+    night = it.sheet(day("2026-10-23"))
+    expect night.put_off_to == "08:00 on Mon 26 Oct"
+    expect night.recovery?.due_back == spans.minute_of(day("2026-10-26").start_of_day() + 8h)
+  })
 }
 
 // ## A plain model

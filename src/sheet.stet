@@ -6,10 +6,13 @@ import ../share/night_clock { NightClock }
 import ../share/spans { Minute, Span }
 import ../share/steps { Party, Step }
 import ../share/terms { Money, Terms }
+import ../share/words
 import ./access
 import ./account
 import ./agreement
+import ./calendar { Calendar }
 import ./claims { Standing }
+import ./clocks
 import ./diary
 import ./night { Night }
 import ./reckoning { DatedNight, Recovery }
@@ -35,6 +38,7 @@ pub data Sheet {
   standing: Standing,
   would_now_be: Money?,  // if it was accepted at another total
   recovery: Recovery?,
+  put_off_to: Text?,  // the due-back time with its date, if days off have moved it
   history: List<PastStep>,
   next_steps: List<Step>,
 }
@@ -45,6 +49,7 @@ export query of_night(user: User, db: State, now: Now, person_id: Text, date: ti
   (dated, standing) =
     (opened.night(), claims.standing_of(opened, agreement.holidays_from(db, date)))
   days = agreement.team_calendar(db) else panic("a night has a time zone")
+  recovery = dated.recovery(opened.nights, days)
   Sheet {
     person: account.name_of(db, person_id),
     supervisor: account.supervisor_name(db, person_id),
@@ -58,10 +63,21 @@ export query of_night(user: User, db: State, now: Now, person_id: Text, date: ti
     day_ended: dated.saved.day_ended,
     standing,
     would_now_be: agreement.other_total(db, dated),
-    recovery: dated.recovery(opened.nights, days),
+    recovery,
+    put_off_to: put_off_label(days, date, recovery),
     history: history_of(db, dated.saved),
     next_steps: next_steps(party, dated.saved),
   }
+}
+
+// The night's own clock may be wrong by then.
+fn put_off_label(days: Calendar, evening: time.Date, recovery: Recovery?) -> Text? {
+  found = try recovery
+  if not found.is_put_off { return none }
+  clock = clocks.around(days.team_zone, found.due_back)
+  date = clock.date_at(found.due_back)
+  day = if date.year == evening.year { words.day(date) } else { words.day_and_year(date) }
+  "{clock.label(found.due_back)} on {day}"
 }
 
 fn next_steps(party: Party, saved: Night) -> List<Step> {

@@ -57,7 +57,9 @@ figcaption :is(p, ul, ol, li) { margin: 0; padding: 0; list-style: none }
 .usual { top: -1.75rem; border-left: 1px dashed #c8c9ea }
 .usual > span { right: .4rem }
 .due { top: -3.1rem; border-left: 2px solid var(--rest); translate: -2px }
-.due > span { right: .5rem; color: var(--rest); font-size: .9rem; font-weight: 700 }
+.due > span { right: .5rem }
+.due > span, .due-later { color: var(--rest); font-size: .9rem; font-weight: 700 }
+.due-later { position: absolute; top: -3.1rem; right: 0; margin: 0; white-space: nowrap }
 .now { border-left-color: #ff9db1 }
 .now > span { top: calc(100% + 1.5rem); translate: -50%; color: #ff9db1; font-weight: 600 }
 

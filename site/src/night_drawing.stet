@@ -65,15 +65,15 @@ pub view NightDrawing(night: Sheet, recovery: Recovery) {
         </Bar>
       </div>
       <Mark class="rest-begins" minute={recovery.rest.from} axis={@axis}/>
-      if recovery.usual_start < recovery.due_back {
+      if recovery.usual_start < recovery.due_back and @axis.has(recovery.usual_start) {
         <Mark class="usual" minute={recovery.usual_start} axis={@axis} label="Usual start"/>
       }
-      <Mark
-        class="due"
-        minute={recovery.due_back}
-        axis={@axis}
-        label="Due back {@clock.label(recovery.due_back)}"
-      />
+      due_label = "Due back {night.put_off_to else @clock.label(recovery.due_back)}"
+      if @axis.has(recovery.due_back) {
+        <Mark class="due" minute={recovery.due_back} axis={@axis} label={due_label}/>
+      } else {
+        <p class="due-later">"{due_label} →"</p>
+      }
       if @axis.has(ticker.minute) {
         <Mark class="now" minute={ticker.minute} axis={@axis} label="Now"/>
       }
@@ -125,7 +125,12 @@ fn axis_for(night: Sheet, recovery: Recovery) -> Span {
   var drawn = night.standing.blocks + night.lines.map(line => line.work)
   drawn.push(recovery.rest)
   var minutes = drawn.flat_map(span => [span.from, span.to])
-  minutes.extend([recovery.usual_start, night.day_ended else recovery.rest.from])
+  minutes.push(night.day_ended else recovery.rest.from)
+
+  // It doesn't stretch over days off to reach a start.
+  if not recovery.is_put_off or recovery.usual_start < recovery.rest.to {
+    minutes.push(recovery.usual_start)
+  }
 
   from = (minutes.min() else recovery.rest.from) - 30
   to = (minutes.max() else recovery.rest.to) + 75

@@ -4,6 +4,7 @@ import widgets/toasts
 import ../../share/spans
 import ../../share/words
 import ../../src/callouts
+import ../../src/reckoning { Recovery }
 import ../../src/sheet { Sheet }
 import ./layout { Field, Stat }
 import ./money
@@ -21,7 +22,6 @@ pub view Figures(night: Sheet) {
       detail="{night.lines.size.with_noun("callout", "callouts")} in {night.standing.blocks.size.with_noun("block", "blocks")}"
     />
     if night.recovery is some(recovery) {
-      delay = recovery.due_back - recovery.usual_start
       <Stat
         label="Rest complete"
         figure={night.clock.label_with_day(recovery.rest.to)}
@@ -29,13 +29,17 @@ pub view Figures(night: Sheet) {
       />
       <Stat
         label="Due back"
-        figure={night.clock.label_with_day(recovery.due_back)}
-        detail={
-          if delay > 0 { "{words.length(delay)} later than usual" } else { "At the usual time" }
-        }
+        figure={night.put_off_to else night.clock.label_with_day(recovery.due_back)}
+        detail={why_due_then(recovery)}
       />
     }
   </dl>
+}
+
+fn why_due_then(recovery: Recovery) -> Text {
+  if recovery.is_put_off { return "The next working day, as weekends and holidays are days off" }
+  delay = recovery.due_back - recovery.usual_start
+  if delay > 0 { "{words.length(delay)} later than usual" } else { "At the usual time" }
 }
 
 fn range_of_rates(night: Sheet) -> Text {
