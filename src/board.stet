@@ -8,21 +8,24 @@ import ./agreement
 import ./clocks
 import ./state { database }
 
+// Days off can put this beyond the reach of today's clock, so it has its own.
+pub data DueBack { minute: Minute, clock: NightClock }
+
 // `due_back` is none unless they're starting late.
-pub data Colleague { key id: Text, name: Text, due_back: Minute? }
-pub data Board { clock: NightClock, colleagues: List<Colleague> }
+pub data Colleague { key id: Text, name: Text, due_back: DueBack? }
+pub data Board { colleagues: List<Colleague> }
 
 // Returns none until the team has a time zone.
 export query current(_user: User, now: Now) -> Board? {
   db = database.state()
   days = try agreement.team_calendar(db)
-  clock = clocks.current(days.team_zone, now)
   active = database.members().list().items.filter(member => not (member.disabled or member.invited))
   colleagues = active.map(member => Colleague {
     id: member.id,
     name: account.name_of(db, member.id),
-    due_back: access.late_start(db, days, member.id, now),
+    due_back: access.late_start(db, days, member.id, now)
+      .map(minute => DueBack { minute, clock: clocks.around(days.team_zone, minute) }),
   })
 
-  Board { clock, colleagues: colleagues.sorted_by(colleague => colleague.name) }
+  Board { colleagues: colleagues.sorted_by(colleague => colleague.name) }
 }

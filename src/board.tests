@@ -35,7 +35,10 @@ test "colleagues see who is resting, soonest first, until each is due back"
 
 pub fn times_shown(client: scenarios.TestClient) -> List<Text> {
   team = client.send(Server.board.current()) else panic("there's an agreement")
-  team.colleagues.filter_map(it => "{it.name} {team.clock.label_with_day(try it.due_back)}")
+  team.colleagues.filter_map(it => {
+    due = try it.due_back
+    "{it.name} {due.clock.label_with_day(due.minute)}"
+  })
 }
 
 test "a call during the rest puts the time back, though it's on the next sheet" with scenarios {

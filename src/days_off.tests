@@ -2,17 +2,19 @@
 import calls { Seen }
 import test_tabs { BrowserTab, css }
 import time
-import server/scenarios { becomes_true }
+import server/scenarios { becomes_true, consistently, move_clock, wait }
 import ../share/holidays { Holiday }
 import ../share/spans { Minute, Span }
 import ../share/terms { RestHours, Terms }
 import ./calendar { shown }
 import ./clocks { at, day, zone_named }
 import ./night { Callout }
+import ./people { invited }
 import ./pricing { expect_would_now_be, with_rates }
 import ./reckoning { DatedNight, night_of, recovery_of, shown_at }
-import ./team { Team }
-import ./agreement
+import ./team { Team, with_team }
+import ./agreement { Period }
+import ./board { times_shown }
 
 const days_off = Terms { hourly_rate: 30, has_days_off: true }
 
@@ -161,6 +163,67 @@ test "the usual start is on the team's clocks after they change" with scenarios 
     night = it.sheet(day("2026-10-23"))
     expect night.put_off_to == "08:00 on Mon 26 Oct"
     expect night.recovery?.due_back == spans.minute_of(day("2026-10-26").start_of_day() + 8h)
+  })
+}
+
+// ## The board
+
+// Sets the clock, enters a callout, and returns what Bo's board then shows.
+fn board_after(team: Team, date: Str, start: Str, end: Str, now: Str) -> List<Text> {
+  team.at(now).call_out(start, end, day(date))
+  times_shown(invited("bo").0)
+}
+
+test "the board doesn't show someone as resting for a start on a day off" with scenarios {
+  has_days_off = each(true, false)
+  with_rates(Terms { ..days_off, has_days_off }, it => {
+    expect board_after(it, "2026-11-13", "03:00", "03:05", "2026-11-14T09:00:00Z")
+      == if has_days_off { [] } else { ["ann Sat 14:05"] }
+  })
+}
+
+test "it does for a start on a working day" with scenarios {
+  (date, start, end, now, expected) = each(
+    ("2026-11-09", "03:00", "03:05", "2026-11-10T09:00:00Z", "ann Tue 14:05"),
+    ("2026-11-12", "10:00", "13:30", "2026-11-13T14:00:00Z", "ann Mon 08:00"),
+    ("2026-11-14", "11:00", "21:30", "2026-11-15T22:00:00Z", "ann Mon 08:30"),
+  )
+  with_rates(days_off, it => {
+    expect board_after(it, date, start, end, now) == [Text(expected)]
+  })
+}
+
+test "an open board gives a time beyond two clock changes, until the rest is complete"
+    with scenarios, test_tabs {
+  with_rates(days_off, it => {
+    for date in day("2027-03-02").through(day("2027-11-01")) {
+      it.admin.send(Server.agreement.add_holiday(Holiday { date, name: "Shutdown" }))
+    }
+
+    wait(5h)
+    it.call_out("10:00", "13:30")
+    (tab, cards) = (invited("bo").0.open_tab("/due-back"), css(".rest-card p"))
+    expect tab.texts(cards)[..2] == ["ann", "08:00"]
+    expect tab.texts(cards)[2].starts_with("Tue 2 Nov, in ")
+    expect it.sheet().put_off_to == "08:00 on Tue 2 Nov"
+
+    move_clock(10h + 25m)
+    expect consistently(2m, () => tab.count(cards) == 3)
+    expect becomes_true(5m, () => tab.is_visible("Nobody is resting late."))
+  })
+}
+
+test "each night goes by its own terms, and the board by the latest time" with scenarios {
+  with_team(team => {
+    (friday, saturday) = (day("2026-11-13"), day("2026-11-14"))
+    it = team.at("2026-11-14T13:30:00Z")
+    it.admin.send(Server.agreement.add_period(Period { first_night: saturday, terms: days_off }))
+    it.call_out("03:00", "03:05", friday)
+    expect times_shown(it.sue) == ["ann Sat 14:05"]
+    it.call_out("13:00", "13:10", saturday)
+    expect it.sheet(friday).put_off_to is none
+    expect it.sheet(saturday).put_off_to == "08:00 on Mon 16 Nov"
+    expect times_shown(it.sue) == ["ann Mon 08:00"]
   })
 }
 

@@ -1,10 +1,9 @@
 // Who is resting, and when they're due back.
 import avatar { Avatar }
 import icons { Icon }
-import ../../share/night_clock { NightClock }
 import ../../share/spans { Minute }
 import ../../share/words
-import ../../src/board { Board, Colleague }
+import ../../src/board { Board, Colleague, DueBack }
 import ./shell { Shell }
 import ./ticker
 
@@ -34,9 +33,9 @@ view Colleagues(team: Board) {
   } else {
     <h2>"Resting"</h2>
     <div class="tiles">
-      for colleague in @resting.sorted_by(it => it.due_back else 0) {
+      for colleague in @resting.sorted_by(it => it.due_back?.minute else 0) {
         due_back = colleague.due_back else continue
-        <RestCard title={colleague.name} due_back={due_back} clock={team.clock}/>
+        <RestCard title={colleague.name} due_back={due_back}/>
       }
     </div>
   }
@@ -49,7 +48,7 @@ view Colleagues(team: Board) {
 }
 
 fn is_resting(colleague: Colleague, now: Minute) -> Bool {
-  colleague.due_back is some(due_back) and due_back > now
+  colleague.due_back is some(due_back) and due_back.minute > now
 }
 
 // Shows a person the time that their colleagues are given.
@@ -57,16 +56,18 @@ pub view OwnRest(team: Board, person_id: Str) {
   me = team.colleagues.first_where(it => it.id == person_id) else return
 
   if is_resting(me, ticker.minute) and me.due_back is some(due_back) {
-    <RestCard title="Get some rest. You're due back at" due_back={due_back} clock={team.clock}/>
+    <RestCard title="Get some rest. You're due back at" due_back={due_back}/>
   }
 }
 
-view RestCard(title: Str, due_back: Minute, clock: NightClock) {
+view RestCard(title: Str, due_back: DueBack) {
+  (minute, clock) = (due_back.minute, due_back.clock)
+
   <div class="rest-card">
     <div>
       <p>{title}</p>
-      <p class="time">{clock.label(due_back)}</p>
-      <p>"{words.day(clock.date_at(due_back))}, in {words.length(due_back - ticker.minute)}"</p>
+      <p class="time">{clock.label(minute)}</p>
+      <p>"{words.day(clock.date_at(minute))}, in {words.length(minute - ticker.minute)}"</p>
     </div>
     <Icon class="moon" name={icons.moon_star}/>
   </div>
