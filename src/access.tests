@@ -5,12 +5,13 @@ import server/two_worlds
 import ../share/entries
 import ../share/holidays { Holiday }
 import ../share/steps { Step }
+import ../share/terms { Terms }
 import ./account { joined, signed_in }
 import ./agreement { agree, christmas, correct_terms, higher_rates, london, usual_period }
 import ./breakdown { Breakdown }
 import ./callouts
 import ./claims { Standing }
-import ./clocks { at, entry }
+import ./clocks { at, day, entry }
 import ./main { play }
 import ./people { invited }
 import ./sheet
@@ -62,6 +63,22 @@ test "others learn nothing of Ann's claims but when she's due back" with scenari
       },
     )
     for outsider in outsiders { pry(outsider, it.ann_id) }
+  })
+}
+
+test "others can't tell that Ann was called out, if it only keeps her from a day off"
+    with scenarios {
+  set_time_limit(5m)
+  two_worlds.run(play, worlds => {
+    it = new_team()
+    correct_terms(it.admin, Terms { hourly_rate: 30, has_days_off: true })
+    it.admin.send(Server.agreement.add_holiday(Holiday { date: day("2027-03-01"), name: "Feast" }))
+    (bo, _) = invited("bo")
+    _ = worlds.secretly(owner: it.ann, outsiders: [copy bo], () => {
+      it.ann.post_call(Server.callouts.add(last_night, entry("02:50", "03:00")))
+    })
+
+    pry(bo, it.ann_id)
   })
 }
 

@@ -1,5 +1,5 @@
 // When someone is due back, if weekends and holidays are days off.
-import calls { Seen }
+import calls { Edit, Seen }
 import test_tabs { BrowserTab, css }
 import time
 import server/scenarios { becomes_true, consistently, move_clock, wait }
@@ -8,13 +8,17 @@ import ../share/spans { Minute, Span }
 import ../share/terms { RestHours, Terms }
 import ./calendar { shown }
 import ./clocks { at, day, zone_named }
+import ./main { play, with_no_days_off_data }
 import ./night { Callout }
+import ./payroll
 import ./people { invited }
 import ./pricing { expect_would_now_be, with_rates }
 import ./reckoning { DatedNight, night_of, recovery_of, shown_at }
 import ./team { Team, with_team }
-import ./agreement { Period }
+import ./agreement { Period, correct_terms, higher_rates, london, usual_period }
+import ./account { signed_in }
 import ./board { times_shown }
+import ./nights
 
 const days_off = Terms { hourly_rate: 30, has_days_off: true }
 
@@ -224,6 +228,82 @@ test "each night goes by its own terms, and the board by the latest time" with s
     expect it.sheet(friday).put_off_to is none
     expect it.sheet(saturday).put_off_to == "08:00 on Mon 16 Nov"
     expect times_shown(it.sue) == ["ann Mon 08:00"]
+  })
+}
+
+// ## The choice
+
+const choice = "Weekends and holidays are days off"
+
+test "saved terms have no days off until an admin says so, and an accepted night keeps its own"
+    with scenarios, test_tabs {
+  with_no_days_off_data(it => {
+    (first, second, bo) = (day("2026-11-13"), day("2026-11-20"), signed_in("bo"))
+    november = Server.payroll.of_month(first.year_month())
+    (paid, reader) = (it.sue.send(november), bo.open_tab("/agreement"))
+    expect paid?.entries.size == 1
+    expect reader.has_text(css(".days-off"), "Weekends and holidays aren't days off")
+
+    turn_on = Edit.of(usual_period.terms, days_off)
+    for other in [bo, copy it.sue] {
+      expect not other.open_tab("/agreement").is_visible("Edit the terms from Thu 1 Jan 2026")
+      expect other.send(Server.agreement.change_terms(usual_period.first_night, turn_on)) fails e
+        and e.kind is :forbidden
+    }
+
+    office = it.admin.open_tab("/agreement")
+    office.click("Edit the terms from Thu 1 Jan 2026")
+    office.click(choice)
+    office.click("Save")
+    expect becomes_true(15s, () => reader.has_text(css(".days-off"), choice))
+
+    expect times_on(it.ann.open_tab(it.address(first))) == ["Sat 14:05", "Sat 14:05"]
+    expect_would_now_be(it, first, none)
+    expect times_on(it.ann.open_tab(it.address(second))) == ["Sat 14:05", "08:00 on Mon 23 Nov"]
+    expect it.sue.send(november) == paid
+  })
+}
+
+test "the first terms start without days off, and later ones start from the latest"
+    with scenarios, test_tabs {
+  play(() => {
+    admin = signed_in("admin")
+    admin.send(Server.agreement.set_workplace(Seen.of(none), london))
+    office = admin.open_tab("/agreement")
+    office.click("Add terms")
+    expect not office.is_checked(choice)
+    office.type("Hourly rate", "30")
+    office.click(choice)
+    office.click("Save")
+    office.click("Add terms")
+    office.type("First night", "2027-04-01")
+    office.click("Save")
+    expect admin.send(Server.agreement.current()).periods.map(it => it.terms)
+      == [days_off, days_off]
+  })
+}
+
+test "the choice changes no block, pay or payroll line, and neither marks nor stops a night"
+    with scenarios {
+  was_on = each(true, false)
+  with_rates(Terms { ..higher_rates, has_days_off: was_on }, it => {
+    (accepted, waiting) = (day("2026-12-18"), day("2026-12-24"))
+    add_holidays(it, ["2026-12-25"])
+    for date in [accepted, waiting] {
+      it.call_out("23:00", "23:30", date)
+      it.step(:send, date)
+    }
+
+    it.step(:accept, accepted)
+    (mine, payroll_call) = (Server.nights.mine(), Server.payroll.of_month(none))
+    (rows, paid, kept) = (it.ann.send(mine).rows, it.sue.send(payroll_call), it.sheet(accepted))
+    accepting = it.step_call(:accept, waiting)
+    correct_terms(it.admin, Terms { ..higher_rates, has_days_off: not was_on })
+
+    expect it.ann.send(mine).rows == rows and it.sue.send(payroll_call) == paid
+    expect it.sheet(accepted) == kept and (kept.put_off_to is not none) == was_on
+    expect (it.sheet(waiting).put_off_to is none) == was_on
+    expect it.sue.send(accepting) succeeds
   })
 }
 

@@ -93,6 +93,13 @@ view TermsFigures(agreed: Terms, currency: Str) {
       detail="Nobody is due back earlier"
     />
   </dl>
+  <p class="days-off">
+    if agreed.has_days_off {
+      "Weekends and holidays are days off, so nobody is due back until the next working day."
+    } else {
+      "Weekends and holidays aren't days off, so people can be due back on any day."
+    }
+  </p>
   if not @higher.is_empty() {
     <dl class="stats higher-rates">
       for kind in @higher key kind {

@@ -18,7 +18,7 @@ pub view HolidayList(listed: List<Holiday>, may_change: Bool) {
   <section class="stack">
     <h2>"Holidays"</h2>
     <p class="muted">
-      "A holiday earns the holiday rate, if the night's terms have one. Adding or removing one reprices the nights that haven't been accepted."
+      "A holiday earns the holiday rate, if the night's terms have one. Adding or removing one reprices the nights that haven't been accepted. If a night's terms have days off, it can also move the due-back time, even once that night is accepted."
     </p>
     if may_change { <NewHolidayForm/> }
     if listed.is_empty() {

@@ -78,6 +78,9 @@ view TermsFields(edit agreed: Draft<Terms>) {
   <small class="muted">
     "If this is ticked, a callout after a full rest earns no more rest, however long it is."
   </small>
+  <label>
+    <input type="checkbox" checked={edit @agreed.has_days_off}/> "Weekends and holidays are days off"
+  </label>
 }
 
 view HigherRateFields(edit agreed: Draft<Terms>) {
