@@ -32,6 +32,7 @@ fieldset[name=code] { display: contents }
 article.card { gap: .75rem }
 article.card :is(h2, p, dl) { margin: 0 }
 .flow > .stats { margin-block: 1.75rem }
+.figure { text-wrap: balance }
 .back { display: inline-flex; align-items: center; gap: .35rem; width: fit-content; color: var(--muted-foreground); text-decoration: none }
 .back + header { margin-top: .5rem }
 .count { min-width: 1.15rem; padding-inline: .3rem; border-radius: 1rem; background: var(--work); color: #2b1c00; font-size: .72rem; font-weight: 700; line-height: 1.15rem; text-align: center }

@@ -95,7 +95,7 @@ view TermsFigures(agreed: Terms, currency: Str) {
   </dl>
   <p class="days-off">
     if agreed.has_days_off {
-      "Weekends and holidays are days off, so nobody is due back until the next working day."
+      "Weekends and holidays are days off, so nobody is due back on one."
     } else {
       "Weekends and holidays aren't days off, so people can be due back on any day."
     }
