@@ -122,6 +122,13 @@ pub spec fn Tariff.prices_each_minute(self, blocks: [Span], priced: [Stretch]) -
   is_once and every stretch in priced { @is_right(stretch) }
 }
 
+// The choice of days off makes no difference to what any minute earns.
+pub proof fn days_off_change_no_rate(tariff: Tariff, blocks: [Span], priced: [Stretch]) {
+  spec chosen = Terms { ..tariff.terms, has_days_off: not tariff.terms.has_days_off }
+  claim tariff.prices_each_minute(blocks, priced)
+    == Tariff { ..tariff, terms: chosen }.prices_each_minute(blocks, priced)
+}
+
 spec fn cover_once(priced: [Stretch], from: Minute, to: Minute) -> Bool {
   priced.sum(it => it.span.to - it.span.from) == to - from and every minute: Minute {
     priced.count(it => it.span.has(minute)) == if from <= minute < to { 1 } else { 0 }

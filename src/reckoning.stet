@@ -194,13 +194,39 @@ pub data Recovery {
 }
 
 // Returns the rest that follows this night, or none if it had no work.
+fn DatedNight.rest_after(self, nights: [DatedNight]) -> Span? {
+  proved require any dated in nights { identical(dated, self) }
+  claim (result is none) == (@saved.callouts.is_empty() and @saved.day_ended is none)
+  claim if result is some(found) {
+    found.to - found.from == @terms.rest_minutes() and @can_rest_from(found.from, nights)
+  }
+
+  // It's the first such rest.
+  claim if result is some(found) {
+    every start: Minute {
+      if start < found.from { not @can_rest_from(start, nights) }
+    }
+  }
+
+  // It begins in the minute that some actual work ends.
+  claim if result is some(found) {
+    work_ends_at(@saved, found.from)
+      or any dated in nights { work_ends_at(dated.saved, found.from) }
+  }
+
+  work = nights.flat_map(dated => dated.saved.all_work())
+  rest.first_unbroken(work, try @earliest_rest(), @terms.rest_minutes())
+}
+
+// Returns that rest, and when they're due back after it.
 pub fn DatedNight.recovery(self, nights: [DatedNight], days: Calendar) -> Recovery? {
   proved require any dated in nights { identical(dated, self) }
   claim (result is none) == (@saved.callouts.is_empty() and @saved.day_ended is none)
 
   // Nobody is due back until they've had the agreed rest, unbroken by the work of any night.
   claim if result is some(found) {
-    found.rest.to - found.rest.from == @terms.rest_minutes()
+    @rest_after(nights) == found.rest
+      and found.rest.to - found.rest.from == @terms.rest_minutes()
       and @can_rest_from(found.rest.from, nights)
       and found.due_back >= max(found.rest.to, found.usual_start)
   }
@@ -214,7 +240,7 @@ pub fn DatedNight.recovery(self, nights: [DatedNight], days: Calendar) -> Recove
   claim if result is some(found) {
     ready = max(found.rest.to, found.usual_start)
     if @terms.has_days_off {
-      called = @last_call_on_day_off(nights, days, found.rest) else ready
+      called = days.last_minute_off(@calls_to_recover_from(nights, found.rest)) else ready
       found.due_back == @put_off(days, max(ready, @put_off(days, called)))
     } else {
       found.due_back == ready and not found.is_put_off
@@ -237,59 +263,38 @@ pub fn DatedNight.recovery(self, nights: [DatedNight], days: Calendar) -> Recove
     found.is_late == (found.rest.to > found.usual_start or misses_same_day)
   }
 
-  // It's the first such rest.
-  claim if result is some(found) {
-    every start: Minute {
-      if start < found.rest.from { not @can_rest_from(start, nights) }
-    }
-  }
-
-  // It begins in the minute that some actual work ends.
-  claim if result is some(found) {
-    work_ends_at(@saved, found.rest.from)
-      or any dated in nights { work_ends_at(dated.saved, found.rest.from) }
-  }
-
-  work = nights.flat_map(dated => dated.saved.all_work())
-  unbroken = rest.first_unbroken(work, try @earliest_rest(), @terms.rest_minutes())
+  unbroken = try @rest_after(nights)
 
   // A night begins at noon, so for a team that starts after that, a call can come before work.
   (own, same_day) = (@saved.all_work(), @clock.same_day_at(@terms.usual_start))
   is_before_work = own.all(job => job.from <= same_day)
   next_start = if is_before_work { same_day } else { @clock.next_day_at(@terms.usual_start) }
   usual_start = @put_off(days, next_start)
-  is_late = unbroken.to > usual_start
-    or (own.any(job => job.from <= same_day < job.to + @terms.rest_minutes())
-      and not @is_off_at(days, same_day))
+  misses_same_day = own.any(job => job.from <= same_day < job.to + @terms.rest_minutes())
+    and not (@terms.has_days_off and days.is_off_at(same_day))
+  is_late = unbroken.to > usual_start or misses_same_day
 
-  ready = max(unbroken.to, usual_start)
-  called = @last_call_on_day_off(nights, days, unbroken) else ready
-  due_back = @put_off(days, max(ready, @put_off(days, called)))
+  var due_back = max(unbroken.to, usual_start)
+  if @terms.has_days_off {
+    called = days.last_minute_off(@calls_to_recover_from(nights, unbroken)) else due_back
+    due_back = @put_off(days, max(due_back, @put_off(days, called)))
+  }
+
   is_put_off = due_back != max(unbroken.to, next_start)
   Recovery { rest: unbroken, usual_start, due_back, is_late, is_put_off }
-}
-
-fn DatedNight.is_off_at(self, days: Calendar, minute: Minute) -> Bool {
-  @terms.has_days_off and days.is_off_at(minute)
 }
 
 fn DatedNight.put_off(self, days: Calendar, minute: Minute) -> Minute {
   if @terms.has_days_off { days.put_off(minute, @terms.usual_start) } else { minute }
 }
 
-// Looks at this night's callouts, and at any other night's that broke its rest. A callout is
-// shorter than a day, so its first and last minutes are on all the dates that it touches.
-fn DatedNight.last_call_on_day_off(
-  self,
-  nights: [DatedNight],
-  days: Calendar,
-  unbroken: Span,
-) -> Minute? {
-  if not @terms.has_days_off { return none }
-  earliest = try @earliest_rest()
+// Returns this night's callouts, and any other night's that broke its rest.
+fn DatedNight.calls_to_recover_from(self, nights: [DatedNight], unbroken: Span) -> List<Span> {
+  claim every callout in @saved.callouts { result.has(callout.work) }
+
+  earliest = @earliest_rest() else return []
   all_calls = nights.flat_map(dated => dated.saved.callout_work())
-  counted = @saved.callout_work() + all_calls.filter(job => earliest < job.to <= unbroken.from)
-  counted.flat_map(job => [job.from, job.to - 1]).filter(minute => days.is_off_at(minute)).max()
+  @saved.callout_work() + all_calls.filter(job => earliest < job.to <= unbroken.from)
 }
 
 // A night's rest comes after all of its work. It may only come before a callout if the terms say
@@ -338,17 +343,13 @@ pub fn late_start(nights: [DatedNight], days: Calendar, now: Minute) -> Minute? 
     }
   }
 
-  recoveries = nights.filter_map(dated => dated.recovery(nights, days))
-  prove every found in recoveries {
-    any dated in nights { dated.recovery(nights, days) == found }
+  by_night = nights.map(dated => dated.recovery(nights, days))
+  prove every i, dated in nights { by_night[i] == dated.recovery(nights, days) }
+  if not by_night.any(it => it is some(found) and found.is_late and found.rest.to > now) {
+    return none
   }
 
-  prove every dated in nights {
-    if dated.recovery(nights, days) is some(found) { recoveries.has(found) }
-  }
-
-  if not recoveries.any(it => it.is_late and it.rest.to > now) { return none }
-  recoveries.map(it => it.due_back).max()
+  by_night.filter_map(it => it?.due_back).max()
 }
 
 // If they haven't said when their day ended, the time before a callout isn't known to be rest.

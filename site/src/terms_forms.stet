@@ -79,7 +79,8 @@ view TermsFields(edit agreed: Draft<Terms>) {
     "If this is ticked, a callout after a full rest earns no more rest, however long it is."
   </small>
   <label>
-    <input type="checkbox" checked={edit @agreed.has_days_off}/> "Weekends and holidays are days off"
+    <input type="checkbox" checked={edit @agreed.has_days_off}/>
+    "Weekends and holidays are days off"
   </label>
 }
 

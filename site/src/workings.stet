@@ -37,7 +37,10 @@ pub view Figures(night: Sheet) {
 }
 
 fn why_due_then(recovery: Recovery) -> Text {
-  if recovery.is_put_off { return "The next working day, as weekends and holidays are days off" }
+  if recovery.is_put_off {
+    return "The next working day, as weekends and holidays are days off"
+  }
+
   delay = recovery.due_back - recovery.usual_start
   if delay > 0 { "{words.length(delay)} later than usual" } else { "At the usual time" }
 }
