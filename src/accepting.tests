@@ -1,6 +1,10 @@
 // Pressing Accept on a sheet that has been open while its claim changed.
+import calls { Seen }
 import test_tabs { BrowserTab, css }
 import server/scenarios { wait }
+import ../share/terms { Terms }
+import ./agreement { correct_terms }
+import ./callouts
 import ./clocks { day }
 import ./payroll
 import ./team { Team, with_team }
@@ -46,4 +50,82 @@ test "one press accepts it if she opens the sheet after all that" with scenarios
     sue.click("Accept £285.00")
     expect paid(it) == ["285.00"]
   })
+}
+
+// ## Any changes, however they're spaced
+
+type Change = enlarge | shrink | toggle_rate | send | take_back | send_back
+
+// The tab may be hidden for a change, and the next may come before the page has had it.
+data Turn { change: Change, is_hidden: Bool, is_hurried: Bool }
+
+// This does nothing if the night's status doesn't allow the change.
+fn make(it: Team, change: Change) {
+  night = it.sheet(monday)
+  (status, extra) = (night.standing.status, night.lines.get(1))
+  match change {
+    :enlarge if status.is_open() and extra is none => it.call_out("04:00", "11:30", monday)
+    :shrink if status.is_open() and extra is some(line) =>
+      it.ann.send(Server.callouts.remove(monday, line.id, Seen.of(line.entry)))
+    :toggle_rate => correct_terms(it.admin, Terms {
+      hourly_rate: if night.terms.hourly_rate == 30 { 40 } else { 30 },
+    })
+    :send if status.is_open() => it.step(:send, monday)
+    :take_back if status is :waiting => it.step(:take_back, monday)
+    :send_back if status is :waiting => it.step(:send_back, monday)
+    else => {}
+  }
+}
+
+fn breakdown_on(tab: BrowserTab) -> List<Text> { tab.texts(css(".by-rate td, .sums span")) }
+
+// Sue opens the sheet after the first changes, and the claim is sent after the rest.
+fn play_out(first: [Change], turns: [Turn]) {
+  with_team(it => {
+    it.call_out("02:00", "02:30", monday)
+    for change in first { make(it, change) }
+    (sue, opened) = (it.sue.open_tab(it.address(monday)), it.sheet(monday))
+    first_shown = breakdown_on(sue)
+
+    var was_shown_another = false, is_as_opened = true
+    for turn in turns + [Turn { change: :send, is_hidden: false, is_hurried: false }] {
+      if turn.is_hidden { sue.hide() } else { sue.show() }
+      make(it, turn.change)
+      if not turn.is_hurried { wait(4s) }
+      if breakdown_on(sue) != first_shown { was_shown_another = true }
+      if it.sheet(monday).standing.breakdown != opened.standing.breakdown { is_as_opened = false }
+    }
+
+    last = it.sheet(monday)
+    button = "Accept £{last.standing.amount}"
+    sue.click(button)
+    if was_shown_another { expect paid(it).is_empty() }
+    if is_as_opened and last.history[opened.history.size..].all(past => past.step is :send) {
+      expect not was_stopped(sue)
+    }
+
+    if paid(it).is_empty() {
+      expect was_stopped(sue)
+      sue.click(button)
+    }
+
+    expect paid(it) == [Text("{last.standing.amount}")]
+  })
+}
+
+test "nobody accepts a breakdown that changed on their screen without being stopped just once" (
+  first: [Change; 3],
+  turns: [Turn; 6],
+) with scenarios, test_tabs {
+  set_time_limit(5m)
+  play_out(first, turns)
+}
+
+// Random changes seldom undo each other, or leave the claim alone.
+test "that holds from each status, and for a change that's undone" with scenarios, test_tabs {
+  set_time_limit(5m)
+  first: List<Change> = each([], [:send], [:send, :send_back])
+  changes: List<Change> =
+    each([], [:take_back, :enlarge], [:send_back, :enlarge, :shrink], [:toggle_rate, :toggle_rate])
+  play_out(first, changes.map(change => Turn { change, is_hidden: false, is_hurried: false }))
 }
