@@ -13,6 +13,7 @@
 - At the same terms and holidays, the order in which nights are entered and accepted makes no difference to their accepted pay.
 - An accepted amount is the price of the blocks that the night's callouts earn, at the terms and holidays that it was accepted with.
 - The choice of days off changes no block, no pay and no payroll line, and marks no price as out of date.
+- Nobody accepts a breakdown that changed on their screen without being stopped once.
 - No change of rates or holidays alters an accepted night's breakdown, or a line that payroll already has.
 - What payroll is told about a night adds up to what's now accepted for it, in all and for each kind of rate.
 - Each acceptance and each reopening counts in exactly one person's own payroll, that of whoever made it. No change of supervisor or role moves it to another's.
@@ -52,7 +53,8 @@
 - The rates are those of the night that pays for the minute, even when its block runs past noon.
 - A night's pay is rounded once, to the nearest hundredth, with a half going up. Each kind's part is rounded down, and the spare hundredths go, one each, to the parts that lost most. A tie goes to the kind that's later in the order.
 - A sheet gives the minutes, rate and amount of each kind that the night has, and names a holiday in its pay only if some minutes earn the holiday rate on that date. Its drawing shows where the rate changes within a block, by more than color.
-- Changing rates or holidays reprices every night that isn't accepted. Accept is stopped once if the breakdown changed while it was on the screen, even when the total didn't. That includes when each rate applies, and a holiday's name.
+- Changing rates or holidays reprices every night that isn't accepted.
+- Accept is stopped once for any change to the breakdown since the sheet was opened, even if the total is the same, the change was undone, or the supervisor's own reopening brought it. That includes when each rate applies, and a holiday's name. It's also stopped if the claim was taken back or returned meanwhile.
 - An accepted night keeps its breakdown and its holidays' names. While its accepted blocks would come to another total, at the terms that its date now has and today's holidays, it's marked in that person's list of nights. Its sheet then gives that total, and says that only reopening corrects it.
 - What was accepted before there were higher rates is all ordinary time, at the amounts that it had, and so are its payroll lines.
 - A block that runs past noon covers the next night's calls that begin within it. The earlier night then has to be accepted first, and reopened last.

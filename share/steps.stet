@@ -23,3 +23,6 @@ pub table status_after(status: Status, step: Step) -> Status? {
   :accepted           | :reopen    => :returned
   _                   | _          => none
 }
+
+// What someone is told when their step is stopped, whether by the page or by the server.
+pub const changed_notice = "This claim has changed since you saw it. Please check it again."

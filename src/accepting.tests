@@ -44,9 +44,30 @@ test "one press accepts it if she opens the sheet after all that" with scenarios
   with_team(it => {
     it.call_out("02:00", "02:30", monday)
     it.step(:send, monday)
-    sue = it.sue.open_tab("/review")
+    sue = it.sue.open_tab(each(Text("/review"), it.address(monday)))
+    sue.click(css("nav a[href='/review']"))
     send_again_enlarged(it)
     sue.click("Mon 9 Nov 2026")
+    sue.click("Accept £285.00")
+    expect paid(it) == ["285.00"]
+  })
+}
+
+// Back shows a screen as it was left, and then starts it over with what has changed.
+test "Accept is stopped once if Back showed the old claim first" with scenarios, test_tabs {
+  with_team(it => {
+    it.call_out("02:00", "02:30", monday)
+    it.step(:send, monday)
+    sue = it.sue.open_tab(it.address(monday))
+    sue.click("All that's waiting")
+    send_again_enlarged(it)
+    sue.set_network(:late_request(1s), only: "of_night")
+    sue.back()
+    expect sue.is_visible("Accept £60.00")
+    sue.set_network(:ok)
+    wait(4s)
+    sue.click("Accept £285.00")
+    expect was_stopped(sue) and paid(it).is_empty()
     sue.click("Accept £285.00")
     expect paid(it) == ["285.00"]
   })

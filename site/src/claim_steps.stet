@@ -6,6 +6,7 @@ import widgets/toasts
 import ../../share/steps { Status, Step }
 import ../../src/claims
 import ../../src/sheet { Sheet }
+import ./acceptance
 import ./layout { SaveOrCancel }
 import ./money
 
@@ -29,15 +30,21 @@ pub view StatusBadge(status: Status) {
 
 pub view StepButtons(person_id: Text, night: Sheet) {
   live decision = calls.deciding_on(night.standing)
+  live accepting = acceptance.accepting(person_id, night)
   live amount = money.text(night.standing.amount, night.currency)
   var explaining: Step? = none
 
   action take_step(step: Step, done: Text) {
     skip if running
 
-    // allow(unchecked-edit): a claimant who has corrected a night knows that it has changed.
-    seen = if night.is_own { calls.Seen.of(night.standing) } else { @decision.seen }
-    await Server.claims.take_step(person_id, night.clock.date, step, seen)
+    if step is :accept {
+      await @accepting.accept()
+    } else {
+      // allow(unchecked-edit): a claimant who has corrected a night knows that it has changed.
+      seen = calls.Seen.of(night.standing)
+      await Server.claims.take_step(person_id, night.clock.date, step, seen)
+    }
+
     toasts.show(done, kind: :success)
   }
 

@@ -1,0 +1,65 @@
+// Accepting a claim, which is stopped once if that has changed since its sheet was opened.
+//
+// `calls.deciding_on` isn't enough here. It overlooks a change that brings the button with it, one
+// that the reader's own step made, and one that follows Back.
+import calls
+import router
+import time
+import ../../share/spans { Span }
+import ../../share/steps
+import ../../src/breakdown { Breakdown }
+import ../../src/claims
+import ../../src/sheet { Sheet }
+
+// What a supervisor checks before accepting. A claim that has gone back to its claimant may have
+// other callouts, even if it pays the same.
+data Offer {
+  night: (Text, time.Date),
+  blocks: List<Span>,
+  breakdown: Breakdown,
+  times_gone_back: Int,
+}
+
+// This outlasts a sheet, since Back shows one as it was left, and then starts it over.
+var last_shown: Offer? = none
+
+pub helper accepting(person_id: Text, night: Sheet) {
+  live offer = Offer {
+    night: (person_id, night.clock.date),
+    blocks: night.standing.blocks,
+    breakdown: night.standing.breakdown,
+    times_gone_back: night.history.count(past => past.step is :take_back | :send_back),
+  }
+  var is_newly_opened = router.arrival is not :back_forward
+  var has_changed = false
+
+  task notice_changes {
+    restart on @offer
+
+    if not @is_newly_opened and @last_shown?.night == @offer.night and @last_shown != @offer {
+      @has_changed = true
+    }
+
+    @last_shown = @offer
+    @is_newly_opened = false
+  }
+
+  pub fn accept() {
+    if @has_changed {
+      @has_changed = false
+      fail calls.invalid(steps.changed_notice)
+    }
+
+    seen = calls.Seen.of(night.standing)
+    await Server.claims.take_step(person_id, night.clock.date, :accept, seen) catch refusal {
+      // The server stopped this press for a change, which comes with its answer and mustn't stop
+      // the next one too.
+      if refusal.code == "changed_elsewhere" {
+        await next_draw()
+        @has_changed = false
+      }
+
+      fail refusal
+    }
+  }
+}
