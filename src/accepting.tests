@@ -6,14 +6,9 @@ import ../share/terms { Terms }
 import ./agreement { correct_terms }
 import ./callouts
 import ./clocks { day }
-import ./payroll
 import ./team { Team, with_team }
 
 const monday = day("2026-11-09")
-
-fn paid(it: Team) -> List<Text> {
-  it.sue.send(Server.payroll.of_month(none))?.entries.map(line => Text("{line.amount}")) else []
-}
 
 fn was_stopped(tab: BrowserTab) -> Bool { tab.has_text(css("body"), "has changed since") }
 
@@ -34,9 +29,11 @@ test "Accept is stopped once if the claim was taken back, enlarged and sent whil
     sue = it.sue.open_tab(it.address(monday))
     send_again_enlarged(it)
     sue.click("Accept £285.00")
-    expect was_stopped(sue) and it.sheet(monday).standing.status is :waiting and paid(it).is_empty()
+    expect was_stopped(sue)
+      and it.sheet(monday).standing.status is :waiting
+      and it.paid().is_empty()
     sue.click("Accept £285.00")
-    expect paid(it) == ["285.00"]
+    expect it.paid() == ["285.00"]
   })
 }
 
@@ -49,7 +46,7 @@ test "one press accepts it if she opens the sheet after all that" with scenarios
     send_again_enlarged(it)
     sue.click("Mon 9 Nov 2026")
     sue.click("Accept £285.00")
-    expect paid(it) == ["285.00"]
+    expect it.paid() == ["285.00"]
   })
 }
 
@@ -67,9 +64,9 @@ test "Accept is stopped once if Back showed the old claim first" with scenarios,
     sue.set_network(:ok)
     wait(4s)
     sue.click("Accept £285.00")
-    expect was_stopped(sue) and paid(it).is_empty()
+    expect was_stopped(sue) and it.paid().is_empty()
     sue.click("Accept £285.00")
-    expect paid(it) == ["285.00"]
+    expect it.paid() == ["285.00"]
   })
 }
 
@@ -120,17 +117,17 @@ fn play_out(first: [Change], turns: [Turn]) {
     last = it.sheet(monday)
     button = "Accept £{last.standing.amount}"
     sue.click(button)
-    if was_shown_another { expect paid(it).is_empty() }
+    if was_shown_another { expect it.paid().is_empty() }
     if is_as_opened and last.history[opened.history.size..].all(past => past.step is :send) {
       expect not was_stopped(sue)
     }
 
-    if paid(it).is_empty() {
+    if it.paid().is_empty() {
       expect was_stopped(sue)
       sue.click(button)
     }
 
-    expect paid(it) == [Text("{last.standing.amount}")]
+    expect it.paid() == [Text("{last.standing.amount}")]
   })
 }
 

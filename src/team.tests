@@ -10,6 +10,7 @@ import ./callouts
 import ./claims
 import ./clocks { entry }
 import ./main { play }
+import ./payroll
 import ./people { invited }
 import ./sheet { Sheet }
 
@@ -18,7 +19,14 @@ pub const saturday = time.Date { year: 2027, month: 2, day: 27 }
 pub const last_night = time.Date { year: 2027, month: 2, day: 28 }
 
 // Sue supervises Ann, and the admin supervises Sue.
-pub data Team { admin: TestClient, ann: TestClient, ann_id: Text, sue: TestClient, sue_id: Text }
+pub data Team {
+  admin: TestClient,
+  ann: TestClient,
+  ann_id: Text,
+  sue: TestClient,
+  sue_id: Text,
+  is_ann_disabled: Bool = false,
+}
 
 pub fn with_team(scene: fn(Team)) { play(() => scene(new_team())) }
 
@@ -55,9 +63,15 @@ pub fn Team.call_out(self, start: Str, end: Str, date: time.Date = last_night) {
   @ann.send(Server.callouts.add(date, entry(start, end)))
 }
 
-// Ann's sheet, as she sees it.
+pub fn Team.with_ann_disabled(self, is_disabled: Bool = true) -> Team {
+  @admin.send(Server.people.set_disabled(@ann_id, is_disabled))
+  Team { ..self, ann: if is_disabled { @ann } else { signed_in("ann") }, is_ann_disabled: is_disabled }
+}
+
+// Ann's sheet, as she sees it, or as Sue does while Ann is disabled.
 pub fn Team.sheet(self, date: time.Date = last_night) -> Sheet {
-  @ann.send(Server.sheet.of_night(@ann_id, date))
+  reader = if @is_ann_disabled { @sue } else { @ann }
+  reader.send(Server.sheet.of_night(@ann_id, date))
 }
 
 pub fn Team.address(self, date: time.Date = last_night) -> Text { "/nights/{@ann_id}/{date}" }
@@ -83,4 +97,9 @@ pub fn Team.step(self, step: Step, date: time.Date = last_night) {
 pub fn Team.send_and_accept(self, date: time.Date) {
   @step(:send, date)
   @step(:accept, date)
+}
+
+// The amounts in Sue's payroll for this month.
+pub fn Team.paid(self) -> List<Text> {
+  @sue.send(Server.payroll.of_month(none))?.entries.map(line => Text("{line.amount}")) else []
 }

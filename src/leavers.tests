@@ -1,0 +1,59 @@
+// The nights of someone who has been disabled, and so can't send them.
+import test_tabs { css }
+import server/scenarios
+import ../share/terms { Terms }
+import ./agreement { correct_terms }
+import ./clocks { day }
+import ./people { invited }
+import ./team { with_team }
+
+const monday = day("2026-11-09")
+
+test "a leaver's night is reopened, and accepted again at the corrected rate"
+    with scenarios, test_tabs {
+  with_team(team => {
+    team.call_out("02:00", "02:30", monday)
+    team.send_and_accept(monday)
+    it = team.with_ann_disabled()
+    correct_terms(it.admin, Terms { hourly_rate: 40 })
+
+    sue = it.sue.open_tab(it.address(monday))
+    sue.click("Reopen it")
+    sue.type("What needs to change?", "The rate was wrong.")
+    sue.click("Return")
+    sue.reload()
+    sue.click("Accept £80.00")
+    expect it.paid() == ["60.00", "-60.00", "80.00"]
+    expect sue.texts(css(".deed"))
+      == ["ann sent it", "sue accepted it", "sue reopened it", "sue accepted it"]
+  })
+}
+
+test "a leaver's unsent night is accepted by her supervisor alone, and only while she's disabled"
+    with scenarios {
+  with_team(team => {
+    (first, next, last) = (day("2026-11-16"), day("2026-11-17"), day("2026-11-23"))
+    team.call_out("11:30", "11:40", first)
+    team.call_out("13:00", "13:10", next)
+    team.call_out("02:00", "06:00", next)
+    team.step(:send, next)
+    team.call_out("02:00", "02:30", last)
+    expect team.step(:accept, first) fails e and e.message.contains("hasn't been sent")
+
+    it = team.with_ann_disabled()
+    for outsider in [invited("sam", :supervisor).0, copy it.admin] {
+      expect outsider.send(it.step_call(:accept, first)) fails e and e.kind is :not_found
+    }
+
+    expect it.step(:accept, next) fails e and e.message.contains("has to be accepted first")
+    for date in [first, next] { it.step(:accept, date) }
+    expect it.paid() == ["60.00", "120.00"]
+    expect it.sheet(first).history.map(past => (past.step, past.by)) == [(:accept, "sue")]
+
+    back = it.with_ann_disabled(false)
+    for date in [first, next] { expect back.sheet(date).standing.status is :accepted }
+    expect back.step(:accept, last) fails e and e.message.contains("hasn't been sent")
+    back.send_and_accept(last)
+    expect back.paid() == ["60.00", "120.00", "60.00"]
+  })
+}
