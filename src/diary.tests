@@ -31,6 +31,7 @@ type Deed =
   | remove
   | settle
   | step(Step)
+  | accept_while_disabled  // She's enabled again afterward.
   | set_minimum(Quarters)
   | set_rates(Extras)
   | toggle_holiday  // on the morning that ends the night
@@ -53,6 +54,7 @@ fn make(it: Team, move: Move) {
     }
     :settle => it.send_and_accept(date)
     :step(step) => it.step(step, date)
+    :accept_while_disabled => it.with_ann_disabled().step(:accept, date)
     :set_minimum(quarters) => {
       agreed = it.admin.send(Server.agreement.current()).periods[0].terms
       change = Edit.of(agreed, Terms { ..agreed, minimum_minutes: 15 * quarters })
@@ -185,6 +187,13 @@ fn Model.make(edit self, which: Int, deed: Deed) -> Bool {
       @nights[which].awarded_parts = @price(@nights[which].awarded.quarters)
       @nights[which].status = status
     }
+    :accept_while_disabled => {
+      // It's accepted just if it could have been, had she sent it.
+      var sent = copy self
+      _ = sent.make(which, :step(:send))
+      if not sent.make(which, :step(:accept)) { return false }
+      self = sent
+    }
     :set_minimum(quarters) => @minimum = quarters
     :set_rates(extras) => @extras = extras
     :toggle_holiday => @is_holiday[which + 1] = not @is_holiday[which + 1]
@@ -252,9 +261,25 @@ fn expect_counted(it: Team, sheets: [Sheet]) {
     == sheets.count(one => one.standing.status is :waiting)
 }
 
+// However Ann's nights stand when she leaves, Sue can put all of them right without her.
+fn expect_leaver_paid(team: Team) {
+  it = team.with_ann_disabled()
+  for date in reverse dates {
+    if it.sheet(date).standing.status is :accepted { it.step(:reopen, date) }
+  }
+
+  worked = dates.filter(date => not it.sheet(date).lines.is_empty())
+  for date in worked { expect it.step(:accept, date) succeeds }
+
+  sheets = worked.map(date => it.sheet(date))
+  expect sheets.all(one => one.standing.status is :accepted)
+  expect_fair_pay(sheets)
+  expect_accepted_as_earned(sheets)
+}
+
 fn play_out(moves: [Move]) {
-  with_team(it => {
-    var model = Model {}
+  with_team(team => {
+    var it = copy team, model = Model {}
     for move in moves {
       if model.make(move.night, move.deed) {
         expect make(it, move) succeeds
@@ -262,6 +287,7 @@ fn play_out(moves: [Move]) {
         expect make(it, move) fails refusal and refusal.kind is :invalid
       }
 
+      if move.deed is :accept_while_disabled { it = it.with_ann_disabled(false) }
       sheets = dates.map(date => it.sheet(date))
       expect_fair_pay(sheets)
       expect_accepted_as_earned(sheets)
@@ -280,6 +306,8 @@ fn play_out(moves: [Move]) {
       expect total(told) == total(owed)
         and told.sum(part => part.minutes) == owed.sum(part => part.minutes)
     }
+
+    expect_leaver_paid(it)
   })
 }
 
