@@ -14,14 +14,20 @@ pub table Step.party(self) -> Party {
   :accept or :send_back or :reopen => :supervisor
 }
 
-// Returns none if the step can't be taken from this status.
+// Returns none if the step can never be taken from this status.
 pub table status_after(status: Status, step: Step) -> Status? {
-  :draft or :returned | :send      => :waiting
-  :waiting            | :take_back => :draft
-  :waiting            | :accept    => :accepted
-  :waiting            | :send_back => :returned
-  :accepted           | :reopen    => :returned
-  _                   | _          => none
+  :draft or :returned             | :send      => :waiting
+  :waiting                        | :take_back => :draft
+  :draft or :waiting or :returned | :accept    => :accepted
+  :waiting                        | :send_back => :returned
+  :accepted                       | :reopen    => :returned
+  _                               | _          => none
+}
+
+// Someone who's disabled can't send a night, so theirs are accepted as they stand.
+pub fn may_take(status: Status, step: Step, is_claimant_disabled: Bool) -> Bool {
+  if step is :accept and status.is_open() { return is_claimant_disabled }
+  status_after(status, step) is not none
 }
 
 // What someone is told when their step is stopped, whether by the page or by the server.

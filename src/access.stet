@@ -22,6 +22,10 @@ pub fn may_supervise(member: Member) -> Bool {
   member.role >= Role.supervisor.rank() and not member.disabled
 }
 
+pub fn is_disabled(accounts: Members, person_id: Str) -> Bool {
+  accounts.get(person_id)?.disabled == true
+}
+
 pub fn check_may_change_agreement(user: User) {
   if not is_admin(user) {
     fail calls.forbidden("Only an admin can change the agreement.")

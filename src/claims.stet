@@ -53,7 +53,9 @@ export mutation take_step(
 ) {
   access.check_may_take(db, user, person_id, step)
   status = access.saved_night(db, user, person_id, date).status
-  if steps.status_after(status, step) is none { fail calls.invalid(night.too_late(status)) }
+  if not steps.may_take(status, step, access.is_disabled(tx.members, person_id)) {
+    fail calls.invalid(night.too_late(status))
+  }
 
   opened = diary.open(db, user, person_id, date, tx.now)
   listed = agreement.holidays_from(db, date)
@@ -87,6 +89,9 @@ fn after_step(opened: Diary, listed: List<Holiday>, event: Event) -> Night {
   }
 
   claim if succeeds { opened.stays_fair(result) }
+  claim if succeeds and result.status is :accepted {
+    event.step is :accept and not opened.night().saved.callouts.is_empty()
+  }
 
   // A night is accepted at its own terms and clock, and with these holidays.
   claim if succeeds and result.award is some(award) {
@@ -132,6 +137,10 @@ fn after_step(opened: Diary, listed: List<Holiday>, event: Event) -> Night {
 fn check_step(opened: Diary, step: Step, note: Str) {
   if step is :send and opened.night().saved.callouts.is_empty() {
     fail calls.invalid("Add a callout before you send this night.")
+  }
+
+  if step is :accept and opened.night().saved.callouts.is_empty() {
+    fail calls.invalid("This night has no callout to accept.")
   }
 
   if step is :send_back | :reopen and note.is_blank() {

@@ -1,9 +1,12 @@
 // The nights of someone who has been disabled, and so can't send them.
+import calls { Edit }
+import tasks
 import test_tabs { css }
 import server/scenarios
 import ../share/terms { Terms }
 import ./agreement { correct_terms }
-import ./clocks { day }
+import ./callouts
+import ./clocks { at, day }
 import ./people { invited }
 import ./team { with_team }
 
@@ -55,5 +58,42 @@ test "a leaver's unsent night is accepted by her supervisor alone, and only whil
     expect back.step(:accept, last) fails e and e.message.contains("hasn't been sent")
     back.send_and_accept(last)
     expect back.paid() == ["60.00", "120.00", "60.00"]
+  })
+}
+
+test "nobody can send a leaver's night, and it's only accepted if it has a callout and is over"
+    with scenarios {
+  with_team(team => {
+    team.call_out("02:00", "02:30")
+    _ = team.ann.send(Server.callouts.set_day_end(monday, Edit.of(none, at("23:00"))))
+    it = team.with_ann_disabled()
+    expect it.sheet().next_steps == [:accept]
+    expect it.step(:accept) fails e and e.message.contains("isn't over")
+    expect it.ann.send(it.step_call(:send)) fails e and e.kind is :signed_out
+    expect it.sue.send(it.step_call(:send)) fails e and e.kind is :forbidden
+    for date in [monday, day("2026-11-10")] {
+      expect it.sheet(date).next_steps.is_empty()
+      expect it.step(:accept, date) fails e and e.message == "This night has no callout to accept."
+    }
+  })
+}
+
+test "if Accept races an enabling, the night is either accepted once or left for Ann to send"
+    with scenarios {
+  with_team(team => {
+    team.call_out("02:00", "02:30", monday)
+    it = team.with_ann_disabled()
+    racers = [
+      it.sue.new_call(it.step_call(:accept, monday)),
+      it.sue.new_call(it.step_call(:accept, monday)),
+      it.admin.new_call(Server.people.set_disabled(it.ann_id, false)),
+    ]
+    simulate(only: [], () => {
+      worked = tasks.map_index(racers.size, i => racers[i].send().status() == 200)
+      expect worked[2] and not (worked[0] and worked[1])
+      is_accepted = worked[0] or worked[1]
+      expect it.sheet(monday).standing.status == if is_accepted { :accepted } else { :draft }
+      expect it.paid() == if is_accepted { ["60.00"] } else { [] }
+    })
   })
 }

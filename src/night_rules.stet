@@ -17,11 +17,11 @@ fn may_edit(party: Party, before: Night, after: Night) -> Bool {
   is_unedited or (party is :claimant and before.status is :draft | :returned)
 }
 
-// The claimant sends, and the supervisor decides.
+// The claimant sends, and the supervisor decides. `waits_for_claimant` says more about accepting.
 table may_move(party: Party, before: Status, after: Status) -> Bool {
   :claimant   | :draft or :returned   | :waiting  => true
   :claimant   | :waiting              | :draft    => true
-  :supervisor | :waiting              | :accepted => true
+  :supervisor | _                     | :accepted => true
   :supervisor | :waiting or :accepted | :returned => true
   _           | _                     | _         => before == after
 }
@@ -35,6 +35,13 @@ fn keeps_award(before: Night, after: Night) -> Bool {
 fn keeps_history(before: Night, after: Night) -> Bool {
   before.history.size <= after.history.size
     and every i in 0..before.history.size { after.history[i] == before.history[i] }
+}
+
+// A night that isn't waiting is only accepted if it has a callout, and its claimant is disabled.
+pub fn waits_for_claimant(is_disabled: Bool, before: Night, after: Night) -> Bool {
+  after.status is not :accepted
+    or before.status is :waiting | :accepted
+    or (is_disabled and not before.callouts.is_empty())
 }
 
 // Payroll goes by these steps, so each change of status adds one, which says who made it and when.

@@ -16,7 +16,7 @@ import ./clocks
 import ./diary
 import ./night { Night }
 import ./reckoning { DatedNight, Recovery }
-import ./state { State }
+import ./state { database, State }
 
 // `paid_minutes` is what this callout adds to those that began before it.
 pub data Line { key id: Int, entry: Entry, work: Span, opens_block: Bool, paid_minutes: Int }
@@ -43,13 +43,15 @@ pub data Sheet {
   next_steps: List<Step>,
 }
 
-export query of_night(user: User, db: State, now: Now, person_id: Text, date: time.Date) -> Sheet {
+export query of_night(user: User, now: Now, person_id: Text, date: time.Date) -> Sheet {
+  db = database.state()
   party = access.party(db, user, person_id)
   opened = diary.open(db, user, person_id, date, now)
   (dated, standing) =
     (opened.night(), claims.standing_of(opened, agreement.holidays_from(db, date)))
   days = agreement.team_calendar(db) else panic("a night has a time zone")
   recovery = dated.recovery(opened.nights, days)
+  is_disabled = access.is_disabled(database.members(), person_id)
   Sheet {
     person: account.name_of(db, person_id),
     supervisor: account.supervisor_name(db, person_id),
@@ -66,7 +68,7 @@ export query of_night(user: User, db: State, now: Now, person_id: Text, date: ti
     recovery,
     put_off_to: put_off_label(days, date, recovery),
     history: history_of(db, dated.saved),
-    next_steps: next_steps(party, dated.saved),
+    next_steps: next_steps(party, dated.saved, is_disabled),
   }
 }
 
@@ -80,11 +82,9 @@ fn put_off_label(days: Calendar, evening: time.Date, recovery: Recovery?) -> Tex
   "{clock.label(found.due_back)} on {day}"
 }
 
-fn next_steps(party: Party, saved: Night) -> List<Step> {
+fn next_steps(party: Party, saved: Night, is_disabled: Bool) -> List<Step> {
   if saved.callouts.is_empty() { return [] }
-  Step.all.filter(
-    step => step.party() == party and steps.status_after(saved.status, step) is not none
-  )
+  Step.all.filter(step => step.party() == party and steps.may_take(saved.status, step, is_disabled))
 }
 
 fn history_of(db: State, saved: Night) -> List<PastStep> {

@@ -120,6 +120,15 @@ pub State is saved_state.Stored {
     kept_nights = tx.keeps_rule("a night changes only as night_rules.stet allows", follows_rules)
     proved require kept_nights
 
+    was_sent = nights.all_changes(before.nights, (key, old_row, new_row) => {
+      reader = private_rows.read_as(key.0)
+      is_disabled = tx.members.get(key.0)?.disabled == true
+      night_rules.waits_for_claimant(is_disabled, inside(old_row, reader), inside(new_row, reader))
+    })
+
+    kept_sent = tx.keeps_rule("only a disabled person's night is accepted unsent", was_sent)
+    proved require kept_sent
+
     // This isn't an invariant, since an earlier release may have accepted a short block.
     is_in_full = nights.all_changes(before.nights, (key, old_row, new_row) => {
       reader = private_rows.read_as(key.0)

@@ -4,6 +4,7 @@ import ../share/spans { Span }
 import ../share/steps { Step }
 import ../share/terms { HourlyRate }
 import ./night { Callout, Event, award_at }
+import ./pay
 
 const saturday = time.Date { year: 2027, month: 2, day: 27 }
 const sunday = time.Date { year: 2027, month: 2, day: 28 }
@@ -153,6 +154,38 @@ test "the claimant sends, and the supervisor decides" {
   expect who_may(night_after([:send]), night_after([:send, :take_back])) == ["ann"]
   expect who_may(night_after([:send]), night_after([:send, each(:accept, :send_back)])) == ["sue"]
   expect who_may(night_after([]), night_after([:send, :accept])).is_empty()
+}
+
+// Returns the rule that this user would break by accepting a night that Sue's leaver left as it is.
+fn accepting_for_leaver(left: Night, user_id: Str, is_disabled: Bool) -> Text {
+  var tx = saved_state.fake_tx(user_id, now, Role.admin.rank())
+  leaver = members.add_account(edit tx, "lee@example.com", members.no_password(), database)
+  if is_disabled {
+    members.disable(edit tx, leaver.id, members.allowed_by_app(), database)
+  }
+
+  var before = state_with(Night()), accepted = copy left
+  before.supervisors.put(leaver.id, "sue")
+  before.save_night(leaver.id, sunday, left)
+  offer = award_at(Terms { hourly_rate: 30 }, pay.blocks(left.callout_work(), 120))
+  accepted.take_step(Event { step: :accept, at: now, by_id: user_id }, offer)
+
+  var after = copy before
+  after.save_night(leaver.id, sunday, accepted)
+  saved_state.run_rules(before, after, edit tx)
+  "{tx.broken_rule?.text() else ""}"
+}
+
+test "a night that isn't waiting is only accepted for someone disabled, and by their supervisor" {
+  (left, unsent) = (
+    night_after(each([], [:send, :send_back])),
+    "only a disabled person's night is accepted unsent",
+  )
+  expect accepting_for_leaver(left, "sue", is_disabled: true) == ""
+  expect accepting_for_leaver(left, "sue", is_disabled: false) == unsent
+  expect accepting_for_leaver(Night(), "sue", is_disabled: true) == unsent
+  expect accepting_for_leaver(left, "sam", is_disabled: true)
+    == "a night changes only as night_rules.stet allows"
 }
 
 test "accepted pay is fixed until it's reopened" {

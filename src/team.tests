@@ -65,7 +65,11 @@ pub fn Team.call_out(self, start: Str, end: Str, date: time.Date = last_night) {
 
 pub fn Team.with_ann_disabled(self, is_disabled: Bool = true) -> Team {
   @admin.send(Server.people.set_disabled(@ann_id, is_disabled))
-  Team { ..self, ann: if is_disabled { @ann } else { signed_in("ann") }, is_ann_disabled: is_disabled }
+  Team {
+    ..self,
+    ann: if is_disabled { @ann } else { signed_in("ann") },
+    is_ann_disabled: is_disabled,
+  }
 }
 
 // Ann's sheet, as she sees it, or as Sue does while Ann is disabled.

@@ -30,6 +30,7 @@ pub helper accepting(person_id: Text, night: Sheet) {
     breakdown: night.standing.breakdown,
     times_gone_back: night.history.count(past => past.step is :take_back | :send_back),
   }
+
   var is_newly_opened = router.arrival is not :back_forward
   var has_changed = false
 
@@ -50,6 +51,7 @@ pub helper accepting(person_id: Text, night: Sheet) {
       fail calls.invalid(steps.changed_notice)
     }
 
+    // allow(unchecked-edit): `has_changed` covers the changes that the page has had.
     seen = calls.Seen.of(night.standing)
     await Server.claims.take_step(person_id, night.clock.date, :accept, seen) catch refusal {
       // The server stopped this press for a change, which comes with its answer and mustn't stop
