@@ -78,7 +78,7 @@
 - Once a night's history has 200 steps, it can't be taken back. It can still be returned, sent and accepted.
 - Each person has one named supervisor, and the role alone shows nobody's claims.
 - Until a waiting night is over, its sheet tells the supervisor when they can accept it, and allows that from then without a reload. A night that an earlier release accepted early stays accepted.
-- While someone is disabled, their supervisor can accept any of their nights that has a callout, as it stands, even if it's returned or not sent. The other rules about accepting still apply, and the history gains only the acceptance. Enabling them ends this, and what was accepted stands.
+- While someone is disabled, their supervisor can accept any of their nights that has a callout, as it stands, even if it's returned or not sent. The other rules about accepting still apply, and the history gains only the acceptance. The sheet and Review tell the supervisor that they're disabled, though Review's queue and count are still only of waiting nights. Enabling them ends this, and what was accepted stands.
 - A supervisor sees a night before it's sent, and has to give a reason to return or reopen one.
 - Whoever invites a person supervises them, until an admin changes that. Only their supervisor or an admin can withdraw the invitation, or send it again. A new supervisor takes over all their nights, and the old one keeps only their own payroll lines, with no link to the night and no news of it. Demoting or disabling a supervisor leaves their people with none, and what those people send waits for a new one.
 - Only an admin can withdraw the invitation of someone who's disabled, since inviting that address again would let them in. People offers each reader only what they may do.

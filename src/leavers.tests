@@ -1,8 +1,8 @@
 // The nights of someone who has been disabled, and so can't send them.
 import calls { Edit }
 import tasks
-import test_tabs { css }
-import server/scenarios
+import test_tabs { BrowserTab, css }
+import server/scenarios { becomes_true }
 import ../share/terms { Terms }
 import ./agreement { correct_terms }
 import ./callouts
@@ -12,6 +12,12 @@ import ./team { with_team }
 
 const monday = day("2026-11-09")
 
+fn reopen(tab: BrowserTab) {
+  tab.click("Reopen it")
+  tab.type("What needs to change?", "The rate was wrong.")
+  tab.click("Return")
+}
+
 test "a leaver's night is reopened, and accepted again at the corrected rate"
     with scenarios, test_tabs {
   with_team(team => {
@@ -20,15 +26,57 @@ test "a leaver's night is reopened, and accepted again at the corrected rate"
     it = team.with_ann_disabled()
     correct_terms(it.admin, Terms { hourly_rate: 40 })
 
+    expect it.sue.open_tab("/review").texts(css(".tile .badge")) == ["Disabled"]
     sue = it.sue.open_tab(it.address(monday))
-    sue.click("Reopen it")
-    sue.type("What needs to change?", "The rate was wrong.")
-    sue.click("Return")
+    expect sue.has_text(css(".leaver"), "ann is disabled")
+    reopen(sue)
     sue.reload()
     sue.click("Accept £80.00")
     expect it.paid() == ["60.00", "-60.00", "80.00"]
     expect sue.texts(css(".deed"))
       == ["ann sent it", "sue accepted it", "sue reopened it", "sue accepted it"]
+  })
+}
+
+test "Sue's sheet and Review say that Ann is disabled, for just as long as she is"
+    with scenarios, test_tabs {
+  with_team(team => {
+    team.call_out("02:00", "02:30", monday)
+    (sheet, review, list) = (
+      team.sue.open_tab(team.address(monday)),
+      team.sue.open_tab("/review"),
+      team.sue.open_tab("/review/{team.ann_id}"),
+    )
+    notice = "ann is disabled, and can't change or send a night. You can accept any that has a callout, as it stands."
+    for is_disabled in [false, true, false] {
+      _ = team.with_ann_disabled(is_disabled)
+      expect becomes_true(5s, () => {
+        [sheet.is_visible(notice), list.is_visible(notice), review.is_visible("Disabled")]
+          == [is_disabled; 3]
+      })
+
+      expect sheet.texts(css(".step-buttons button"))
+        == if is_disabled { ["Accept £60.00"] } else { [] }
+    }
+  })
+}
+
+test "Accept is stopped once if Sue's own reopening changed the price" with scenarios, test_tabs {
+  with_team(team => {
+    team.call_out("02:00", "02:30", monday)
+    team.send_and_accept(monday)
+    (it, is_corrected) = (team.with_ann_disabled(), each(true, false))
+    if is_corrected { correct_terms(it.admin, Terms { hourly_rate: 40 }) }
+
+    sue = it.sue.open_tab(it.address(monday))
+    reopen(sue)
+    if is_corrected {
+      sue.click("Accept £80.00")
+      expect sue.has_text(css("body"), "has changed since") and it.paid() == ["60.00", "-60.00"]
+    }
+
+    sue.click(css(".step-buttons .primary"))
+    expect it.paid() == ["60.00", "-60.00", if is_corrected { "80.00" } else { "60.00" }]
   })
 }
 

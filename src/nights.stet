@@ -11,7 +11,7 @@ import ./account
 import ./agreement
 import ./clocks
 import ./reckoning { DatedNight }
-import ./state { State }
+import ./state { database, State }
 
 // What's needed to draw a night small. It closes at noon on the day after its date.
 pub data Outline { closes: Minute, work: List<Span>, blocks: List<Span> }
@@ -34,23 +34,26 @@ pub NightRow is fields.Fields
 pub data NightList {
   person_id: Text,
   person: Text,
+  is_disabled: Bool,
   supervisor: Text?,
   currency: Text,
   clock: NightClock?,
   rows: List<NightRow>,
 }
 
-export query mine(user: User, db: State, now: Now) -> NightList { list_of(db, user, user.id, now) }
+export query mine(user: User, now: Now) -> NightList { list_of(user, user.id, now) }
 
-export query of_person(user: User, db: State, now: Now, person_id: Text) -> NightList {
-  list_of(db, user, person_id, now)
+export query of_person(user: User, now: Now, person_id: Text) -> NightList {
+  list_of(user, person_id, now)
 }
 
-fn list_of(db: State, user: User, person_id: Str, now: Moment) -> NightList {
+fn list_of(user: User, person_id: Str, now: Moment) -> NightList {
+  db = database.state()
   clock = agreement.team_zone(db).map(team_zone => clocks.current(team_zone, now))
   NightList {
     person_id,
     person: account.name_of(db, person_id),
+    is_disabled: access.is_disabled(database.members(), person_id),
     supervisor: account.supervisor_name(db, person_id),
     currency: agreement.currency(db),
     clock: if db.agreed_terms.size() > 0 { clock } else { none },

@@ -4,17 +4,23 @@ import ./access
 import ./account
 import ./agreement
 import ./nights { NightRow }
-import ./state { State }
+import ./state { database, State }
 
-pub data Supervised { key id: Text, name: Text, nights: Int }
+pub data Supervised { key id: Text, name: Text, nights: Int, is_disabled: Bool }
 pub data Queue { currency: Text, waiting: List<NightRow> = [], people: List<Supervised> = [] }
 
-export query queue(user: User, db: State) -> Queue {
+export query queue(user: User) -> Queue {
+  (db, accounts) = (database.state(), database.members())
   var found = Queue { currency: agreement.currency(db) }
   for id in access.supervised_by(db, user) {
     theirs = access.nights_of(db, user, id)
     found.waiting.append(nights.rows_of(db, id, theirs, only: :waiting))
-    found.people.push(Supervised { id, name: account.name_of(db, id), nights: theirs.size })
+    found.people.push(Supervised {
+      id,
+      name: account.name_of(db, id),
+      nights: theirs.size,
+      is_disabled: access.is_disabled(accounts, id),
+    })
   }
 
   found.people.sort_by(person => person.name)

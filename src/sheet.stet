@@ -28,6 +28,7 @@ pub data Sheet {
   person: Text,
   supervisor: Text?,
   is_own: Bool,
+  is_disabled: Bool,
   may_edit: Bool,
   is_over: Bool,  // by the server's clock, since the reader's may be wrong
   clock: NightClock,
@@ -56,6 +57,7 @@ export query of_night(user: User, now: Now, person_id: Text, date: time.Date) ->
     person: account.name_of(db, person_id),
     supervisor: account.supervisor_name(db, person_id),
     is_own: party is :claimant,
+    is_disabled,
     may_edit: party is :claimant and standing.status.is_open(),
     is_over: agreement.is_over(db, date, now),
     clock: dated.clock,

@@ -92,6 +92,12 @@ pub view ReturnNotice(night: Sheet) {
   }
 }
 
+pub view DisabledNotice(person: Str) {
+  <p class="alert leaver">
+    "{person} is disabled, and can't change or send a night. You can accept any that has a callout, as it stands."
+  </p>
+}
+
 pub view OutdatedNotice(night: Sheet) {
   if night.would_now_be is some(total) {
     <p class="alert warning outdated">

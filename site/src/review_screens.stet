@@ -4,6 +4,7 @@ import icons { Icon }
 import extra/data_table
 import ../../src/nights
 import ../../src/review { Supervised }
+import ./claim_steps { DisabledNotice }
 import ./layout { BackLink }
 import ./money
 import ./nights_screen { NightsWithTotals }
@@ -40,10 +41,11 @@ view ReviewScreen() at "/review" in Shell {
 }
 
 view PersonTile(person: Supervised) {
-  <a class="card tile" href="/review/{person.id}" aria-label="{person.name}'s nights">
+  <a class="card tile" href="/review/{person.id}" aria-label="{person.name}'s nights{if person.is_disabled { " (disabled)" } else { "" }}">
     <Avatar name={person.name}/>
     <span>
       <strong>{person.name}</strong>
+      if person.is_disabled { " " <span class="badge danger">"Disabled"</span> }
       <small class="muted">{person.nights.with_noun("night", "nights")}</small>
     </span>
   </a>
@@ -55,6 +57,7 @@ view TheirNights(person_id: Text) at "/review/{person_id}" in Shell {
   <title>"{@list.person}'s nights"</title>
   <BackLink href="/review">"Review"</BackLink>
   <header><h1>"{@list.person}'s nights"</h1></header>
+  if @list.is_disabled { <DisabledNotice person={@list.person}/> }
   if @list.rows.is_empty() {
     <p class="empty">"{@list.person} hasn't entered a night yet."</p>
   } else {

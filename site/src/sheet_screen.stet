@@ -5,7 +5,7 @@ import ../../share/words
 import ../../src/sheet { Sheet }
 import ./callout_list { Callouts }
 import ./claim_steps {
-  History, OutdatedNotice, ReturnNotice, StatusBadge, StepButtons, TooEarlyNotice,
+  DisabledNotice, History, OutdatedNotice, ReturnNotice, StatusBadge, StepButtons, TooEarlyNotice,
 }
 import ./layout { BackLink }
 import ./night_drawing { NightDrawing }
@@ -29,6 +29,7 @@ view SheetScreen(person_id: Text, date: time.Date) at "/nights/{person_id}/{date
     </hgroup>
     <StepButtons person_id={person_id} night={@night}/>
   </header>
+  if @night.is_disabled { <DisabledNotice person={@night.person}/> }
   <ReturnNotice night={@night}/>
   <TooEarlyNotice night={@night}/>
   <OutdatedNotice night={@night}/>
