@@ -1,8 +1,11 @@
 import test_tabs { BrowserTab, css }
 import server/scenarios { wait }
+import ../share/terms { Terms }
 import ./account { signed_in }
+import ./board { times_shown }
 import ./clocks { day }
 import ./main { play }
+import ./pricing { with_rates }
 import ./team { last_night, saturday, with_team }
 
 // Returns each row of a table, without its empty cells.
@@ -80,6 +83,34 @@ test "the buttons lead to the right night, before noon and after it" with scenar
     tab.type("The date of its evening", "2027-02-27")
     tab.click("Open")
     expect tab.address() == it.address(saturday)
+  })
+}
+
+test "from noon, Last night opens the night that has just ended, also when the clocks change"
+    with scenarios, test_tabs {
+  (now, ended) = each(
+    ("2027-03-28T12:00:00+01:00", "2027-03-27"),
+    ("2027-03-28T12:30:00+01:00", "2027-03-27"),
+    ("2027-03-28T13:05:00+01:00", "2027-03-27"),
+    ("2027-10-31T12:30:00Z", "2027-10-30"),
+  )
+  with_team(it => {
+    tab = it.on_reaching(now).ann.open_tab("/")
+    tab.click("Last night")
+    expect tab.address() == it.address(day(ended))
+  })
+}
+
+test "a call on the morning that the clocks go forward is paid as Sunday's, and is on the board"
+    with scenarios, test_tabs {
+  with_rates(Terms { hourly_rate: 30, saturday_rate: 45, sunday_rate: 60 }, team => {
+    it = team.on_reaching("2027-03-28T12:30:00+01:00")
+    tab = it.ann.open_tab("/")
+    tab.click("Last night")
+    tab.type("Started", "05:00")
+    tab.type("Ended", "05:30")
+    tab.click("Add callout")
+    expect tab.texts(css(".figure"))[0] == "£120.00" and times_shown(it.sue) == ["ann Sun 16:30"]
   })
 }
 

@@ -53,6 +53,13 @@ pub fn Team.at(self, when: Str) -> Team {
   Team { ..self, admin: signed_in("admin"), ann: signed_in("ann"), sue: signed_in("sue") }
 }
 
+// Lets time pass until then, so that a page's clock agrees.
+pub fn Team.on_reaching(self, when: Str) -> Team {
+  moment = time.parse(when) else panic("that isn't a time")
+  wait(Duration.from_ms(moment.ms() - checkpoint().at))
+  @at(when)
+}
+
 pub fn assign(admin: TestClient, person_id: Str, supervisor_id: Text?) {
   before = admin.send(Server.people.list()).first_where(it => it.id == person_id)?.supervisor_id
   admin.send(Server.people.set_supervisor(person_id, Seen.of(before), supervisor_id))
