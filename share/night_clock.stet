@@ -70,6 +70,11 @@ pub fn NightClock.night_at(self, minute: Minute) -> time.Date {
   date_of(@reading_at(minute) - noon)
 }
 
+// Returns the date of the latest night that's over by this minute.
+pub fn NightClock.night_before(self, minute: Minute) -> time.Date {
+  @night_at(minute - minutes_a_day)
+}
+
 fn date_of(reading: Reading) -> time.Date { time.date(Moment.from_seconds(reading * 60)) }
 
 pub fn NightClock.label(self, minute: Minute) -> Text { words.clock_time(@time_at(minute)) }

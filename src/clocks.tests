@@ -105,3 +105,24 @@ test "in every zone, a night is over just when the clocks have reached the next 
     }
   }
 }
+
+// The buttons of My nights go by these two dates, so this asks the time zone itself.
+test "in every zone, last night ended at the latest noon, and tonight began then" {
+  set_time_limit(2m)
+  for name in tzdata.names() {
+    team_zone = zone_named(name)
+    var since = day("2026-01-01").start_of_day()
+    for _ in 0..4 {
+      for half_hours in -48..=96 {
+        now = since + 30m * half_hours
+        (clock, minute, local) =
+          (current(team_zone, now), spans.minute_of(now), team_zone.to_local(now))
+        latest_noon = local.date.plus_days(if local.time.hour < 12 { -1 } else { 0 })
+        expect clock.night_at(minute) == latest_noon
+        expect clock.night_before(minute).plus_days(1) == latest_noon
+      }
+
+      since = team_zone.next_change(since) else break
+    }
+  }
+}

@@ -4,7 +4,7 @@ import router
 import time
 import extra/data_table { FilterOption }
 import widgets/menus
-import ../../share/night_clock { NightClock, minutes_a_day }
+import ../../share/night_clock { NightClock }
 import ../../share/steps { Status }
 import ../../src/account
 import ../../src/board
@@ -81,7 +81,7 @@ view NightPicker(person_id: Text, clock: NightClock) {
       </form>
     </menus.Popover>
     if @hour >= 12 {
-      <a class="button" href="/nights/{person_id}/{clock.night_at(ticker.minute - minutes_a_day)}">
+      <a class="button" href="/nights/{person_id}/{clock.night_before(ticker.minute)}">
         "Last night"
       </a>
     }
