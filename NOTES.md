@@ -43,6 +43,7 @@
 
 ## Other rules
 - A night runs from noon to noon in the team's time zone, and has the date of its evening. A callout belongs to the night in which it begins.
+- From noon, "Last night" opens the night that ended at that noon, also when the clocks have changed.
 - A call that begins in the very minute that a block ends earns a new block.
 - Callouts may overlap, but two can't have the same start and end. One lasts from a minute to 16 hours, and is entered once it's over. A night has at most 50.
 - Time is paid as it really passed when the clocks change. A time that they skipped is refused, and for one that they repeated the form asks which was meant.
