@@ -9,7 +9,8 @@ import ../share/holidays { Holiday }
 import ../share/terms { HourlyRate, Late, Terms }
 import ./agreement { Period, christmas, correct_terms, higher_rates }
 import ./breakdown { described }
-import ./clocks { at, day }
+import ./callouts
+import ./clocks { at, day, entry }
 import ./nights { table_rows }
 import ./payroll
 import ./team { Team, with_team }
@@ -243,6 +244,55 @@ test "a holiday that was forgotten marks an accepted night, and only reopening c
     expect it.ann.open_tab(it.address(night))
       .is_visible("Holiday pay is for Christmas Day, Fri 25 Dec.")
     expect_would_now_be(it, night, "£80.00")
+  })
+}
+
+test "a corrected minimum counts in what an accepted night would now be" with scenarios, test_tabs {
+  with_team(it => {
+    night = day("2026-11-09")
+    it.call_out("03:00", "03:05", night)
+    it.send_and_accept(night)
+    correct_terms(it.admin, Terms { hourly_rate: 30, minimum_minutes: 180 })
+    expect_would_now_be(it, night, "£90.00")
+    correct_terms(it.admin, Terms { hourly_rate: 40, minimum_minutes: 180 })
+    expect_would_now_be(it, night, "£120.00")
+    correct_terms(it.admin, Terms { hourly_rate: 40, minimum_minutes: 90 })
+    expect_would_now_be(it, night, none)
+    expect it.sheet(night).standing.amount == 60 and it.paid() == ["60.00"]
+  })
+}
+
+test "two nights that would now meet are both marked, with what reopening them pays"
+    with scenarios, test_tabs {
+  with_team(it => {
+    (monday, tuesday) = (day("2026-11-09"), day("2026-11-10"))
+    it.call_out("10:00", "10:10", monday)
+    it.call_out("12:30", "12:40", tuesday)
+    for date in [monday, tuesday] { it.send_and_accept(date) }
+    correct_terms(it.admin, Terms { hourly_rate: 30, minimum_minutes: 180 })
+    expect it.ann.open_tab("/").count(css("tbody .outdated")) == 2
+    expect it.sheet(monday).would_now_be == 90 and it.sheet(tuesday).would_now_be == 0
+
+    for date in [tuesday, monday] { it.step(:reopen, date) }
+    for date in [monday, tuesday] { it.send_and_accept(date) }
+    expect it.sheet(monday).standing.amount == 90 and it.sheet(tuesday).standing.amount == 0
+    for date in [monday, tuesday] { expect_would_now_be(it, date, none) }
+  })
+}
+
+test "a callout on the night before marks a night, and its notice blames nothing else"
+    with scenarios, test_tabs {
+  with_team(it => {
+    (monday, tuesday) = (day("2026-11-09"), day("2026-11-10"))
+    it.call_out("12:30", "12:40", tuesday)
+    it.send_and_accept(tuesday)
+    it.call_out("11:30", "11:40", monday)
+    expect_would_now_be(it, tuesday, "£0.00")
+    notice = it.ann.open_tab(it.address(tuesday)).texts(css(".outdated"))[0]
+    for word in ["rate", "holiday", "terms", "changed"] { expect not notice.contains(word) }
+
+    it.ann.send(Server.callouts.remove(monday, 1, Seen.of(entry("11:30", "11:40"))))
+    expect_would_now_be(it, tuesday, none)
   })
 }
 
