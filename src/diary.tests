@@ -12,6 +12,7 @@ import ../share/terms { HourlyRate, Late, Money, RateKind, Terms }
 import ./agreement { correct_terms, usual_period }
 import ./callouts
 import ./clocks { at, day }
+import ./nights
 import ./payroll
 import ./review
 import ./sheet { Sheet }
@@ -208,15 +209,18 @@ fn total(priced: [Part]) -> Money { priced.sum(part => part.amount) }
 
 fn expect_as_modeled(sheets: [Sheet], model: Model) {
   first_noon = spans.minute_of(dates[0].start_of_day() + 12h)
+  unaccepted = Model { ..model, nights: model.nights.map(it => ModelNight { calls: it.calls }) }
   for which, one in sheets {
     quarters = model.pay(which).quarters
     expect one.standing.status == model.nights[which].status
     expect spans.total_minutes(one.standing.blocks) == 15 * quarters.size
-    today = model.price(quarters)
-    owed = if one.standing.status is :accepted { model.nights[which].awarded_parts } else { today }
+    is_accepted = one.standing.status is :accepted
+    owed = if is_accepted { model.nights[which].awarded_parts } else { model.price(quarters) }
     expect RateKind.all.map(kind => one.standing.breakdown.parts.get(kind)) == owed
     expect one.standing.amount == total(owed)
-    expect one.would_now_be == if total(today) == total(owed) { none } else { some(total(today)) }
+    afresh = total(model.price(unaccepted.pay(which).quarters))
+    expect one.would_now_be
+      == if is_accepted and afresh != total(owed) { some(afresh) } else { none }
     for quarter in quarters {
       expect one.standing.blocks.any(block => block.has(first_noon + 15 * quarter))
     }
@@ -261,20 +265,29 @@ fn expect_counted(it: Team, sheets: [Sheet]) {
     == sheets.count(one => one.standing.status is :waiting)
 }
 
-// However Ann's nights stand when she leaves, Sue can put all of them right without her.
-fn expect_leaver_paid(team: Team) {
+// The list marks just the nights whose sheets give another total.
+fn expect_marked(it: Team, sheets: [Sheet]) {
+  expect it.ann.send(Server.nights.mine()).rows.filter(row => row.is_outdated).map(row => row.date)
+    == sheets.filter(one => one.would_now_be is not none).map(one => one.clock.date)
+}
+
+// However Ann's nights stand when she leaves, Sue can put all of them right without her. Each that
+// was accepted then pays what its mark said, or the same as before if it had none.
+fn expect_put_right(team: Team) {
   it = team.with_ann_disabled()
-  for date in reverse dates {
-    if it.sheet(date).standing.status is :accepted { it.step(:reopen, date) }
-  }
+  were_accepted = dates.map(date => it.sheet(date)).filter(one => one.standing.status is :accepted)
+  for one in reverse were_accepted { it.step(:reopen, one.clock.date) }
 
   worked = dates.filter(date => not it.sheet(date).lines.is_empty())
   for date in worked { expect it.step(:accept, date) succeeds }
 
   sheets = worked.map(date => it.sheet(date))
-  expect sheets.all(one => one.standing.status is :accepted)
+  expect sheets.all(one => one.standing.status is :accepted and one.would_now_be is none)
   expect_fair_pay(sheets)
   expect_accepted_as_earned(sheets)
+  for one in were_accepted {
+    expect it.sheet(one.clock.date).standing.amount == (one.would_now_be else one.standing.amount)
+  }
 }
 
 fn play_out(moves: [Move]) {
@@ -293,6 +306,7 @@ fn play_out(moves: [Move]) {
       expect_accepted_as_earned(sheets)
       expect_as_modeled(sheets, model)
       expect_counted(it, sheets)
+      expect_marked(it, sheets)
     }
 
     accepted = dates.map(date => it.sheet(date).standing).filter(one => one.status is :accepted)
@@ -307,7 +321,7 @@ fn play_out(moves: [Move]) {
         and told.sum(part => part.minutes) == owed.sum(part => part.minutes)
     }
 
-    expect_leaver_paid(it)
+    expect_put_right(it)
   })
 }
 
@@ -342,6 +356,25 @@ test "any rates and holidays may follow a night's acceptance" (
     :settle,
   ]
   play_out((repricing + deeds).map(deed => Move { night: 0, deed }))
+}
+
+// Nor do they often change how an accepted night meets the one before.
+test "any minimum may follow the acceptance of a night, with or without the one before" (
+  starts: [Quarters; 2],
+  minimum: Quarters,
+  is_first_accepted: Bool,
+) with scenarios {
+  set_time_limit(10m)
+  first: List<Move> = [
+    Move { night: 0, deed: :call_out(starts[0], 1) },
+    Move { night: 0, deed: if is_first_accepted { :settle } else { :step(:send) } },
+  ]
+  second: List<Move> = [
+    Move { night: 1, deed: :call_out(starts[1], 1) },
+    Move { night: 1, deed: :settle },
+    Move { night: 1, deed: :set_minimum(minimum) },
+  ]
+  play_out(first + second)
 }
 
 // Random moves seldom accept two nights whose pay meets, so this tries each way that it can.
