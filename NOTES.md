@@ -37,6 +37,7 @@
 - A night that isn't waiting is accepted only while its claimant is disabled, and only by their supervisor.
 - No night is newly accepted before it's over, at noon on the team's clocks.
 - An accepted night's pay doesn't change unless it's reopened. Only I and my supervisor learn that it would now be priced differently.
+- A marked night's total is what it would pay if all that person's nights were reopened and then accepted in order.
 - A night's history is only ever added to.
 - Only an admin or my supervisor can disable me, and only an admin can enable anyone.
 - Nobody becomes my supervisor without it showing in my list. Only I see that list, and nobody can edit or shorten it while my account exists.
@@ -57,7 +58,7 @@
 - A sheet gives the minutes, rate and amount of each kind that the night has, and names a holiday in its pay only if some minutes earn the holiday rate on that date. Its drawing shows where the rate changes within a block, by more than color.
 - Changing rates or holidays reprices every night that isn't accepted.
 - Accept is stopped once for any change to the breakdown since the sheet was opened, even if the total is the same, the change was undone, or the supervisor's own reopening brought it. That includes when each rate applies, and a holiday's name. It's also stopped if the claim was taken back or returned meanwhile.
-- An accepted night keeps its breakdown and its holidays' names. While its accepted blocks would come to another total, at the terms that its date now has and today's holidays, it's marked in that person's list of nights. Its sheet then gives that total, and says that only reopening corrects it.
+- An accepted night keeps its breakdown and its holidays' names. It's marked in that person's list of nights exactly while it would come to another total if none of their nights were accepted, at the terms that each date now has and today's holidays. That includes a corrected minimum, and a callout on an earlier night, even an unsent one. Its sheet then gives that total, names no cause, and says that only reopening corrects it.
 - What was accepted before there were higher rates is all ordinary time, at the amounts that it had, and so are its payroll lines.
 - A block that runs past noon covers the next night's calls that begin within it. The earlier night then has to be accepted first, and reopened last.
 - If the next night was accepted first, a block that runs into its pay is shown as stopping there, and can't be accepted until that night is reopened. A callout that runs into its pay can't be entered until then.

@@ -70,8 +70,8 @@ pub fn NightClock.night_at(self, minute: Minute) -> time.Date {
   date_of(@reading_at(minute) - noon)
 }
 
-// Returns the date of the latest night that's over by this minute. It goes back a day on the clocks,
-// since a night may not last 24 hours.
+// Returns the date of the latest night that's over by this minute. It goes back a day on the
+// clocks, since a night may not last 24 hours.
 pub fn NightClock.night_before(self, minute: Minute) -> time.Date {
   date_of(@reading_at(minute) - noon - minutes_a_day)
 }

@@ -5,14 +5,13 @@ import tzdata
 import zone { Zone }
 import server/backend { User }
 import ../share/holidays { Holiday }
+import ../share/spans { Span }
 import ../share/terms { Money, Terms }
 import ../share/workplace { Workplace }
 import ./access
-import ./breakdown
 import ./calendar { Calendar }
 import ./clocks
 import ./night { Night }
-import ./rates { Tariff }
 import ./reckoning { DatedNight }
 import ./state { State }
 
@@ -139,11 +138,20 @@ pub fn holidays_from(db: State, date: time.Date) -> List<Holiday> {
   db.holidays.all().from(date).limit(3).map(row => Holiday { date: row.key(), name: row.value() })
 }
 
-// Returns what an accepted night's blocks would come to today, if that isn't what it pays.
-pub fn other_total(db: State, dated: DatedNight) -> Money? {
-  (award, date) = (try dated.saved.award, dated.clock.date)
-  agreed = terms_on(db, date) else panic("a saved night has terms")
-  today = Tariff { terms: agreed, clock: dated.clock, holidays: holidays_from(db, date) }
-  total = breakdown.price(today, award.blocks).parts.amount()
+// Returns the blocks that a person's nights would have if none of them were accepted.
+pub fn blocks_afresh(db: State, nights: [DatedNight]) -> List<List<Span>> {
+  reckoning.blocks_by_night(nights.map(dated => unaccepted(db, dated)))
+}
+
+// Returns what an accepted night's blocks from `blocks_afresh` come to, if that isn't what it pays.
+pub fn other_total(db: State, dated: DatedNight, afresh: [Span]) -> Money? {
+  award = try dated.saved.award
+  total = unaccepted(db, dated).pay_for(afresh, holidays_from(db, dated.clock.date)).parts.amount()
   if total != award.amount { total } else { none }
+}
+
+// Returns a night with the same callouts and no award, at the terms that its date now has.
+fn unaccepted(db: State, dated: DatedNight) -> DatedNight {
+  agreed = terms_on(db, dated.clock.date) else panic("a saved night has terms")
+  DatedNight { clock: dated.clock, terms: agreed, saved: Night(dated.saved.callouts) }
 }

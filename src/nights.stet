@@ -25,7 +25,7 @@ pub data NightRow {
   paid_minutes: Int,
   amount: Money,
   status: Status,
-  is_outdated: Bool,  // It's accepted, and would now be priced at another total.
+  is_outdated: Bool,  // It's accepted, and would now come to another total.
 }
 
 pub NightRow is fields.Fields
@@ -68,6 +68,8 @@ pub fn rows_of(
   nights: [DatedNight],
   only: Status? = none,
 ) -> List<NightRow> {
+  // A queue has no accepted nights, and so no use for these.
+  afresh = if only is none | some(:accepted) { agreement.blocks_afresh(db, nights) } else { [] }
   var rows = List<NightRow>()
   for i, blocks in reckoning.blocks_by_night(nights) {
     dated = nights[i]
@@ -81,7 +83,8 @@ pub fn rows_of(
       paid_minutes: spans.total_minutes(blocks),
       amount: dated.pay_for(blocks, agreement.holidays_from(db, dated.clock.date)).parts.amount(),
       status: dated.saved.status,
-      is_outdated: agreement.other_total(db, dated) is not none,
+      is_outdated: dated.saved.status is :accepted
+        and agreement.other_total(db, dated, afresh[i]) is not none,
     })
   }
 

@@ -215,7 +215,7 @@ pub fn expect_would_now_be(it: Team, date: time.Date, total: Text?) {
     tab.visit(it.address(date))
     expect tab.texts(css(".figure"))[0] == "£{pays}"
     expect tab.texts(css(".outdated")).first() == total.map(amount => {
-      "The rates or holidays have changed, and this night would now be {amount}. It still pays the £{pays} that was accepted, and only reopening corrects it."
+      "Worked out afresh with the nights around it, this night would now be {amount}. It still pays the £{pays} that was accepted, and only reopening corrects it. A night next to it may need reopening too."
     })
   }
 }
@@ -296,14 +296,15 @@ test "a callout on the night before marks a night, and its notice blames nothing
   })
 }
 
-test "only another total for its accepted blocks marks a night, and only while that lasts"
-    with scenarios {
+test "only another total marks a night, and only while that lasts" with scenarios {
   with_rates(higher_rates, it => {
     night = day("2026-12-26")
     it.call_out("02:00", "02:30", night)
     it.send_and_accept(night)
     it.admin.send(Server.agreement.add_holiday(Holiday { date: day("2026-12-27"), name: "Feast" }))
     correct_terms(it.admin, Terms { ..higher_rates, holiday_rate: 60, minimum_minutes: 180 })
+    expect it.sheet(night).would_now_be == 180
+    correct_terms(it.admin, Terms { ..higher_rates, holiday_rate: 60 })
     expect it.sheet(night).would_now_be is none
 
     later = Period { first_night: night, terms: Terms { hourly_rate: 31 } }

@@ -13,7 +13,7 @@ import ./agreement
 import ./calendar { Calendar }
 import ./claims { Standing }
 import ./clocks
-import ./diary
+import ./diary { Diary }
 import ./night { Night }
 import ./reckoning { DatedNight, Recovery }
 import ./state { database, State }
@@ -37,7 +37,7 @@ pub data Sheet {
   lines: List<Line>,
   day_ended: Minute?,
   standing: Standing,
-  would_now_be: Money?,  // if it was accepted at another total
+  would_now_be: Money?,  // if it's accepted, and would come to another total if no night were
   recovery: Recovery?,
   put_off_to: Text?,  // the due-back time with its date, if days off have moved it
   history: List<PastStep>,
@@ -66,12 +66,18 @@ export query of_night(user: User, now: Now, person_id: Text, date: time.Date) ->
     lines: lines_of(dated, standing.blocks),
     day_ended: dated.saved.day_ended,
     standing,
-    would_now_be: agreement.other_total(db, dated),
+    would_now_be: would_now_be(db, opened),
     recovery,
     put_off_to: put_off_label(days, date, recovery),
     history: history_of(db, dated.saved),
     next_steps: next_steps(party, dated.saved, is_disabled),
   }
+}
+
+fn would_now_be(db: State, opened: Diary) -> Money? {
+  if opened.night().saved.award is none { return none }
+  afresh = agreement.blocks_afresh(db, opened.nights)
+  agreement.other_total(db, opened.night(), afresh[opened.position])
 }
 
 // The night's own clock may be wrong by then.

@@ -101,7 +101,7 @@ pub view DisabledNotice(person: Str) {
 pub view OutdatedNotice(night: Sheet) {
   if night.would_now_be is some(total) {
     <p class="alert warning outdated">
-      "The rates or holidays have changed, and this night would now be {money.text(total, night.currency)}. It still pays the {money.text(night.standing.amount, night.currency)} that was accepted, and only reopening corrects it."
+      "Worked out afresh with the nights around it, this night would now be {money.text(total, night.currency)}. It still pays the {money.text(night.standing.amount, night.currency)} that was accepted, and only reopening corrects it. A night next to it may need reopening too."
     </p>
   }
 }

@@ -41,7 +41,11 @@ view ReviewScreen() at "/review" in Shell {
 }
 
 view PersonTile(person: Supervised) {
-  <a class="card tile" href="/review/{person.id}" aria-label="{person.name}'s nights{if person.is_disabled { " (disabled)" } else { "" }}">
+  <a
+    class="card tile"
+    href="/review/{person.id}"
+    aria-label="{person.name}'s nights{if person.is_disabled { " (disabled)" } else { "" }}"
+  >
     <Avatar name={person.name}/>
     <span>
       <strong>{person.name}</strong>
