@@ -7,6 +7,7 @@ import ../share/holidays { Holiday }
 import ../share/spans { Minute, Span }
 import ../share/terms { RestHours, Terms }
 import ./calendar { shown }
+import ./callouts
 import ./clocks { at, day, zone_named }
 import ./main { play, with_no_days_off_data }
 import ./night { Callout }
@@ -103,6 +104,19 @@ test "the sheet gives a moved time in full and says why, and the drawing stops s
     expect tab.texts(css(".hour"))
       == ["02:00", "04:00", "06:00", "08:00", "10:00", "12:00", "14:00"]
     expect tab.count(css(".usual, .due")) == 0
+  })
+}
+
+test "it says why when the day ended late and there's no callout" with scenarios, test_tabs {
+  with_rates(days_off, it => {
+    night = day("2026-11-13")
+    _ = it.ann.send(Server.callouts.set_day_end(night, Edit.of(none, at("23:00"))))
+    tab = it.ann.open_tab(it.address(night))
+    expect tab.is_visible(why) and tab.texts(css(".figure")) == ["Sat 10:00", "08:00 on Mon 16 Nov"]
+
+    add_holidays(it, ["2026-11-16"])
+    tab.reload()
+    expect tab.is_visible(why) and tab.texts(css(".figure")) == ["Sat 10:00", "08:00 on Tue 17 Nov"]
   })
 }
 
