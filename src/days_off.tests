@@ -3,6 +3,7 @@ import calls { Edit, Seen }
 import test_tabs { BrowserTab, css }
 import time
 import server/scenarios { becomes_true, consistently, move_clock, wait }
+import ../share/entries { Entry }
 import ../share/holidays { Holiday }
 import ../share/spans { Minute, Span }
 import ../share/terms { RestHours, Terms }
@@ -141,6 +142,32 @@ test "the sheet's times, and the marks in its drawing, around a weekend" with sc
       == ["Mon 07:50", "08:00 on Mon 30 Nov", why, "Due back 08:00 on Mon 30 Nov"]
     expect sheet_after(it, "2026-12-05", "11:00", "23:00")
       == ["Mon 10:00", "Mon 10:00", "2 h later than usual", "Usual start", "Due back 10:00"]
+  })
+}
+
+test "any sheet that draws a due-back time explains it, and names days off just if they moved it" (
+  evening: Weekday,
+  has_days_off: Bool,
+  day_ended: HalfHour?,
+  called: HalfHour?,
+  is_supervisor: Bool,
+) with scenarios, test_tabs {
+  set_time_limit(5m)
+  with_rates(Terms { ..days_off, has_days_off }, it => {
+    date = first_day.plus_days(evening) else first_day
+    if day_ended.map(half_hours => at("00:00").plus(30m * half_hours)) is some(end) {
+      _ = it.ann.send(Server.callouts.set_day_end(date, Edit.of(none, end)))
+    }
+
+    if called.map(half_hours => at("00:00").plus(30m * half_hours)) is some(start) {
+      it.ann.send(Server.callouts.add(date, Entry { start, end: start.plus(10m) }))
+    }
+
+    reader = if is_supervisor { it.sue } else { it.ann }
+    tab = reader.open_tab(it.address(date))
+    reasons = tab.texts(css(".detail")).filter(text => text == why or text.contains("usual"))
+    expect reasons.size == tab.count(css(".due, .due-later"))
+    expect reasons.has(why) == (it.sheet(date).recovery?.is_put_off == true)
   })
 }
 
