@@ -70,7 +70,7 @@
 - Each set of terms chooses whether weekends and holidays are days off, from midnight to midnight on the team's clocks. At first they aren't, and nor are they in terms that an earlier release saved.
 - Someone who's called out on a day off, or whose usual start or due-back time would fall on one, isn't due back until the usual start on the next working day, however far off that is. If their rest goes on past that start, they're due when it's complete.
 - A night's days off go by its own terms, and by the holidays as they're listed now, even once it's accepted. A change to them doesn't stop Accept.
-- Where days off have moved the due-back time, the sheet gives its time, weekday and date, with the year if that isn't the night's, and says why. The drawing points to it, and doesn't stretch to reach it.
+- Where days off have moved the due-back time, the sheet gives its time, weekday and date, with the year if that isn't the night's, and says why, with or without a callout. The drawing points to it, and doesn't stretch to reach it.
 - Nobody misses a start on a day off, so the board doesn't show them as resting for it. Someone who missed a working day's start is shown until that rest is complete, even if that's on a day off.
 - Colleagues see a due-back time as soon as a callout is entered, but only while a rest is keeping that person away past their usual start. If another call breaks that rest after noon, and after that day's usual start, they're shown as due the next day at the earliest.
 - That time comes from the last five days' nights, even after the agreed rest is shortened.

@@ -33,8 +33,10 @@ view SheetScreen(person_id: Text, date: time.Date) at "/nights/{person_id}/{date
   <ReturnNotice night={@night}/>
   <TooEarlyNotice night={@night}/>
   <OutdatedNotice night={@night}/>
-  if @night.recovery is some(recovery) { <NightDrawing night={@night} recovery={recovery}/> }
-  if not @night.lines.is_empty() { <Figures night={@night}/> }
+  if @night.recovery is some(recovery) {
+    <NightDrawing night={@night} recovery={recovery}/>
+    <Figures night={@night} recovery={recovery}/>
+  }
   <div class="sheet-columns">
     <Callouts night={@night}/>
     <div class="stack">

@@ -9,30 +9,31 @@ import ../../src/sheet { Sheet }
 import ./layout { Field, Stat }
 import ./money
 
-pub view Figures(night: Sheet) {
+// A night with only a day's end has a rest, but no pay.
+pub view Figures(night: Sheet, recovery: Recovery) {
   <dl class="stats">
-    <Stat
-      label="Pay"
-      figure={money.text(night.standing.amount, night.currency)}
-      detail="At {range_of_rates(night)} an hour"
-    />
-    <Stat
-      label="Paid time"
-      figure={words.length(spans.total_minutes(night.standing.blocks))}
-      detail="{night.lines.size.with_noun("callout", "callouts")} in {night.standing.blocks.size.with_noun("block", "blocks")}"
-    />
-    if night.recovery is some(recovery) {
+    if not night.lines.is_empty() {
       <Stat
-        label="Rest complete"
-        figure={night.clock.label_with_day(recovery.rest.to)}
-        detail="{words.length(recovery.rest.minutes())} from {night.clock.label_with_day(recovery.rest.from)}"
+        label="Pay"
+        figure={money.text(night.standing.amount, night.currency)}
+        detail="At {range_of_rates(night)} an hour"
       />
       <Stat
-        label="Due back"
-        figure={night.put_off_to else night.clock.label_with_day(recovery.due_back)}
-        detail={why_due_then(recovery)}
+        label="Paid time"
+        figure={words.length(spans.total_minutes(night.standing.blocks))}
+        detail="{night.lines.size.with_noun("callout", "callouts")} in {night.standing.blocks.size.with_noun("block", "blocks")}"
       />
     }
+    <Stat
+      label="Rest complete"
+      figure={night.clock.label_with_day(recovery.rest.to)}
+      detail="{words.length(recovery.rest.minutes())} from {night.clock.label_with_day(recovery.rest.from)}"
+    />
+    <Stat
+      label="Due back"
+      figure={night.put_off_to else night.clock.label_with_day(recovery.due_back)}
+      detail={why_due_then(recovery)}
+    />
   </dl>
 }
 
