@@ -1,7 +1,7 @@
 # Notes
 
 ## Open questions
-- **Is someone called out on a day off if the callout only runs into it, or is on another night's sheet?** Yes. A night counts each of its own callouts that has a minute on a day off, and any other night's that broke its rest. Paid padding doesn't count, and nor does the end of a day's work.
+None.
 
 ## Rules that always hold
 **Pay**
@@ -69,6 +69,7 @@
 - A person is due back when their rest is complete, or at the usual start of work if that's later. That's the next day's start, unless the team starts after noon and all the night's work began by then.
 - Each set of terms chooses whether weekends and holidays are days off, from midnight to midnight on the team's clocks. At first they aren't, and nor are they in terms that an earlier release saved.
 - Someone who's called out on a day off, or whose usual start or due-back time would fall on one, isn't due back until the usual start on the next working day, however far off that is. If their rest goes on past that start, they're due when it's complete.
+- A night counts as a callout on a day off each of its own that has a minute on one, and any such callout of another night that broke its rest. Paid padding doesn't count, and nor does the end of a day's work.
 - A night's days off go by its own terms, and by the holidays as they're listed now, even once it's accepted. A change to them doesn't stop Accept.
 - Where days off have moved the due-back time, the sheet gives its time, weekday and date, with the year if that isn't the night's, and says why, with or without a callout. The drawing points to it, and doesn't stretch to reach it.
 - Nobody misses a start on a day off, so the board doesn't show them as resting for it. Someone who missed a working day's start is shown until that rest is complete, even if that's on a day off.
