@@ -57,7 +57,7 @@ None.
 - A night's pay is rounded once, to the nearest hundredth, with a half going up. Each kind's part is rounded down, and the spare hundredths go, one each, to the parts that lost most. A tie goes to the kind that's later in the order.
 - A sheet gives the minutes, rate and amount of each kind that the night has, and names a holiday in its pay only if some minutes earn the holiday rate on that date. Its drawing shows where the rate changes within a block, by more than color.
 - Changing rates or holidays reprices every night that isn't accepted.
-- Accept is stopped once for any change to the breakdown since the sheet was opened, even if the total is the same, the change was undone, or the supervisor's own reopening brought it. That includes when each rate applies, and a holiday's name. It's also stopped if the claim was taken back or returned meanwhile.
+- A supervisor's next Accept, Return or Reopen is stopped once for any change to the breakdown since the sheet was opened, even if the total is the same, the change was undone, or the supervisor's own reopening brought it. That includes when each rate applies, and a holiday's name. It's also stopped if the claim was taken back or returned meanwhile.
 - An accepted night keeps its breakdown and its holidays' names. It's marked in that person's list of nights exactly while it would come to another total if none of their nights were accepted, at the terms that each date now has and today's holidays. That includes a corrected minimum, and a callout on an earlier night, even an unsent one. Its sheet then gives that total, names no cause, and says that only reopening corrects it.
 - What was accepted before there were higher rates is all ordinary time, at the amounts that it had, and so are its payroll lines.
 - A block that runs past noon covers the next night's calls that begin within it. The earlier night then has to be accepted first, and reopened last.

@@ -29,6 +29,3 @@ pub fn may_take(status: Status, step: Step, is_claimant_disabled: Bool) -> Bool 
   if step is :accept and status.is_open() { return is_claimant_disabled }
   status_after(status, step) is not none
 }
-
-// What someone is told when their step is stopped, whether by the page or by the server.
-pub const changed_notice = "This claim has changed since you saw it. Please check it again."

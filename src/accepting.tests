@@ -70,6 +70,47 @@ test "Accept is stopped once if Back showed the old claim first" with scenarios,
   })
 }
 
+test "a double press doesn't get past the stop, and no later step is stopped for that change"
+    with scenarios, test_tabs {
+  with_team(it => {
+    it.call_out("02:00", "02:30", monday)
+    it.step(:send, monday)
+    sue = it.sue.open_tab(it.address(monday))
+    send_again_enlarged(it)
+    if each(true, false) {
+      sue.double_click("Accept £285.00")
+      expect was_stopped(sue)
+    } else {
+      sue.press_in("Accept £285.00", "enter")
+      expect was_stopped(sue)  // Any Enter clears a notice, even one that's dropped.
+      sue.press("enter")
+    }
+
+    wait(1s)
+    expect it.paid().is_empty()
+    buttons: List<Text> = each(["Return it"], ["Accept £285.00", "Reopen it"])
+    for button in buttons { sue.click(button) }
+    sue.type("What needs to change?", "The log disagrees.")
+    sue.click("Return")
+    expect it.sheet(monday).standing.status is :returned
+  })
+}
+
+test "Return is stopped once too, and keeps its reason" with scenarios, test_tabs {
+  with_team(it => {
+    it.call_out("02:00", "02:30", monday)
+    it.step(:send, monday)
+    sue = it.sue.open_tab(it.address(monday))
+    sue.click("Return it")
+    sue.type("What needs to change?", "You left out the lift.")
+    send_again_enlarged(it)
+    sue.click("Return")
+    expect was_stopped(sue) and it.sheet(monday).standing.status is :waiting
+    sue.click("Return")
+    expect it.sheet(monday).history.last()?.note == "You left out the lift."
+  })
+}
+
 // ## Any changes, however they're spaced
 
 type Change = enlarge | shrink | toggle_rate | send | take_back | send_back

@@ -60,7 +60,7 @@ export mutation take_step(
   opened = diary.open(db, user, person_id, date, tx.now)
   listed = agreement.holidays_from(db, date)
   standing = standing_of(opened, listed)
-  seen.check_unchanged(standing, steps.changed_notice)
+  seen.check_unchanged(standing, "This claim has changed since you saw it. Please check it again.")
   if step is :accept and not agreement.is_over(db, date, tx.now) {
     closing = opened.night().clock.closing_label()
     fail calls.invalid("This night isn't over yet. You can accept it from {closing}.")

@@ -6,7 +6,7 @@ import widgets/toasts
 import ../../share/steps { Status, Step }
 import ../../src/claims
 import ../../src/sheet { Sheet }
-import ./acceptance
+import ./decisions
 import ./layout { SaveOrCancel }
 import ./money
 
@@ -29,16 +29,15 @@ pub view StatusBadge(status: Status) {
 }
 
 pub view StepButtons(person_id: Text, night: Sheet) {
-  live decision = calls.deciding_on(night.standing)
-  live accepting = acceptance.accepting(person_id, night)
+  live decision = decisions.deciding(person_id, night)
   live amount = money.text(night.standing.amount, night.currency)
   var explaining: Step? = none
 
   action take_step(step: Step, done: Text) {
     skip if running
 
-    if step is :accept {
-      await @accepting.accept()
+    if step.party() is :supervisor {
+      await @decision.take_step(step)
     } else {
       // allow(unchecked-edit): a claimant who has corrected a night knows that it has changed.
       seen = calls.Seen.of(night.standing)
@@ -71,7 +70,7 @@ pub view StepButtons(person_id: Text, night: Sheet) {
     <dialog.Dialog aria-label="Return this night" on.close={@explaining = none}>
       <form
         on.submit={
-          await Server.claims.take_step(person_id, night.clock.date, step, @decision.seen, form)
+          await @decision.take_step(step, form)
           if @explaining == step { @explaining = none }
         }
       >
