@@ -36,6 +36,11 @@ pub fn blocks_by_night(nights: [DatedNight]) -> List<List<Span>> {
     }
   }
 
+  // Those blocks depend on the other nights only by where their pay ends and begins.
+  claim every i in 0..nights.size {
+    if nights[i].saved.award is none { fills_the_gap(result, nights, i) }
+  }
+
   // So every minute that the person worked is paid, and every block has the length that it's owed,
   // whichever of their nights are accepted.
   claim if fit_together(nights) {
@@ -73,6 +78,10 @@ pub fn blocks_by_night(nights: [DatedNight]) -> List<List<Span>> {
       if nights[i].saved.award is none { misses_no_work(paid, nights, i) }
     }
 
+    invariant every i in 0..at {
+      if nights[i].saved.award is none { fills_the_gap(paid, nights, i) }
+    }
+
     blocks = dated.saved.award?.blocks else {
       unpaid = Unpaid { from: paid_until, to: next_awarded_minute(nights, at) }
       pay.blocks(dated.saved.callout_work(), dated.terms.minimum_minutes, unpaid)
@@ -84,6 +93,45 @@ pub fn blocks_by_night(nights: [DatedNight]) -> List<List<Span>> {
 
   proof fitting_nights_are_paid(nights, paid)
   paid
+}
+
+// If a person's nights are accepted in order, the next has the blocks that it had while none was
+// accepted. So those are the blocks to price, for what an accepted night would now be.
+pub proof fn accepting_in_order_changes_no_block(
+  afresh: [DatedNight],
+  nights: [DatedNight],
+  next: Size,
+) {
+  require next < nights.size, nights.size == afresh.size
+  require every dated in afresh { dated.saved.award is none }
+  require every i in 0..next { nights[i].saved.award?.blocks == blocks_by_night(afresh)[i] }
+  require every i in next..nights.size { nights[i].saved.award is none }
+  require identical(nights[next].saved.callouts, afresh[next].saved.callouts)
+  require nights[next].terms == afresh[next].terms
+  claim blocks_by_night(nights)[next] == blocks_by_night(afresh)[next]
+}
+
+spec fn fills_the_gap(paid: [List<Span>], nights: [DatedNight], position: Size) -> Bool {
+  dated = nights.get(position) else return false
+  (work, to) = (dated.saved.callout_work(), next_awarded_minute(nights, position))
+  position < paid.size and any from: Minute {
+    is_last_end(from, paid, position)
+      and paid[position] == pay.blocks(work, dated.terms.minimum_minutes, Unpaid { from, to })
+  }
+}
+
+// Whether the pay of the first `count` nights ends at this minute.
+spec fn is_last_end(end: Minute, paid: [List<Span>], count: Size) -> Bool {
+  if count > paid.size { return false }
+  is_after_all = every i in 0..count {
+    every block in paid[i] { block.to <= end }
+  }
+
+  is_reached = any i in 0..count {
+    any block in paid[i] { block.to == end }
+  }
+
+  is_after_all and (is_reached or end == Int.min_value())
 }
 
 // Each minute of the night's work is in one of its own blocks, or in an earlier night's.
