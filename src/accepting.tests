@@ -70,6 +70,30 @@ test "Accept is stopped once if Back showed the old claim first" with scenarios,
   })
 }
 
+test "so it is if she comes Back to it past another night's sheet" with scenarios, test_tabs {
+  with_team(it => {
+    for date in [monday, day("2026-11-12")] {
+      it.call_out("02:00", "02:30", date)
+      it.step(:send, date)
+    }
+
+    sue = it.sue.open_tab(it.address(monday))
+    sue.click("All that's waiting")
+    sue.click("Thu 12 Nov 2026")
+    send_again_enlarged(it)
+    sue.set_network(:late_request(1s), only: "of_night")
+    sue.back()
+    sue.back()
+    expect sue.address() == it.address(monday) and sue.is_visible("Accept £60.00")
+    sue.set_network(:ok)
+    wait(4s)
+    sue.click("Accept £285.00")
+    expect was_stopped(sue) and it.paid().is_empty()
+    sue.click("Accept £285.00")
+    expect it.paid() == ["285.00"]
+  })
+}
+
 test "a double press doesn't get past the stop, and no later step is stopped for that change"
     with scenarios, test_tabs {
   with_team(it => {

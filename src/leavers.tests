@@ -3,12 +3,14 @@ import calls { Edit }
 import tasks
 import test_tabs { BrowserTab, css }
 import server/scenarios { becomes_true }
+import ../share/steps { Step }
 import ../share/terms { Terms }
 import ./agreement { correct_terms }
 import ./callouts
 import ./clocks { at, day }
+import ./nights { table_rows }
 import ./people { invited }
-import ./team { with_team }
+import ./team { assign, with_team }
 
 const monday = day("2026-11-09")
 
@@ -106,6 +108,46 @@ test "a leaver's unsent night is accepted by her supervisor alone, and only whil
     expect back.step(:accept, last) fails e and e.message.contains("hasn't been sent")
     back.send_and_accept(last)
     expect back.paid() == ["60.00", "120.00", "60.00"]
+  })
+}
+
+test "a leaver's returned night is accepted by her new supervisor, at the first press"
+    with scenarios, test_tabs {
+  with_team(team => {
+    team.call_out("02:00", "02:30", monday)
+    for step in [Step.send, :send_back] { team.step(step, monday) }
+    (it, (sam, sam_id)) = (team.with_ann_disabled(), invited("sam", :supervisor))
+    accepting = it.step_call(:accept, monday)
+    assign(it.admin, it.ann_id, sam_id)
+    expect it.sue.send(accepting) fails e and e.kind is :not_found
+
+    tab = sam.open_tab(it.address(monday))
+    expect tab.has_text(css(".leaver"), "ann is disabled")
+    expect tab.texts(css(".step-buttons button")) == ["Accept £60.00"]
+    tab.click("Accept £60.00")
+    expect tab.texts(css(".deed")) == ["ann sent it", "sue returned it", "sam accepted it"]
+    expect table_rows(sam.open_tab("/payroll"), ".totals") == ["ann | 2 h | £60.00"]
+    expect it.sue.open_tab("/payroll").is_visible("You have nothing to pay for this month.")
+  })
+}
+
+test "a leaver's unsent night that runs into an accepted one is put right without her"
+    with scenarios {
+  with_team(team => {
+    tuesday = day("2026-11-10")
+    team.call_out("12:30", "12:40", tuesday)
+    team.send_and_accept(tuesday)
+    team.call_out("11:30", "11:40", monday)
+    it = team.with_ann_disabled()
+    expect it.sheet(monday).standing.amount == 30 and it.sheet(tuesday).would_now_be == 0
+    expect it.step(:accept, monday) fails e
+      and e.message == "This night runs into the next one, so reopen that one first."
+
+    it.step(:reopen, tuesday)
+    for date in [monday, tuesday] { it.step(:accept, date) }
+    expect it.paid() == ["60.00", "60.00", "-60.00", "0.00"]
+    expect it.sue.send(Server.nights.of_person(it.ann_id)).rows.map(row => row.is_outdated)
+      == [false, false]
   })
 }
 

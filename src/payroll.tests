@@ -80,6 +80,22 @@ test "each person has their own total, even if two have the same name" with scen
   })
 }
 
+test "a long month is shown in pages, and its CSV has every line" with scenarios, test_tabs {
+  with_team(it => {
+    for date in day("2026-11-01").through(day("2026-11-30")) {
+      it.call_out("02:00", "02:30", date)
+      it.send_and_accept(date)
+    }
+
+    tab = it.sue.open_tab("/payroll")
+    expect tab.is_visible("£1,800.00 to pay") and table_rows(tab, ".entries").size == 25
+    tab.click("Next page")
+    expect table_rows(tab, ".entries").size == 5
+    expect Set.of(download(tab, "Download CSV")).size == 30
+    expect tab.downloads()[0].text().lines().size == 31
+  })
+}
+
 // ## When a person changes hands
 
 const november_night = day("2026-11-09")

@@ -1,14 +1,18 @@
 // A night's sheet, through the page.
+import calls { Seen }
 import test_tabs { BrowserTab, css }
 import server/scenarios { becomes_true, move_clock, wait }
 import ../share/entries { Entry }
 import ../share/terms { Late }
-import ./agreement { higher_rates }
+import ../share/workplace { Workplace }
+import ./agreement { higher_rates, london }
+import ./board { times_shown }
 import ./clocks { at, day, entry }
+import ./nights
 import ./pricing { with_rates }
-import ./team { saturday, with_team, with_team_at_noon }
+import ./team { last_night, saturday, with_team, with_team_at_noon }
 
-fn type_callout(tab: BrowserTab, start: Str, end: Str) {
+pub fn type_callout(tab: BrowserTab, start: Str, end: Str) {
   tab.type("Started", start)
   tab.type("Ended", end)
   tab.click("Add callout")
@@ -72,6 +76,28 @@ test "a late finish delays the rest, and earns nothing" with scenarios, test_tab
     tab.type("My day's work ended at (optional)", "22:00")
     tab.click("Set")
     expect tab.texts(css(".figure")) == ["£60.00", "2 h", "Mon 09:00", "Mon 09:00"]
+  })
+}
+
+test "a day's end alone makes a night with a rest and no pay, until it's emptied"
+    with scenarios, test_tabs {
+  with_team(it => {
+    (tab, field) = (it.ann.open_tab(it.address()), "My day's work ended at (optional)")
+    in_euros =
+      Server.agreement.set_workplace(Seen.of(london), Workplace { ..london, currency: "EUR" })
+    tab.type(field, "23:00")
+    tab.click("Set")
+    expect tab.texts(css(".figure")) == ["Mon 10:00", "Mon 10:00"]
+    expect tab.is_visible("2 h later than usual") and tab.count(css(".step-buttons button")) == 0
+    expect times_shown(it.sue) == ["ann Mon 10:00"]
+    expect it.ann.send(Server.nights.mine()).rows.map(row => row.date) == [last_night]
+    expect it.admin.send(in_euros) fails e and e.message.contains("can't be changed now")
+
+    tab.type(field, "")
+    tab.click("Set")
+    expect tab.count(css(".figure")) == 0 and times_shown(it.sue).is_empty()
+    expect it.ann.send(Server.nights.mine()).rows.is_empty()
+    expect it.admin.send(in_euros) succeeds
   })
 }
 
