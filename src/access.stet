@@ -9,9 +9,11 @@ import ../share/spans { Minute }
 import ../share/steps { Party, Step }
 import ./agreement
 import ./calendar { Calendar }
+import ./dated_night { DatedNight }
+import ./earnings
 import ./fit
 import ./night { Event, Night, inside }
-import ./reckoning { DatedNight }
+import ./recoveries
 import ./roles { Role }
 import ./state { State }
 
@@ -104,10 +106,10 @@ pub fn nights_of(db: State, user: User, person_id: Str) -> List<DatedNight> {
     }
   }
 
-  claim if succeeds and db.is_valid() { reckoning.fit_together(result) }
+  claim if succeeds and db.is_valid() { earnings.fit_together(result) }
 
   nights = nights_at(db, reader_for(db, user, person_id), db.dates_of(person_id))
-  prove if not nights.is_empty() and db.is_valid() { reckoning.fit_together(nights) } by {
+  prove if not nights.is_empty() and db.is_valid() { earnings.fit_together(nights) } by {
     valid_nights_fit(db, person_id, nights)
   }
 
@@ -132,13 +134,13 @@ pub spec fn are_nights_of(db: State, person_id: Text, nights: [DatedNight]) -> B
 
 pub proof fn valid_nights_fit(db: State, person_id: Text, nights: [DatedNight]) {
   require db.is_valid(), are_nights_of(db, person_id, nights)
-  claim reckoning.fit_together(nights)
+  claim earnings.fit_together(nights)
 
   prove db.calls_are_in_order(person_id) and db.pay_is_fair(person_id)
 
   fit.same_by_date(
     nights.map(dated => dated.clock.date),
-    i => reckoning.saved_at(nights, i),
+    i => earnings.saved_at(nights, i),
     date => db.night_on(person_id, date),
   )
 }
@@ -222,7 +224,7 @@ fn decisions_on(db: State, reader: Reader, date: time.Date) -> List<Decision> {
 pub fn late_start(db: State, days: Calendar, person_id: Str, now: Moment) -> Minute? {
   recent = db.nights.all().under(person_id).from((person_id, time.date(now - 24h * 5)))
   nights = nights_at(db, private_rows.read_as(person_id), recent.map(row => row.key().1))
-  reckoning.late_start(nights, days, spans.minute_of(now))
+  recoveries.late_start(nights, days, spans.minute_of(now))
 }
 
 fn nights_at(db: State, reader: Reader, dates: [time.Date]) -> List<DatedNight> {

@@ -11,8 +11,9 @@ import ../share/workplace { Workplace }
 import ./access
 import ./calendar { Calendar }
 import ./clocks
+import ./dated_night { DatedNight }
+import ./earnings
 import ./night { Night }
-import ./reckoning { DatedNight }
 import ./state { State }
 
 // These terms apply until the next period's first night.
@@ -140,13 +141,14 @@ pub fn holidays_from(db: State, date: time.Date) -> List<Holiday> {
 
 // Returns the blocks that a person's nights would have if none of them were accepted.
 pub fn blocks_afresh(db: State, nights: [DatedNight]) -> List<List<Span>> {
-  reckoning.blocks_by_night(nights.map(dated => unaccepted(db, dated)))
+  earnings.blocks_by_night(nights.map(dated => unaccepted(db, dated)))
 }
 
 // Returns what an accepted night's blocks from `blocks_afresh` come to, if that isn't what it pays.
 pub fn other_total(db: State, dated: DatedNight, afresh: [Span]) -> Money? {
   award = try dated.saved.award
-  total = unaccepted(db, dated).pay_for(afresh, holidays_from(db, dated.clock.date)).parts.amount()
+  total = earnings.pay_for(unaccepted(db, dated), afresh, holidays_from(db, dated.clock.date)).parts
+    .amount()
   if total != award.amount { total } else { none }
 }
 

@@ -7,9 +7,9 @@ import ../share/entries { Entry }
 import ../share/spans { Minute }
 import ./access
 import ./diary { Diary }
+import ./earnings
 import ./night { Callout, inside }
 import ./night_rules
-import ./reckoning
 import ./state { State }
 
 const max_callouts = 50
@@ -125,7 +125,7 @@ fn checked_callout(opened: Diary, id: Int, entry: Entry, now: Moment) -> Callout
     fail calls.invalid("You've already entered a callout with those times.")
   }
 
-  paid_from = reckoning.next_awarded_minute(opened.nights, opened.position)
+  paid_from = earnings.next_awarded_minute(opened.nights, opened.position)
   if work.to > paid_from {
     fail calls.invalid(
       "The next night already pays you from {clock.label(paid_from)}. Ask your supervisor to reopen it, and then enter this callout in full."

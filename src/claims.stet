@@ -11,13 +11,14 @@ import ../share/words
 import ./access
 import ./agreement
 import ./breakdown { Breakdown }
+import ./dated_night { DatedNight }
 import ./diary { Diary }
+import ./earnings
 import ./fit
 import ./night { Award, Event, Night }
 import ./night_rules
 import ./pay
 import ./rates { Tariff }
-import ./reckoning { DatedNight }
 import ./state { State }
 
 // All that a step depends on. `steps_taken` shows if a night was taken back and sent again.
@@ -31,7 +32,7 @@ pub data Standing {
 
 pub fn standing_of(opened: Diary, listed: List<Holiday>) -> Standing {
   (dated, blocks) = (opened.night(), opened.blocks())
-  priced = dated.pay_for(blocks, listed)
+  priced = earnings.pay_for(dated, blocks, listed)
   Standing {
     status: dated.saved.status,
     steps_taken: dated.saved.history.size,
@@ -107,7 +108,7 @@ fn after_step(opened: Diary, listed: List<Holiday>, event: Event) -> Night {
   saved.take_step(event, Award(opened.night().tariff(listed), opened.blocks()))
 
   // This night's own award is fair, it keeps clear of the others, and they lose nothing by it.
-  prove if reckoning.fit_together(opened.nights) { opened.stays_fair(saved) } by {
+  prove if earnings.fit_together(opened.nights) { opened.stays_fair(saved) } by {
     prove every i in 0..opened.nights.size {
       i == opened.position or identical(opened.night_after(saved, i), opened.nights[i].saved)
     }
@@ -115,7 +116,7 @@ fn after_step(opened: Diary, listed: List<Holiday>, event: Event) -> Night {
     prove identical(opened.night_after(saved, opened.position), saved)
     prove identical(saved.callouts, opened.night().saved.callouts)
     prove identical(saved.callout_work(), opened.night().saved.callout_work())
-    prove reckoning.has_fair_blocks(opened.blocks(), opened.nights, opened.position)
+    prove earnings.has_fair_blocks(opened.blocks(), opened.nights, opened.position)
     prove if saved.award is not none {
       fit.work_is_awarded<Int>(i => opened.night_after(saved, i), opened.position)
     }
@@ -124,7 +125,7 @@ fn after_step(opened: Diary, listed: List<Holiday>, event: Event) -> Night {
     prove every i in opened.position + 1..opened.nights.size {
       fit.work_ends_first(saved, opened.nights[i].saved)
     } by {
-      reckoning.pair_fits(opened.nights, opened.position, i)
+      earnings.pair_fits(opened.nights, opened.position, i)
     }
 
     prove every i in 0..opened.position { fit.work_ends_first(opened.nights[i].saved, saved) }
@@ -171,15 +172,13 @@ fn leans_on(later: Night, earlier_blocks: [Span]) -> Bool {
 fn check_nights_before(opened: Diary) {
   // Whatever work this night doesn't pay for is in accepted pay already.
   claim every minute: Minute {
-    if succeeds
-        and reckoning.fit_together(opened.nights)
-        and opened.night().saved.works_in(minute) {
+    if succeeds and earnings.fit_together(opened.nights) and opened.night().saved.works_in(minute) {
       (any block in opened.blocks() { block.has(minute) })
         or any i in 0..opened.position { opened.nights[i].saved.pays_for(minute) }
     }
   }
 
-  paid = reckoning.blocks_by_night(opened.nights)
+  paid = earnings.blocks_by_night(opened.nights)
   for i, before in opened.nights[..opened.position] {
     if before.saved.award is none and leans_on(opened.night().saved, paid[i]) {
       fail calls.invalid(

@@ -7,9 +7,10 @@ import ./agreement { Period, london }
 import ./board { times_shown }
 import ./callouts
 import ./clocks { at, entry }
+import ./dated_night { night_of }
+import ./earnings { accepted }
 import ./payroll
 import ./people { invited }
-import ./reckoning { accepted, night_of }
 import ./team { Team, friday, last_night, saturday, with_team, with_team_at_noon }
 
 test "a night is returned, corrected, sent again and accepted" with scenarios {

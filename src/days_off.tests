@@ -7,20 +7,21 @@ import ../share/entries { Entry }
 import ../share/holidays { Holiday }
 import ../share/spans { Minute, Span }
 import ../share/terms { RestHours, Terms }
+import ./account { signed_in }
+import ./agreement { Period, correct_terms, higher_rates, london, usual_period }
+import ./board { times_shown }
 import ./calendar { shown }
 import ./callouts
 import ./clocks { at, day, zone_named }
+import ./dated_night { DatedNight, night_of }
 import ./main { play, with_no_days_off_data }
 import ./night { Callout }
+import ./nights
 import ./payroll
 import ./people { invited }
 import ./pricing { expect_would_now_be, with_rates }
-import ./reckoning { DatedNight, night_of, recovery_of, shown_at }
+import ./recoveries { recovery_of, shown_at }
 import ./team { Team, with_team }
-import ./agreement { Period, correct_terms, higher_rates, london, usual_period }
-import ./account { signed_in }
-import ./board { times_shown }
-import ./nights
 
 const days_off = Terms { hourly_rate: 30, has_days_off: true }
 

@@ -8,10 +8,11 @@ import ../share/spans { Minute, Span }
 import ./access
 import ./agreement
 import ./clocks
+import ./dated_night { DatedNight }
+import ./earnings
 import ./fit
 import ./night { Callout, Night }
 import ./pay
-import ./reckoning { DatedNight }
 import ./state { State }
 
 pub data Diary { nights: List<DatedNight>, position: Size } where position < nights.size
@@ -48,11 +49,11 @@ fn blank_night(db: State, date: time.Date, now: Moment) -> DatedNight {
 pub fn Diary.night(self) -> read DatedNight { @nights[@position] }
 
 pub fn Diary.blocks(self) -> List<Span> {
-  claim result == reckoning.blocks_by_night(@nights)[@position]
-  claim if reckoning.fit_together(@nights) { reckoning.has_fair_blocks(result, @nights, @position) }
+  claim result == earnings.blocks_by_night(@nights)[@position]
+  claim if earnings.fit_together(@nights) { earnings.has_fair_blocks(result, @nights, @position) }
 
   // They come after all the work of earlier nights, so accepting them cuts none of that off.
-  claim if reckoning.fit_together(@nights) and @night().saved.award is none {
+  claim if earnings.fit_together(@nights) and @night().saved.award is none {
     every i in 0..@position {
       every callout in @nights[i].saved.callouts {
         every block in result { callout.work.to <= block.from }
@@ -60,7 +61,7 @@ pub fn Diary.blocks(self) -> List<Span> {
     }
   }
 
-  paid = reckoning.blocks_by_night(@nights)
+  paid = earnings.blocks_by_night(@nights)
   prove every i in 0..@position {
     every callout in @nights[i].saved.callouts { @nights[i].saved.works_in(callout.work.to - 1) }
   }
@@ -71,11 +72,11 @@ pub fn Diary.blocks(self) -> List<Span> {
 // Whether the person's pay would stay fair with `changed` in place of the night that's open.
 pub spec fn Diary.stays_fair(self, changed: Night) -> Bool {
   opaque
-  if reckoning.fit_together(@nights) { fit.pay_is_fair<Int>(i => @night_after(changed, i)) }
+  if earnings.fit_together(@nights) { fit.pay_is_fair<Int>(i => @night_after(changed, i)) }
 }
 
 pub spec fn Diary.night_after(self, changed: Night, position: Int) -> Night {
-  if position == @position { changed } else { reckoning.saved_at(@nights, position) }
+  if position == @position { changed } else { earnings.saved_at(@nights, position) }
 }
 
 // Saves `changed` in place of the night that's open.

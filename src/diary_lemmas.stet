@@ -3,7 +3,7 @@ part of diary
 
 // A change is fair to the other nights if it keeps clear of them, and none loses what it relied on.
 pub proof fn Diary.fair_change(self, changed: Night) {
-  require reckoning.fit_together(@nights)
+  require earnings.fit_together(@nights)
   require fit.has_fair_award<Int>(i => @night_after(changed, i), @position)
   require every i in 0..@position {
     fit.work_ends_first(@nights[i].saved, changed)
@@ -17,9 +17,9 @@ pub proof fn Diary.fair_change(self, changed: Night) {
 
   claim @stays_fair(changed)
 
-  prove every i in 0..@nights.size { identical(reckoning.saved_at(@nights, i), @nights[i].saved) }
+  prove every i in 0..@nights.size { identical(earnings.saved_at(@nights, i), @nights[i].saved) }
   prove every i: Int {
-    i == @position or identical(@night_after(changed, i), reckoning.saved_at(@nights, i))
+    i == @position or identical(@night_after(changed, i), earnings.saved_at(@nights, i))
   }
 
   prove identical(@night_after(changed, @position), changed)
@@ -28,7 +28,7 @@ pub proof fn Diary.fair_change(self, changed: Night) {
       fit.has_fair_award<Int>(i => @night_after(changed, i), at)
     }
   } by {
-    prove fit.has_fair_award<Int>(i => reckoning.saved_at(@nights, i), at)
+    prove fit.has_fair_award<Int>(i => earnings.saved_at(@nights, i), at)
     prove fit.work_is_awarded<Int>(i => @night_after(changed, i), at)
     prove fit.minimums_are_awarded<Int>(i => @night_after(changed, i), at)
   }
@@ -55,11 +55,11 @@ pub proof fn Diary.fair_edit(self, changed: Night) {
   require every callout in changed.callouts { @has_room_for(callout) }
   claim @stays_fair(changed)
 
-  if reckoning.fit_together(@nights) {
+  if earnings.fit_together(@nights) {
     prove every i in @position + 1..@nights.size {
       fit.work_ends_first(changed, @nights[i].saved)
     } by {
-      reckoning.pair_fits(@nights, @position, i)
+      earnings.pair_fits(@nights, @position, i)
     }
 
     @fair_change(changed)

@@ -10,7 +10,8 @@ import ./access
 import ./account
 import ./agreement
 import ./clocks
-import ./reckoning { DatedNight }
+import ./dated_night { DatedNight }
+import ./earnings
 import ./state { database, State }
 
 // What's needed to draw a night small. It closes at noon on the day after its date.
@@ -71,7 +72,7 @@ pub fn rows_of(
   // A queue has no accepted nights, and so no use for these.
   afresh = if only is none | some(:accepted) { agreement.blocks_afresh(db, nights) } else { [] }
   var rows = List<NightRow>()
-  for i, blocks in reckoning.blocks_by_night(nights) {
+  for i, blocks in earnings.blocks_by_night(nights) {
     dated = nights[i]
     if only is some(status) and dated.saved.status != status { continue }
     rows.push(NightRow {
@@ -81,7 +82,8 @@ pub fn rows_of(
       outline: Outline { closes: dated.clock.closes(), work: dated.saved.callout_work(), blocks },
       callouts: dated.saved.callouts.size,
       paid_minutes: spans.total_minutes(blocks),
-      amount: dated.pay_for(blocks, agreement.holidays_from(db, dated.clock.date)).parts.amount(),
+      amount: earnings.pay_for(dated, blocks, agreement.holidays_from(db, dated.clock.date)).parts
+        .amount(),
       status: dated.saved.status,
       is_outdated: dated.saved.status is :accepted
         and agreement.other_total(db, dated, afresh[i]) is not none,

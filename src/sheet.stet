@@ -13,9 +13,10 @@ import ./agreement
 import ./calendar { Calendar }
 import ./claims { Standing }
 import ./clocks
+import ./dated_night { DatedNight }
 import ./diary { Diary }
 import ./night { Night }
-import ./reckoning { DatedNight, Recovery }
+import ./recoveries { Recovery }
 import ./state { database, State }
 
 // `paid_minutes` is what this callout adds to those that began before it.
@@ -51,7 +52,7 @@ export query of_night(user: User, now: Now, person_id: Text, date: time.Date) ->
   (dated, standing) =
     (opened.night(), claims.standing_of(opened, agreement.holidays_from(db, date)))
   days = agreement.team_calendar(db) else panic("a night has a time zone")
-  recovery = dated.recovery(opened.nights, days)
+  recovery = recoveries.after_night(dated, opened.nights, days)
   is_disabled = access.is_disabled(database.members(), person_id)
   Sheet {
     person: account.name_of(db, person_id),

@@ -1,7 +1,7 @@
 // What `State.invariants` asks of the saved nights.
 part of state
 
-// Everyone's nights fit together, so `reckoning.blocks_by_night` pays for all of their work.
+// Everyone's nights fit together, so `earnings.blocks_by_night` pays for all of their work.
 pub spec fn State.is_valid(self) -> Bool { @all_calls_are_in_order() and @all_pay_is_fair() }
 
 pub proof fn new_state_is_valid() { claim State {}.is_valid() }

@@ -4,7 +4,7 @@ import ../../share/spans { Minute, Span }
 import ../../share/terms { RateKind }
 import ../../share/words
 import ../../src/rates { Stretch }
-import ../../src/reckoning { Recovery }
+import ../../src/recoveries { Recovery }
 import ../../src/sheet { Sheet }
 import ./ticker
 

@@ -4,7 +4,7 @@ import widgets/toasts
 import ../../share/spans
 import ../../share/words
 import ../../src/callouts
-import ../../src/reckoning { Recovery }
+import ../../src/recoveries { Recovery }
 import ../../src/sheet { Sheet }
 import ./layout { Field, Stat }
 import ./money

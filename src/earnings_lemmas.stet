@@ -1,5 +1,5 @@
 // The steps from each night's blocks to all of a person's work being paid.
-part of reckoning
+part of earnings
 
 proof fn fitting_nights_are_paid(nights: [DatedNight], paid: [List<Span>]) {
   require paid.size == nights.size

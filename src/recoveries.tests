@@ -1,33 +1,16 @@
 import time
-import ../share/steps { Step }
 import ../share/terms { RestHours }
 import ./calendar { listing }
-import ./clocks { at, day, entry, zone_named }
-import ./night { Award, Callout, Event }
-
-// Makes a night in London from callouts such as "23:40-00:20".
-pub fn night_of(date: Str, calls: [Text]) -> DatedNight {
-  clock = clocks.for_night(zone_named("Europe/London"), day(date))
-  callouts = calls.map(call => Callout { id: 0, work: entry(call[..5], call[6..]).work(clock) })
-  DatedNight { clock, terms: Terms { hourly_rate: 30 }, saved: Night(callouts) }
-}
-
-pub fn accepted(take dated: DatedNight, later: [DatedNight] = []) -> DatedNight {
-  offer = Award(dated.tariff([]), blocks_by_night([copy dated] + later)[0])
-  for step in [Step.send, :accept] {
-    dated.saved.take_step(Event { step, at: Moment.epoch(), by_id: "" }, offer)
-  }
-
-  dated
-}
-
-fn paid_minutes(nights: [DatedNight]) -> List<Int> {
-  blocks_by_night(nights).map(blocks => spans.total_minutes(blocks))
-}
+import ./clocks { at, zone_named }
+import ./dated_night { night_of }
+import ./night { Callout }
 
 pub fn recovery_of(nights: [DatedNight], listed: [time.Date] = []) -> Recovery? {
   dates = listing(listed)
-  nights[0].recovery(nights, Calendar { team_zone: zone_named("Europe/London"), holidays: dates })
+  after_night(nights[0], nights, Calendar {
+    team_zone: zone_named("Europe/London"),
+    holidays: dates,
+  })
 }
 
 pub fn shown_at(nights: [DatedNight], now: Minute, listed: [time.Date] = []) -> Minute? {
@@ -39,18 +22,6 @@ pub fn shown_at(nights: [DatedNight], now: Minute, listed: [time.Date] = []) -> 
 fn rest_of(nights: [DatedNight]) -> Text {
   (clock, found) = (nights[0].clock, recovery_of(nights) else return "none")
   "rested {clock.label_with_day(found.rest.to)}, due {clock.label_with_day(found.due_back)}"
-}
-
-test "a block that runs past noon covers the next night's first calls" {
-  saturday = night_of("2027-02-27", ["11:30-11:40"])
-  expect paid_minutes([copy saturday, night_of("2027-02-28", ["12:30-12:40"])]) == [120, 0]
-  expect paid_minutes([copy saturday, night_of("2027-02-28", ["13:00-13:45"])]) == [120, 15]
-  expect paid_minutes([saturday, night_of("2027-02-28", ["13:30-13:45"])]) == [120, 120]
-}
-
-test "a block stops where the pay of an accepted night begins" {
-  sunday = accepted(night_of("2027-02-28", ["12:30-12:40"]))
-  expect paid_minutes([night_of("2027-02-27", ["11:30-11:40"]), sunday]) == [60, 120]
 }
 
 test "rest runs from the end of the work, however long its paid block is" {
