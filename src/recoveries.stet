@@ -38,6 +38,12 @@ fn rest_after(dated: DatedNight, nights: [DatedNight]) -> Span? {
   rest.first_unbroken(work, try earliest_rest(dated), dated.terms.rest_minutes())
 }
 
+// If they haven't said when their day ended, the time before a callout isn't known to be rest.
+fn earliest_rest(dated: DatedNight) -> Minute? {
+  if dated.terms.earlier_rest_counts and dated.saved.day_ended is some(end) { return end }
+  dated.saved.all_work().map(job => job.to).max()
+}
+
 // Returns that rest, and when they're due back after it.
 pub fn after_night(dated: DatedNight, nights: [DatedNight], days: Calendar) -> Recovery? {
   proved require any it in nights { identical(it, dated) }
@@ -88,29 +94,43 @@ pub fn after_night(dated: DatedNight, nights: [DatedNight], days: Calendar) -> R
   }
 
   unbroken = try rest_after(dated, nights)
-
-  // A night begins at noon, so for a team that starts after that, a call can come before work.
-  (own, same_day) = (dated.saved.all_work(), dated.clock.same_day_at(dated.terms.usual_start))
-  is_before_work = own.all(job => job.from <= same_day)
-  next_start = if is_before_work {
-    same_day
-  } else {
-    dated.clock.next_day_at(dated.terms.usual_start)
-  }
-
+  next_start = next_usual_start(dated)
   usual_start = put_off(dated, days, next_start)
-  misses_same_day = own.any(job => job.from <= same_day < job.to + dated.terms.rest_minutes())
-    and not (dated.terms.has_days_off and days.is_off_at(same_day))
-  is_late = unbroken.to > usual_start or misses_same_day
-
-  var due_back = max(unbroken.to, usual_start)
-  if dated.terms.has_days_off {
-    called = days.last_minute_off(calls_to_recover_from(dated, nights, unbroken)) else due_back
-    due_back = put_off(dated, days, max(due_back, put_off(dated, days, called)))
+  due_back = past_days_off(dated, nights, days, unbroken, max(unbroken.to, usual_start))
+  Recovery {
+    rest: unbroken,
+    usual_start,
+    due_back,
+    is_late: unbroken.to > usual_start or misses_same_day_start(dated, days),
+    is_put_off: due_back != max(unbroken.to, next_start),
   }
+}
 
-  is_put_off = due_back != max(unbroken.to, next_start)
-  Recovery { rest: unbroken, usual_start, due_back, is_late, is_put_off }
+// A night begins at noon, so for a team that starts after that, a call can come before work.
+fn next_usual_start(dated: DatedNight) -> Minute {
+  same_day = dated.clock.same_day_at(dated.terms.usual_start)
+  if dated.saved.all_work().all(job => job.from <= same_day) { return same_day }
+  dated.clock.next_day_at(dated.terms.usual_start)
+}
+
+// Whether a job, or the rest that it earns, covers the usual start on the night's own date.
+fn misses_same_day_start(dated: DatedNight, days: Calendar) -> Bool {
+  start = dated.clock.same_day_at(dated.terms.usual_start)
+  dated.saved.all_work().any(job => job.from <= start < job.to + dated.terms.rest_minutes())
+    and not (dated.terms.has_days_off and days.is_off_at(start))
+}
+
+// Someone who was called out on a day off, or is ready on one, waits for the next working day.
+fn past_days_off(
+  dated: DatedNight,
+  nights: [DatedNight],
+  days: Calendar,
+  unbroken: Span,
+  ready: Minute,
+) -> Minute {
+  if not dated.terms.has_days_off { return ready }
+  called = days.last_minute_off(calls_to_recover_from(dated, nights, unbroken)) else ready
+  put_off(dated, days, max(ready, put_off(dated, days, called)))
 }
 
 fn put_off(dated: DatedNight, days: Calendar, minute: Minute) -> Minute {
@@ -124,26 +144,6 @@ fn calls_to_recover_from(dated: DatedNight, nights: [DatedNight], unbroken: Span
   earliest = earliest_rest(dated) else return []
   all_calls = nights.flat_map(it => it.saved.callout_work())
   dated.saved.callout_work() + all_calls.filter(job => earliest < job.to <= unbroken.from)
-}
-
-// A night's rest comes after all of its work. It may only come before a callout if the terms say
-// so, and the end of the day's work is known.
-spec fn can_rest_from(dated: DatedNight, start: Int, nights: [DatedNight]) -> Bool {
-  may_precede_callouts = dated.terms.earlier_rest_counts and dated.saved.day_ended is not none
-  (if dated.saved.day_ended is some(end) { end <= start })
-    and (may_precede_callouts or every callout in dated.saved.callouts { callout.work.to <= start })
-    and every it in nights {
-      has_no_work(it.saved, start, start + dated.terms.rest_minutes())
-    }
-}
-
-spec fn has_no_work(saved: Night, from: Int, to: Int) -> Bool {
-  (if saved.day_ended is some(end) { end <= from or to < end })
-    and every callout in saved.callouts { callout.work.to <= from or to <= callout.work.from }
-}
-
-spec fn work_ends_at(saved: Night, minute: Minute) -> Bool {
-  saved.day_ended == minute or any callout in saved.callouts { callout.work.to == minute }
 }
 
 // Returns when the person is due back, if a rest that isn't over yet is making them start late.
@@ -181,8 +181,24 @@ pub fn late_start(nights: [DatedNight], days: Calendar, now: Minute) -> Minute? 
   by_night.filter_map(it => it?.due_back).max()
 }
 
-// If they haven't said when their day ended, the time before a callout isn't known to be rest.
-fn earliest_rest(dated: DatedNight) -> Minute? {
-  if dated.terms.earlier_rest_counts and dated.saved.day_ended is some(end) { return end }
-  dated.saved.all_work().map(job => job.to).max()
+// ## What the agreement says
+
+// A night's rest comes after all of its work. It may only come before a callout if the terms say
+// so, and the end of the day's work is known.
+spec fn can_rest_from(dated: DatedNight, start: Int, nights: [DatedNight]) -> Bool {
+  may_precede_callouts = dated.terms.earlier_rest_counts and dated.saved.day_ended is not none
+  (if dated.saved.day_ended is some(end) { end <= start })
+    and (may_precede_callouts or every callout in dated.saved.callouts { callout.work.to <= start })
+    and every it in nights {
+      has_no_work(it.saved, start, start + dated.terms.rest_minutes())
+    }
+}
+
+spec fn has_no_work(saved: Night, from: Int, to: Int) -> Bool {
+  (if saved.day_ended is some(end) { end <= from or to < end })
+    and every callout in saved.callouts { callout.work.to <= from or to <= callout.work.from }
+}
+
+spec fn work_ends_at(saved: Night, minute: Minute) -> Bool {
+  saved.day_ended == minute or any callout in saved.callouts { callout.work.to == minute }
 }
