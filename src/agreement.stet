@@ -5,14 +5,12 @@ import tzdata
 import zone { Zone }
 import server/backend { User }
 import ../share/holidays { Holiday }
-import ../share/spans { Span }
-import ../share/terms { Money, Terms }
+import ../share/terms { Terms }
 import ../share/workplace { Workplace }
 import ./access
 import ./calendar { Calendar }
 import ./clocks
 import ./dated_night { DatedNight }
-import ./earnings
 import ./night { Night }
 import ./state { State }
 
@@ -129,7 +127,7 @@ pub fn apply_to(db: State, clocks_zone: Zone, date: time.Date, take saved: Night
   DatedNight { clock: clocks.for_night(clocks_zone, date), terms: agreed, saved }
 }
 
-fn terms_on(db: State, date: time.Date) -> Terms? {
+pub fn terms_on(db: State, date: time.Date) -> Terms? {
   db.agreed_terms.all().through(date).reversed().limit(1).values().first()
 }
 
@@ -137,23 +135,4 @@ fn terms_on(db: State, date: time.Date) -> Terms? {
 // begins just before the closing noon can run past the next midnight, which makes three dates.
 pub fn holidays_from(db: State, date: time.Date) -> List<Holiday> {
   db.holidays.all().from(date).limit(3).map(row => Holiday { date: row.key(), name: row.value() })
-}
-
-// Returns the blocks that a person's nights would have if none of them were accepted.
-pub fn blocks_afresh(db: State, nights: [DatedNight]) -> List<List<Span>> {
-  earnings.blocks_by_night(nights.map(dated => unaccepted(db, dated)))
-}
-
-// Returns what an accepted night's blocks from `blocks_afresh` come to, if that isn't what it pays.
-pub fn other_total(db: State, dated: DatedNight, afresh: [Span]) -> Money? {
-  award = try dated.saved.award
-  total = earnings.pay_for(unaccepted(db, dated), afresh, holidays_from(db, dated.clock.date)).parts
-    .amount()
-  if total != award.amount { total } else { none }
-}
-
-// Returns a night with the same callouts and no award, at the terms that its date now has.
-fn unaccepted(db: State, dated: DatedNight) -> DatedNight {
-  agreed = terms_on(db, dated.clock.date) else panic("a saved night has terms")
-  DatedNight { clock: dated.clock, terms: agreed, saved: Night(dated.saved.callouts) }
 }

@@ -88,22 +88,6 @@ pub fn blocks_by_night(nights: [DatedNight]) -> List<List<Span>> {
   paid
 }
 
-// If a person's nights are accepted in order, the next has the blocks that it had while none was
-// accepted. So those are the blocks to price, for what an accepted night would now be.
-pub proof fn accepting_in_order_changes_no_block(
-  afresh: [DatedNight],
-  nights: [DatedNight],
-  next: Size,
-) {
-  require next < nights.size, nights.size == afresh.size
-  require every dated in afresh { dated.saved.award is none }
-  require every i in 0..next { nights[i].saved.award?.blocks == blocks_by_night(afresh)[i] }
-  require every i in next..nights.size { nights[i].saved.award is none }
-  require identical(nights[next].saved.callouts, afresh[next].saved.callouts)
-  require nights[next].terms == afresh[next].terms
-  claim blocks_by_night(nights)[next] == blocks_by_night(afresh)[next]
-}
-
 spec fn fills_the_gap(paid: [List<Span>], nights: [DatedNight], position: Size) -> Bool {
   dated = nights.get(position) else return false
   (work, to) = (dated.saved.callout_work(), next_awarded_minute(nights, position))

@@ -12,6 +12,7 @@ import ./agreement
 import ./clocks
 import ./dated_night { DatedNight }
 import ./earnings
+import ./marks
 import ./state { database, State }
 
 // What's needed to draw a night small. It closes at noon on the day after its date.
@@ -69,12 +70,12 @@ pub fn rows_of(
   nights: [DatedNight],
   only: Status? = none,
 ) -> List<NightRow> {
-  // A queue has no accepted nights, and so no use for these.
-  afresh = if only is none | some(:accepted) { agreement.blocks_afresh(db, nights) } else { [] }
+  marked = marks.would_now_be(db, nights, dated => is_listed(dated, only))
   var rows = List<NightRow>()
   for i, blocks in earnings.blocks_by_night(nights) {
     dated = nights[i]
-    if only is some(status) and dated.saved.status != status { continue }
+    if not is_listed(dated, only) { continue }
+    priced = earnings.pay_for(dated, blocks, agreement.holidays_from(db, dated.clock.date))
     rows.push(NightRow {
       person_id,
       person: account.name_of(db, person_id),
@@ -82,13 +83,15 @@ pub fn rows_of(
       outline: Outline { closes: dated.clock.closes(), work: dated.saved.callout_work(), blocks },
       callouts: dated.saved.callouts.size,
       paid_minutes: spans.total_minutes(blocks),
-      amount: earnings.pay_for(dated, blocks, agreement.holidays_from(db, dated.clock.date)).parts
-        .amount(),
+      amount: priced.parts.amount(),
       status: dated.saved.status,
-      is_outdated: dated.saved.status is :accepted
-        and agreement.other_total(db, dated, afresh[i]) is not none,
+      is_outdated: marked.has(dated.clock.date),
     })
   }
 
   rows
+}
+
+fn is_listed(dated: DatedNight, only: Status?) -> Bool {
+  only is none or only == dated.saved.status
 }

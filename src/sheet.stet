@@ -14,7 +14,8 @@ import ./calendar { Calendar }
 import ./claims { Standing }
 import ./clocks
 import ./dated_night { DatedNight }
-import ./diary { Diary }
+import ./diary
+import ./marks
 import ./night { Night }
 import ./recoveries { Recovery }
 import ./state { database, State }
@@ -67,18 +68,12 @@ export query of_night(user: User, now: Now, person_id: Text, date: time.Date) ->
     lines: lines_of(dated, standing.blocks),
     day_ended: dated.saved.day_ended,
     standing,
-    would_now_be: would_now_be(db, opened),
+    would_now_be: marks.would_now_be(db, opened.nights, it => it.clock.date == date).get(date),
     recovery,
     put_off_to: put_off_label(days, date, recovery),
     history: history_of(db, dated.saved),
     next_steps: next_steps(party, dated.saved, is_disabled),
   }
-}
-
-fn would_now_be(db: State, opened: Diary) -> Money? {
-  if opened.night().saved.award is none { return none }
-  afresh = agreement.blocks_afresh(db, opened.nights)
-  agreement.other_total(db, opened.night(), afresh[opened.position])
 }
 
 // The night's own clock may be wrong by then.
