@@ -44,6 +44,11 @@ pub fn waits_for_claimant(is_disabled: Bool, before: Night, after: Night) -> Boo
     or (is_disabled and not before.callouts.is_empty())
 }
 
+// No night is newly accepted before it's over. `is_over` loads a time zone, so it's asked last.
+pub fn accepts_once_over(before: Night, after: Night, is_over: fn() -> Bool) -> Bool {
+  after.status is not :accepted or before.status is :accepted or is_over()
+}
+
 // Payroll goes by these steps, so each change of status adds one, which says who made it and when.
 pub fn records_step(user_id: Str, now: Moment, before: Night, after: Night) -> Bool {
   if after.status == before.status { return after.history.size == before.history.size }

@@ -1,5 +1,6 @@
 // What the server saves, and the rules that every change has to follow.
 part state_checks
+part state_rules
 part state_supervisors
 
 import time
@@ -56,115 +57,24 @@ pub State is saved_state.Stored {
   keeps_jobs = true
   staff_role = Role.supervisor.rank()  // The lowest rank for an export that takes `Staff`.
 
-  // This runs after every change, and if a rule is broken, nothing is saved. Each `proved require`
-  // has the prover show that no mutation can break that rule.
+  // This runs after every change, and if a rule is broken, nothing is saved. The rules themselves
+  // are in state_rules.stet.
   fn rules(before: State, after: State, edit tx: saved_state.Tx) {
-    State { names, supervisors, supervisor_changes, workplace: _, agreed_terms, holidays, nights } =
-      after
-    is_admin = tx.role >= Role.admin.rank()
-    is_supervisor = tx.role >= Role.supervisor.rank()
+    // A new table won't compile until it's listed here, so give it a rule.
+    State {
+      names: _,
+      supervisors: _,
+      supervisor_changes: _,
+      workplace: _,
+      agreed_terms: _,
+      holidays: _,
+      nights,
+    } = after
 
-    only_own_name = names.all_changes(before.names, (id, _, _) => id == tx.user_id)
-    tx.guard_rule("only a supervisor sets someone else's name", only_own_name or is_supervisor)
-
-    // Someone has no name before they're invited, or after that's withdrawn.
-    only_invitees = supervisors.all_changes(before.supervisors, (id, _, _) => {
-      not before.names.has(id) or not names.has(id)
-    })
-
-    kept_supervisors =
-      tx.keeps_rule("only an admin changes someone's supervisor", is_admin or only_invitees)
-    proved require kept_supervisors
-
-    // Otherwise another supervisor could remove them, and invite them again as their own.
-    only_own_people = names.all_changes(before.names, (id, _, name) => {
-      name is not none or before.supervisors.get(id) == tx.user_id
-    })
-
-    kept_people = tx.keeps_rule(
-      "only an admin or their supervisor removes someone",
-      is_admin or only_own_people,
-    )
-    proved require kept_people
-
-    not_their_own = supervisors.all_changes(before.supervisors, (id, _, chosen) => chosen != id)
-    kept_not_their_own = tx.keeps_rule("nobody is their own supervisor", not_their_own)
-    proved require kept_not_their_own
-
-    is_listed = supervisors.all_changes(before.supervisors, (id, _, _) => {
-      after.has_gone(id) or lists_change(before, after, id, tx.user_id, tx.now)
-    })
-
-    kept_listed = tx.keeps_rule("each change of supervisor is in that person's list", is_listed)
-    proved require kept_listed
-
-    is_unedited = supervisor_changes.all_changes(before.supervisor_changes, (id, _, _) => {
-      after.has_gone(id) or lists_change(before, after, id, tx.user_id, tx.now)
-    })
-
-    kept_lists = tx.keeps_rule("nothing else changes a person's list", is_unedited)
-    proved require kept_lists
-
-    is_as_agreed = after.workplace == before.workplace
-      and agreed_terms.all_changes(before.agreed_terms, (_, _, _) => false)
-      and holidays.all_changes(before.holidays, (_, _, _) => false)
-    kept_agreement = tx.keeps_rule("only an admin changes the agreement", is_admin or is_as_agreed)
-    proved require kept_agreement
-
-    follows_rules = nights.all_changes(before.nights, (key, old_row, new_row) => {
-      reader = private_rows.read_as(key.0)
-      party = before.party(tx.user_id, tx.role, key.0) else return false
-      night_rules.allows(party, inside(old_row, reader), inside(new_row, reader))
-    })
-
-    kept_nights = tx.keeps_rule("a night changes only as night_rules.stet allows", follows_rules)
-    proved require kept_nights
-
-    was_sent = nights.all_changes(before.nights, (key, old_row, new_row) => {
-      reader = private_rows.read_as(key.0)
-      is_disabled = tx.members.get(key.0)?.disabled == true
-      night_rules.waits_for_claimant(is_disabled, inside(old_row, reader), inside(new_row, reader))
-    })
-
-    kept_sent = tx.keeps_rule("only a disabled person's night is accepted unsent", was_sent)
-    proved require kept_sent
-
-    // This isn't an invariant, since an earlier release may have accepted a short block.
-    is_in_full = nights.all_changes(before.nights, (key, old_row, new_row) => {
-      reader = private_rows.read_as(key.0)
-      night_rules.awards_in_full(inside(old_row, reader), inside(new_row, reader))
-    })
-
-    kept_in_full = tx.keeps_rule("no block is accepted short of its minimum", is_in_full)
-    proved require kept_in_full
-
-    // This isn't one either, since an earlier release may have accepted a night early.
-    is_in_time = nights.all_changes(before.nights, (key, old_row, new_row) => {
-      reader = private_rows.read_as(key.0)
-      inside(new_row, reader).status is not :accepted
-        or inside(old_row, reader).status is :accepted
-        or agreement.is_over(before, key.1, tx.now)
-    })
-
-    kept_in_time = tx.keeps_rule("no night is accepted before it's over", is_in_time)
-    proved require kept_in_time
-
-    is_limited = nights.all_changes(before.nights, (key, old_row, new_row) => {
-      reader = private_rows.read_as(key.0)
-      party = before.party(tx.user_id, tx.role, key.0) else return false
-      night_rules.limits_history(party, inside(old_row, reader), inside(new_row, reader))
-    })
-
-    kept_limit = tx.keeps_rule("nobody can keep adding to a history alone", is_limited)
-    proved require kept_limit
-
-    is_recorded = nights.all_changes(before.nights, (key, old_row, new_row) => {
-      reader = private_rows.read_as(key.0)
-      night_rules.records_step(tx.user_id, tx.now, inside(old_row, reader), inside(new_row, reader))
-    })
-
-    kept_record = tx.keeps_rule("each step is recorded under whoever took it", is_recorded)
-    proved require kept_record
+    guard_people(before, after, edit tx)
+    guard_supervisor_lists(before, after, edit tx)
+    guard_agreement(before, after, edit tx)
+    guard_nights(before, after, edit tx)
 
     // No mutation can fail the check on accepted pay below, though a start on other rows could.
     if not tx.skips_proof {
