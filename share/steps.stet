@@ -14,18 +14,14 @@ pub table Step.party(self) -> Party {
   :accept or :send_back or :reopen => :supervisor
 }
 
-// Returns none if the step can never be taken from this status.
-pub table status_after(status: Status, step: Step) -> Status? {
-  :draft or :returned             | :send      => :waiting
-  :waiting                        | :take_back => :draft
-  :draft or :waiting or :returned | :accept    => :accepted
-  :waiting                        | :send_back => :returned
-  :accepted                       | :reopen    => :returned
-  _                               | _          => none
-}
-
-// Someone who's disabled can't send a night, so theirs are accepted as they stand.
-pub fn may_take(status: Status, step: Step, is_claimant_disabled: Bool) -> Bool {
-  if step is :accept and status.is_open() { return is_claimant_disabled }
-  status_after(status, step) is not none
+// Returns none if the step can't be taken. Someone who's disabled can't send a night, so theirs are
+// accepted as they stand.
+pub table status_after(status: Status, step: Step, is_claimant_disabled: Bool) -> Status? {
+  :draft or :returned | :send      | _    => :waiting
+  :waiting            | :take_back | _    => :draft
+  :waiting            | :accept    | _    => :accepted
+  :draft or :returned | :accept    | true => :accepted
+  :waiting            | :send_back | _    => :returned
+  :accepted           | :reopen    | _    => :returned
+  _                   | _          | _    => none
 }

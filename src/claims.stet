@@ -54,7 +54,8 @@ export mutation take_step(
 ) {
   access.check_may_take(db, user, person_id, step)
   status = access.saved_night(db, user, person_id, date).status
-  if not steps.may_take(status, step, access.is_disabled(tx.members, person_id)) {
+  is_disabled = access.is_disabled(tx.members, person_id)
+  if steps.status_after(status, step, is_disabled) is none {
     fail calls.invalid(night.too_late(status))
   }
 
@@ -67,7 +68,7 @@ export mutation take_step(
     fail calls.invalid("This night isn't over yet. You can accept it from {closing}.")
   }
 
-  saved = after_step(opened, listed, Event { step, at: tx.now, by_id: user.id, note })
+  saved = after_step(opened, listed, Event { step, at: tx.now, by_id: user.id, note }, is_disabled)
   prove every other: time.Date {
     other == date or night_rules.share_no_minute(saved, db.night_on(person_id, other))
   }
@@ -75,9 +76,9 @@ export mutation take_step(
   opened.save(edit db, person_id, saved)
 }
 
-fn after_step(opened: Diary, listed: List<Holiday>, event: Event) -> Night {
+fn after_step(opened: Diary, listed: List<Holiday>, event: Event, is_disabled: Bool) -> Night {
   claim if succeeds {
-    night_rules.allows(event.step.party(), opened.night().saved, result)
+    night_rules.allows(event.step.party(), opened.night().saved, result, is_disabled)
       and night_rules.awards_in_full(opened.night().saved, result)
       and night_rules.limits_history(event.step.party(), opened.night().saved, result)
       and night_rules.records_step(event.by_id, event.at, opened.night().saved, result)
@@ -105,7 +106,7 @@ fn after_step(opened: Diary, listed: List<Holiday>, event: Event) -> Night {
 
   check_step(opened, event.step, event.note)
   var saved = opened.night().saved
-  saved.take_step(event, Award(opened.night().tariff(listed), opened.blocks()))
+  saved.take_step(event, Award(opened.night().tariff(listed), opened.blocks()), is_disabled)
 
   // This night's own award is fair, it keeps clear of the others, and they lose nothing by it.
   prove if earnings.fit_together(opened.nights) { opened.stays_fair(saved) } by {

@@ -135,13 +135,21 @@ pub fn Night.with_work(self, take callouts: List<Callout>, day_ended: Minute?) -
 }
 
 // `offer` is what the night comes to now. It's only kept if the step accepts it.
-pub fn Night.take_step(edit self, take event: Event, offer: Award) {
-  claim steps.status_after(old @status, (old event).step) == @status
+pub fn Night.take_step(
+  edit self,
+  take event: Event,
+  offer: Award,
+  is_claimant_disabled: Bool = false,
+) {
+  proved require event.step is not :accept or not @callouts.is_empty()
+  claim steps.status_after(old @status, (old event).step, is_claimant_disabled) == @status
   claim if @status is :accepted { identical(@award, some(offer)) }
-  claim not @history.is_empty() and night_rules.allows((old event).step.party(), old self, self)
+  claim not @history.is_empty()
+    and night_rules.allows((old event).step.party(), old self, self, is_claimant_disabled)
   claim night_rules.records_step((old event).by_id, (old event).at, old self, self)
 
-  status = steps.status_after(@status, event.step) else panic("the step has been checked")
+  status = steps.status_after(@status, event.step, is_claimant_disabled)
+    else panic("the step has been checked")
   award: Award? = if status is :accepted { offer } else { none }
   event.minutes =
     spans.total_minutes(award?.blocks else []) - spans.total_minutes(@awarded_blocks())

@@ -4,9 +4,15 @@ import ../share/steps { Party, Status }
 import ./night { Night }
 import ./pay
 
-pub fn allows(party: Party, before: Night, after: Night) -> Bool {
+pub fn allows(
+  party: Party,
+  before: Night,
+  after: Night,
+  is_claimant_disabled: Bool = false,
+) -> Bool {
+  is_leavers_claim = is_claimant_disabled and not before.callouts.is_empty()
   may_edit(party, before, after)
-    and may_move(party, before.status, after.status)
+    and may_move(party, before.status, after.status, is_leavers_claim)
     and keeps_award(before, after)
     and keeps_history(before, after)
 }
@@ -17,13 +23,14 @@ fn may_edit(party: Party, before: Night, after: Night) -> Bool {
   is_unedited or (party is :claimant and before.status is :draft | :returned)
 }
 
-// The claimant sends, and the supervisor decides. `waits_for_claimant` says more about accepting.
-table may_move(party: Party, before: Status, after: Status) -> Bool {
-  :claimant   | :draft or :returned   | :waiting  => true
-  :claimant   | :waiting              | :draft    => true
-  :supervisor | _                     | :accepted => true
-  :supervisor | :waiting or :accepted | :returned => true
-  _           | _                     | _         => before == after
+// The claimant sends, and the supervisor decides. Only a leaver's claim is accepted unsent.
+table may_move(party: Party, before: Status, after: Status, is_leavers_claim: Bool) -> Bool {
+  :claimant   | :draft or :returned   | :waiting  | _    => true
+  :claimant   | :waiting              | :draft    | _    => true
+  :supervisor | :waiting              | :accepted | _    => true
+  :supervisor | :draft or :returned   | :accepted | true => true
+  :supervisor | :waiting or :accepted | :returned | _    => true
+  _           | _                     | _         | _    => before == after
 }
 
 // Accepted pay is fixed until the night is reopened.
@@ -35,13 +42,6 @@ fn keeps_award(before: Night, after: Night) -> Bool {
 fn keeps_history(before: Night, after: Night) -> Bool {
   before.history.size <= after.history.size
     and every i in 0..before.history.size { after.history[i] == before.history[i] }
-}
-
-// A night that isn't waiting is only accepted if it has a callout, and its claimant is disabled.
-pub fn waits_for_claimant(is_disabled: Bool, before: Night, after: Night) -> Bool {
-  after.status is not :accepted
-    or before.status is :waiting | :accepted
-    or (is_disabled and not before.callouts.is_empty())
 }
 
 // No night is newly accepted before it's over. `is_over` loads a time zone, so it's asked last.

@@ -88,7 +88,10 @@ fn put_off_label(days: Calendar, evening: time.Date, recovery: Recovery?) -> Tex
 
 fn next_steps(party: Party, saved: Night, is_disabled: Bool) -> List<Step> {
   if saved.callouts.is_empty() { return [] }
-  Step.all.filter(step => step.party() == party and steps.may_take(saved.status, step, is_disabled))
+  Step.all.filter(
+    step => step.party() == party
+      and steps.status_after(saved.status, step, is_disabled) is not none
+  )
 }
 
 fn history_of(db: State, saved: Night) -> List<PastStep> {

@@ -168,7 +168,11 @@ fn accepting_for_leaver(left: Night, user_id: Str, is_disabled: Bool) -> Text {
   before.supervisors.put(leaver.id, "sue")
   before.save_night(leaver.id, sunday, left)
   offer = award_at(Terms { hourly_rate: 30 }, pay.blocks(left.callout_work(), 120))
-  accepted.take_step(Event { step: :accept, at: now, by_id: user_id }, offer)
+  accepted.take_step(
+    Event { step: :accept, at: now, by_id: user_id },
+    offer,
+    is_claimant_disabled: true,
+  )
 
   var after = copy before
   after.save_night(leaver.id, sunday, accepted)
@@ -177,15 +181,12 @@ fn accepting_for_leaver(left: Night, user_id: Str, is_disabled: Bool) -> Text {
 }
 
 test "a night that isn't waiting is only accepted for someone disabled, and by their supervisor" {
-  (left, unsent) = (
-    night_after(each([], [:send, :send_back])),
-    "only a disabled person's night is accepted unsent",
-  )
+  (left, refused) =
+    (night_after(each([], [:send, :send_back])), "a night changes only as night_rules.stet allows")
   expect accepting_for_leaver(left, "sue", is_disabled: true) == ""
-  expect accepting_for_leaver(left, "sue", is_disabled: false) == unsent
-  expect accepting_for_leaver(Night(), "sue", is_disabled: true) == unsent
-  expect accepting_for_leaver(left, "sam", is_disabled: true)
-    == "a night changes only as night_rules.stet allows"
+  expect accepting_for_leaver(left, "sue", is_disabled: false) == refused
+  expect accepting_for_leaver(Night(), "sue", is_disabled: true) == refused
+  expect accepting_for_leaver(left, "sam", is_disabled: true) == refused
 }
 
 test "accepted pay is fixed until it's reopened" {

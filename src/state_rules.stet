@@ -62,18 +62,12 @@ fn guard_agreement(before: State, after: State, edit tx: saved_state.Tx) {
 fn guard_nights(before: State, after: State, edit tx: saved_state.Tx) {
   is_allowed = all_changed_nights(before, after, (person_id, _, was, saved) => {
     party = before.party(tx.user_id, tx.role, person_id) else return false
-    night_rules.allows(party, was, saved)
+    is_claimant_disabled = tx.members.get(person_id)?.disabled == true
+    night_rules.allows(party, was, saved, is_claimant_disabled: is_claimant_disabled)
   })
 
   kept_nights = tx.keeps_rule("a night changes only as night_rules.stet allows", is_allowed)
   proved require kept_nights
-
-  was_sent = all_changed_nights(before, after, (person_id, _, was, saved) => {
-    night_rules.waits_for_claimant(tx.members.get(person_id)?.disabled == true, was, saved)
-  })
-
-  kept_sent = tx.keeps_rule("only a disabled person's night is accepted unsent", was_sent)
-  proved require kept_sent
 
   // These two aren't invariants, since an earlier release may have accepted a short block, or
   // accepted a night early.
