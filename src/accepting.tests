@@ -6,11 +6,10 @@ import ../share/terms { Terms }
 import ./agreement { correct_terms }
 import ./callouts
 import ./clocks { day }
+import ./screens { was_stopped }
 import ./team { Team, with_team }
 
 const monday = day("2026-11-09")
-
-fn was_stopped(tab: BrowserTab) -> Bool { tab.has_text(css("body"), "has changed since") }
 
 fn send_again_enlarged(it: Team) {
   it.step(:take_back, monday)

@@ -4,8 +4,8 @@ import ../share/terms { Late }
 import ./account { signed_in }
 import ./clocks { at, day }
 import ./main { play }
-import ./nights { table_rows }
 import ./people { invited }
+import ./screens { table_rows }
 
 pub const usual_period = Period {
   first_night: time.Date { year: 2026, month: 1, day: 1 },

@@ -5,7 +5,7 @@ import ./agreement { Period }
 import ./callouts
 import ./clocks { at, day, entry }
 import ./people { invited }
-import ./team { last_night, saturday, with_team }
+import ./team { last_night, saturday, times_shown, with_team }
 
 test "colleagues see who is resting, soonest first, until each is due back"
     with scenarios, test_tabs {
@@ -30,14 +30,6 @@ test "colleagues see who is resting, soonest first, until each is due back"
     wait(20m + 15s)
     expect tab.texts(cards) == ["ann", "10:00", "Mon 1 Mar, in 40 min"]
     expect tab.texts(css(".tile strong")) == ["Admin", "bo", "sue"]
-  })
-}
-
-pub fn times_shown(client: scenarios.TestClient) -> List<Text> {
-  team = client.send(Server.board.current()) else panic("there's an agreement")
-  team.colleagues.filter_map(it => {
-    due = try it.due_back
-    "{it.name} {due.clock.label_with_day(due.minute)}"
   })
 }
 

@@ -4,14 +4,13 @@ import server/scenarios { anonymous }
 import ../share/terms { Terms }
 import ../share/workplace { Workplace }
 import ./agreement { Period, london }
-import ./board { times_shown }
 import ./callouts
 import ./clocks { at, entry }
 import ./dated_night { night_of }
 import ./earnings { accepted }
 import ./payroll
 import ./people { invited }
-import ./team { Team, friday, last_night, saturday, with_team, with_team_at_noon }
+import ./team { Team, friday, last_night, saturday, times_shown, with_team, with_team_at_noon }
 
 test "a night is returned, corrected, sent again and accepted" with scenarios {
   with_team_at_noon(it => {

@@ -9,7 +9,6 @@ import ../share/spans { Minute, Span }
 import ../share/terms { RestHours, Terms }
 import ./account { signed_in }
 import ./agreement { Period, correct_terms, higher_rates, london, usual_period }
-import ./board { times_shown }
 import ./calendar { shown }
 import ./callouts
 import ./clocks { at, day, zone_named }
@@ -19,9 +18,8 @@ import ./night { Callout }
 import ./nights
 import ./payroll
 import ./people { invited }
-import ./pricing { expect_would_now_be, with_rates }
 import ./recoveries { recovery_of, shown_at }
-import ./team { Team, with_team }
+import ./team { Team, expect_would_now_be, times_shown, with_team, with_terms }
 
 const days_off = Terms { hourly_rate: 30, has_days_off: true }
 
@@ -98,7 +96,7 @@ fn add_holidays(it: Team, dates: [Str]) {
 
 test "the sheet gives a moved time in full and says why, and the drawing stops short of it"
     with scenarios, test_tabs {
-  with_rates(days_off, it => {
+  with_terms(days_off, it => {
     it.call_out("03:00", "03:05", day("2026-11-13"))
     tab = it.ann.open_tab(it.address(day("2026-11-13")))
     expect tab.texts(css(".figure")) == ["£60.00", "2 h", "Sat 14:05", "08:00 on Mon 16 Nov"]
@@ -110,7 +108,7 @@ test "the sheet gives a moved time in full and says why, and the drawing stops s
 }
 
 test "it says why when the day ended late and there's no callout" with scenarios, test_tabs {
-  with_rates(days_off, it => {
+  with_terms(days_off, it => {
     night = day("2026-11-13")
     _ = it.ann.send(Server.callouts.set_day_end(night, Edit.of(none, at("23:00"))))
     tab = it.ann.open_tab(it.address(night))
@@ -130,7 +128,7 @@ fn sheet_after(it: Team, date: Str, start: Str, end: Str) -> List<Text> {
 }
 
 test "the sheet's times, and the marks in its drawing, around a weekend" with scenarios, test_tabs {
-  with_rates(days_off, it => {
+  with_terms(days_off, it => {
     expect sheet_after(it, "2026-11-09", "03:00", "03:05")
       == ["Tue 14:05", "Tue 14:05", "6 h 5 min later than usual", "Usual start", "Due back 14:05"]
     expect sheet_after(it, "2026-11-13", "19:00", "19:20")
@@ -154,7 +152,7 @@ test "any sheet that draws a due-back time explains it, and names days off just 
   is_supervisor: Bool,
 ) with scenarios, test_tabs {
   set_time_limit(5m)
-  with_rates(Terms { ..days_off, has_days_off }, it => {
+  with_terms(Terms { ..days_off, has_days_off }, it => {
     date = first_day.plus_days(evening) else first_day
     if day_ended.map(half_hours => at("00:00").plus(30m * half_hours)) is some(end) {
       _ = it.ann.send(Server.callouts.set_day_end(date, Edit.of(none, end)))
@@ -173,7 +171,7 @@ test "any sheet that draws a due-back time explains it, and names days off just 
 }
 
 test "a team that starts in the afternoon is due on Monday afternoon" with scenarios, test_tabs {
-  with_rates(Terms { ..days_off, usual_start: at("14:00") }, it => {
+  with_terms(Terms { ..days_off, usual_start: at("14:00") }, it => {
     it.call_out("12:30", "13:00", day("2026-11-15"))
     expect times_on(it.ann.open_tab(it.address(day("2026-11-15"))))
       == ["Mon 00:00", "14:00 on Mon 16 Nov"]
@@ -182,7 +180,7 @@ test "a team that starts in the afternoon is due on Monday afternoon" with scena
 
 test "an accepted night goes by the holidays as they're listed now, and pays the same"
     with scenarios, test_tabs {
-  with_rates(days_off, it => {
+  with_terms(days_off, it => {
     night = day("2026-12-24")
     add_holidays(it, ["2026-12-25", "2026-12-28"])
     it.call_out("23:00", "23:30", night)
@@ -204,7 +202,7 @@ test "an accepted night goes by the holidays as they're listed now, and pays the
 }
 
 test "the usual start is on the team's clocks after they change" with scenarios {
-  with_rates(days_off, it => {
+  with_terms(days_off, it => {
     it.call_out("03:00", "03:05", day("2026-10-23"))
     night = it.sheet(day("2026-10-23"))
     expect night.put_off_to == "08:00 on Mon 26 Oct"
@@ -222,7 +220,7 @@ fn board_after(team: Team, date: Str, start: Str, end: Str, now: Str) -> List<Te
 
 test "the board doesn't show someone as resting for a start on a day off" with scenarios {
   has_days_off = each(true, false)
-  with_rates(Terms { ..days_off, has_days_off }, it => {
+  with_terms(Terms { ..days_off, has_days_off }, it => {
     expect board_after(it, "2026-11-13", "03:00", "03:05", "2026-11-14T09:00:00Z")
       == if has_days_off { [] } else { ["ann Sat 14:05"] }
   })
@@ -234,14 +232,14 @@ test "it does for a start on a working day" with scenarios {
     ("2026-11-12", "10:00", "13:30", "2026-11-13T14:00:00Z", "ann Mon 08:00"),
     ("2026-11-14", "11:00", "21:30", "2026-11-15T22:00:00Z", "ann Mon 08:30"),
   )
-  with_rates(days_off, it => {
+  with_terms(days_off, it => {
     expect board_after(it, date, start, end, now) == [Text(expected)]
   })
 }
 
 test "an open board gives a time beyond two clock changes, until the rest is complete"
     with scenarios, test_tabs {
-  with_rates(days_off, it => {
+  with_terms(days_off, it => {
     for date in day("2027-03-02").through(day("2027-11-01")) {
       it.admin.send(Server.agreement.add_holiday(Holiday { date, name: "Shutdown" }))
     }
@@ -328,7 +326,7 @@ test "the first terms start without days off, and later ones start from the late
 test "the choice changes no block, pay or payroll line, and neither marks nor stops a night"
     with scenarios {
   was_on = each(true, false)
-  with_rates(Terms { ..higher_rates, has_days_off: was_on }, it => {
+  with_terms(Terms { ..higher_rates, has_days_off: was_on }, it => {
     (accepted, waiting) = (day("2026-12-18"), day("2026-12-24"))
     add_holidays(it, ["2026-12-25"])
     for date in [accepted, waiting] {

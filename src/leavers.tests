@@ -8,8 +8,9 @@ import ../share/terms { Terms }
 import ./agreement { correct_terms }
 import ./callouts
 import ./clocks { at, day }
-import ./nights { table_rows }
+import ./nights
 import ./people { invited }
+import ./screens { table_rows, was_stopped }
 import ./team { assign, with_team }
 
 const monday = day("2026-11-09")
@@ -74,7 +75,7 @@ test "Accept is stopped once if Sue's own reopening changed the price" with scen
     reopen(sue)
     if is_corrected {
       sue.click("Accept £80.00")
-      expect sue.has_text(css("body"), "has changed since") and it.paid() == ["60.00", "-60.00"]
+      expect was_stopped(sue) and it.paid() == ["60.00", "-60.00"]
     }
 
     sue.click(css(".step-buttons .primary"))

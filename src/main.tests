@@ -3,10 +3,10 @@ import test_tabs { css }
 import server/scenarios
 import ./account { signed_in }
 import ./clocks { day }
-import ./nights { table_rows }
+import ./screens { table_rows }
 import ./sheet
-import ./team { Team, new_team }  // so that stet eval has new_team
 import ./supervisor_changes
+import ./team { Team, new_team }  // so that stet eval has new_team
 
 // Starts the server and runs a scene. Put any settings that the server needs here, as in "LIMIT=5".
 pub fn play(scene: fn()) { play_on([], scene) }

@@ -2,22 +2,10 @@ import test_tabs { BrowserTab, css }
 import server/scenarios { wait }
 import ../share/terms { Terms }
 import ./account { signed_in }
-import ./board { times_shown }
 import ./clocks { day }
 import ./main { play }
-import ./pricing { with_rates }
-import ./team { last_night, saturday, with_team }
-
-// Returns each row of a table, without its empty cells.
-pub fn table_rows(tab: BrowserTab, within: Str = "main") -> List<Text> {
-  cells = tab.texts(css("{within} tbody tr > *"))
-  var rows = List<Text>()
-  for row in cells.chunks(max(1, tab.count(css("{within} thead th")))) {
-    rows.push(row.filter(cell => not cell.is_empty()).join(" | "))
-  }
-
-  rows
-}
+import ./screens { table_rows, type_callout }
+import ./team { last_night, saturday, times_shown, with_team, with_terms }
 
 test "a new server leads its admin to the agreement, which needs only a rate"
     with scenarios, test_tabs {
@@ -103,13 +91,11 @@ test "from noon, Last night opens the night that has just ended, also when the c
 
 test "a call on the morning that the clocks go forward is paid as Sunday's, and is on the board"
     with scenarios, test_tabs {
-  with_rates(Terms { hourly_rate: 30, saturday_rate: 45, sunday_rate: 60 }, team => {
+  with_terms(Terms { hourly_rate: 30, saturday_rate: 45, sunday_rate: 60 }, team => {
     it = team.on_reaching("2027-03-28T12:30:00+01:00")
     tab = it.ann.open_tab("/")
     tab.click("Last night")
-    tab.type("Started", "05:00")
-    tab.type("Ended", "05:30")
-    tab.click("Add callout")
+    type_callout(tab, "05:00", "05:30")
     expect tab.texts(css(".figure"))[0] == "£120.00" and times_shown(it.sue) == ["ann Sun 16:30"]
   })
 }

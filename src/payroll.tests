@@ -6,12 +6,15 @@ import ./account { signed_in }
 import ./agreement { christmas, correct_terms, higher_rates }
 import ./clocks { day }
 import ./main { with_one_rate_data }
-import ./nights { table_rows }
+import ./nights
 import ./people { invited }
-import ./pricing { expect_would_now_be, pay_of, with_rates }
 import ./roles { Role }
-import ./team { Team, assign, friday, last_night, saturday, with_team, with_team_at_noon }
+import ./screens { download, table_rows }
 import ./sheet
+import ./team {
+  Team, assign, expect_would_now_be, friday, last_night, pay_of, saturday, with_team,
+  with_team_at_noon, with_terms,
+}
 
 test "a night that's reopened in a later month is paid only the difference"
     with scenarios, test_tabs {
@@ -106,12 +109,6 @@ const sixty_pounds_csv =
 
 fn payroll_tab(name: Str, month: Str) -> BrowserTab {
   signed_in(name).open_tab("/payroll?month={month}")
-}
-
-// Returns the lines after the CSV's header.
-fn download(tab: BrowserTab, button: Str) -> List<Text> {
-  tab.click(button)
-  (tab.downloads().last()?.text() else "").replace(`"`, "").lines()[1..].map(line => Text(line))
 }
 
 fn expect_november_is_sues() {
@@ -224,7 +221,7 @@ test "lines that are shown apart stay out of the supervisor's totals and CSV"
 
 test "a night that's corrected for a holiday takes back its parts, and pays the new ones"
     with scenarios, test_tabs {
-  with_rates(higher_rates, team => {
+  with_terms(higher_rates, team => {
     (december, night) = (team.at("2026-12-28T10:00:00Z"), day("2026-12-24"))
     december.call_out("23:00", "23:30", night)
     december.send_and_accept(night)
@@ -257,7 +254,7 @@ test "a night that's corrected for a holiday takes back its parts, and pays the 
 
 test "each kind has its own columns, and a corrected rate shows with no minutes"
     with scenarios, test_tabs {
-  with_rates(higher_rates, team => {
+  with_terms(higher_rates, team => {
     (it, night) = (team.at("2026-11-16T10:00:00Z"), day("2026-11-14"))
     it.call_out("23:20", "23:30", night)
     it.send_and_accept(night)

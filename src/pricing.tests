@@ -3,7 +3,6 @@ import calls { Seen }
 import test_tabs { css }
 
 import tasks
-import time
 import server/scenarios
 import ../share/holidays { Holiday }
 import ../share/terms { HourlyRate, Late, Terms }
@@ -11,25 +10,12 @@ import ./agreement { Period, christmas, correct_terms, higher_rates }
 import ./breakdown { described }
 import ./callouts
 import ./clocks { at, day, entry }
-import ./nights { table_rows }
 import ./payroll
-import ./team { Team, with_team }
-
-pub fn with_rates(agreed: Terms, scene: fn(Team)) {
-  with_team(it => {
-    correct_terms(it.admin, agreed)
-    scene(it)
-  })
-}
-
-// Describes the parts of Ann's night, and then its total.
-pub fn pay_of(it: Team, date: time.Date) -> List<Text> {
-  standing = it.sheet(date).standing
-  described(standing.breakdown.parts) + [Text("{standing.amount}")]
-}
+import ./screens { table_rows, was_stopped }
+import ./team { expect_would_now_be, pay_of, with_team, with_terms }
 
 test "each screen has a night's new price, and its rest is as before" with scenarios, test_tabs {
-  with_rates(higher_rates, it => {
+  with_terms(higher_rates, it => {
     monday = day("2026-11-09")
     it.call_out("21:15", "21:30", monday)
     it.call_out("05:00", "05:20", monday)
@@ -53,7 +39,7 @@ test "each screen has a night's new price, and its rest is as before" with scena
 
 test "a weekend runs from midnight to midnight, and changing its rate reprices a night"
     with scenarios {
-  with_rates(higher_rates, it => {
+  with_terms(higher_rates, it => {
     (friday, sunday) = (day("2026-11-13"), day("2026-11-15"))
     it.call_out("23:30", "23:45", sunday)
     expect pay_of(it, sunday) == ["90 late 60.00", "30 sunday 30.00", "90.00"]
@@ -70,7 +56,7 @@ test "a weekend runs from midnight to midnight, and changing its rate reprices a
 
 test "late hours go by the team's clocks when those change" with scenarios {
   late = Late { rate: 40, start: at("22:00"), end: at("01:30") }
-  with_rates(Terms { ..higher_rates, late, sunday_rate: none }, it => {
+  with_terms(Terms { ..higher_rates, late, sunday_rate: none }, it => {
     (autumn, spring) = (day("2026-10-24"), day("2026-03-28"))
     it.call_out("00:30", "02:30", autumn)
     expect pay_of(it, autumn) == ["90 ordinary 45.00", "90 late 60.00", "105.00"]
@@ -87,14 +73,14 @@ test "a night is rounded once, and its parts add up to that" with scenarios {
     (15.02, ["30 ordinary 5.01", "90 late 22.53", "27.54"]),
   )
   late = Late { rate, start: at("22:00"), end: at("06:00") }
-  with_rates(Terms { ..higher_rates, hourly_rate: 10.01, late }, it => {
+  with_terms(Terms { ..higher_rates, hourly_rate: 10.01, late }, it => {
     it.call_out("21:30", "21:40", day("2026-11-09"))
     expect pay_of(it, day("2026-11-09")) == expected
   })
 }
 
 test "a block that runs past noon keeps its own night's rates" with scenarios {
-  with_rates(higher_rates, it => {
+  with_terms(higher_rates, it => {
     (friday, saturday) = (day("2026-11-13"), day("2026-11-14"))
     raised = Terms { ..higher_rates, saturday_rate: 50 }
     it.admin.send(Server.agreement.add_period(Period { first_night: saturday, terms: raised }))
@@ -106,7 +92,7 @@ test "a block that runs past noon keeps its own night's rates" with scenarios {
 }
 
 test "the longest callout finds a holiday two dates after its night's, among many" with scenarios {
-  with_rates(higher_rates, it => {
+  with_terms(higher_rates, it => {
     for date in day("2026-12-20").through(day("2026-12-28")) {
       it.admin.send(Server.agreement.add_holiday(Holiday { date, name: "Feast" }))
     }
@@ -121,7 +107,7 @@ test "the longest callout finds a holiday two dates after its night's, among man
 
 test "Accept is stopped once if the breakdown changed, though the total didn't"
     with scenarios, test_tabs {
-  with_rates(Terms { ..higher_rates, holiday_rate: 60 }, it => {
+  with_terms(Terms { ..higher_rates, holiday_rate: 60 }, it => {
     night = day("2026-12-26")
     it.call_out("02:00", "02:30", night)
     it.step(:send, night)
@@ -132,8 +118,7 @@ test "Accept is stopped once if the breakdown changed, though the total didn't"
     expect it.sue.send(stale) fails e and e.message.contains("has changed since you saw it")
     scenarios.wait(each(0s, 20s))  // The page may have had the change by then, or not.
     sue.click("Accept £120.00")
-    expect sue.has_text(css("body"), "has changed since")
-      and it.sheet(night).standing.status is :waiting
+    expect was_stopped(sue) and it.sheet(night).standing.status is :waiting
     sue.click("Accept £120.00")
     expect it.sheet(night).standing.status is :accepted
     expect table_rows(sue, ".by-rate") == ["Holiday | 2 h | £60.00 | £120.00"]
@@ -143,7 +128,7 @@ test "Accept is stopped once if the breakdown changed, though the total didn't"
 }
 
 test "an Accept that races a new holiday pays what was seen, or nothing" with scenarios {
-  with_rates(higher_rates, it => {
+  with_terms(higher_rates, it => {
     night = day("2026-12-24")
     it.call_out("23:00", "23:30", night)
     it.step(:send, night)
@@ -167,7 +152,7 @@ test "an Accept that races a new holiday pays what was seen, or nothing" with sc
 }
 
 test "Accept isn't stopped by a rate or a holiday that the night doesn't have" with scenarios {
-  with_rates(higher_rates, it => {
+  with_terms(higher_rates, it => {
     night = day("2026-12-24")
     it.call_out("22:00", "22:30", night)
     it.step(:send, night)
@@ -180,7 +165,7 @@ test "Accept isn't stopped by a rate or a holiday that the night doesn't have" w
 
 test "an accepted night and its line in payroll outlast any change of rates or holidays"
     with scenarios {
-  with_rates(higher_rates, it => {
+  with_terms(higher_rates, it => {
     night = day("2026-12-24")
     it.admin.send(Server.agreement.add_holiday(christmas))
     it.call_out("23:00", "23:30", night)
@@ -206,23 +191,9 @@ test "an accepted night and its line in payroll outlast any change of rates or h
 
 // ## When an accepted night would now be priced at another total
 
-// Checks that Ann and Sue are both told this total, or that neither is told of any.
-pub fn expect_would_now_be(it: Team, date: time.Date, total: Text?) {
-  pays = it.sheet(date).standing.amount
-  for (reader, list) in [(copy it.ann, Text("/")), (copy it.sue, "/review/{it.ann_id}")] {
-    tab = reader.open_tab(list)
-    expect tab.count(css("tbody .outdated")) == if total is none { 0 } else { 1 }
-    tab.visit(it.address(date))
-    expect tab.texts(css(".figure"))[0] == "£{pays}"
-    expect tab.texts(css(".outdated")).first() == total.map(amount => {
-      "Worked out afresh with the nights around it, this night would now be {amount}. It still pays the £{pays} that was accepted, and only reopening corrects it. A night next to it may need reopening too."
-    })
-  }
-}
-
 test "a holiday that was forgotten marks an accepted night, and only reopening corrects that"
     with scenarios, test_tabs {
-  with_rates(higher_rates, team => {
+  with_terms(higher_rates, team => {
     (december, night) = (team.at("2026-12-28T10:00:00Z"), day("2026-12-24"))
     december.call_out("23:00", "23:30", night)
     december.send_and_accept(night)
@@ -297,7 +268,7 @@ test "a callout on the night before marks a night, and its notice blames nothing
 }
 
 test "only another total marks a night, and only while that lasts" with scenarios {
-  with_rates(higher_rates, it => {
+  with_terms(higher_rates, it => {
     night = day("2026-12-26")
     it.call_out("02:00", "02:30", night)
     it.send_and_accept(night)

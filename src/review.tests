@@ -3,8 +3,8 @@ import test_tabs { css }
 import server/scenarios { becomes_true }
 import ./callouts
 import ./clocks { day, entry }
-import ./nights { table_rows }
 import ./people { invited }
+import ./screens { table_rows }
 import ./sheet
 import ./team { assign, last_night, saturday, with_team, with_team_at_noon }
 

@@ -6,17 +6,10 @@ import ../share/entries { Entry }
 import ../share/terms { Late }
 import ../share/workplace { Workplace }
 import ./agreement { higher_rates, london }
-import ./board { times_shown }
 import ./clocks { at, day, entry }
 import ./nights
-import ./pricing { with_rates }
-import ./team { last_night, saturday, with_team, with_team_at_noon }
-
-pub fn type_callout(tab: BrowserTab, start: Str, end: Str) {
-  tab.type("Started", start)
-  tab.type("Ended", end)
-  tab.click("Add callout")
-}
+import ./screens { type_callout, was_stopped }
+import ./team { last_night, saturday, times_shown, with_team, with_team_at_noon, with_terms }
 
 test "the sheet totals the pay, and finds the rest, wherever the reader is"
     with scenarios, test_tabs {
@@ -174,7 +167,7 @@ test "the drawing puts the work, the blocks and the rest at their times" with sc
 
 // The axis is the same, on a Sunday night.
 test "the drawing shows where the rate changes, and says so in words" with scenarios, test_tabs {
-  with_rates(higher_rates, it => {
+  with_terms(higher_rates, it => {
     it.call_out("21:00", "21:30")
     it.call_out("23:30", "23:40")
     it.call_out("03:00", "04:00")
@@ -192,7 +185,7 @@ test "the drawing shows where the rate changes, and says so in words" with scena
 
 test "the drawing tells a repeated hour's two showings apart" with scenarios, test_tabs {
   late = Late { rate: 40, start: at("22:00"), end: at("01:30") }
-  with_rates(Terms { hourly_rate: 30, late }, it => {
+  with_terms(Terms { hourly_rate: 30, late }, it => {
     it.call_out("00:30", "02:30", day("2026-10-24"))
     expect it.ann.open_tab(it.address(day("2026-10-24"))).texts(css(".close-up li > :last-child"))
       == ["from 00:30", "from 01:30", "from 01:00 (2nd)", "from 01:30 (2nd)"]
@@ -271,7 +264,7 @@ test "Accept is stopped once if the claim changed while it was on the screen"
     it.step(:send)
     sue.show()
     sue.click("Accept £150.00")
-    expect sue.has_text(css("body"), "has changed since") and it.sheet().standing.status is :waiting
+    expect was_stopped(sue) and it.sheet().standing.status is :waiting
     sue.click("Accept £150.00")
     expect it.sheet().standing.status is :accepted
   })

@@ -6,8 +6,8 @@ import ../share/workplace { Workplace }
 import ./account { signed_in }
 import ./agreement { agree }
 import ./main { play }
-import ./nights { table_rows }
 import ./people { id_of, invited }
+import ./screens { table_rows }
 import ./team { assign, with_team }
 
 fn list_on_screen(person: TestClient) -> List<Text> {

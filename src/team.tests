@@ -1,11 +1,15 @@
 // The team that most scenes start with. A scene begins on Monday 2027-03-01, just after 09:00.
 import calls { ExportCall, Seen }
+import test_tabs { css }
 import time
 import server/scenarios { TestClient, checkpoint, move_clock, wait }
 import ../share/entries { Note }
 import ../share/steps { Step }
+import ../share/terms { Terms }
 import ./account { signed_in }
-import ./agreement { agree }
+import ./agreement { agree, correct_terms }
+import ./board
+import ./breakdown { described }
 import ./callouts
 import ./claims
 import ./clocks { entry }
@@ -29,6 +33,14 @@ pub data Team {
 }
 
 pub fn with_team(scene: fn(Team)) { play(() => scene(new_team())) }
+
+// The team has these terms in place of the usual ones.
+pub fn with_terms(agreed: Terms, scene: fn(Team)) {
+  with_team(it => {
+    correct_terms(it.admin, agreed)
+    scene(it)
+  })
+}
 
 // Last night can't be accepted before noon, so this scene begins just after that.
 pub fn with_team_at_noon(scene: fn(Team)) {
@@ -110,7 +122,38 @@ pub fn Team.send_and_accept(self, date: time.Date) {
   @step(:accept, date)
 }
 
+// ## What they're shown
+
 // The amounts in Sue's payroll for this month.
 pub fn Team.paid(self) -> List<Text> {
   @sue.send(Server.payroll.of_month(none))?.entries.map(line => Text("{line.amount}")) else []
+}
+
+// Describes the parts of Ann's night, and then its total.
+pub fn pay_of(it: Team, date: time.Date) -> List<Text> {
+  standing = it.sheet(date).standing
+  described(standing.breakdown.parts) + [Text("{standing.amount}")]
+}
+
+// Checks that Ann and Sue are both told this total, or that neither is told of any.
+pub fn expect_would_now_be(it: Team, date: time.Date, total: Text?) {
+  pays = it.sheet(date).standing.amount
+  for (reader, list) in [(copy it.ann, Text("/")), (copy it.sue, "/review/{it.ann_id}")] {
+    tab = reader.open_tab(list)
+    expect tab.count(css("tbody .outdated")) == if total is none { 0 } else { 1 }
+    tab.visit(it.address(date))
+    expect tab.texts(css(".figure"))[0] == "£{pays}"
+    expect tab.texts(css(".outdated")).first() == total.map(amount => {
+      "Worked out afresh with the nights around it, this night would now be {amount}. It still pays the £{pays} that was accepted, and only reopening corrects it. A night next to it may need reopening too."
+    })
+  }
+}
+
+// Describes each person who's resting late, on this reader's board.
+pub fn times_shown(client: TestClient) -> List<Text> {
+  team = client.send(Server.board.current()) else panic("there's an agreement")
+  team.colleagues.filter_map(it => {
+    due = try it.due_back
+    "{it.name} {due.clock.label_with_day(due.minute)}"
+  })
 }

@@ -3,7 +3,7 @@ import test_tabs { css, open_tab }
 import server/scenarios { checkpoint }
 import ./account { mailed_code, sign_in_by_form, signed_in }
 import ./main { play }
-import ./sheet { type_callout }
+import ./screens { download, type_callout }
 
 test "an empty server pays its first claim" with scenarios, test_tabs {
   play(() => {
@@ -41,8 +41,7 @@ test "an empty server pays its first claim" with scenarios, test_tabs {
     al.click("Accept £72.50")
     al.click("Payroll")
     expect al.is_visible("£72.50 to pay")
-    al.click("Download CSV")
-    expect al.downloads()[0].text().replace(`"`, "").lines()[1..] == [
+    expect download(al, "Download CSV") == [
       "Ann,ann@example.com,2027-02-23,2027-03-01,145,72.50,GBP,145,72.50,0,0.00,0,0.00,0,0.00,0,0.00",
     ]
   })
