@@ -13,10 +13,10 @@ import ./callouts
 import ./claims { Standing }
 import ./clocks { at, day, entry }
 import ./main { play }
+import ./payroll
 import ./people { invited }
 import ./sheet
-import ./team { Team, assign, friday, last_night, new_team, saturday }
-import ./payroll
+import ./team { Team, assign, friday, last_night, new_team, saturday, take_step_for }
 
 // This fails if a user can see or change what's another's, or use what's only for staff. It finds
 // each export by itself. What the app is meant to share is listed here.
@@ -91,10 +91,12 @@ test "others learn nothing of what Sue decides, or of what Ann is paid" with sce
 
     // Sam has a payroll and a queue of his own, in which Ann's nights could turn up.
     assign(it.admin, bo_id, sam_id)
-    others = Team { ..it, ann: copy bo, ann_id: bo_id, sue: copy sam, sue_id: sam_id }
-    for date in [saturday, friday] { others.call_out("01:00", "01:30", date) }
-    others.send_and_accept(saturday)
-    others.step(:send, friday)
+    for date in [saturday, friday] {
+      bo.send(Server.callouts.add(date, entry("01:00", "01:30")))
+      take_step_for(bo_id, bo, :send, date)
+    }
+
+    take_step_for(bo_id, sam, :accept, saturday)
 
     outsiders = [bo, sam, copy it.admin, anonymous()]
     it.call_out("00:10", "03:00")
@@ -120,19 +122,18 @@ test "an old supervisor learns nothing of what happens to a night that they acce
     with scenarios {
   set_time_limit(10m)
   two_worlds.run(play, worlds => {
-    (first, (sam, sam_id)) = (new_team(), invited("sam", :supervisor))
+    (first, (sam, _)) = (new_team(), invited("sam", :supervisor))
     first.call_out("22:00", "23:00", friday)
     first.send_and_accept(friday)
-    assign(first.admin, first.ann_id, sam_id)
-    it = Team { ..first, sue: copy sam, sue_id: sam_id }
-    _ = worlds.secretly(owner: sam, outsiders: [copy first.sue], () => {
+    it = first.with_ann_handed_to("sam")
+    _ = worlds.secretly(owner: sam, outsiders: [copy it.sue], () => {
       it.step(:reopen, friday)
       it.call_out("19:00", "19:30", friday)
       it.step(:send, friday)
       sam.post_call(it.step_call(:accept, friday))
     })
 
-    pry(first.sue, it.ann_id)
+    pry(it.sue, it.ann_id)
   })
 }
 
@@ -141,13 +142,12 @@ test "an old supervisor learns nothing of what happens to a night that they acce
 test "others can't tell whether a holiday has marked Ann's night" with scenarios {
   set_time_limit(10m)
   two_worlds.run(play, worlds => {
-    (first, (sam, sam_id)) = (new_team(), invited("sam", :supervisor))
+    (first, (sam, _)) = (new_team(), invited("sam", :supervisor))
     correct_terms(first.admin, higher_rates)
     first.call_out("22:00", "23:00", friday)
     first.send_and_accept(friday)
-    assign(first.admin, first.ann_id, sam_id)
-    it = Team { ..first, sue: copy sam, sue_id: sam_id }
-    outsiders = [copy first.sue, invited("bo").0, copy it.admin]
+    it = first.with_ann_handed_to("sam")
+    outsiders = [copy it.sue, invited("bo").0, copy it.admin]
     _ = worlds.secretly(owner: sam, outsiders: outsiders, () => {
       it.step(:reopen, friday)
       it.call_out("23:50", "00:30", friday)
@@ -221,7 +221,7 @@ fn set_up_users(name: Str) -> Customer {
   ((clerk, _), (leaver, leaver_id)) =
     (invited("clerk-{name}", :supervisor), invited("left-{name}", :supervisor))
   assign(admin, user_id, leaver_id)
-  use_each_export(Team { admin, ann: user, ann_id: user_id, sue: leaver, sue_id: leaver_id }, name)
+  use_each_export(admin, user, user_id, name)
   Customer {
     people: [user],
     staff: [copy admin, copy clerk],
@@ -235,18 +235,18 @@ fn set_up_users(name: Str) -> Customer {
   }
 }
 
-fn use_each_export(it: Team, name: Str) {
-  it.admin.send(Server.agreement.set_workplace(Seen.of(london), london))
-  correct_terms(it.admin, higher_rates)
-  it.admin.send(Server.agreement.add_holiday(christmas))
-  it.admin.send(Server.agreement.remove_holiday(Seen.of(christmas)))
+fn use_each_export(admin: TestClient, user: TestClient, user_id: Str, name: Str) {
+  admin.send(Server.agreement.set_workplace(Seen.of(london), london))
+  correct_terms(admin, higher_rates)
+  admin.send(Server.agreement.add_holiday(christmas))
+  admin.send(Server.agreement.remove_holiday(Seen.of(christmas)))
 
   noted = entry("02:00", "02:40", entries.Note.of("Called by {name}") else panic("it's short"))
-  it.call_out("02:00", "02:30")
-  _ = it.ann.send(Server.callouts.change(last_night, 1, Edit.of(entry("02:00", "02:30"), noted)))
-  _ = it.ann.send(Server.callouts.set_day_end(last_night, Edit.of(none, at("17:00"))))
-  it.call_out("04:00", "04:30")
-  it.ann.send(Server.callouts.remove(last_night, 2, Seen.of(entry("04:00", "04:30"))))
-  it.call_out("11:30", "12:30", saturday)
-  it.step(:send, saturday)
+  user.send(Server.callouts.add(last_night, entry("02:00", "02:30")))
+  _ = user.send(Server.callouts.change(last_night, 1, Edit.of(entry("02:00", "02:30"), noted)))
+  _ = user.send(Server.callouts.set_day_end(last_night, Edit.of(none, at("17:00"))))
+  user.send(Server.callouts.add(last_night, entry("04:00", "04:30")))
+  user.send(Server.callouts.remove(last_night, 2, Seen.of(entry("04:00", "04:30"))))
+  user.send(Server.callouts.add(saturday, entry("11:30", "12:30")))
+  take_step_for(user_id, user, :send, saturday)
 }

@@ -1,10 +1,11 @@
 import calls
 import test_tabs { BrowserTab, css }
-import server/scenarios { TestClient, becomes_true, move_clock }
+import server/scenarios { TestClient, becomes_true }
 import ../share/terms { Terms }
 import ./account { signed_in }
 import ./agreement { christmas, correct_terms, higher_rates }
-import ./clocks { day }
+import ./callouts
+import ./clocks { day, entry }
 import ./main { with_one_rate_data }
 import ./nights
 import ./people { invited }
@@ -12,7 +13,7 @@ import ./roles { Role }
 import ./screens { download, table_rows }
 import ./sheet
 import ./team {
-  Team, assign, expect_would_now_be, friday, last_night, pay_of, saturday, with_team,
+  Team, assign, expect_would_now_be, friday, last_night, pay_of, saturday, take_step_for, with_team,
   with_team_at_noon, with_terms,
 }
 
@@ -24,8 +25,7 @@ test "a night that's reopened in a later month is paid only the difference"
     for date in [saturday, last_night] { march.send_and_accept(date) }
 
     // That's 00:30 on 1 April in London, and still March in UTC.
-    move_clock(24h * 30 + 11h + 30m)
-    april = Team { ..march, ann: signed_in("ann"), sue: signed_in("sue") }
+    april = march.at("2027-03-31T23:30:00Z")
     april.step(:reopen, saturday)
     april.call_out("03:50", "04:20", saturday)
     april.send_and_accept(saturday)
@@ -69,11 +69,11 @@ test "each person has their own total, even if two have the same name" with scen
     (bo, bo_id) = invited("bo")
     assign(it.admin, bo_id, it.sue_id)
     _ = bo.send(Server.account.rename(calls.Edit.of("bo", "ann")))
-    namesake = Team { ..it, ann: bo, ann_id: bo_id }
     it.call_out("02:00", "02:10")
-    namesake.call_out("02:00", "05:00")
+    bo.send(Server.callouts.add(last_night, entry("02:00", "05:00")))
     it.send_and_accept(last_night)
-    namesake.send_and_accept(last_night)
+    take_step_for(bo_id, bo, :send, last_night)
+    take_step_for(bo_id, it.sue, :accept, last_night)
 
     tab = it.sue.open_tab("/payroll")
     expect table_rows(tab, ".totals").sorted() == ["ann | 2 h | £60.00", "ann | 3 h | £90.00"]
@@ -128,13 +128,13 @@ fn accept_in_november(team: Team) -> Team {
 }
 
 // Sam takes Ann over, reopens that night in December, and accepts it with another callout.
-fn correct_in_december(team: Team, sam_id: Text) -> Team {
-  assign(team.admin, team.ann_id, sam_id)
-  it = Team { ..team.at("2026-12-02T10:00:00Z"), sue: signed_in("sam") }
+fn correct_in_december(team: Team) -> Team {
+  _ = invited("sam", :supervisor)
+  it = team.with_ann_handed_to("sam").at("2026-12-02T10:00:00Z")
   it.step(:reopen, november_night)
   it.call_out("03:30", "04:30", november_night)
   it.send_and_accept(november_night)
-  Team { ..it, sue: signed_in("sue") }
+  it
 }
 
 test "a line stays with whoever accepted it, who can't open the night" with scenarios, test_tabs {
@@ -155,7 +155,7 @@ test "a line stays with whoever accepted it, who can't open the night" with scen
 
 test "a new supervisor who corrects a night pays only the difference" with scenarios, test_tabs {
   with_team(team => {
-    _ = correct_in_december(accept_in_november(team), invited("sam", :supervisor).1)
+    _ = correct_in_december(accept_in_november(team))
     tab = payroll_tab("sam", "2026-12")
     expect tab.is_visible("£15.00 to pay")
       and table_rows(tab, ".entries") == [
@@ -170,7 +170,7 @@ test "a new supervisor who corrects a night pays only the difference" with scena
 test "the lines of someone who can't check them are shown apart to the present supervisor"
     with scenarios, test_tabs {
   with_team(team => {
-    it = correct_in_december(accept_in_november(team), invited("sam", :supervisor).1)
+    it = correct_in_december(accept_in_november(team))
     (leaving, returning) = each(
       (Server.people.set_disabled(it.sue_id, true), Server.people.set_disabled(it.sue_id, false)),
       (Server.people.set_role(it.sue_id, :member), Server.people.set_role(it.sue_id, :supervisor)),
@@ -195,12 +195,11 @@ test "the lines of someone who can't check them are shown apart to the present s
 test "lines that are shown apart stay out of the supervisor's totals and CSV"
     with scenarios, test_tabs {
   with_team(it => {
-    (sam, sam_id) = invited("sam", :supervisor)
+    (sam, _) = invited("sam", :supervisor)
     it.call_out("02:00", "02:10", friday)
     it.call_out("02:00", "05:00", saturday)
     it.send_and_accept(friday)
-    assign(it.admin, it.ann_id, sam_id)
-    Team { ..it, sue: copy sam }.send_and_accept(saturday)
+    it.with_ann_handed_to("sam").send_and_accept(saturday)
     it.admin.send(Server.people.set_disabled(it.sue_id, true))
 
     tab = sam.open_tab("/payroll")
@@ -337,10 +336,7 @@ test "each decision is in its maker's payroll and no other, whoever supervises w
     for turn in turns {
       match turn {
         :decide(who) | :assign(some(who)) if not may_supervise(it.admin, ids[who]) => continue
-        :decide(who) => {
-          assign(it.admin, it.ann_id, ids[who])
-          made.push((who, decide(Team { ..it, sue: signed_in(staff_names[who]) })))
-        }
+        :decide(who) => made.push((who, decide(it.with_ann_handed_to(staff_names[who]))))
         :assign(who) => assign(it.admin, it.ann_id, who.map(i => copy ids[i]))
         :set_role(who, role) => it.admin.send(Server.people.set_role(ids[who], role))
         :set_disabled(who, is_so) => it.admin.send(Server.people.set_disabled(ids[who], is_so))

@@ -15,22 +15,25 @@ import ./claims
 import ./clocks { entry }
 import ./main { play }
 import ./payroll
-import ./people { invited }
+import ./people { id_of, invited }
 import ./sheet { Sheet }
 
 pub const friday = time.Date { year: 2027, month: 2, day: 26 }
 pub const saturday = time.Date { year: 2027, month: 2, day: 27 }
 pub const last_night = time.Date { year: 2027, month: 2, day: 28 }
 
-// Sue supervises Ann, and the admin supervises Sue.
+// Sue supervises Ann at first, and the admin supervises Sue.
 pub data Team {
   admin: TestClient,
   ann: TestClient,
   ann_id: Text,
   sue: TestClient,
   sue_id: Text,
+  successor: Successor? = none,  // if Ann has been handed over
   is_ann_disabled: Bool = false,
 }
+
+pub data Successor { name: Text, client: TestClient }
 
 pub fn with_team(scene: fn(Team)) { play(() => scene(new_team())) }
 
@@ -62,7 +65,13 @@ pub fn new_team() -> Team {
 pub fn Team.at(self, when: Str) -> Team {
   moment = time.parse(when) else panic("that isn't a time")
   move_clock(Duration.from_ms(moment.ms() - checkpoint().at))
-  Team { ..self, admin: signed_in("admin"), ann: signed_in("ann"), sue: signed_in("sue") }
+  Team {
+    ..self,
+    admin: signed_in("admin"),
+    ann: signed_in("ann"),
+    sue: signed_in("sue"),
+    successor: @successor.map(it => Successor { name: it.name, client: signed_in(it.name) }),
+  }
 }
 
 // Lets time pass until then, so that a page's clock agrees.
@@ -76,6 +85,14 @@ pub fn assign(admin: TestClient, person_id: Str, supervisor_id: Text?) {
   before = admin.send(Server.people.list()).first_where(it => it.id == person_id)?.supervisor_id
   admin.send(Server.people.set_supervisor(person_id, Seen.of(before), supervisor_id))
 }
+
+// Makes this person Ann's supervisor, who then decides on her nights.
+pub fn Team.with_ann_handed_to(self, name: Str) -> Team {
+  assign(@admin, @ann_id, id_of(@admin, name))
+  Team { ..self, successor: Successor { name, client: signed_in(name) } }
+}
+
+pub fn Team.supervisor(self) -> TestClient { @successor?.client else @sue }
 
 // Ann enters a callout.
 pub fn Team.call_out(self, start: Str, end: Str, date: time.Date = last_night) {
@@ -91,9 +108,9 @@ pub fn Team.with_ann_disabled(self, is_disabled: Bool = true) -> Team {
   }
 }
 
-// Ann's sheet, as she sees it, or as Sue does while Ann is disabled.
+// Ann's sheet, as she sees it, or as her supervisor does while she's disabled.
 pub fn Team.sheet(self, date: time.Date = last_night) -> Sheet {
-  reader = if @is_ann_disabled { @sue } else { @ann }
+  reader = if @is_ann_disabled { @supervisor() } else { @ann }
   reader.send(Server.sheet.of_night(@ann_id, date))
 }
 
@@ -110,7 +127,7 @@ pub fn Team.step_call(
 }
 
 pub fn Team.taker_of(self, step: Step) -> TestClient {
-  if step is :send | :take_back { @ann } else { @sue }
+  if step is :send | :take_back { @ann } else { @supervisor() }
 }
 
 pub fn Team.step(self, step: Step, date: time.Date = last_night) {
@@ -120,6 +137,12 @@ pub fn Team.step(self, step: Step, date: time.Date = last_night) {
 pub fn Team.send_and_accept(self, date: time.Date) {
   @step(:send, date)
   @step(:accept, date)
+}
+
+// Takes a step on the night of someone other than Ann.
+pub fn take_step_for(person_id: Str, taker: TestClient, step: Step, date: time.Date) {
+  standing = taker.send(Server.sheet.of_night(person_id, date)).standing
+  taker.send(Server.claims.take_step(person_id, date, step, Seen.of(standing), "A reason"))
 }
 
 // ## What they're shown
@@ -135,10 +158,10 @@ pub fn pay_of(it: Team, date: time.Date) -> List<Text> {
   described(standing.breakdown.parts) + [Text("{standing.amount}")]
 }
 
-// Checks that Ann and Sue are both told this total, or that neither is told of any.
+// Checks that Ann and her supervisor are both told this total, or that neither is told of any.
 pub fn expect_would_now_be(it: Team, date: time.Date, total: Text?) {
   pays = it.sheet(date).standing.amount
-  for (reader, list) in [(copy it.ann, Text("/")), (copy it.sue, "/review/{it.ann_id}")] {
+  for (reader, list) in [(copy it.ann, Text("/")), (it.supervisor(), "/review/{it.ann_id}")] {
     tab = reader.open_tab(list)
     expect tab.count(css("tbody .outdated")) == if total is none { 0 } else { 1 }
     tab.visit(it.address(date))
