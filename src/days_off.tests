@@ -13,9 +13,10 @@ import ./calendar { shown }
 import ./callouts
 import ./clocks { at, day, zone_named }
 import ./dated_night { DatedNight, night_of }
-import ./main { play, with_no_days_off_data }
+import ./main { play }
 import ./night { Callout }
 import ./nights
+import ./old_stores { before_days_off, with_old_store }
 import ./payroll
 import ./people { invited }
 import ./recoveries { recovery_of, shown_at }
@@ -277,7 +278,7 @@ const choice = "Weekends and holidays are days off"
 
 test "saved terms have no days off until an admin says so, and an accepted night keeps its own"
     with scenarios, test_tabs {
-  with_no_days_off_data(it => {
+  with_old_store(before_days_off, it => {
     (first, second, bo) = (day("2026-11-13"), day("2026-11-20"), signed_in("bo"))
     november = Server.payroll.of_month(first.year_month())
     (paid, reader) = (it.sue.send(november), bo.open_tab("/agreement"))

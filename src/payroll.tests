@@ -6,8 +6,8 @@ import ./account { signed_in }
 import ./agreement { christmas, correct_terms, higher_rates }
 import ./callouts
 import ./clocks { day, entry }
-import ./main { with_one_rate_data }
 import ./nights
+import ./old_stores { before_higher_rates, with_old_store }
 import ./people { invited }
 import ./roles { Role }
 import ./screens { download, table_rows }
@@ -271,7 +271,7 @@ test "each kind has its own columns, and a corrected rate shows with no minutes"
 
 test "what was saved with one rate is ordinary time, until it's reopened"
     with scenarios, test_tabs {
-  with_one_rate_data(it => {
+  with_old_store(before_higher_rates, it => {
     night = day("2026-11-14")
     (paid, taken_back) = (
       "120,60.00,GBP,120,60.00,0,0.00,0,0.00,0,0.00,0,0.00",
