@@ -201,6 +201,32 @@ test "a supervisor can't undo a disabling by withdrawing the invitation and send
   })
 }
 
+// Sue invited Bo, who has joined, and Cy, who hasn't.
+test "a withdrawal is refused for the first reason that applies" with scenarios {
+  (needs_admin, not_theirs, has_joined) = (
+    "Only an admin can let a disabled person back in.",
+    "Only an admin or their supervisor can change that person's invitation.",
+    "That account may be in use, so it can't be withdrawn.",
+  )
+  (caller, name, is_disabled, refusal) = each(
+    ("sam", "cy", false, not_theirs),
+    ("sam", "cy", true, needs_admin),
+    ("sam", "bo", false, has_joined),
+    ("sue", "cy", true, needs_admin),
+    ("sue", "bo", true, needs_admin),
+    ("admin", "bo", true, has_joined),
+  )
+  play(() => {
+    (admin, (sue, _), _) =
+      (signed_in("admin"), invited("sue", :supervisor), invited("sam", :supervisor))
+    _ = invited("bo", inviter: "sue")
+    sue.send(Server.people.invite("cy", "cy@example.com", :member))
+    id = id_of(admin, name)
+    admin.send(Server.people.set_disabled(id, is_disabled))
+    expect signed_in(caller).send(Server.people.withdraw(id)) fails e and e.message == refusal
+  })
+}
+
 // Sue supervises everyone else here. Cy hasn't joined, and Sam is a supervisor too.
 test "each caller can disable and enable just whom they may, and is offered just that"
     with scenarios {
