@@ -2,7 +2,7 @@
 // themselves.
 import calls
 import time
-import server/backend { Tx, User }
+import server/backend { Staff, Tx, User }
 import server/members { Member, Members }
 import server/private_rows { Reader }
 import ../share/spans { Minute }
@@ -15,28 +15,52 @@ import ./fit
 import ./night { Event, Night, inside }
 import ./recoveries
 import ./roles { Role }
-import ./state { State }
+import ./state { database, State }
 
-pub fn is_admin(user: User) -> Bool { user.role >= Role.admin.rank() }
-pub fn is_supervisor(user: User) -> Bool { user.role >= Role.supervisor.rank() }
+pub fn is_admin(rank: Int) -> Bool { rank >= Role.admin.rank() }
+pub fn is_supervisor(rank: Int) -> Bool { rank >= Role.supervisor.rank() }
 
-pub fn may_supervise(member: Member) -> Bool {
-  member.role >= Role.supervisor.rank() and not member.disabled
-}
+pub fn may_supervise(member: Member) -> Bool { is_supervisor(member.role) and not member.disabled }
 
 pub fn is_disabled(accounts: Members, person_id: Str) -> Bool {
   accounts.get(person_id)?.disabled == true
 }
 
 pub fn check_may_change_agreement(user: User) {
-  if not is_admin(user) {
-    fail calls.forbidden("Only an admin can change the agreement.")
+  check_is_admin(user.role, "Only an admin can change the agreement.")
+}
+
+fn check_is_admin(rank: Int, refusal: Str = "You aren't allowed to do that.") {
+  if not is_admin(rank) { fail calls.forbidden(refusal) }
+}
+
+// ## Accounts
+// Stet's `members` adds a test of its own to each change: the caller has to outrank that person, or
+// be another admin.
+
+// What People offers to do to someone.
+pub data Offers { may_set_role: Bool, may_disable: Bool, may_enable: Bool, may_withdraw: Bool }
+
+pub fn offers_for(db: State, staff: Staff, member: Member) -> Offers {
+  is_other_admin = member.role == staff.role and is_admin(staff.role) and member.id != staff.id
+  may_change = (member.role < staff.role or is_other_admin)
+    and is_in_charge_of(db, staff.id, staff.role, member.id)
+  as_admin = may_change and is_admin(staff.role)
+  Offers {
+    may_set_role: as_admin,
+    may_disable: may_change and not member.disabled,
+    may_enable: as_admin and member.disabled,
+    may_withdraw: member.invited and if member.disabled { as_admin } else { may_change },
   }
 }
 
-pub fn is_in_charge_of(db: State, user_id: Str, rank: Int, person_id: Str) -> Bool {
-  rank >= Role.admin.rank() or db.party(user_id, rank, person_id) == :supervisor
+pub fn check_may_invite_as(staff: Staff, role: Role) {
+  if role is not :member { check_may_set_roles(staff) }
 }
+
+pub fn check_may_set_roles(staff: Staff) { check_is_admin(staff.role) }
+
+pub fn check_may_choose_supervisors(tx: Tx) { check_is_admin(tx.role) }
 
 pub fn check_may_disable(db: State, tx: Tx, person_id: Str) {
   if not is_in_charge_of(db, tx.user_id, tx.role, person_id) {
@@ -44,12 +68,8 @@ pub fn check_may_disable(db: State, tx: Tx, person_id: Str) {
   }
 }
 
-pub fn may_enable(rank: Int) -> Bool { rank >= Role.admin.rank() }
-
 pub fn check_may_enable(tx: Tx) {
-  if not may_enable(tx.role) {
-    fail calls.forbidden("Only an admin can let a disabled person back in.")
-  }
+  check_is_admin(tx.role, "Only an admin can let a disabled person back in.")
 }
 
 pub fn check_may_change_invitation(db: State, tx: Tx, invitee_id: Str) {
@@ -57,6 +77,21 @@ pub fn check_may_change_invitation(db: State, tx: Tx, invitee_id: Str) {
     fail calls.forbidden("Only an admin or their supervisor can change that person's invitation.")
   }
 }
+
+// An admin or their supervisor may withdraw someone who hasn't joined. If they're disabled it takes
+// an admin, since inviting that address again would let them in. This removes the account too,
+// because it's in doing so that `members` refuses one that has joined.
+pub fn withdraw_invitation(db: State, edit tx: Tx, staff: Staff, invitee_id: Str) {
+  if is_disabled(tx.members, invitee_id) { check_may_enable(tx) }
+  members.withdraw_invitation(edit tx, invitee_id, members.as_staff(staff), database)
+  check_may_change_invitation(db, tx, invitee_id)
+}
+
+fn is_in_charge_of(db: State, user_id: Str, rank: Int, person_id: Str) -> Bool {
+  is_admin(rank) or db.party(user_id, rank, person_id) == :supervisor
+}
+
+// ## Nights
 
 // This refuses in the same way whether or not there's anything to see.
 pub fn party(db: State, user: User, person_id: Str) -> Party {
@@ -158,7 +193,7 @@ pub fn own_decisions(db: State, user: User) -> List<Decision> {
 
   claim result.all_distinct(it => it)
 
-  if not is_supervisor(user) { return [] }
+  if not is_supervisor(user.role) { return [] }
   var own = List<Decision>()
   keys = db.nights.all().keys()
   for done, key in keys {

@@ -24,8 +24,8 @@ export query me(user: User, db: State) -> Me {
   Me {
     id: user.id,
     name: own_name(db, user),
-    is_supervisor: access.is_supervisor(user),
-    is_admin: access.is_admin(user),
+    is_supervisor: access.is_supervisor(user.role),
+    is_admin: access.is_admin(user.role),
   }
 }
 

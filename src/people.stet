@@ -9,11 +9,9 @@ import fields
 import server/backend { After, Staff, Tx }
 import server/members
 import server/password_reset
-import ./access
-import ./account
+import ./access { Offers }
 import ./account { UserName }
 import ./account_mail
-import ./roles
 import ./roles { Role }
 import ./state { database, State }
 
@@ -53,11 +51,8 @@ export query list(staff: Staff) -> List<Person> {
 }
 
 fn person_for(db: State, staff: Staff, member: members.Member) -> Person {
-  is_admin = staff.role >= Role.admin.rank()
-  outranks =
-    member.role < staff.role or (member.role == staff.role and is_admin and member.id != staff.id)
-  may_change = outranks and access.is_in_charge_of(db, staff.id, staff.role, member.id)
-  may_enable = may_change and member.disabled and access.may_enable(staff.role)
+  Offers { may_set_role, may_disable, may_enable, may_withdraw } =
+    access.offers_for(db, staff, member)
   Person {
     id: member.id,
     name: account.name_of(db, member.id),
@@ -68,10 +63,10 @@ fn person_for(db: State, staff: Staff, member: members.Member) -> Person {
     is_invited: member.invited,
     is_disabled: member.disabled,
     may_supervise: access.may_supervise(member),
-    may_set_role: may_change and is_admin,
-    may_disable: may_change and not member.disabled,
+    may_set_role,
+    may_disable,
     may_enable,
-    may_withdraw: may_change and member.invited and (may_enable or not member.disabled),
+    may_withdraw,
   }
 }
 
@@ -87,7 +82,7 @@ data Invitation { name: UserName, email: Text, role: Role }
 
 Invitation is backend.Change {
   fn save(self, staff: Staff, edit db: State, edit tx: Tx) {
-    if @role is not :member { roles.check_at_least(staff.role, :admin) }
+    access.check_may_invite_as(staff, @role)
     member = password_reset.invite(edit tx, @email, members.as_staff(staff), database)
     is_newcomer = not db.names.has(member.id) and member.id != staff.id
     if is_newcomer { db.set_supervisor(tx, member.id, staff.id) }
@@ -99,16 +94,13 @@ Invitation is backend.Change {
 
 // Removes someone who hasn't accepted, which ends their link and frees their address.
 export mutation withdraw(staff: Staff, edit db: State, edit tx: Tx, id: Text) {
-  // Inviting that address again would undo a disabling.
-  if tx.members.get(id)?.disabled == true { access.check_may_enable(tx) }
-  members.withdraw_invitation(edit tx, id, members.as_staff(staff), database)
-  access.check_may_change_invitation(db, tx, id)
+  access.withdraw_invitation(db, edit tx, staff, id)
   db.forget(id)
   stop_supervising(edit db, tx, id)
 }
 
 export mutation set_role(staff: Staff, edit db: State, edit tx: Tx, id: Text, role: Role) {
-  roles.check_at_least(staff.role, :admin)
+  access.check_may_set_roles(staff)
   give_role(staff, edit db, edit tx, id, role)
 }
 
@@ -149,7 +141,7 @@ export mutation set_supervisor(
   seen: Seen<Text?>,
   supervisor_id: Text?,
 ) {
-  roles.check_at_least(tx.role, :admin)
+  access.check_may_choose_supervisors(tx)
   if not db.names.has(id) {
     fail calls.not_found("That person's invitation has been withdrawn.")
   }
@@ -167,5 +159,5 @@ export mutation set_supervisor(
 // Leaves their people with no supervisor, so that the People screen shows who needs a new one. Only
 // an admin can demote, disable or withdraw someone who has any.
 fn stop_supervising(edit db: State, tx: Tx, supervisor_id: Str) {
-  if tx.role >= Role.admin.rank() { db.release_people_of(tx, supervisor_id) }
+  if access.is_admin(tx.role) { db.release_people_of(tx, supervisor_id) }
 }
