@@ -1,19 +1,16 @@
 // Who may see and do what. Queries and mutations ask these functions, and don't test the user
-// themselves.
+// themselves. The claim in main.stet lists all that can look inside a night without asking.
 import calls
 import time
 import server/backend { Staff, Tx, User }
 import server/members { Member, Members }
 import server/private_rows { Reader }
-import ../share/spans { Minute }
 import ../share/steps { Party, Step }
 import ./agreement
-import ./calendar { Calendar }
 import ./dated_night { DatedNight }
 import ./earnings
 import ./fit
-import ./night { Event, Night, inside }
-import ./recoveries
+import ./night { Night, inside }
 import ./roles { Role }
 import ./state { database, State }
 
@@ -151,6 +148,20 @@ pub fn nights_of(db: State, user: User, person_id: Str) -> List<DatedNight> {
   nights
 }
 
+// Returns the nights that this reader opens on these dates.
+pub fn nights_at(db: State, reader: Reader, dates: [time.Date]) -> List<DatedNight> {
+  claim result.size == if agreement.team_zone(db) is none { 0 } else { dates.size }
+  claim every i, dated in result {
+    dated.clock.date == dates[i] and identical(dated.saved, db.night_on(reader.owner, dates[i]))
+  }
+
+  team_zone = agreement.team_zone(db) else return []
+  dates.map(date => {
+    agreement.apply_to(db, team_zone, date, inside(db.nights.get((reader.owner, date)), reader))
+      else panic("a saved night has terms")
+  })
+}
+
 pub spec fn are_nights_of(db: State, person_id: Text, nights: [DatedNight]) -> Bool {
   are_as_saved = every dated in nights {
     identical(dated.saved, db.night_on(person_id, dated.clock.date))
@@ -178,99 +189,4 @@ pub proof fn valid_nights_fit(db: State, person_id: Text, nights: [DatedNight]) 
     i => earnings.saved_at(nights, i),
     date => db.night_on(person_id, date),
   )
-}
-
-// An acceptance or a reopening, which is at `position` in that night's history.
-pub data Decision { person_id: Text, night: time.Date, position: Int, event: Event }
-
-// Returns what's in the user's own payroll. This is all that a supervisor keeps of the nights of
-// someone who has moved on.
-pub fn own_decisions(db: State, user: User) -> List<Decision> {
-  claim every it in result { user.role > Role.member.rank() and is_by(db, it, user.id) }
-  claim every it: Decision {
-    if user.role > Role.member.rank() and is_by(db, it, user.id) { result.has(it) }
-  }
-
-  claim result.all_distinct(it => it)
-
-  if not is_supervisor(user.role) { return [] }
-  var own = List<Decision>()
-  keys = db.nights.all().keys()
-  for done, key in keys {
-    invariant every it in own { is_by(db, it, user.id) and keys[..done].has(it.key()) }
-    invariant every it: Decision {
-      if is_by(db, it, user.id) and keys[..done].has(it.key()) { own.has(it) }
-    }
-
-    invariant own.all_distinct(it => it)
-
-    decisions = decisions_on(db, private_rows.read_as(key.0), key.1)
-    own.append(decisions.filter(it => it.event.by_id == user.id))
-  }
-
-  own
-}
-
-// Returns the decisions about the user's people whose makers can no longer open their own payroll.
-pub fn decisions_left_behind(db: State, accounts: Members, user: User) -> List<Decision> {
-  var left = List<Decision>()
-  for person_id in supervised_by(db, user) {
-    reader = reader_for(db, user, person_id)
-    left.append(db.dates_of(person_id).flat_map(date => decisions_on(db, reader, date)))
-  }
-
-  left.filter(
-    it => it.event.by_id != user.id and accounts.get(it.event.by_id).map(may_supervise) != true
-  )
-}
-
-spec fn Decision.key(self) -> (Text, time.Date) { (@person_id, @night) }
-
-spec fn is_saved(db: State, it: Decision) -> Bool {
-  db.night_on(it.person_id, it.night).history.get(it.position) == it.event
-    and it.event.step is :accept | :reopen
-}
-
-spec fn is_by(db: State, it: Decision, user_id: Text) -> Bool {
-  is_saved(db, it) and it.event.by_id == user_id
-}
-
-fn decisions_on(db: State, reader: Reader, date: time.Date) -> List<Decision> {
-  claim every it in result { it.key() == (reader.owner, date) and is_saved(db, it) }
-  claim every it: Decision {
-    if it.key() == (reader.owner, date) and is_saved(db, it) { result.has(it) }
-  }
-
-  claim result.all_distinct(it => it)
-
-  history = inside(db.nights.get((reader.owner, date)), reader).history
-  taken = List.filled_by(history.size, position => Decision {
-    person_id: reader.owner,
-    night: date,
-    position,
-    event: history[position],
-  })
-
-  taken.filter(it => it.event.step is :accept | :reopen)
-}
-
-// This is the one fact about a person's nights that any colleague may have. A night's work and
-// rest are over within five days of its date, unless a later night's work starts the rest again.
-pub fn late_start(db: State, days: Calendar, person_id: Str, now: Moment) -> Minute? {
-  recent = db.nights.all().under(person_id).from((person_id, time.date(now - 24h * 5)))
-  nights = nights_at(db, private_rows.read_as(person_id), recent.map(row => row.key().1))
-  recoveries.late_start(nights, days, spans.minute_of(now))
-}
-
-fn nights_at(db: State, reader: Reader, dates: [time.Date]) -> List<DatedNight> {
-  claim result.size == if agreement.team_zone(db) is none { 0 } else { dates.size }
-  claim every i, dated in result {
-    dated.clock.date == dates[i] and identical(dated.saved, db.night_on(reader.owner, dates[i]))
-  }
-
-  team_zone = agreement.team_zone(db) else return []
-  dates.map(date => {
-    agreement.apply_to(db, team_zone, date, inside(db.nights.get((reader.owner, date)), reader))
-      else panic("a saved night has terms")
-  })
 }

@@ -14,6 +14,8 @@ import server/members
 import server/private_rows
 import server/saved_state
 import ./access
+import ./board
+import ./decisions
 import ./people
 import ./routes
 import ./state { database }
@@ -21,8 +23,8 @@ import ./state { database }
 // Only these can look inside a saved night.
 claim never uses private_rows.read_as except [
   access.reader_for,
-  access.own_decisions,
-  access.late_start,
+  decisions.own,
+  board.late_start,
   state.State.rules,
   state.State.invariants,
 ]

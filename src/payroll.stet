@@ -7,9 +7,10 @@ import zone { Zone }
 import server/backend { Now, User }
 import ../share/parts { Parts }
 import ../share/terms { Money }
-import ./access { Decision }
+import ./access
 import ./account
 import ./agreement
+import ./decisions { Decision }
 import ./state { database, State }
 
 // A night that's reopened gets an entry whose minutes, amount and parts are negative.
@@ -45,8 +46,8 @@ export query of_month(user: User, now: Now, chosen: time.YearMonth?) -> PayMonth
   db = database.state()
   team_zone = try agreement.team_zone(db)
   month = chosen else team_zone.to_local(now).date.year_month()
-  own = made_in(access.own_decisions(db, user), month, team_zone)
-  left = made_in(access.decisions_left_behind(db, database.members(), user), month, team_zone)
+  own = made_in(decisions.own(db, user), month, team_zone)
+  left = made_in(decisions.left_behind(db, database.members(), user), month, team_zone)
   PayMonth {
     month,
     currency: agreement.currency(db),
@@ -55,13 +56,13 @@ export query of_month(user: User, now: Now, chosen: time.YearMonth?) -> PayMonth
   }
 }
 
-fn made_in(decisions: [Decision], month: time.YearMonth, team_zone: Zone) -> List<Decision> {
-  decisions.filter(it => team_zone.to_local(it.event.at).date.year_month() == month)
+fn made_in(all: [Decision], month: time.YearMonth, team_zone: Zone) -> List<Decision> {
+  all.filter(it => team_zone.to_local(it.event.at).date.year_month() == month)
 }
 
-fn by_decider(db: State, user: User, decisions: [Decision], team_zone: Zone) -> List<LeftBehind> {
+fn by_decider(db: State, user: User, left: [Decision], team_zone: Zone) -> List<LeftBehind> {
   var entries_by = Map<Text, List<PayEntry>>()
-  for it in decisions {
+  for it in left {
     entries_by.get_or_insert(it.event.by_id, []).push(entry_for(db, user, it, team_zone))
   }
 
