@@ -16,7 +16,6 @@
 .sign-in-again[open] { display: grid; gap: 1rem }
 .sign-in-again > .row { order: -1 }
 .sign-in-again::backdrop { background: var(--background) }
-fieldset[name=code] { display: contents }
 
 .doorway-brand { margin-block: 8vh 1rem; text-align: center; justify-items: center; display: grid; gap: .5rem }
 .doorway-brand svg { width: 3rem; height: 3rem; color: var(--primary-text) }

@@ -6,7 +6,7 @@ import ../share/entries
 import ../share/holidays { Holiday }
 import ../share/steps { Step }
 import ../share/terms { Terms }
-import ./account { joined, signed_in }
+import ./account { signed_in }
 import ./agreement { agree, christmas, correct_terms, higher_rates, london, usual_period }
 import ./breakdown { Breakdown }
 import ./callouts
@@ -216,7 +216,8 @@ fn play_with_agreement(scene: fn()) {
 // This is called for each of two users, on one server. If the test can't make an export work, it
 // prints a line to add here, and a release waits for that.
 fn set_up_users(name: Str) -> Customer {
-  ((user, user_id), signed_out, admin) = (invited(name), joined("old-{name}"), signed_in("admin"))
+  ((user, user_id), signed_out, admin) =
+    (invited(name), invited("old-{name}").0, signed_in("admin"))
   expect signed_out.post("/_calls/sign_out", "").status() == 204
   ((clerk, _), (leaver, leaver_id)) =
     (invited("clerk-{name}", :supervisor), invited("left-{name}", :supervisor))
