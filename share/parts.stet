@@ -31,6 +31,7 @@ pub fn Parts.get(self, kind: RateKind) -> Part {
   }
 }
 
+pub fn Parts.minutes(self) -> Int { RateKind.all.sum(kind => @get(kind).minutes) }
 pub fn Parts.amount(self) -> Money { RateKind.all.sum(kind => @get(kind).amount) }
 
 pub fn Parts.plus(self, other: Parts) -> Parts {

@@ -83,6 +83,26 @@ test "each person has their own total, even if two have the same name" with scen
   })
 }
 
+// Ann has more time than Bo, and less pay.
+test "the totals are sorted by time or by pay" with scenarios, test_tabs {
+  with_terms(higher_rates, it => {
+    (bo, bo_id) = invited("bo")
+    assign(it.admin, bo_id, it.sue_id)
+    it.call_out("15:00", "18:00", friday)
+    it.send_and_accept(friday)
+    bo.send(Server.callouts.add(saturday, entry("02:00", "02:10")))
+    take_step_for(bo_id, bo, :send, saturday)
+    take_step_for(bo_id, it.sue, :accept, saturday)
+
+    (tab, table) = (it.sue.open_tab("/payroll"), each(".totals", ".kinds"))
+    names = css("{table} tbody tr > :first-child")
+    tab.click(css("{table} th button", text: "Paid time"))
+    expect tab.texts(names) == ["bo", "ann"]
+    tab.click(css("{table} th button", text: "Pay"))
+    expect tab.texts(names) == ["ann", "bo"]
+  })
+}
+
 test "a long month is shown in pages, and its CSV has every line" with scenarios, test_tabs {
   with_team(it => {
     for date in day("2026-11-01").through(day("2026-11-30")) {

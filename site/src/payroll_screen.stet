@@ -1,16 +1,12 @@
 // A month's accepted pay, to hand on to whoever runs the payroll.
-import browser
-import csv
-import fields
 import icons { Icon }
 import locale
 import time
-import extra/data_table
-import ../../share/parts { Part, Parts }
-import ../../share/terms { Money, RateKind }
-import ../../share/words
 import ../../src/payroll { LeftBehind, PayEntry, PayMonth }
 import ./money
+import ./payroll_csv { download }
+import ./payroll_tables { EntriesTable, KindsTable, TotalsTable }
+import ./payroll_totals
 import ./shell { Shell }
 
 view PayrollScreen(month: time.YearMonth? = none) at "/payroll" in Shell {
@@ -25,17 +21,7 @@ view PayrollScreen(month: time.YearMonth? = none) at "/payroll" in Shell {
         <p>"You have nothing to pay for this month."</p>
       </div>
     } else {
-      <h2>"{money.text(pay.entries.sum(entry => entry.amount), pay.currency)} to pay"</h2>
-      <TotalsTable pay={pay}/>
-      <h2>"By kind of rate"</h2>
-      <KindsTable pay={pay}/>
-      <h2>"Night by night"</h2>
-      <EntriesTable
-        entries={pay.entries}
-        currency={pay.currency}
-        label="Each night"
-        class="entries"
-      />
+      <OwnLines entries={pay.entries} currency={pay.currency}/>
     }
     for left in pay.left_behind { <LeftBehindLines pay={pay} left={left}/> }
   } else {
@@ -71,6 +57,17 @@ view MonthHeader(pay: PayMonth) {
   </header>
 }
 
+view OwnLines(entries: List<PayEntry>, currency: Str) {
+  live totals = payroll_totals.of(entries)
+
+  <h2>"{money.text(entries.sum(entry => entry.amount), currency)} to pay"</h2>
+  <TotalsTable rows={@totals.by_person} currency={currency}/>
+  <h2>"By kind of rate"</h2>
+  <KindsTable rows={@totals.by_kind} currency={currency}/>
+  <h2>"Night by night"</h2>
+  <EntriesTable entries={entries} currency={currency} label="Each night" class="entries"/>
+}
+
 view LeftBehindLines(pay: PayMonth, left: LeftBehind) {
   <section class="stack left-behind">
     <div class="row">
@@ -88,159 +85,4 @@ view LeftBehindLines(pay: PayMonth, left: LeftBehind) {
     </p>
     <EntriesTable entries={left.entries} currency={pay.currency} label="Decided by {left.decider}"/>
   </section>
-}
-
-fn download(entries: [PayEntry], currency: Str, name: Str) {
-  Files.download(File([spreadsheet(entries, currency)], "{name}.csv"))
-}
-
-fn spreadsheet(entries: [PayEntry], currency: Str) -> Text {
-  var writer = csv.Writer.for_people(',', [:words, :words])
-  var headings: List<Text> = [
-    "Person", "Email", "Night", "Decided", "Minutes", "Amount", "Currency",
-  ]
-  for kind in RateKind.all {
-    headings.extend(["{kind.label} minutes", "{kind.label} amount"])
-  }
-
-  writer.write_row(headings)
-  for it in entries {
-    var cells: List<Text> = [
-      it.person,
-      it.email,
-      "{it.night}",
-      "{it.decided}",
-      "{it.minutes}",
-      "{it.amount}",
-      currency,
-    ]
-    for kind in RateKind.all {
-      part = it.parts.get(kind)
-      cells.extend(["{part.minutes}", "{part.amount}"])
-    }
-
-    writer.write_row(cells)
-  }
-
-  "\u{feff}{writer.take_text()}"  // Excel needs this mark to read the names as UTF-8.
-}
-
-data PersonTotal {
-  id: Text,
-  person: Text,
-  minutes: Int = 0,
-  amount: Money = 0,
-  parts: Parts = Parts {},
-}
-
-PersonTotal is fields.Fields
-
-fn totals_of(entries: [PayEntry]) -> List<PersonTotal> {
-  var totals = Map<Text, PersonTotal>()
-  for entry in entries {
-    edit total = totals.get_or_insert(entry.person_id, PersonTotal {
-      id: entry.person_id,
-      person: entry.person,
-    })
-
-    total.minutes += entry.minutes
-    total.amount += entry.amount
-    total.parts = total.parts.plus(entry.parts)
-  }
-
-  totals.values()
-}
-
-view TotalsTable(pay: PayMonth) {
-  live columns = [
-    data_table.column("person", "Person"),
-    data_table.column("minutes", "Paid time", numeric: true),
-    data_table.column("amount", "Pay", numeric: true),
-  ]
-  live table =
-    data_table.table(totals_of(pay.entries), total => total.id, @columns, default_sort: "person")
-
-  <data_table.Table table={@table} label="Each person's total" class="totals">
-    view cell(total, field) {
-      match field {
-        "minutes" => "{words.length(total.minutes)}"
-        "amount" => <strong>{money.text(total.amount, pay.currency)}</strong>
-        else => "{total.person}"
-      }
-    }
-  </data_table.Table>
-  if @table.records.size > 10 { <data_table.Footer table={@table}/> }
-}
-
-data KindTotal { id: Text, person: Text, kind: RateKind, minutes: Int, amount: Money }
-
-KindTotal is fields.Fields
-
-// A corrected rate can leave an amount with no minutes, and that's listed too.
-fn kinds_of(total: PersonTotal) -> List<KindTotal> {
-  RateKind.all.filter(kind => total.parts.get(kind) != Part {}).map(kind => {
-    Part { minutes, amount } = total.parts.get(kind)
-    KindTotal { id: "{total.id} {kind.name}", person: total.person, kind, minutes, amount }
-  })
-}
-
-view KindsTable(pay: PayMonth) {
-  live columns = [
-    data_table.column("person", "Person"),
-    data_table.column("kind", "Kind"),
-    data_table.column("minutes", "Paid time", numeric: true),
-    data_table.column("amount", "Pay", numeric: true),
-  ]
-  live rows = totals_of(pay.entries).flat_map(kinds_of)
-  live table = data_table.table(@rows, row => row.id, @columns, default_sort: "person")
-
-  <data_table.Table
-    table={@table}
-    label="Each person's pay by kind"
-    empty="Each kind comes to nothing."
-    class="kinds"
-  >
-    view cell(row, field) {
-      match field {
-        "kind" => "{row.kind.label}"
-        "minutes" => "{words.length(row.minutes)}"
-        "amount" => "{money.text(row.amount, pay.currency)}"
-        else => "{row.person}"
-      }
-    }
-  </data_table.Table>
-  if @rows.size > 10 { <data_table.Footer table={@table}/> }
-}
-
-view EntriesTable(entries: List<PayEntry>, currency: Str, label: Str, ...div) {
-  live columns = [
-    data_table.column("person", "Person"),
-    data_table.column("night", "Night"),
-    data_table.column("decided", "Decision"),
-    data_table.column("minutes", "Paid time", numeric: true),
-    data_table.column("amount", "Pay", numeric: true),
-  ]
-  live table = data_table.table(entries, entry => entry.id, @columns, default_sort: "person")
-
-  <data_table.Table table={@table} label={label} ...>
-    view cell(entry, field) {
-      match field {
-        "night" if entry.may_open => <a
-          class="row-link"
-          href="/nights/{entry.person_id}/{entry.night}"
-        >
-          {words.day_and_year(entry.night)}
-        </a>
-        "night" => "{words.day_and_year(entry.night)}"
-        "decided" if entry.is_reopening => <span class="warning">
-          "Reopened {words.day(entry.decided)}"
-        </span>
-        "decided" => "Accepted {words.day(entry.decided)}"
-        "minutes" => "{words.length(entry.minutes)}"
-        "amount" => "{money.text(entry.amount, currency)}"
-        else => "{entry.person}"
-      }
-    }
-  </data_table.Table>
-  if entries.size > 10 { <data_table.Footer table={@table}/> }
 }
